@@ -4,6 +4,7 @@
 // the blocks side by side, and nothing has to be joined afterward.
 import parallel
 import ./counting { counting_sort }
+import ./grouping { Grouping }
 import ./tally { Edge, Tally }
 
 // Each link counts at both of its ends, and that total has to fit in an Int.
@@ -48,6 +49,26 @@ pub fn Network.of_links(node_count: Size, take pieces: List<List<Link>>) -> Netw
     var links = List<Link>()
     for i, piece in pieces { links.extend(piece[starts[i][block]..starts[i][block + 1]]) }
     Block.of_links(first, end, links)
+  })
+}
+
+// Makes each group a single node. The links inside a group become an edge from that node to itself,
+// so no strength is lost, and a grouping of the new nodes has the modularity that it would have
+// here.
+pub fn Network.collapse(self, groups: Grouping) -> Network {
+  Network.of_blocks(groups.count, (first, end) => {
+    var block = Block {}, tally = Tally.new()
+    for group in first..end {
+      members = groups.members(group)
+      tally.reset(min(members.sum(node => @edges(node).size), groups.count))
+      for node in members {
+        for edge in @edges(node) { tally.add(groups.group_of[edge.target], edge.weight) }
+      }
+
+      block.add_node(tally.sums)
+    }
+
+    block
   })
 }
 

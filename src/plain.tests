@@ -27,3 +27,35 @@ pub fn matrix_of(size: Size, links: [Link]) -> List<List<Int>> {
 
   matrix
 }
+
+// The textbook's modularity, the sum of (A[i][j] - k[i] k[j] / 2m) / 2m over the pairs that share a
+// group, times (2m)^2.
+pub fn score(matrix: [List<Int>], labels: [u32]) -> i128 {
+  strengths = matrix.map(row => row.sum())
+  total = strengths.sum()
+  var sum: i128 = 0
+  for i, row in matrix {
+    for j, weight in row {
+      if labels[i] == labels[j] {
+        sum += i128(weight) * total - i128(strengths[i]) * strengths[j]
+      }
+    }
+  }
+
+  sum
+}
+
+// Which nodes can be reached from `start` without leaving its group.
+pub fn reached_within(matrix: [List<Int>], labels: [u32], start: Int) -> List<Bool> {
+  var reached = List.filled_by(matrix.size, node => node == start), waiting: List<Int> = [start]
+  while waiting.pop() is some(node) {
+    for other, weight in matrix[node] {
+      if weight > 0 and labels[other] == labels[start] and not reached[other] {
+        reached[other] = true
+        waiting.push(other)
+      }
+    }
+  }
+
+  reached
+}
