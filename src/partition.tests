@@ -1,0 +1,62 @@
+import ./grouping { Grouping }
+import ./network { Link, max_total_weight }
+import ./plain { SmallLink, SmallNode, links_of, matrix_of, network_of, small_size }
+
+data Batch { first: SmallNode, destinations: List<SmallNode> }
+
+fn expect_exact(network: Network, matrix: [List<Int>], batches: [Batch]) {
+  size = matrix.size
+  var partition = Partition.new(network), labels = List.filled_by(size, node => u32(node))
+  for batch in batches {
+    first = batch.first % size
+    destinations = batch.destinations.first_items(size - first).map(group => u32(group % size))
+    proposed = labels[..first].list() + destinations + labels[first + destinations.size..].list()
+    is_better = plain.score(matrix, proposed) > plain.score(matrix, labels)
+    expect (partition.commit(network, first, destinations) is not none) == is_better
+    if is_better { labels = proposed }
+    expect partition.group_of == labels
+    expect partition.score == plain.score(matrix, labels)
+  }
+}
+
+test "any batch is kept just if the textbook's modularity rises, even with the largest weights" (
+  drawn: List<SmallLink>,
+  batches: List<Batch>,
+  is_heavy: Bool,
+) {
+  light = links_of(drawn)
+  scale = if is_heavy { max_total_weight / max(light.sum(link => link.weight), 1) } else { 1 }
+  links = light.map(link => Link { ..link, weight: link.weight * scale })
+  expect_exact(network_of(small_size, links), matrix_of(small_size, links), batches)
+}
+
+test "the same holds once nodes have edges to themselves" (
+  drawn: List<SmallLink>,
+  batches: List<Batch>,
+) {
+  links = links_of(drawn)
+  pairs = Grouping.of_labels(List.filled_by(small_size, node => u32(node / 2)))
+  between = links.map(link => Link { ..link, a: link.a / 2, b: link.b / 2 })
+  expect_exact(
+    network_of(small_size, links).collapse(pairs),
+    matrix_of(pairs.count, between),
+    batches,
+  )
+}
+
+test "two neighbors that trade places gain nothing, though each move alone would" {
+  network = network_of(2, [Link { a: 0, b: 1, weight: each(1, max_total_weight) }])
+  var partition = Partition.new(network)
+  expect partition.commit(network, 0, [1, 0]) is none
+  expect partition.commit(network, 0, [1, 1]) is some([0])
+}
+
+test "a gain that's too small for a float still counts" {
+  heavy = 1 << 60
+  network =
+    network_of(3, [Link { a: 0, b: 1, weight: heavy }, Link { a: 0, b: 2, weight: heavy + 1 }])
+  var partition = Partition.new(network)
+  expect partition.commit(network, 0, [1]) is not none
+  expect partition.commit(network, 0, [2]) is not none
+  expect partition.commit(network, 0, [1]) is none
+}
