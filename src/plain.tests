@@ -59,3 +59,45 @@ pub fn reached_within(matrix: [List<Int>], labels: [u32], start: Int) -> List<Bo
 
   reached
 }
+
+// Louvain's first phase in batches. It judges each move by scoring the whole partition afresh.
+pub fn find_groups(matrix: [List<Int>], batch_size: Int) -> List<u32> {
+  var labels = List.filled_by(matrix.size, node => u32(node))
+  var is_due = List.filled(matrix.size, true)
+  nodes = List.filled_by(matrix.size, node => node)
+  while is_due.has(true) {
+    before = copy labels
+    for batch in nodes.chunks(batch_size) { labels = after_batch(matrix, labels, is_due, batch) }
+    is_due = nodes.map(node => nodes.any(other => {
+      matrix[node][other] > 0 and labels[other] != before[other] and labels[other] != labels[node]
+    }))
+  }
+
+  labels
+}
+
+fn after_batch(matrix: [List<Int>], labels: [u32], is_due: [Bool], batch: [Int]) -> List<u32> {
+  var proposed = copy labels
+  for node in batch {
+    if is_due[node] { proposed[node] = best_label(matrix, labels, node) }
+  }
+
+  if proposed == labels or score(matrix, proposed) > score(matrix, labels) { return proposed }
+  halfway = after_batch(matrix, labels, is_due, batch[..batch.size / 2])
+  after_batch(matrix, halfway, is_due, batch[batch.size / 2..])
+}
+
+fn best_label(matrix: [List<Int>], labels: [u32], node: Int) -> u32 {
+  var best = copy labels
+  for label in 0..matrix.size {
+    if not matrix.size.any_below(other => matrix[node][other] > 0 and labels[other] == label) {
+      continue
+    }
+
+    var tried = copy labels
+    tried[node] = u32(label)
+    if score(matrix, tried) > score(matrix, best) { best = tried }
+  }
+
+  best[node]
+}
