@@ -8,6 +8,8 @@ const unreached = u32.max_value()
 // Splits each group into its connected pieces. That can only raise modularity, since no link is
 // cut.
 pub fn split_into_pieces(network: Network, groups: Grouping) -> Grouping {
+  claim result.group_of.size == network.node_count()
+
   var places = List<u32>.filled(network.node_count(), 0)
   for place, node in groups.nodes { places[node] = u32(place) }
 

@@ -61,3 +61,20 @@ fn Grouping.of_numbers(take group_of: List<u32>, count: Size) -> Grouping {
 pub inline fn Grouping.members(self, group: Int) -> [u32] {
   @nodes[@starts[group]..@starts[group + 1]]
 }
+
+// `outer` is a grouping of these groups. Returns the grouping of the nodes that follows from it.
+pub fn Grouping.merged_by(self, outer: Grouping) -> Grouping {
+  claim result.group_of.size == @group_of.size
+
+  Grouping.of_numbers(@group_of.map(group => outer.group_of[group]), outer.count)
+}
+
+// Returns the same groups, numbered in order of their keys.
+pub fn Grouping.renumbered_by<K: Ordered>(self, keys: [K]) -> Grouping {
+  require keys.size == @count
+  claim result.group_of.size == @group_of.size
+
+  var numbers = List<u32>.filled(@count, 0)
+  for number, group in keys.sorted_indexes((a, b) => a < b) { numbers[group] = u32(number) }
+  Grouping.of_numbers(@group_of.map(group => numbers[group]), @count)
+}
