@@ -1,0 +1,88 @@
+// Reads CSV rows of three cells (RFC 4180), without copying any of their bytes.
+import ./network { max_total_weight }
+
+pub table Problem | message: LogLine {
+  not_three_cells | "expected three cells: a title, another title, and the applicants they share"
+  stray_quote     | "a quote is in the middle of a cell"
+  unclosed_quote  | "a quote isn't closed"
+  blank_title     | "a title is blank"
+  not_utf8        | "a title isn't UTF-8"
+  bad_count       | "the shared applicants must be a whole number from 0 to 2^62 - 1"
+}
+
+const cell_end = ascii_set(",\n\r\"")
+
+// A title's own quotes are still doubled here. That gives each title one spelling, whether or not
+// its cell was quoted, so `title_text` is only needed once for each title.
+pub data Row { a: [u8], b: [u8], shared_applicants: Int }
+
+pub fn title_text(title: [u8]) -> Text {
+  (title.utf8() else panic("a row's titles are UTF-8")).replace("\"\"", "\"")
+}
+
+pub type Rows {
+  bytes: [u8],
+  pub readonly at: Size = 0,
+  pub readonly row_start: Size = 0,  // After a failure, this is where the bad row begins.
+}
+
+pub fn Rows.new(bytes: [u8]) -> Rows { Rows { bytes } }
+
+// Skips blank lines, and returns whether there's another row.
+pub inline fn Rows.has_more(edit self) -> Bool {
+  while @bytes.get(@at) is some('\n' | '\r') { @at += 1 }
+  @at < @bytes.size
+}
+
+pub inline fn Rows.read_row(edit self) -> Row {
+  (a, b, count) = @read_cells()
+  if a.is_empty() or b.is_empty() { fail Problem.blank_title }
+  shared_applicants = count.parse_digits(10) else fail Problem.bad_count
+  if shared_applicants > max_total_weight { fail Problem.bad_count }
+  if @bytes[@row_start..@at].utf8() is none { fail Problem.not_utf8 }
+  Row { a, b, shared_applicants }
+}
+
+// Reads a row, and returns whether it's a header, which has a word in place of the count.
+pub fn Rows.read_header(edit self) -> Bool {
+  (_, _, count) = @read_cells()
+  count.first() is some(byte) and (byte.is_letter() or byte >= 128)
+}
+
+inline fn Rows.read_cells(edit self) -> ([u8], [u8], [u8]) {
+  @row_start = @at
+  a = @read_cell()
+  if not @accept(',') { fail Problem.not_three_cells }
+  b = @read_cell()
+  if not @accept(',') { fail Problem.not_three_cells }
+  count = @read_cell()
+  _ = @accept('\r')
+  if not @accept('\n') and @at < @bytes.size { fail Problem.not_three_cells }
+  (a, b, count)
+}
+
+inline fn Rows.read_cell(edit self) -> [u8] {
+  if @accept('"') { return @read_quoted_cell() }
+  start = @at
+  @at += @bytes[start..].find_in(cell_end) else (@bytes.size - start)
+  if @accept('"') { fail Problem.stray_quote }
+  @bytes[start..@at].trim()
+}
+
+fn Rows.read_quoted_cell(edit self) -> [u8] {
+  start = @at
+  loop {
+    length = @bytes[@at..].find('"') else fail Problem.unclosed_quote
+    @at += length + 1
+    if not @accept('"') { break }
+  }
+
+  if @bytes.get(@at) is some(next) and not cell_end.has(next) { fail Problem.stray_quote }
+  @bytes[start..@at - 1].trim()
+}
+
+inline fn Rows.accept(edit self, byte: u8) -> Bool {
+  is_next = @bytes.get(@at) == byte
+  if is_next { @at += 1 }
+  is_next
+}
