@@ -1,0 +1,156 @@
+// Turns a CSV file into a network of titles, a few megabytes at a time.
+//
+// Threads parse pieces of those bytes, and look up the titles that are already known. That leaves
+// only the new titles for one thread to add.
+import parallel
+import xxh
+import csv/split
+import ./network { Link, Network, max_total_weight }
+import ./rows { Row, Rows }
+
+const piece_bytes = 64 * 1024
+const byte_order_mark = "\u{feff}"
+
+pub data Market {
+  titles: List<Text>,       // The title of each node.
+  alphabetical: List<u32>,  // The nodes, in the byte order of their titles.
+  network: Network,
+}
+
+pub type Invalid = bad_row(line: Int, problem: rows.Problem) | too_many_titles | too_many_applicants
+
+pub Invalid is Shown {
+  fn text(self) -> LogLine {
+    match self {
+      :bad_row(line, problem) => "line {line}: {problem.message}"
+      :too_many_titles => "there are more than 2^32 - 1 titles"
+      :too_many_applicants => "the shared applicants add up to more than 2^62 - 1"
+    }
+  }
+}
+
+pub type Loader {
+  numbers: Map<List<u8>, u32> = Map(),
+  links: List<List<Link>> = [],
+  total_weight: i128 = 0,
+  lines_read: Int = 0,
+  has_seen_row: Bool = false,
+}
+
+pub fn Loader.new() -> Loader { Loader {} }
+
+// Reads rows from the front of `bytes`, and returns how many bytes it used. Pass the rest again,
+// with more after them. If `is_last`, it uses them all.
+pub fn Loader.feed(edit self, bytes: [u8], is_last: Bool, piece_size: Size = piece_bytes) -> Int {
+  var ends = split.split_offsets(bytes, piece_size)
+  if is_last { ends.push(bytes.size) }
+
+  var texts = List<[u8]>(), used = 0
+  for end in ends {
+    start = if @has_seen_row { used } else { used + @skip_preamble(bytes[used..end]) }
+    texts.push(bytes[start..end])
+    used = end
+  }
+
+  pieces = parallel.map(texts, text => parse_piece(text, @numbers))
+  for piece in take pieces { @add_piece(piece) }
+  used
+}
+
+// Numbers the titles in order of their hashes. So the order of the rows can't matter, and similar
+// titles, which are likely to be linked, seldom have to move in the same batch.
+pub fn Loader.finish(take self) -> Market {
+  if @total_weight > max_total_weight { fail Invalid.too_many_applicants }
+
+  Loader { numbers, links, .. } = take self
+  count = numbers.size
+  var by_hash = parallel.filled_by(count, i => (xxh.xxh64(numbers.key_at(i)), i))
+  parallel.sort_with(edit by_hash, (a, b) => {
+    a.0 < b.0 or (a.0 == b.0 and numbers.key_at(a.1) < numbers.key_at(b.1))
+  })
+
+  var node_of = List<u32>.filled(count, 0), pieces = take links
+  for node, (_, number) in by_hash { node_of[number] = u32(node) }
+  pieces.parallel_each((_, edit piece) => {
+    for edit link in piece { (link.a, link.b) = (node_of[link.a], node_of[link.b]) }
+  })
+
+  titles = parallel.map(by_hash, ((_, number)) => rows.title_text(numbers.key_at(number)))
+  var alphabetical = List.filled_by(count, node => u32(node))
+  parallel.sort_with(edit alphabetical, (a, b) => titles[a] < titles[b])
+  Market { titles, alphabetical, network: Network.of_links(count, pieces) }
+}
+
+// Returns how many bytes come before the first link: a byte-order mark, blank lines and a header.
+fn Loader.skip_preamble(edit self, text: [u8]) -> Int {
+  mark_size = if @lines_read == 0 and text.starts_with(byte_order_mark) {
+    byte_order_mark.size
+  } else {
+    0
+  }
+
+  var reader = Rows.new(text[mark_size..])
+  @has_seen_row = reader.has_more()
+
+  // A malformed row is left where it is, to be reported like any other.
+  is_header = @has_seen_row and (reader.read_header() catch _ { false })
+  size = if is_header or not @has_seen_row { mark_size + reader.at } else { mark_size }
+  @lines_read += line_count(text[..size])
+  size
+}
+
+type Piece {
+  links: List<Link> = [],
+  weight: i128 = 0,
+  new_rows: List<Row> = [],  // The rows that have a title that wasn't known.
+  lines: Int = 0,            // If there's a problem, these are the lines before it.
+  problem: rows.Problem? = none,
+}
+
+inline fn Piece.add_link(edit self, a: u32, b: u32, weight: Int) {
+  if a == b or weight == 0 { return }
+  @links.push(Link { a, b, weight })
+  @weight += weight
+}
+
+fn parse_piece(text: [u8], numbers: Map<List<u8>, u32>) -> Piece {
+  from text
+
+  var piece = Piece {}, reader = Rows.new(text)
+  while reader.has_more() {
+    row = reader.read_row() catch problem {
+      return Piece { problem, lines: line_count(text[..reader.row_start]) }
+    }
+
+    if numbers.get(row.a) is some(a) and numbers.get(row.b) is some(b) {
+      piece.add_link(a, b, row.shared_applicants)
+    } else {
+      piece.new_rows.push(row)
+    }
+  }
+
+  piece.lines = line_count(text)
+  piece
+}
+
+fn Loader.add_piece(edit self, take piece: Piece) {
+  @lines_read += piece.lines
+  if piece.problem is some(problem) { fail Invalid.bad_row(@lines_read + 1, problem) }
+
+  for row in replace(edit piece.new_rows, []) {
+    a = @number_of(row.a)
+    b = @number_of(row.b)
+    piece.add_link(a, b, row.shared_applicants)
+  }
+
+  @total_weight += piece.weight
+  @links.push(take piece.links)
+}
+
+fn Loader.number_of(edit self, title: [u8]) -> u32 {
+  if @numbers.get(title) is some(number) { return number }
+  if @numbers.size == u32.max_value() { fail Invalid.too_many_titles }
+  @numbers.get_or_insert(title, u32(@numbers.size))
+}
+
+simd fn line_count(text: [u8]) -> Int { text.count(byte => byte == '\n') }
