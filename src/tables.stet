@@ -1,0 +1,20 @@
+// The complete results as CSV, for other programs to read.
+import csv
+import ./families { Level }
+import ./loading { Market }
+
+// One row for each title, with its family at each level.
+pub fn family_table(market: Market, levels: [Level]) -> Text {
+  var out = csv.Writer.for_programs(',', line_ending: :lf)
+  out.write_cell("title")
+  for depth in 0..levels.size { out.write_cell("level_{depth + 1}") }
+  out.end_row()
+
+  for title in market.alphabetical {
+    out.write_cell(market.titles[title])
+    for level in levels { out.write_cell("{level.families.group_of[title] + 1}") }
+    out.end_row()
+  }
+
+  out.take_text()
+}
