@@ -9,15 +9,17 @@ import ./tables
 const read_bytes = 4 << 20
 
 type Positive = Int where it >= 1, "must be at least 1"
+type Table = families | bridges
 
 // Finds families of related job titles. Each row of the CSV file, or of standard input, has two
 // titles and the number of applicants that they share.
 data Options {
   file: cli.FileOrDash?,
-  threads: Positive?,  // use at most N threads, which never changes the result
+  csv: Table = :families,  // which table to print
+  threads: Positive?,      // use at most N threads, which never changes the result
 }
 
-Options is cli.Cli { file as "FILE", threads as "-j --threads N" }
+Options is cli.Cli { file as "FILE", csv as "--csv", threads as "-j --threads N" }
 
 fn load(file: cli.FileOrDash?) -> Market {
   var input = io.reader_or_stdin(file?.path()), loader = Loader.new()
@@ -42,7 +44,11 @@ fn main() -> u8 {
   }
 
   levels = families.discover(market.network, market.alphabetical)
-  output = tables.family_table(market, levels)
+  output = match options.csv {
+    :families => tables.family_table(market, levels)
+    :bridges => tables.bridge_table(market, levels)
+  }
+
   io.with_stdout(add => add(output)) catch e {
     return io.report(3, "job-families: the output is incomplete: {e}")
   }

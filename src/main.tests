@@ -38,6 +38,18 @@ test "the demo has three labor markets, with two trades in each" with scenarios 
   })
 }
 
+test "both ends of a link between families are bridges" with scenarios {
+  expected = """
+    level,title,family,other_family,shared_with_other,shared_in_all
+    1,b,1,2,2,11
+    1,c,2,1,2,10
+
+    """
+  with_tool(() => {
+    expect run_command("--csv bridges", input: "a,b,9\nb,c,2\nc,d,8\n").stdout == expected
+  })
+}
+
 test "a title without links is a family by itself" with scenarios {
   with_tool(() => {
     expect run_command("", input: "b,b,7\na,c,0\n").stdout == "title,level_1\na,1\nb,2\nc,3\n"
