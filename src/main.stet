@@ -2,8 +2,9 @@
 import cli
 import cores
 import io
-import ./families
+import ./families { Level }
 import ./loading { Loader, Market }
+import ./report
 import ./tables
 
 const read_bytes = 4 << 20
@@ -15,11 +16,21 @@ type Table = families | bridges
 // titles and the number of applicants that they share.
 data Options {
   file: cli.FileOrDash?,
-  csv: Table = :families,  // which table to print
-  threads: Positive?,      // use at most N threads, which never changes the result
+  csv: Table?,              // print this whole table in place of the report
+  levels: Positive = 3,     // outline the N broadest levels
+  families: Positive = 10,  // show the N largest families in each list
+  titles: Positive = 3,     // show N titles and N bridges for each family
+  threads: Positive?,       // use at most N threads, which never changes the result
 }
 
-Options is cli.Cli { file as "FILE", csv as "--csv", threads as "-j --threads N" }
+Options is cli.Cli {
+  file as "FILE",
+  csv as "--csv",
+  levels as "--levels N",
+  families as "--families N",
+  titles as "--titles N",
+  threads as "-j --threads N"
+}
 
 fn load(file: cli.FileOrDash?) -> Market {
   var input = io.reader_or_stdin(file?.path()), loader = Loader.new()
@@ -29,6 +40,20 @@ fn load(file: cli.FileOrDash?) -> Market {
     is_last = input.fill(wanted) < wanted
     input.skip(loader.feed(input.buffered(), is_last))
     if is_last { return loader.finish() }
+  }
+}
+
+fn render(market: Market, levels: [Level], options: Options) -> Text {
+  limits = report.Limits {
+    levels: options.levels,
+    families: options.families,
+    titles: options.titles,
+  }
+
+  match options.csv {
+    none => report.render(market, levels, limits)
+    some(:families) => tables.family_table(market, levels)
+    some(:bridges) => tables.bridge_table(market, levels)
   }
 }
 
@@ -44,11 +69,7 @@ fn main() -> u8 {
   }
 
   levels = families.discover(market.network, market.alphabetical)
-  output = match options.csv {
-    :families => tables.family_table(market, levels)
-    :bridges => tables.bridge_table(market, levels)
-  }
-
+  output = render(market, levels, options)
   io.with_stdout(add => add(output)) catch e {
     return io.report(3, "job-families: the output is incomplete: {e}")
   }

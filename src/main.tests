@@ -33,8 +33,56 @@ test "the demo has three labor markets, with two trades in each" with scenarios 
     """
   backward = demo.lines()[1..].reversed().join("\n")
   with_tool(() => {
-    expect run_command("demo") == CommandResult { stdout: expected }
-    expect run_command("-j 1 -", input: backward) == CommandResult { stdout: expected }
+    expect run_command("demo --csv families") == CommandResult { stdout: expected }
+    expect run_command("-j 1 --csv families -", input: backward)
+      == CommandResult { stdout: expected }
+  })
+}
+
+test "the report nests families, and says what it leaves out" with scenarios {
+  expected = """
+    18 titles, 31 links
+
+    Level  Families  Modularity
+        1         3      0.6391
+        2         6      0.5899
+
+    L1-1 Backend Developer family (6 titles)
+        titles: Backend Developer; and 5 more
+        bridge: Data Analyst -> L1-3 Nursing Assistant family (90 of its 800)
+        and 1 more bridge
+        L2-1 Backend Developer family (3 titles)
+            titles: Backend Developer; and 2 more
+            bridge: Backend Developer -> L2-2 Data Engineer family (440 of its 1,290)
+            and 2 more bridges
+        and 1 more family
+
+    and 2 more families
+
+    """
+  with_tool(() => {
+    expect run_command("demo --families 1 --titles 1") == CommandResult { stdout: expected }
+  })
+}
+
+fn outline_of(arguments: Str) -> Text {
+  output = run_command(arguments).stdout
+  output.lines().map(line => line.trim().cut(' ').0).filter(word => word.has('-')).join(" ")
+}
+
+test "each family is listed once, under its parent" with scenarios {
+  with_tool(() => {
+    most = Int.max_value()
+    expect outline_of("demo --levels {most} --families {most} --titles {most}")
+      == "L1-1 L2-1 L2-2 L1-2 L2-3 L2-4 L1-3 L2-5 L2-6"
+    expect outline_of("demo --levels 1") == "L1-1 L1-2 L1-3"
+  })
+}
+
+test "a report can be empty, and a title in it can't control the terminal" with scenarios {
+  with_tool(() => {
+    expect run_command("", input: "").stdout.starts_with("0 titles, 0 links\n")
+    expect run_command("", input: "\u{1b}[2J,b,1").stdout.contains("titles: \u{fffd}[2J; b\n")
   })
 }
 
@@ -52,8 +100,9 @@ test "both ends of a link between families are bridges" with scenarios {
 
 test "a title without links is a family by itself" with scenarios {
   with_tool(() => {
-    expect run_command("", input: "b,b,7\na,c,0\n").stdout == "title,level_1\na,1\nb,2\nc,3\n"
-    expect run_command("", input: "") == CommandResult { stdout: "title,level_1\n" }
+    expect run_command("--csv families", input: "b,b,7\na,c,0\n").stdout
+      == "title,level_1\na,1\nb,2\nc,3\n"
+    expect run_command("--csv families", input: "") == CommandResult { stdout: "title,level_1\n" }
   })
 }
 

@@ -20,7 +20,7 @@ expect_text() {
 
 printf 'Cook,Chef,5\nNurse,Medic,3\n' > in
 printf 'title,level_1\nChef,1\nCook,1\nMedic,2\nNurse,2\n' > expected
-expect_exit 0 "$PROGRAM" in
+expect_exit 0 "$PROGRAM" in --csv families
 diff expected out
 
 expect_exit 2 "$PROGRAM" missing
