@@ -14,6 +14,10 @@ import ./tally { Tally }
 const min_batches_per_sweep = 64
 const max_batch_size = 4096
 
+// Sweeps usually settle sooner. But along a chain of ever heavier links, each move only makes way
+// for the next, which would take a sweep for each node. The next level carries on from here.
+const max_sweeps = 32
+
 // These only decide how the work is shared out.
 const parts_per_batch = 32
 const marking_parts = 8
@@ -21,16 +25,16 @@ const marking_parts = 8
 // Returns a group for each node. Some groups may not be connected.
 pub fn find_groups(network: Network) -> List<u32> {
   batch_size = network.node_count().ceil_div(min_batches_per_sweep).clamp(1, max_batch_size)
-  sweep_until_settled(network, batch_size)
+  run_sweeps(network, batch_size)
 }
 
-// This ends, because each sweep but the last raises the score, which is a bounded whole number.
-fn sweep_until_settled(network: Network, batch_size: Int) -> List<u32> {
+fn run_sweeps(network: Network, batch_size: Int) -> List<u32> {
   require batch_size > 0
 
   node_count = network.node_count()
   var partition = Partition.new(network), due = BitSet.new().complement(node_count)
-  while not due.is_empty() {
+  for _ in 0..max_sweeps {
+    if due.is_empty() { break }
     var moved = List<u32>()
     for first in 0..node_count by batch_size {
       run_batch(

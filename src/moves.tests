@@ -8,13 +8,13 @@ test "the moves are the plain version's, at any batch size" (
   batch_size: BatchSize,
 ) {
   links = links_of(drawn)
-  expect sweep_until_settled(network_of(small_size, links), batch_size)
+  expect run_sweeps(network_of(small_size, links), batch_size)
     == plain.find_groups(matrix_of(small_size, links), batch_size)
 }
 
 test "a refused batch is split, so two nodes that would trade places end up together" {
   network = network_of(2, [Link { a: 0, b: 1, weight: each(1, max_total_weight) }])
-  expect sweep_until_settled(network, 2) == [1, 1]
+  expect run_sweeps(network, 2) == [1, 1]
 }
 
 test "nodes without links stay apart" {

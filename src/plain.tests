@@ -60,12 +60,14 @@ pub fn reached_within(matrix: [List<Int>], labels: [u32], start: Int) -> List<Bo
   reached
 }
 
-// Louvain's first phase in batches. It judges each move by scoring the whole partition afresh.
+// Louvain's first phase, for up to 32 sweeps. It judges each move by scoring the whole partition
+// afresh.
 pub fn find_groups(matrix: [List<Int>], batch_size: Int) -> List<u32> {
   var labels = List.filled_by(matrix.size, node => u32(node))
   var is_due = List.filled(matrix.size, true)
   nodes = List.filled_by(matrix.size, node => node)
-  while is_due.has(true) {
+  for _ in 0..32 {
+    if not is_due.has(true) { break }
     before = copy labels
     for batch in nodes.chunks(batch_size) { labels = after_batch(matrix, labels, is_due, batch) }
     is_due = nodes.map(node => nodes.any(other => {
