@@ -3,10 +3,10 @@
 // Threads parse pieces of those bytes, and look up the titles that are already known. That leaves
 // only the new titles for one thread to add.
 import parallel
-import xxh
 import csv/split
 import ./network { Link, Network, max_total_weight }
 import ./rows { Row, Rows }
+import ./titles { Titles }
 
 const piece_bytes = 64 * 1024
 const byte_order_mark = "\u{feff}"
@@ -30,14 +30,14 @@ pub Invalid is Shown {
 }
 
 pub type Loader {
-  numbers: Map<List<u8>, u32> = Map(),
+  known: Titles,
   links: List<List<Link>> = [],
   total_weight: i128 = 0,
   lines_read: Int = 0,
   has_seen_row: Bool = false,
 }
 
-pub fn Loader.new() -> Loader { Loader {} }
+pub fn Loader.new() -> Loader { Loader { known: Titles.new() } }
 
 // Reads rows from the front of `bytes`, and returns how many bytes it used. Pass the rest again,
 // with more after them. If `is_last`, it uses them all.
@@ -52,7 +52,7 @@ pub fn Loader.feed(edit self, bytes: [u8], is_last: Bool, piece_size: Size = pie
     used = end
   }
 
-  pieces = parallel.map(texts, text => parse_piece(text, @numbers))
+  pieces = parallel.map(texts, text => parse_piece(text, @known))
   for piece in take pieces { @add_piece(piece) }
   used
 }
@@ -62,11 +62,11 @@ pub fn Loader.feed(edit self, bytes: [u8], is_last: Bool, piece_size: Size = pie
 pub fn Loader.finish(take self) -> Market {
   if @total_weight > max_total_weight { fail Invalid.too_many_applicants }
 
-  Loader { numbers, links, .. } = take self
-  count = numbers.size
-  var by_hash = parallel.filled_by(count, i => (xxh.xxh64(numbers.key_at(i)), i))
+  Loader { known, links, .. } = take self
+  count = known.count()
+  var by_hash = parallel.filled_by(count, i => (known.hashes[i], i))
   parallel.sort_with(edit by_hash, (a, b) => {
-    a.0 < b.0 or (a.0 == b.0 and numbers.key_at(a.1) < numbers.key_at(b.1))
+    a.0 < b.0 or (a.0 == b.0 and known.title(a.1) < known.title(b.1))
   })
 
   var node_of = List<u32>.filled(count, 0), pieces = take links
@@ -75,10 +75,10 @@ pub fn Loader.finish(take self) -> Market {
     for edit link in piece { (link.a, link.b) = (node_of[link.a], node_of[link.b]) }
   })
 
-  titles = parallel.map(by_hash, ((_, number)) => rows.title_text(numbers.key_at(number)))
+  names = parallel.map(by_hash, ((_, number)) => rows.title_text(known.title(number)))
   var alphabetical = List.filled_by(count, node => u32(node))
-  parallel.sort_with(edit alphabetical, (a, b) => titles[a] < titles[b])
-  Market { titles, alphabetical, network: Network.of_links(count, pieces) }
+  parallel.sort_with(edit alphabetical, (a, b) => names[a] < names[b])
+  Market { titles: names, alphabetical, network: Network.of_links(count, pieces) }
 }
 
 // Returns how many bytes come before the first link: a byte-order mark, blank lines and a header.
@@ -113,23 +113,30 @@ inline fn Piece.add_link(edit self, a: u32, b: u32, weight: Int) {
   @weight += weight
 }
 
-fn parse_piece(text: [u8], numbers: Map<List<u8>, u32>) -> Piece {
+fn parse_piece(text: [u8], known: Titles) -> Piece {
   from text
 
-  var piece = Piece {}, reader = Rows.new(text)
+  var reader = Rows.new(text), names = List<[u8]>(), weights = List<Int>()
   while reader.has_more() {
     row = reader.read_row() catch problem {
       return Piece { problem, lines: line_count(text[..reader.row_start]) }
     }
 
-    if numbers.get(row.a) is some(a) and numbers.get(row.b) is some(b) {
-      piece.add_link(a, b, row.shared_applicants)
+    names.push(row.a)
+    names.push(row.b)
+    weights.push(row.shared_applicants)
+  }
+
+  numbers = known.find_all(names)
+  var piece = Piece { lines: line_count(text) }
+  for i, weight in weights {
+    if numbers[2 * i] is some(a) and numbers[2 * i + 1] is some(b) {
+      piece.add_link(a, b, weight)
     } else {
-      piece.new_rows.push(row)
+      piece.new_rows.push(Row { a: names[2 * i], b: names[2 * i + 1], shared_applicants: weight })
     }
   }
 
-  piece.lines = line_count(text)
   piece
 }
 
@@ -138,19 +145,13 @@ fn Loader.add_piece(edit self, take piece: Piece) {
   if piece.problem is some(problem) { fail Invalid.bad_row(@lines_read + 1, problem) }
 
   for row in replace(edit piece.new_rows, []) {
-    a = @number_of(row.a)
-    b = @number_of(row.b)
+    a = @known.add(row.a) else fail Invalid.too_many_titles
+    b = @known.add(row.b) else fail Invalid.too_many_titles
     piece.add_link(a, b, row.shared_applicants)
   }
 
   @total_weight += piece.weight
   @links.push(take piece.links)
-}
-
-fn Loader.number_of(edit self, title: [u8]) -> u32 {
-  if @numbers.get(title) is some(number) { return number }
-  if @numbers.size == u32.max_value() { fail Invalid.too_many_titles }
-  @numbers.get_or_insert(title, u32(@numbers.size))
 }
 
 simd fn line_count(text: [u8]) -> Int { text.count(byte => byte == '\n') }
