@@ -116,7 +116,8 @@ fn best_group(network: Network, partition: Partition, node: Int, edit tally: Tal
   var best_pull =
     total * tally.weight_to(own) - i128(strength) * (partition.group_strengths[own] - strength)
   for sum in tally.sums {
-    if sum.target == own { continue }
+    // A group's strength only lowers its pull, so most groups lose before it has to be fetched.
+    if sum.target == own or total * sum.weight < best_pull { continue }
     pull = total * sum.weight - i128(strength) * partition.group_strengths[sum.target]
     if pull > best_pull or (pull == best_pull and best != own and sum.target < best) {
       best = sum.target
