@@ -13,3 +13,14 @@ SPEC.md is silent on these. Each says what the program does today.
 4. Every family is connected: its titles reach each other by links that stay inside it.
 5. The number of threads never changes the families or their numbering. Nor does the order of the rows.
 6. No link is lost or miscounted. A file that can't be read exactly is refused.
+
+## Other rules
+- Titles are compared byte for byte, without the ASCII whitespace around them. So "Cook" and "cook" are two titles.
+- The first row is a header if its third cell starts with a letter, or with any character outside ASCII. Blank lines are skipped.
+- The first bad row stops the run, with its line number and no output.
+- The links may add up to at most 2^62 - 1, so that modularity stays exact, and there may be at most 2^32 - 1 titles.
+- A title without links is a family by itself at every level. With no links at all there's one level, whose modularity is shown as "-".
+- Each level has higher modularity than the narrower one below it. The moves that make a level stop after at most 32 passes over its nodes.
+- A level's families are numbered from 1: by parent, then largest first, then by first title in byte order.
+- Titles that tie in a list go in byte order. A title that shares equally with several other families bridges to the lowest-numbered.
+- The report replaces a title's control characters with U+FFFD. The CSV tables leave titles as they are, even one that a spreadsheet would take for a formula.
