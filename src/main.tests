@@ -1,6 +1,8 @@
 // These tests run the real main on a simulated machine.
+import random
 import tasks
 import server/scenarios { CommandResult, run_command, start_command }
+import ./reference
 
 const demo: Str = embed "../demo/applications.csv"
 
@@ -134,4 +136,56 @@ test "damaged input doesn't hang or crash the program" (position: u16, new_byte:
     market = loader.finish()
     families.discover(market.network, market.alphabetical).size
   })
+}
+
+// Links in trades of ten, a few hubs, repeated pairs, counts of every size, and titles that are
+// quoted, long, or alike for most of their bytes.
+fn made_up_export(seed: Int, title_count: Size) -> Text {
+  var rng = random.new(seed)
+  cells = List.filled_by(title_count, n => match rng.below(12) {
+    0 => "\"Cook, {n}\""
+    1 => "\"{n} \"\"Ninja\"\"\""
+    2 => "{"Very ".repeat(rng.below(30))}Senior {n}"
+    3 => "\"Maître\r\n{n}\""
+    4 => " Nurse\u{0}{n}\t"
+    else => "Registered Nurse {n}"
+  })
+
+  heaviest = [0, 6, 50][rng.below(3)]
+  var text = ""
+  for _ in 0..title_count * (1 + rng.below(5)) {
+    a = rng.below(title_count)
+    b = match rng.below(10) {
+      0 => rng.below(3)
+      1 | 2 => rng.below(title_count)
+      else => a / 10 * 10 + rng.below(10)
+    }
+
+    count = if rng.below(8) > 0 { 1 } else { rng.below(2 << rng.below(heaviest + 1)) }
+    text.add("{cells[a]},{cells[b % title_count]},{count}\n")
+  }
+
+  text
+}
+
+fn expect_the_plain_output(text: Str) {
+  market = reference.load(text)
+  levels = reference.discover(market)
+  scenarios.run(main, autostart: false, files: [("in", text)], () => {
+    expect run_command("in --levels 9 --families 2 --titles 2").stdout
+      == reference.report(market, levels, 9, 2)
+    expect run_command("--levels 2 --families 7 --titles 7", input: text).stdout
+      == reference.report(market, levels, 2, 7)
+    expect run_command("in --csv families").stdout == reference.family_table(market, levels)
+    expect run_command("in --csv bridges").stdout == reference.bridge_table(market, levels)
+  })
+}
+
+test "the demo's output is the plain version's" with scenarios {
+  expect_the_plain_output(demo.lines()[1..].join("\n"))
+}
+
+test "a made-up export's output is the plain version's" (seed: u32, size: u8) with scenarios {
+  set_time_limit(120s)
+  expect_the_plain_output(made_up_export(seed, Int(size) + 1))
 }

@@ -1,6 +1,7 @@
 #!/usr/bin/env python3
 """Runs the built program, $PROGRAM, on large inputs with real threads, and checks its answers."""
 import csv
+import hashlib
 import os
 import random
 import subprocess
@@ -44,8 +45,11 @@ def count_connected_pieces(links, family_of):
     return sum(title == above for title, above in enumerate(parent))
 
 
-def check(size, links):
-    """Checks the rules in NOTES.md, and returns each title's broadest family."""
+def check(size, links, digest):
+    """Checks the rules in NOTES.md, and returns each title's broadest family.
+
+    `digest` is that of the output before the program was tuned, which tuning mustn't change.
+    """
     names = [f"Job Title {title:07}" for title in range(size)]
     lines = [f"{names[a]},{names[b]},{weight}\n" for a, b, weight in links]
     with open("links.csv", "w") as file:
@@ -56,6 +60,8 @@ def check(size, links):
         assert run("links.csv", "--csv", "families", threads=threads) == table, threads
     report = run("links.csv", threads=1)
     assert run(text="".join(reversed(lines))) == report, "row order or threads changed the report"
+    printed = report + table + run("links.csv", "--csv", "bridges")
+    assert hashlib.sha256(printed.encode()).hexdigest()[:16] == digest, "the output has changed"
 
     titles, *levels = zip(*csv.reader(table.splitlines()[1:]))
     assert list(titles) == names, "each title should be listed once"
@@ -78,7 +84,7 @@ def check_planted_markets():
             b = a - a % span + (a + rng.randrange(1, span)) % span
             links.append((a, b, rng.randrange(5, 15)))
 
-    family_of = check(size, links)
+    family_of = check(size, links, "9cad0f9141c16e0d")
     matches = {(title // 2500, family) for title, family in enumerate(family_of)}
     assert len(matches) == len(set(family_of)) == 40, "the planted markets weren't found"
 
@@ -86,15 +92,28 @@ def check_planted_markets():
 def check_hubs():
     """A few hubs and no structure, so that moves often conflict and tie."""
     size = 50_000
-    check(size, [(a, int(a * rng.random() ** 3), 1) for a in range(1, size) for _ in range(3)])
+    links = [(a, int(a * rng.random() ** 3), 1) for a in range(1, size) for _ in range(3)]
+    check(size, links, "2bdd0ed3de6bc476")
 
 
 def check_rising_chain():
     """This takes minutes if there's no limit on the number of sweeps."""
     size = 500_000
-    check(size, [(title - 1, title, title) for title in range(1, size)])
+    check(size, [(title - 1, title, title) for title in range(1, size)], "e6364a17df701187")
+
+
+def check_generic_titles():
+    """Small trades, a few titles with tens of thousands of links, and a few enormous counts."""
+    size, links = 60_000, []
+    for a in range(size):
+        for span in [30] * 5 + [3000] * 2:
+            b = a - a % span + (a + rng.randrange(1, span)) % span
+            links.append((a, b, 1 if rng.random() < 0.9 else int(rng.paretovariate(0.9))))
+        links += [(a, hub, 1) for hub in range(6) if hub != a and rng.random() < 0.3]
+    check(size, links, "37e08697031c8ce2")
 
 
 check_planted_markets()
 check_hubs()
 check_rising_chain()
+check_generic_titles()
