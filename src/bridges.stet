@@ -29,11 +29,11 @@ pub fn find(network: Network, families: Grouping, alphabetical: [u32]) -> List<B
 fn bridge_from(network: Network, families: Grouping, title: u32, edit tally: Tally) -> Bridge? {
   family = families.group_of[title]
   edges = network.edges(title)
-  tally.reset(edges.size)
-  for edge in edges {
-    other_family = families.group_of[edge.target]
-    if other_family != family { tally.add(other_family, edge.weight) }
-  }
+  tally.reset(edges.count())
+  edges.each((target, weight) => {
+    other_family = families.group_of[target]
+    if other_family != family { tally.add(other_family, weight) }
+  })
 
   best = try tally.sums.min_by(sum => (-sum.weight, sum.target))
   Bridge { title, family, other_family: best.target, weight: best.weight }

@@ -32,14 +32,14 @@ fn find_roots(network: Network, groups: Grouping, places: [u32], group: Int, edi
 
     // In a dense group, a few members' edges reach all the rest, and the search stops there.
     while searched < reached.size < roots.size {
-      for edge in network.edges(reached[searched]) {
-        if groups.group_of[edge.target] != group { continue }
-        edit found = roots[places[edge.target] - groups.starts[group]]
+      network.edges(reached[searched]).each((target, _) => {
+        if groups.group_of[target] != group { return }
+        edit found = roots[places[target] - groups.starts[group]]
         if found == unreached {
           found = root
-          reached.push(edge.target)
+          reached.push(target)
         }
-      }
+      })
 
       searched += 1
     }

@@ -1,5 +1,5 @@
 import random
-import ./network { Link }
+import ./links { Link }
 import ./plain { SmallLink, links_of, matrix_of, network_of, small_size }
 
 fn levels_of(size: Size, links: [Link]) -> List<Level> {

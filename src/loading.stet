@@ -4,7 +4,8 @@
 // only the new titles for one thread to add.
 import parallel
 import csv/split
-import ./network { Link, Network, max_total_weight }
+import ./links { Links }
+import ./network { Network, max_total_weight }
 import ./rows { Row, Rows }
 import ./titles { Titles }
 
@@ -31,7 +32,7 @@ pub Invalid is Shown {
 
 pub type Loader {
   known: Titles,
-  links: List<List<Link>> = [],
+  links: List<Links> = [],
   total_weight: i128 = 0,
   lines_read: Int = 0,
   has_seen_row: Bool = false,
@@ -62,23 +63,20 @@ pub fn Loader.feed(edit self, bytes: [u8], is_last: Bool, piece_size: Size = pie
 pub fn Loader.finish(take self) -> Market {
   if @total_weight > max_total_weight { fail Invalid.too_many_applicants }
 
-  Loader { known, links, .. } = take self
+  Loader { known, links: pieces, .. } = take self
   count = known.count()
   var by_hash = parallel.filled_by(count, i => (known.hashes[i], i))
   parallel.sort_with(edit by_hash, (a, b) => {
     a.0 < b.0 or (a.0 == b.0 and known.title(a.1) < known.title(b.1))
   })
 
-  var node_of = List<u32>.filled(count, 0), pieces = take links
+  var node_of = List<u32>.filled(count, 0)
   for node, (_, number) in by_hash { node_of[number] = u32(node) }
-  pieces.parallel_each((_, edit piece) => {
-    for edit link in piece { (link.a, link.b) = (node_of[link.a], node_of[link.b]) }
-  })
 
   names = parallel.map(by_hash, ((_, number)) => rows.title_text(known.title(number)))
   var alphabetical = List.filled_by(count, node => u32(node))
   parallel.sort_with(edit alphabetical, (a, b) => names[a] < names[b])
-  Market { titles: names, alphabetical, network: Network.of_links(count, pieces) }
+  Market { titles: names, alphabetical, network: Network.of_links(pieces, node_of) }
 }
 
 // Returns how many bytes come before the first link: a byte-order mark, blank lines and a header.
@@ -100,7 +98,7 @@ fn Loader.skip_preamble(edit self, text: [u8]) -> Int {
 }
 
 type Piece {
-  links: List<Link> = [],
+  links: Links,
   weight: i128 = 0,
   new_rows: List<Row> = [],  // The rows that have a title that wasn't known.
   lines: Int = 0,            // If there's a problem, these are the lines before it.
@@ -109,7 +107,7 @@ type Piece {
 
 inline fn Piece.add_link(edit self, a: u32, b: u32, weight: Int) {
   if a == b or weight == 0 { return }
-  @links.push(Link { a, b, weight })
+  @links.add(a, b, weight)
   @weight += weight
 }
 
@@ -119,7 +117,11 @@ fn parse_piece(text: [u8], known: Titles) -> Piece {
   var reader = Rows.new(text), names = List<[u8]>(), weights = List<Int>()
   while reader.has_more() {
     row = reader.read_row() catch problem {
-      return Piece { problem, lines: line_count(text[..reader.row_start]) }
+      return Piece {
+        links: Links.with_room_for(0),
+        problem,
+        lines: line_count(text[..reader.row_start]),
+      }
     }
 
     names.push(row.a)
@@ -128,7 +130,7 @@ fn parse_piece(text: [u8], known: Titles) -> Piece {
   }
 
   numbers = known.find_all(names)
-  var piece = Piece { lines: line_count(text) }
+  var piece = Piece { links: Links.with_room_for(weights.size), lines: line_count(text) }
   for i, weight in weights {
     if numbers[2 * i] is some(a) and numbers[2 * i + 1] is some(b) {
       piece.add_link(a, b, weight)

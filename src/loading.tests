@@ -10,7 +10,7 @@ fn load(text: [u8], step: Size = 1 << 20, piece_size: Size = piece_bytes) -> Mar
 fn Market.weights(self) -> Map<(Text, Text), Int> {
   var weights = Map<(Text, Text), Int>()
   for node, title in @titles {
-    for edge in @network.edges(node) { weights[(title, @titles[edge.target])] = edge.weight }
+    @network.edges(node).each((target, weight) => { weights[(title, @titles[target])] = weight })
   }
 
   weights

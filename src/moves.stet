@@ -104,10 +104,10 @@ fn propose(
 // In a tie it stays where it is, or else takes the lowest number.
 fn best_group(network: Network, partition: Partition, node: Int, edit tally: Tally) -> u32 {
   edges = network.edges(node)
-  tally.reset(edges.size)
-  for edge in edges {
-    if edge.target != node { tally.add(partition.group_of[edge.target], edge.weight) }
-  }
+  tally.reset(edges.count())
+  edges.each((target, weight) => {
+    if target != node { tally.add(partition.group_of[target], weight) }
+  })
 
   own = partition.group_of[node]
   total = i128(network.total_strength)
@@ -137,9 +137,9 @@ fn unsettled_by(network: Network, partition: Partition, moved: [u32]) -> BitSet 
     BitSet.new(),
     (edit due, i) => {
       group = partition.group_of[moved[i]]
-      for edge in network.edges(moved[i]) {
-        if partition.group_of[edge.target] != group { due.add(edge.target) }
-      }
+      network.edges(moved[i]).each((target, _) => {
+        if partition.group_of[target] != group { due.add(target) }
+      })
     },
     (edit due, take more) => due.add_all(more),
   )

@@ -1,4 +1,5 @@
-import ./network { Link, max_total_weight }
+import ./links { Link }
+import ./network { max_total_weight }
 import ./plain { SmallLink, links_of, matrix_of, network_of, small_size }
 
 type BatchSize = Int where 1 <= it <= 12

@@ -1,3 +1,4 @@
+import ./links { Link }
 import ./plain { SmallLink, SmallNode, links_of, matrix_of, network_of, small_size }
 
 fn expect_same(network: Network, matrix: [List<Int>]) {
@@ -6,7 +7,7 @@ fn expect_same(network: Network, matrix: [List<Int>]) {
   expect network.edge_count() == matrix.flatten().count(weight => weight > 0)
   for node, row in matrix {
     var found = List.filled(row.size, 0)
-    for edge in network.edges(node) { found[edge.target] = edge.weight }
+    network.edges(node).each((target, weight) => { found[target] = weight })
     expect found == row
   }
 }
@@ -31,4 +32,28 @@ test "collapsing adds up the matrix's rows and columns by group" (
   between =
     links.map(link => Link { ..link, a: groups.group_of[link.a], b: groups.group_of[link.b] })
   expect_same(network_of(small_size, links).collapse(groups), matrix_of(groups.count, between))
+}
+
+test "a weight is kept whether it packs or not, and so is a sum that outgrows its bits" (
+  drawn: List<(SmallLink, u8)>,
+) {
+  heavy = drawn.map(((link, shift)) => (link, link.weight << Int(shift % 40)))
+  links = heavy
+    .filter(((link, _)) => link.a != link.b)
+    .map(((link, weight)) => Link { a: link.a, b: link.b, weight })
+  expect_same(network_of(small_size, links), matrix_of(small_size, links))
+}
+
+test "with many nodes, the weights on both sides of each limit are kept" {
+  size = 1 << 16
+  weights = List.filled_by(60, i => (1 << (i / 3 + 1)) + i % 3 - 1)
+  links =
+    List.filled_by(60, i => Link { a: u32(size - 1 - i), b: u32(i * 999), weight: weights[i] })
+  network = network_of(size, links)
+  for link in links {
+    var found = List<(u32, Int)>()
+    network.edges(link.a).each((target, weight) => found.push((target, weight)))
+    network.edges(link.b).each((target, weight) => found.push((target, weight)))
+    expect found == [(link.b, link.weight), (link.a, link.weight)]
+  }
 }

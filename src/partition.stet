@@ -98,12 +98,12 @@ fn Partition.added_inside(
   from = @group_of[node]
   to = destinations[node - first]
   var added = 0
-  for edge in network.edges(node) {
-    other_from = @group_of[edge.target]
-    other_to = destinations.get(edge.target - first) else other_from
+  network.edges(node).each((target, weight) => {
+    other_from = @group_of[target]
+    other_to = destinations.get(target - first) else other_from
     ends = if other_to == other_from { 2 } else { 1 }
-    added += ends * (Int(to == other_to) - Int(from == other_from)) * edge.weight
-  }
+    added += ends * (Int(to == other_to) - Int(from == other_from)) * weight
+  })
 
   added
 }
@@ -115,9 +115,9 @@ fn loop_weight(network: Network) -> Int {
     weighing_parts,
     0,
     (edit sum, node) => {
-      for edge in network.edges(node) {
-        if edge.target == node { sum += edge.weight }
-      }
+      network.edges(node).each((target, weight) => {
+        if target == node { sum += weight }
+      })
     },
     (edit sum, take later) => { sum += later },
   )

@@ -1,5 +1,6 @@
 import ./grouping { Grouping }
-import ./network { Link, max_total_weight }
+import ./links { Link }
+import ./network { max_total_weight }
 import ./plain { SmallLink, SmallNode, links_of, matrix_of, network_of, small_size }
 
 data Batch { first: SmallNode, destinations: List<SmallNode> }

@@ -1,5 +1,6 @@
 // Slow, obvious versions for the tests to compare with. They work on a full matrix of weights.
-import ./network { Link, Network }
+import ./links { Link, Links }
+import ./network { Network }
 
 pub const small_size = 12
 
@@ -15,7 +16,13 @@ pub fn links_of(drawn: [SmallLink]) -> List<Link> {
 }
 
 pub fn network_of(size: Size, links: [Link]) -> Network {
-  Network.of_links(size, links.chunks(links.size / 3 + 1).map(piece => piece.list()))
+  pieces = links.chunks(links.size / 3 + 1).map(part => {
+    var piece = Links.with_room_for(part.size)
+    for link in part { piece.add(link.a, link.b, link.weight) }
+    piece
+  })
+
+  Network.of_links(pieces, List.filled_by(size, node => u32(node)))
 }
 
 pub fn matrix_of(size: Size, links: [Link]) -> List<List<Int>> {
