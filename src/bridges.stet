@@ -2,9 +2,9 @@
 import parallel
 import ./grouping { Grouping }
 import ./network { Network }
-import ./tally { Tally }
+import ./scales { Scales }
 
-const titles_per_part = 256
+const parts = 64
 
 // `weight` is the sum of the title's links to `other_family`.
 pub data Bridge { title: u32, family: u32, other_family: u32, weight: Int }
@@ -13,10 +13,10 @@ pub data Bridge { title: u32, family: u32, other_family: u32, weight: Int }
 // then heaviest first, and then as in `alphabetical`.
 pub fn find(network: Network, families: Grouping, alphabetical: [u32]) -> List<Bridge> {
   var by_title = List<Bridge?>.filled(network.node_count(), none)
-  by_title.parallel_chunks(titles_per_part, (first, edit part) => {
-    var tally = Tally.new()
+  by_title.parallel_chunks(by_title.size / parts + 1, (first, edit part) => {
+    var scales = Scales.new(families.count)
     for i in 0..part.size {
-      part[i] = bridge_from(network, families, u32(first + i), edit tally)
+      part[i] = bridge_from(network, families, u32(first + i), edit scales)
     }
   })
 
@@ -26,15 +26,12 @@ pub fn find(network: Network, families: Grouping, alphabetical: [u32]) -> List<B
 }
 
 // Chooses the other family that the title shares most with, or in a tie, the lowest number.
-fn bridge_from(network: Network, families: Grouping, title: u32, edit tally: Tally) -> Bridge? {
+fn bridge_from(network: Network, families: Grouping, title: u32, edit scales: Scales) -> Bridge? {
   family = families.group_of[title]
-  edges = network.edges(title)
-  tally.reset(edges.count())
-  edges.each((target, weight) => {
-    other_family = families.group_of[target]
-    if other_family != family { tally.add(other_family, weight) }
-  })
-
-  best = try tally.sums.min_by(sum => (-sum.weight, sum.target))
-  Bridge { title, family, other_family: best.target, weight: best.weight }
+  most =
+    scales.weigh(network.edges(title), network.strengths[title], families.group_of, family).rival
+  if most == 0 { return none }
+  var other_family = u32.max_value()
+  scales.each_rival(most, (other, _) => { other_family = min(other_family, other) })
+  Bridge { title, family, other_family, weight: most }
 }

@@ -3,7 +3,7 @@ import ./links { Link }
 import ./plain { SmallLink, links_of, matrix_of, network_of, small_size }
 
 fn levels_of(size: Size, links: [Link]) -> List<Level> {
-  discover(network_of(size, links), List.filled_by(size, title => u32(title)))
+  discover(network_of(size, links), List.filled_by(size, title => u32(title)), 2)
 }
 
 fn expect_the_rules(size: Size, links: [Link]) {
@@ -74,7 +74,7 @@ test "a group is split when the title that held it together leaves" {
     (7, 8, 900),
   ]
   links = rows.map(((a, b, weight)) => Link { a, b, weight })
-  moved = moves.find_groups(network_of(9, links))
+  moved = moves.find_groups(network_of(9, links), 1)
   expect moved[0] == moved[1] and moved[0] != moved[hub]
   expect_the_rules(9, links)
 }

@@ -68,7 +68,7 @@ fn main() -> u8 {
     }
   }
 
-  levels = families.discover(market.network, market.alphabetical)
+  levels = families.discover(market.network, market.alphabetical, cores.count())
   output = render(market, levels, options)
   io.with_stdout(add => add(output)) catch e {
     return io.report(3, "job-families: the output is incomplete: {e}")

@@ -134,7 +134,7 @@ test "damaged input doesn't hang or crash the program" (position: u16, new_byte:
     var loader = Loader.new()
     _ = loader.feed(input, true) catch _ { return 0 }
     market = loader.finish()
-    families.discover(market.network, market.alphabetical).size
+    families.discover(market.network, market.alphabetical, 1).size
   })
 }
 

@@ -8,7 +8,7 @@
 import parallel
 import ./grouping { Grouping }
 import ./links { BlockBits, Grid, Links }
-import ./tally { Edge, Tally }
+import ./tally { Tally }
 
 // Each link counts at both of its ends, and that total has to fit in an Int.
 pub const max_total_weight = Int.max_value() / 2
@@ -17,11 +17,21 @@ pub const max_total_weight = Int.max_value() / 2
 const block_count_bits = 7
 const links_per_grid = 1 << 19
 
+const prefetch_distance = 64
+
+type Edge { target: u32, weight: Int }
+
 type WeightBits = Int where 0 <= it <= 31
 
 // A node's edges. There's one for each neighbor. Their order follows the input's, so nothing may
 // depend on it.
-pub type Edges { packed: [u32], wide: [Edge], weight_bits: WeightBits }
+pub type Edges {
+  packed: [u32],
+  // As many edges, from a little further on in the block. They're only for prefetching.
+  later: [u32],
+  wide: [Edge],
+  weight_bits: WeightBits,
+}
 
 pub inline fn Edges.count(self) -> Int { @packed.size + @wide.size }
 
@@ -33,6 +43,40 @@ pub inline fn Edges.each(self, visit: fn(u32, Int)) {
   for edge in @wide { visit(edge.target, edge.weight) }
 }
 
+// The same, with each edge's position first.
+pub inline fn Edges.each_numbered(self, visit: fn(Int, u32, Int)) {
+  bits = @weight_bits
+  mask = (u32(1) << bits) - 1
+  for i, word in @packed { visit(i, word >> bits, Int(word & mask)) }
+  for i, edge in @wide { visit(@packed.size + i, edge.target, edge.weight) }
+}
+
+// The same, with the target's group in place of the target.
+pub inline fn Edges.each_group(self, group_of: [u32], visit: fn(Int, u32, Int)) {
+  bits = @weight_bits
+  mask = (u32(1) << bits) - 1
+  later = @later[..@packed.size]
+  for i, word in @packed {
+    group_of.prefetch(later[i] >> bits)
+    visit(i, group_of[word >> bits], Int(word & mask))
+  }
+
+  for i, edge in @wide { visit(@packed.size + i, group_of[edge.target], edge.weight) }
+}
+
+// Visits only the edges whose targets are in first..end.
+pub inline fn Edges.each_between(self, first: Int, end: Int, visit: fn(u32, Int)) {
+  bits = @weight_bits
+  (low, span) = (u32(first) << bits, u32(end - first) << bits)
+  for word in @packed {
+    if word -% low < span { visit(word >> bits, Int(word & ((u32(1) << bits) - 1))) }
+  }
+
+  for edge in @wide {
+    if first <= edge.target < end { visit(edge.target, edge.weight) }
+  }
+}
+
 type Block {
   weight_bits: WeightBits,
   packed: List<u32> = [],   // Each is a target, above its weight.
@@ -40,6 +84,7 @@ type Block {
   wide: List<Edge> = [],
   wide_starts: List<Int> = [],  // Likewise, but it stops at the last node that has any.
   strengths: List<Int> = [],
+  strength_inside: Int = 0,
 }
 
 inline fn Block.edges(self, i: Int) -> Edges {
@@ -49,22 +94,32 @@ inline fn Block.edges(self, i: Int) -> Edges {
     @wide[..0]
   }
 
-  Edges { packed: @packed[@starts[i]..@starts[i + 1]], wide, weight_bits: @weight_bits }
+  (start, end) = (@starts[i], @starts[i + 1])
+  lead = min(prefetch_distance, @packed.size - end)
+  Edges {
+    packed: @packed[start..end],
+    later: @packed[start + lead..end + lead],
+    wide,
+    weight_bits: @weight_bits,
+  }
 }
 
-inline fn Block.add_node(edit self, edges: [Edge]) {
+// Adds a node that has an edge for each of the tally's sums, and empties the tally.
+inline fn Block.add_node(edit self, edit tally: Tally, strength: Int) {
   bits = @weight_bits
-  var strength = 0
-  for edge in edges {
-    strength += edge.weight
-    if edge.weight >> bits == 0 {
-      @packed.push((edge.target << bits) | u32(edge.weight))
+  var at = @packed.size
+  @packed.grow_by(tally.count, 0)
+  tally.drain((target, weight) => {
+    if weight >> bits == 0 {
+      @packed[at] = (target << bits) | u32(weight)
+      at += Int(weight > 0)
     } else {
-      @add_wide(@strengths.size, edge)
+      @add_wide(@strengths.size, Edge { target, weight })
     }
-  }
+  })
 
-  @starts.push(@packed.size)
+  @packed.truncate(at)
+  @starts.push(at)
   @strengths.push(strength)
 }
 
@@ -78,8 +133,10 @@ fn Block.add_wide(edit self, i: Int, edge: Edge) {
 pub type Network {
   blocks: List<Block>,
   block_bits: BlockBits,
-  pub readonly strengths: List<Int>,  // The weight of each node's edges.
+  block_starts: List<Int>,            // The number of edges before each block.
+  pub readonly strengths: List<Int>,  // The weight of each node's link ends.
   pub readonly total_strength: Int,   // Twice the weight of all links, the textbooks' 2m.
+  pub readonly strength_inside: Int,  // The part of that from links that are inside a node.
 }
 
 // Each end n of a link stands for the node node_of[n]. Links between the same two nodes add up.
@@ -96,7 +153,7 @@ pub fn Network.of_links(take pieces: List<Links>, node_of: [u32]) -> Network {
 
   var sorted = List<Grid>()
   for grid in take grids { sorted.push(grid else panic("each bundle has a grid")) }
-  Network.of_blocks(node_count, (first, end) => {
+  Network.of_blocks(node_count, 0, (first, end) => {
     block = Block.of_grids(sorted, first >> block_bits, end - first, node_count)
     block.with_repeats_added(node_count)
   })
@@ -118,33 +175,57 @@ fn bundled(take pieces: List<Links>) -> List<List<Links>> {
   bundles
 }
 
-// Makes each group a single node. The links inside a group become an edge from that node to itself,
-// so no strength is lost, and a grouping of the new nodes has the modularity that it would have
-// here.
+// Makes each group a single node. The links inside a group still count toward its strength, so a
+// grouping of the new nodes has the modularity that it would have here.
 pub fn Network.collapse(self, groups: Grouping) -> Network {
-  Network.of_blocks(groups.count, (first, end) => @collapsed_block(groups, first, end))
+  Network.of_blocks(groups.count, @strength_inside, (first, end) => {
+    @collapsed_block(groups, first, end)
+  })
 }
 
 simd fn Network.collapsed_block(self, groups: Grouping, first: Int, end: Int) -> Block {
-  var block = Block { weight_bits: weight_bits_for(groups.count) }, tally = Tally.new()
+  var block = Block { weight_bits: weight_bits_for(groups.count) }
+  var tally = Tally.new(groups.count)
+  group_of = groups.group_of[..]
   for group in first..end {
-    members = groups.members(group)
-    tally.reset(min(members.sum(node => @edges(node).count()), groups.count))
-    for node in members {
-      @edges(node).each((target, weight) => tally.add(groups.group_of[target], weight))
+    var strength = 0
+    for at in groups.starts[group]..groups.starts[group + 1] {
+      @prefetch_ahead(groups.nodes, at)
+      node = groups.nodes[at]
+      tally.add_edges(@edges(node), target => group_of[target])
+      strength += @strengths[node]
     }
 
-    block.add_node(tally.sums)
+    block.strength_inside += tally.remove(u32(group))
+    block.add_node(edit tally, strength)
   }
 
   block.packed.shrink_to_fit()
   block
 }
 
+// For a loop that's at nodes[at], and will go on to the edges of the nodes after it.
+pub inline fn Network.prefetch_ahead(self, nodes: [u32], at: Int) {
+  if nodes.get(at + 8) is some(node) {
+    @blocks[node >> @block_bits].starts.prefetch(Int(node) & ((1 << @block_bits) - 1))
+  }
+
+  if nodes.get(at + 4) is some(node) {
+    packed = @edges(node).packed
+    for line in 0..4 { packed.prefetch(16 * line) }
+  }
+}
+
 pub inline fn Network.node_count(self) -> Size { @strengths.size }
 
 // A link is an edge at each of its ends.
-pub fn Network.edge_count(self) -> Int { @blocks.sum(block => block.packed.size + block.wide.size) }
+pub fn Network.edge_count(self) -> Int { @block_starts[@blocks.size] }
+
+// How many edges the earlier nodes have. It may leave out some wide ones.
+pub inline fn Network.edges_before(self, node: Int) -> Int {
+  block = node >> @block_bits
+  @block_starts[block] + @blocks[block].starts[node & ((1 << @block_bits) - 1)]
+}
 
 pub inline fn Network.edges(self, node: Int) -> Edges {
   @blocks[node >> @block_bits].edges(node & ((1 << @block_bits) - 1))
@@ -157,18 +238,27 @@ fn block_bits_for(node_count: Size) -> BlockBits {
 fn weight_bits_for(node_count: Size) -> WeightBits { 32 - max(node_count.bit_width(), 1) }
 
 // `build` makes the block for the nodes in first..end.
-inline fn Network.of_blocks(node_count: Size, build: pure fn(Int, Int) -> Block) -> Network {
+inline fn Network.of_blocks(
+  node_count: Size,
+  inside_before: Int,
+  build: pure fn(Int, Int) -> Block,
+) -> Network {
   block_bits = block_bits_for(node_count)
   size = 1 << block_bits
   var blocks = parallel.filled_by(node_count.ceil_div(size), i => {
     build(i * size, min((i + 1) * size, node_count))
   })
 
-  var strengths = List<Int>()
+  var strengths = List<Int>(), block_starts: List<Int> = [0]
   strengths.reserve_exact(node_count)
-  for edit block in blocks { strengths.append(block.strengths.take()) }
+  for edit block in blocks {
+    strengths.append(block.strengths.take())
+    block_starts.push(block_starts[block_starts.size - 1] + block.packed.size + block.wide.size)
+  }
+
   total_strength = strengths.sum()
-  Network { blocks, block_bits, strengths, total_strength }
+  strength_inside = inside_before + blocks.sum(block => block.strength_inside)
+  Network { blocks, block_bits, block_starts, strengths, total_strength, strength_inside }
 }
 
 // Collects a block's edges, with any repeats, and leaves its strengths to be worked out.
@@ -233,11 +323,10 @@ simd fn Block.with_repeats_added(take self, node_count: Size) -> Block {
 
   if repeats == 0 { return self }
 
-  var block = Block { weight_bits: @weight_bits }, tally = Tally.new()
+  var block = Block { weight_bits: @weight_bits }, tally = Tally.new(node_count)
   for i in 0..size {
-    tally.reset(@edges(i).count())
-    @edges(i).each((target, weight) => tally.add(target, weight))
-    block.add_node(tally.sums)
+    tally.add_edges(@edges(i), target => target)
+    block.add_node(edit tally, @strengths[i])
   }
 
   block.packed.shrink_to_fit()

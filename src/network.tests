@@ -4,8 +4,11 @@ import ./plain { SmallLink, SmallNode, links_of, matrix_of, network_of, small_si
 fn expect_same(network: Network, matrix: [List<Int>]) {
   expect network.strengths == matrix.map(row => row.sum())
   expect network.total_strength == matrix.flatten().sum()
-  expect network.edge_count() == matrix.flatten().count(weight => weight > 0)
-  for node, row in matrix {
+  var between = matrix.list(), inside = 0
+  for node, edit row in between { inside += replace(edit row[node], 0) }
+  expect network.strength_inside == inside
+  expect network.edge_count() == between.flatten().count(weight => weight > 0)
+  for node, row in between {
     var found = List.filled(row.size, 0)
     network.edges(node).each((target, weight) => { found[target] = weight })
     expect found == row

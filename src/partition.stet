@@ -1,4 +1,4 @@
-// Decides which batches of moves are kept. It takes nothing on trust from whatever proposed them.
+// Decides which batches of moves are kept.
 //
 // With T for the network's total strength, modularity is
 //
@@ -6,119 +6,128 @@
 //
 // where `inside` is the weight of the edges that stay in their group. A *score* is modularity times
 // T^2, which is a whole number. T fits in an Int, so a score fits in an i128.
-import parallel
-import ./network { Network }
-import ./tally { Tally }
+import ./links { Link }
+import ./network { Edges, Network }
 
-const weighing_parts = 32
+// `added` is the node's weight to the group that it joins, less that to the one that it leaves.
+pub data Move { node: u32, to: u32, added: Int }
+
+// One thread's share of a batch.
+pub type Proposal {
+  pub readonly moves: List<Move> = [],
+  nearby: List<Link> = [],  // The movers' links to earlier nodes of the batch, which may move too.
+}
+
+pub fn Proposal.new() -> Proposal { Proposal {} }
+
+// `edges` are the mover's, and `first` is the first node of the batch.
+pub inline fn Proposal.add(edit self, move: Move, edges: Edges, first: Int) {
+  @moves.push(move)
+  edges.each_between(first, move.node, (b, weight) => @nearby.push(Link {
+    a: move.node,
+    b,
+    weight,
+  }))
+}
 
 pub type Partition {
   pub readonly group_of: List<u32>,
   pub readonly group_strengths: List<Int>,
   pub readonly score: i128,
+  pub readonly strongest: Int,  // No group has more strength than this.
 }
 
 // Puts each node in a group of its own.
 pub fn Partition.new(network: Network) -> Partition {
-  var score: i128 = 0
-  for strength in network.strengths { score -= i128(strength) * strength }
-  score += i128(network.total_strength) * loop_weight(network)
-
   group_of = List.filled_by(network.node_count(), node => u32(node))
-  Partition { group_of, group_strengths: network.strengths, score }
+  Partition {
+    group_of,
+    group_strengths: network.strengths,
+    score: score_apart(network),
+    strongest: network.strengths.max() else 0,
+  }
 }
 
-// Moves each node `first + i` to the group `destinations[i]`, all at once, if that raises the
-// score. Returns the nodes that changed groups, or none if the batch is refused.
+// The score with each node in a group of its own.
+pub fn score_apart(network: Network) -> i128 {
+  squares = network.strengths.sum(strength => i128(strength) * strength)
+  i128(network.total_strength) * network.strength_inside - squares
+}
+
+// Makes the moves of the batch first..end all at once, if that raises the score. Returns whether it
+// did.
 pub fn Partition.commit(
   edit self,
   network: Network,
   first: Size,
-  destinations: [u32],
-) -> List<u32>? {
-  claim if result is none { identical(self, old self) } else { @score > old @score }
+  end: Size,
+  proposals: [Proposal],
+) -> Bool {
+  tested claim if result { @score > old @score } else { identical(self, old self) }
 
-  var movers = List<u32>()
-  for i, group in destinations {
-    if group != @group_of[first + i] { movers.push(u32(first + i)) }
+  // The batch's effect isn't the sum of what each move would gain alone, since many nodes may crowd
+  // into one group, or two neighbors may trade places.
+  var destinations = copy @group_of[first..end], added_inside: i128 = 0, added_squares: i128 = 0
+  var strongest = @strongest
+  for proposal in proposals {
+    for move in proposal.moves {
+      destinations[move.node - first] = move.to
+      added_inside += move.added
+      strength = network.strengths[move.node]
+      added_squares += shift(edit @group_strengths, @group_of[move.node], move.to, strength)
+      strongest = max(strongest, @group_strengths[move.to])
+    }
   }
 
-  gain = @gain(network, first, destinations, movers)
-  if gain <= 0 { return none }
-
-  for node in movers {
-    @group_strengths[@group_of[node]] -= network.strengths[node]
-    @group_of[node] = destinations[node - first]
-    @group_strengths[@group_of[node]] += network.strengths[node]
+  for proposal in proposals {
+    for link in proposal.nearby {
+      (a_from, a_to) = (@group_of[link.a], destinations[link.a - first])
+      (b_from, b_to) = (@group_of[link.b], destinations[link.b - first])
+      missed = Int(a_to == b_to) + Int(a_from == b_from) - Int(a_to == b_from) - Int(b_to == a_from)
+      added_inside += missed * link.weight
+    }
   }
 
-  @score += gain
-  movers
+  // Both sums are halves, since a link counts at both of its ends.
+  half_gain = added_inside * network.total_strength - added_squares
+  if half_gain <= 0 {
+    for proposal in proposals {
+      for move in proposal.moves {
+        strength = network.strengths[move.node]
+        _ = shift(edit @group_strengths, move.to, @group_of[move.node], strength)
+      }
+    }
+
+    return false
+  }
+
+  @group_of[first..end].copy_from(destinations)
+  @score += 2 * half_gain
+  @strongest = strongest
+  true
 }
 
-// The batch's exact effect on the score. That isn't the sum of what each move would gain alone,
-// since two neighbors may trade places, or many nodes may crowd into one group.
-fn Partition.gain(self, network: Network, first: Size, destinations: [u32], movers: [u32]) -> i128 {
-  added_inside = parallel.fold(
-    movers.size,
-    weighing_parts,
-    0,
-    (edit sum, i) => {
-      sum += @added_inside(network, first, destinations, movers[i])
-    },
-    (edit sum, take later) => { sum += later },
-  )
-
-  var changes = Tally.new()
-  changes.reset(2 * movers.size)
-  for node in movers {
-    changes.add(@group_of[node], -network.strengths[node])
-    changes.add(destinations[node - first], network.strengths[node])
-  }
-
-  var added_squares: i128 = 0
-  for change in changes.sums {
-    before = i128(@group_strengths[change.target])
-    after = before + change.weight
-    added_squares += after * after - before * before
-  }
-
-  i128(network.total_strength) * added_inside - added_squares
+// Moves strength between two groups. Returns half of what that adds to the sum of their squares.
+inline fn shift(edit strengths: [Int], from: u32, to: u32, strength: Int) -> i128 {
+  strengths[from] -= strength
+  difference = strengths[to] - strengths[from]
+  strengths[to] += strength
+  i128(strength) * difference
 }
 
-// How much one mover's links add to `inside`. A link counts at both ends, so if its other end stays
-// put, it's counted twice here.
-fn Partition.added_inside(
-  self,
-  network: Network,
-  first: Size,
-  destinations: [u32],
-  node: u32,
-) -> Int {
-  from = @group_of[node]
-  to = destinations[node - first]
-  var added = 0
-  network.edges(node).each((target, weight) => {
-    other_from = @group_of[target]
-    other_to = destinations.get(target - first) else other_from
-    ends = if other_to == other_from { 2 } else { 1 }
-    added += ends * (Int(to == other_to) - Int(from == other_from)) * weight
+// Closes the gaps that empty groups have left, so that the tables that are indexed by group fit in
+// a faster cache. The groups stay in order, and only that breaks ties.
+pub fn Partition.drop_empty_groups(edit self) {
+  var numbers = List<u32>.filled(@group_strengths.size, 0), count: u32 = 0
+  for group in @group_of { numbers[group] = 1 }
+  for group in 0..numbers.size {
+    @group_strengths[count] = @group_strengths[group]
+    count += replace(edit numbers[group], count)
+  }
+
+  @group_strengths.truncate(count)
+  @strongest = @group_strengths.max() else 0
+  @group_of.parallel_chunks(1 << 15, (_, edit part) => {
+    for edit group in part { group = numbers[group] }
   })
-
-  added
-}
-
-// The weight of the edges that lead from a node to itself.
-fn loop_weight(network: Network) -> Int {
-  parallel.fold(
-    network.node_count(),
-    weighing_parts,
-    0,
-    (edit sum, node) => {
-      network.edges(node).each((target, weight) => {
-        if target == node { sum += weight }
-      })
-    },
-    (edit sum, take later) => { sum += later },
-  )
 }

@@ -5,6 +5,23 @@ import ./plain { SmallLink, SmallNode, links_of, matrix_of, network_of, small_si
 
 data Batch { first: SmallNode, destinations: List<SmallNode> }
 
+// Proposes that each node `first + i` moves to the group `destinations[i]`, in two shares.
+fn Partition.try_moves(edit self, network: Network, first: Size, destinations: [u32]) -> Bool {
+  var proposals = List.filled(2, Proposal.new())
+  for i, to in destinations {
+    node = u32(first + i)
+    if to == @group_of[node] { continue }
+    var added = 0
+    network.edges(node).each((target, weight) => {
+      added += weight * (Int(@group_of[target] == to) - Int(@group_of[target] == @group_of[node]))
+    })
+
+    proposals[i % 2].add(Move { node, to, added }, network.edges(node), first)
+  }
+
+  @commit(network, first, first + destinations.size, proposals)
+}
+
 fn expect_exact(network: Network, matrix: [List<Int>], batches: [Batch]) {
   size = matrix.size
   var partition = Partition.new(network), labels = List.filled_by(size, node => u32(node))
@@ -13,9 +30,10 @@ fn expect_exact(network: Network, matrix: [List<Int>], batches: [Batch]) {
     destinations = batch.destinations.first_items(size - first).map(group => u32(group % size))
     proposed = labels[..first].list() + destinations + labels[first + destinations.size..].list()
     is_better = plain.score(matrix, proposed) > plain.score(matrix, labels)
-    expect (partition.commit(network, first, destinations) is not none) == is_better
+    expect partition.try_moves(network, first, destinations) == is_better
     if is_better { labels = proposed }
     expect partition.group_of == labels
+    expect partition.group_strengths.all(strength => strength <= partition.strongest)
     expect partition.score == plain.score(matrix, labels)
   }
 }
@@ -48,8 +66,8 @@ test "the same holds once nodes have edges to themselves" (
 test "two neighbors that trade places gain nothing, though each move alone would" {
   network = network_of(2, [Link { a: 0, b: 1, weight: each(1, max_total_weight) }])
   var partition = Partition.new(network)
-  expect partition.commit(network, 0, [1, 0]) is none
-  expect partition.commit(network, 0, [1, 1]) is some([0])
+  expect not partition.try_moves(network, 0, [1, 0])
+  expect partition.try_moves(network, 0, [1, 1]) and partition.group_of == [1, 1]
 }
 
 test "a gain that's too small for a float still counts" {
@@ -57,7 +75,7 @@ test "a gain that's too small for a float still counts" {
   network =
     network_of(3, [Link { a: 0, b: 1, weight: heavy }, Link { a: 0, b: 2, weight: heavy + 1 }])
   var partition = Partition.new(network)
-  expect partition.commit(network, 0, [1]) is not none
-  expect partition.commit(network, 0, [2]) is not none
-  expect partition.commit(network, 0, [1]) is none
+  expect partition.try_moves(network, 0, [1])
+  expect partition.try_moves(network, 0, [2])
+  expect not partition.try_moves(network, 0, [1])
 }

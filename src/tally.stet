@@ -1,51 +1,48 @@
-// Adds up weights by node or by group. Every hot loop of the clustering runs through this.
-//
-// It's a hash table that's sized anew for each use. So it stays in the fastest cache, where an
-// array with a place for every group would take megabytes on each thread.
-
-pub data Edge { target: u32, weight: Int }
-
-const empty: u32 = 0
-const slots_per_target = 4
-const golden_ratio: u64 = 0x9e37_79b9_7f4a_7c15
+// Adds up weights by key, for uses that have many different keys. It has a place for every key, so
+// adding takes no search and no branch.
+import ./network { Edges }
 
 pub type Tally {
-  pub readonly sums: List<Edge>,  // One for each target, in the order that they were first added.
-  slots: List<u32>,               // A position in `sums` plus one, or `empty`.
-  slot_bits: Int where 1 <= it <= 40,
+  sums: List<Int>,
+  keys: List<u32>,  // It begins with those that have a sum, and has one place to spare.
+  fetched: List<u32> = [],
+  pub readonly count: Size = 0,
 }
 
-pub fn Tally.new() -> Tally { Tally { sums: [], slots: [], slot_bits: 1 } }
-
-// Empties the tally, and makes room for up to `most_targets` different targets.
-pub fn Tally.reset(edit self, most_targets: Int) {
-  @slot_bits = max(slots_per_target * most_targets - 1, 1).bit_width()
-  @slots.clear()
-  @slots.grow_to(1 << @slot_bits, empty)
-  @sums.clear()
+// The keys are 0..key_count.
+pub fn Tally.new(key_count: Size) -> Tally {
+  Tally { sums: List.filled(key_count, 0), keys: List.filled(key_count + 1, 0) }
 }
 
-pub inline fn Tally.add(edit self, target: u32, weight: Int) {
-  slot = @find_slot(target)
-  if @slots[slot] == empty {
-    @sums.push(Edge { target, weight })
-    @slots[slot] = u32(@sums.size)
-  } else {
-    @sums[@slots[slot] - 1].weight += weight
-  }
+// Adds each edge's weight to the key of its target.
+//
+// The keys are all fetched first. In a single loop, each fetch would wait to learn where the last
+// sum was stored, which takes twice as long.
+pub inline fn Tally.add_edges(edit self, edges: Edges, key_of: fn(u32) -> u32) {
+  @fetched.grow_to(edges.count(), 0)
+  edit fetched = @fetched[..edges.count()]
+  edges.each_numbered((i, target, _) => { fetched[i] = key_of(target) })
+
+  edit sums = @sums[..]
+  edit keys = @keys[..]
+  var count = @count
+  edges.each_numbered((i, _, weight) => {
+    key = fetched[i]
+    before = sums[key]
+    sums[key] = before + weight
+    keys[count] = key
+    count += Int(before == 0)
+  })
+
+  @count = count
 }
 
-pub fn Tally.weight_to(self, target: u32) -> Int {
-  held = @slots[@find_slot(target)]
-  if held == empty { 0 } else { @sums[held - 1].weight }
-}
+// Returns a key's sum, and leaves it at 0. Nothing more may be added until the tally is emptied.
+pub inline fn Tally.remove(edit self, key: u32) -> Int { replace(edit @sums[key], 0) }
 
-// Returns the slot that has the target, or else the empty one where it belongs.
-inline fn Tally.find_slot(self, target: u32) -> Int {
-  var slot = Int((u64(target) *% golden_ratio) >> (64 - @slot_bits))
-  while @slots[slot] != empty and @sums[@slots[slot] - 1].target != target {
-    slot = (slot + 1) & (@slots.size - 1)
-  }
-
-  slot
+// Empties the tally, and visits each key and its sum, in the order that they were first added.
+pub inline fn Tally.drain(edit self, visit: fn(u32, Int)) {
+  edit sums = @sums[..]
+  for key in @keys[..@count] { visit(key, replace(edit sums[key], 0)) }
+  @count = 0
 }

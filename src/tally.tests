@@ -1,23 +1,24 @@
-test "a tally that's used again and again agrees with a Map" (uses: List<List<(u32, u16)>>) {
-  var tally = Tally.new()
-  for additions in uses {
-    var model = Map<u32, Int>()
-    tally.reset(additions.size)
-    for (target, weight) in additions + additions {
-      tally.add(target, weight)
-      model.get_or_insert(target, 0) += weight
+import ./plain { SmallLink, SmallNode, links_of, network_of, small_size }
+
+test "a tally that's used again and again agrees with a Map" (
+  drawn: List<SmallLink>,
+  keys: [SmallNode; 12],
+  uses: List<List<SmallNode>>,
+) {
+  network = network_of(small_size, links_of(drawn))
+  var tally = Tally.new(small_size)
+  for nodes in uses {
+    var model = Map<u32, Int>(), found = List<(u32, Int)>()
+    for node in nodes + nodes {
+      tally.add_edges(network.edges(node), target => keys[target])
+      network.edges(node)
+        .each((target, weight) => { model.get_or_insert(keys[target], 0) += weight })
     }
 
-    expect tally.sums == model.map((target, weight) => Edge { target, weight })
-    for target in 0..8 {
-      expect tally.weight_to(u32(target)) == (model.get(u32(target)) else 0)
-    }
+    expect tally.count == model.size
+    expect tally.remove(0) == replace(edit model.get_or_insert(0, 0), 0)
+    tally.drain((key, sum) => found.push((key, sum)))
+    expect found.filter(pair => pair.1 > 0)
+      == model.map((key, sum) => (key, sum)).filter(pair => pair.1 > 0)
   }
-}
-
-test "targets that collide are kept apart" {
-  var tally = Tally.new()
-  tally.reset(4096)
-  for i in 0..4096 { tally.add(u32(i * i), i) }
-  for i in 0..4096 { expect tally.weight_to(u32(i * i)) == i }
 }
