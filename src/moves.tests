@@ -1,12 +1,15 @@
+import random
 import ./links { Link }
 import ./network { max_total_weight }
+import ./reference
 import ./plain { SmallLink, links_of, matrix_of, network_of, small_size }
 
 type BatchSize = Int where 1 <= it <= 12
 
 // The search may close the gaps between group numbers, but it has to keep their order.
 fn ranks(labels: [u32]) -> List<Int> {
-  labels.map(label => Set.of(labels).count(other => other < label))
+  used = Set.of(labels)
+  labels.map(label => used.count(other => other < label))
 }
 
 test "the moves are the plain version's, at any batch size" (
@@ -14,16 +17,57 @@ test "the moves are the plain version's, at any batch size" (
   batch_size: BatchSize,
 ) {
   links = links_of(drawn)
-  expect ranks(run_sweeps(network_of(small_size, links), batch_size, 1))
+  expect ranks(run_sweeps(network_of(small_size, links), batch_size, Tuning { threads: 1 }))
     == ranks(plain.find_groups(matrix_of(small_size, links), batch_size))
 }
 
 test "a refused batch is split, so two nodes that would trade places end up together" {
   network = network_of(2, [Link { a: 0, b: 1, weight: each(1, max_total_weight) }])
-  expect ranks(run_sweeps(network, 2, 1)) == [0, 0]
+  expect ranks(run_sweeps(network, 2, Tuning { threads: 1 })) == [0, 0]
 }
 
 test "nodes without links stay apart" {
   expect find_groups(network_of(3, []), 1) == [0, 1, 2]
   expect find_groups(network_of(0, []), 1).is_empty()
+}
+
+// Trades of eight, with a few hubs and a few heavy links.
+fn made_up_links(seed: Int, size: Size) -> List<Link> {
+  var rng = random.new(seed)
+  heaviest = [1, 4, 20, 45][rng.below(4)]
+  links = List.filled_by(size * (1 + rng.below(6)), _ => {
+    a = rng.below(size)
+    b = [rng.below(3), rng.below(size), a / 8 * 8 + rng.below(8)][min(rng.below(5), 2)] % size
+    Link {
+      a: u32(a),
+      b: u32(b),
+      weight: if rng.below(6) > 0 { 1 } else { 1 << rng.below(heaviest) },
+    }
+  })
+
+  links.filter(link => link.a != link.b)
+}
+
+test "leads, hubs and the number of shares never change the moves" (
+  seed: u32,
+  batch_size: BatchSize,
+) {
+  set_time_limit(120s)
+  size = 150
+  links = made_up_links(seed, size)
+  var graph = List.filled(size, Map<Int, Int>())
+  for link in links {
+    graph[link.a].get_or_insert(link.b, 0) += link.weight
+    graph[link.b].get_or_insert(link.a, 0) += link.weight
+  }
+
+  expected = ranks(reference.find_groups(graph, 5 * batch_size).map(group => u32(group)))
+  for tuning in [
+    Tuning { threads: 1, most_moved_percent: 0 },
+    Tuning { threads: 2, work_per_share: 1, most_moved_percent: 100 },
+    Tuning { threads: 7, work_per_share: 1, most_moved_percent: 100, min_hub_edges: 1 },
+    Tuning { threads: 3, work_per_share: 50, most_moved_percent: 30, min_hub_edges: 12 },
+  ] {
+    expect ranks(run_sweeps(network_of(size, links), 5 * batch_size, tuning)) == expected
+  }
 }

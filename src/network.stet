@@ -35,6 +35,10 @@ pub type Edges {
 
 pub inline fn Edges.count(self) -> Int { @packed.size + @wide.size }
 
+pub inline fn Edges.prefetch(self) {
+  for line in 0..4 { @packed.prefetch(16 * line) }
+}
+
 // Visits each edge's target and weight.
 pub inline fn Edges.each(self, visit: fn(u32, Int)) {
   bits = @weight_bits
@@ -208,12 +212,10 @@ simd fn Network.collapsed_block(self, groups: Grouping, first: Int, end: Int) ->
 pub inline fn Network.prefetch_ahead(self, nodes: [u32], at: Int) {
   if nodes.get(at + 8) is some(node) {
     @blocks[node >> @block_bits].starts.prefetch(Int(node) & ((1 << @block_bits) - 1))
+    @strengths.prefetch(node)
   }
 
-  if nodes.get(at + 4) is some(node) {
-    packed = @edges(node).packed
-    for line in 0..4 { packed.prefetch(16 * line) }
-  }
+  if nodes.get(at + 4) is some(node) { @edges(node).prefetch() }
 }
 
 pub inline fn Network.node_count(self) -> Size { @strengths.size }
@@ -229,6 +231,21 @@ pub inline fn Network.edges_before(self, node: Int) -> Int {
 
 pub inline fn Network.edges(self, node: Int) -> Edges {
   @blocks[node >> @block_bits].edges(node & ((1 << @block_bits) - 1))
+}
+
+// The nodes that have at least `least` edges.
+pub fn Network.nodes_with_edges(self, least: Int) -> List<u32> {
+  parallel
+    .filled_by(@blocks.size, number => {
+      var found = List<u32>()
+      block = @blocks[number]
+      for i in 0..block.starts.size - 1 {
+        if block.edges(i).count() >= least { found.push(u32((number << @block_bits) + i)) }
+      }
+
+      found
+    })
+    .flatten()
 }
 
 fn block_bits_for(node_count: Size) -> BlockBits {

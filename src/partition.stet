@@ -10,11 +10,12 @@ import ./links { Link }
 import ./network { Edges, Network }
 
 // `added` is the node's weight to the group that it joins, less that to the one that it leaves.
-pub data Move { node: u32, to: u32, added: Int }
+pub data Move { node: u32, from: u32, to: u32, added: Int }
 
 // One thread's share of a batch.
 pub type Proposal {
   pub readonly moves: List<Move> = [],
+  pub leads: List<(u32, Int)> = [],  // The nodes that stay with a lead (leads.stet), and its size.
   nearby: List<Link> = [],  // The movers' links to earlier nodes of the batch, which may move too.
 }
 
@@ -74,7 +75,7 @@ pub fn Partition.commit(
       destinations[move.node - first] = move.to
       added_inside += move.added
       strength = network.strengths[move.node]
-      added_squares += shift(edit @group_strengths, @group_of[move.node], move.to, strength)
+      added_squares += shift(edit @group_strengths, move.from, move.to, strength)
       strongest = max(strongest, @group_strengths[move.to])
     }
   }
@@ -94,7 +95,7 @@ pub fn Partition.commit(
     for proposal in proposals {
       for move in proposal.moves {
         strength = network.strengths[move.node]
-        _ = shift(edit @group_strengths, move.to, @group_of[move.node], strength)
+        _ = shift(edit @group_strengths, move.to, move.from, strength)
       }
     }
 

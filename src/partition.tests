@@ -16,7 +16,11 @@ fn Partition.try_moves(edit self, network: Network, first: Size, destinations: [
       added += weight * (Int(@group_of[target] == to) - Int(@group_of[target] == @group_of[node]))
     })
 
-    proposals[i % 2].add(Move { node, to, added }, network.edges(node), first)
+    proposals[i % 2].add(
+      Move { node, from: @group_of[node], to, added },
+      network.edges(node),
+      first,
+    )
   }
 
   @commit(network, first, first + destinations.size, proposals)

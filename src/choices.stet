@@ -1,0 +1,102 @@
+// Chooses where each node would best move, if no other node did.
+//
+// With T for the network's total strength, a group's *pull* on a node is T times their weight, less
+// the product of their strengths. The node goes to the neighboring group with the most pull. In a
+// tie it stays where it is, or else takes the lowest number.
+import ./leads { Leads }
+import ./network { Network }
+import ./partition { Move, Partition, Proposal }
+import ./scales { Scales }
+
+// A node that may move. Its rivals are those before `rivals_end`, back to the last contest's.
+data Contest { node: u32, own_weight: Int, rivals_end: Int }
+
+// `first` is the first node of the batch.
+//
+// Most groups lose on weight alone. The others' strengths may be in another core's cache, so
+// they're prefetched as they're found, and only compared at the end.
+pub simd fn propose(
+  network: Network,
+  partition: Partition,
+  leads: Leads?,
+  first: Size,
+  nodes: [u32],
+) -> Proposal {
+  group_of = partition.group_of[..]
+  group_strengths = partition.group_strengths[..]
+  total = i128(network.total_strength)
+  strength_limit = leads?.strength_limit else partition.strongest
+  strongest_share = Int((i128(strength_limit) << 62) / max(total, 1)) + 1
+  var scales = Scales.new(group_strengths.size), proposal = Proposal.new()
+  var contests = List<Contest>(), rivals = List<(u32, Int)>()
+  for i, node in nodes {
+    network.prefetch_ahead(nodes, i)
+    (own, strength) = (group_of[node], network.strengths[node])
+    if leads is some(known) and known.weights_of_hub(node) is some(weights) {
+      own_pull = total * weights[own] - i128(strength) * (group_strengths[own] - strength)
+      add_rivals(edit rivals, weights, own, max(Int(own_pull / total), 0) + 1)
+      contests.push(Contest { node, own_weight: weights[own], rivals_end: rivals.size })
+      continue
+    }
+
+    // The most weight that a group can make up for by having less strength.
+    slack = Int((i128(strength) * strongest_share) >> 62)
+    weights = scales.weigh(network.edges(node), strength, group_of, own)
+    lead = weights.own - weights.rival - slack
+    if lead > 0 {
+      if leads is not none { proposal.leads.push((node, lead)) }
+      continue
+    }
+
+    group_strengths.prefetch(own)
+    scales.each_rival(max(weights.rival - slack, 1), (group, weight) => {
+      group_strengths.prefetch(group)
+      rivals.push((group, weight))
+    })
+
+    contests.push(Contest { node, own_weight: weights.own, rivals_end: rivals.size })
+  }
+
+  var start = 0
+  for contest in contests {
+    if decide(network, partition, contest, rivals[start..contest.rivals_end]) is some(move) {
+      proposal.add(move, network.edges(move.node), first)
+    }
+
+    start = contest.rivals_end
+  }
+
+  proposal
+}
+
+// `weights` has one for every group.
+inline fn add_rivals(edit rivals: List<(u32, Int)>, weights: [Int], own: u32, least: Int) {
+  for group, weight in weights {
+    if weight >= least and group != own { rivals.push((u32(group), weight)) }
+  }
+}
+
+inline fn decide(
+  network: Network,
+  partition: Partition,
+  contest: Contest,
+  rivals: [(u32, Int)],
+) -> Move? {
+  Contest { node, own_weight, .. } = contest
+  total = i128(network.total_strength)
+  (own, strength) = (partition.group_of[node], network.strengths[node])
+  var best = own, best_weight = own_weight
+  var best_pull = total * own_weight - i128(strength) * (partition.group_strengths[own] - strength)
+  for (group, weight) in rivals {
+    pull = total * weight - i128(strength) * partition.group_strengths[group]
+    if pull > best_pull or (pull == best_pull and best != own and group < best) {
+      (best, best_weight, best_pull) = (group, weight, pull)
+    }
+  }
+
+  if best == own {
+    none
+  } else {
+    Move { node, from: own, to: best, added: best_weight - own_weight }
+  }
+}

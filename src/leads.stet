@@ -1,0 +1,72 @@
+// Tells which nodes can't want to move, without a look at their edges. Once the groups have nearly
+// settled, that's most of the nodes that are due.
+//
+// A node's *lead* is how much more weight it has to its own group than to any other, beyond what
+// the groups' strengths could make up for. A neighbor's move takes at most twice their link's
+// weight off it, and while it's above 0 the node stays.
+//
+// A *hub* has so many neighbors that its lead would never last. So its weight to every group is
+// kept up to date instead.
+import parallel
+import ./network { Network }
+import ./partition { Move, Partition }
+
+const max_hubs = 256
+const max_groups_per_hub_edge = 4
+
+pub type Leads {
+  // At most the node's lead, or 0 if it isn't known to have one. For a hub, it's -1 less its
+  // position in `hub_weights`.
+  marks: List<i16>,
+  hub_weights: List<List<Int>>,
+  pub readonly strength_limit: Int,  // The leads hold while no group is stronger than this.
+}
+
+// No node has a lead yet.
+pub fn Leads.new(network: Network, partition: Partition, min_hub_edges: Int) -> Leads {
+  group_count = partition.group_strengths.size
+  hubs = network.nodes_with_edges(max(min_hub_edges, group_count / max_groups_per_hub_edge))
+    .sorted_by(node => -network.edges(node).count())
+  var marks = List<i16>.filled(network.node_count(), 0)
+  for i, hub in hubs.first_items(max_hubs) { marks[hub] = i16(-1 - i) }
+  hub_weights = parallel.map(hubs.first_items(max_hubs), hub => {
+    var weights = List.filled(group_count, 0)
+    network.edges(hub)
+      .each_group(partition.group_of, (_, group, weight) => { weights[group] += weight })
+    weights
+  })
+
+  headroom = min(partition.strongest, network.total_strength - partition.strongest)
+  Leads { marks, hub_weights, strength_limit: partition.strongest + headroom }
+}
+
+pub inline fn Leads.is_sure_to_stay(self, node: Int) -> Bool { @marks[node] > 0 }
+
+// A hub's weight to each group.
+pub inline fn Leads.weights_of_hub(self, node: Int) -> [Int]? {
+  if @marks[node] < 0 { @hub_weights[-1 - Int(@marks[node])][..] } else { none }
+}
+
+// The node isn't a hub. A lead that's too large to keep is understated, which is safe.
+pub inline fn Leads.record(edit self, node: u32, lead: Int) {
+  require lead > 0
+
+  @marks[node] = i16(min(lead, Int(i16.max_value())))
+}
+
+pub simd fn Leads.allow_for(edit self, network: Network, moves: [Move]) {
+  edit marks = @marks[..]
+  for i, move in moves {
+    if moves.get(i + 2) is some(later) { network.edges(later.node).prefetch() }
+    network.edges(move.node).each((target, weight) => {
+      mark = Int(marks[target])
+      if mark >= 0 {
+        marks[target] = i16(max(mark - 2 * weight, 0))
+      } else {
+        edit weights = @hub_weights[-1 - mark]
+        weights[move.from] -= weight
+        weights[move.to] += weight
+      }
+    })
+  }
+}
