@@ -15,6 +15,8 @@ pub fn Links.with_room_for(count: Size) -> Links {
   links
 }
 
+pub fn Links.shrink_to_fit(edit self) { @packed.shrink_to_fit() }
+
 pub fn Links.count(self) -> Int { @packed.size + @wide.size }
 
 // A link has to join different nodes, with a weight above 0.

@@ -3,13 +3,15 @@
 // Threads parse pieces of those bytes, and look up the titles that are already known. That leaves
 // only the new titles for one thread to add.
 import parallel
+import xxh
 import csv/split
 import ./links { Links }
 import ./network { Network, max_total_weight }
-import ./rows { Row, Rows }
+import ./pieces { Piece, PieceReader, line_count }
+import ./rows { Rows }
 import ./titles { Titles }
 
-const piece_bytes = 64 * 1024
+const piece_bytes = 256 * 1024
 const byte_order_mark = "\u{feff}"
 
 pub data Market {
@@ -46,14 +48,19 @@ pub fn Loader.feed(edit self, bytes: [u8], is_last: Bool, piece_size: Size = pie
   var ends = split.split_offsets(bytes, piece_size)
   if is_last { ends.push(bytes.size) }
 
-  var texts = List<[u8]>(), used = 0
+  var spans = List<(Int, Int)>(), used = 0
   for end in ends {
     start = if @has_seen_row { used } else { used + @skip_preamble(bytes[used..end]) }
-    texts.push(bytes[start..end])
+    spans.push((start, end))
     used = end
   }
 
-  pieces = parallel.map(texts, text => parse_piece(text, @known))
+  pieces = parallel.map(spans, ((start, end)) => {
+    var reader = PieceReader.new(@known, 0)
+    reader.read_all(bytes[start..], end - start)
+    reader.finish()
+  })
+
   for piece in take pieces { @add_piece(piece) }
   used
 }
@@ -65,15 +72,20 @@ pub fn Loader.finish(take self) -> Market {
 
   Loader { known, links: pieces, .. } = take self
   count = known.count()
-  var by_hash = parallel.filled_by(count, i => (known.hashes[i], i))
+  var by_hash = parallel.filled_by(count, i => (known.with_title(i, title => xxh.xxh64(title)), i))
   parallel.sort_with(edit by_hash, (a, b) => {
-    a.0 < b.0 or (a.0 == b.0 and known.title(a.1) < known.title(b.1))
+    a.0 < b.0
+      or (a.0 == b.0
+        and known.with_title(a.1, x => x.list()) < known.with_title(b.1, x => x.list()))
   })
 
   var node_of = List<u32>.filled(count, 0)
   for node, (_, number) in by_hash { node_of[number] = u32(node) }
 
-  names = parallel.map(by_hash, ((_, number)) => rows.title_text(known.title(number)))
+  names = parallel.map(
+    by_hash,
+    ((_, number)) => known.with_title(number, title => rows.title_text(title)),
+  )
   var alphabetical = List.filled_by(count, node => u32(node))
   parallel.sort_with(edit alphabetical, (a, b) => names[a] < names[b])
   Market { titles: names, alphabetical, network: Network.of_links(pieces, node_of) }
@@ -97,63 +109,20 @@ fn Loader.skip_preamble(edit self, text: [u8]) -> Int {
   size
 }
 
-type Piece {
-  links: Links,
-  weight: i128 = 0,
-  new_rows: List<Row> = [],  // The rows that have a title that wasn't known.
-  lines: Int = 0,            // If there's a problem, these are the lines before it.
-  problem: rows.Problem? = none,
-}
-
-inline fn Piece.add_link(edit self, a: u32, b: u32, weight: Int) {
-  if a == b or weight == 0 { return }
-  @links.add(a, b, weight)
-  @weight += weight
-}
-
-fn parse_piece(text: [u8], known: Titles) -> Piece {
-  from text
-
-  var reader = Rows.new(text), names = List<[u8]>(), weights = List<Int>()
-  while reader.has_more() {
-    row = reader.read_row() catch problem {
-      return Piece {
-        links: Links.with_room_for(0),
-        problem,
-        lines: line_count(text[..reader.row_start]),
-      }
-    }
-
-    names.push(row.a)
-    names.push(row.b)
-    weights.push(row.shared_applicants)
-  }
-
-  numbers = known.find_all(names)
-  var piece = Piece { links: Links.with_room_for(weights.size), lines: line_count(text) }
-  for i, weight in weights {
-    if numbers[2 * i] is some(a) and numbers[2 * i + 1] is some(b) {
-      piece.add_link(a, b, weight)
-    } else {
-      piece.new_rows.push(Row { a: names[2 * i], b: names[2 * i + 1], shared_applicants: weight })
-    }
-  }
-
-  piece
-}
-
 fn Loader.add_piece(edit self, take piece: Piece) {
   @lines_read += piece.lines
   if piece.problem is some(problem) { fail Invalid.bad_row(@lines_read + 1, problem) }
+  if piece.has_too_many_titles { fail Invalid.too_many_titles }
 
-  for row in replace(edit piece.new_rows, []) {
-    a = @known.add(row.a) else fail Invalid.too_many_titles
-    b = @known.add(row.b) else fail Invalid.too_many_titles
-    piece.add_link(a, b, row.shared_applicants)
+  numbers = @known.add_all(piece.new_titles) else fail Invalid.too_many_titles
+  var more = Links.with_room_for(piece.new_links.size)
+  for link in piece.new_links {
+    a = numbers.get(link.a - piece.known_count) else link.a
+    b = numbers.get(link.b - piece.known_count) else link.b
+    more.add(a, b, link.weight)
   }
 
   @total_weight += piece.weight
   @links.push(take piece.links)
+  @links.push(more)
 }
-
-simd fn line_count(text: [u8]) -> Int { text.count(byte => byte == '\n') }

@@ -1,3 +1,5 @@
+import ./reference
+
 // Feeds a loader `step` more bytes each time.
 fn load(text: [u8], step: Size = 1 << 20, piece_size: Size = piece_bytes) -> Market {
   var loader = Loader.new(), used = 0
@@ -69,4 +71,119 @@ test "only the first row can be a header" {
 test "a total that's too large to score exactly is refused" {
   expect load("a,b,{max_total_weight - 1}\nc,d,1") succeeds
   expect load("a,b,{max_total_weight}\nc,d,1") fails :too_many_applicants
+}
+
+// Each is valid or not for its own reason, and most are close to a title that's known.
+const odd_cells: List<Text> = [
+  "Cook",
+  "\"Cook\"",
+  " Cook\t",
+  "\" Cook \"",
+  "\u{c}Cook",
+  "\rCook",
+  "Cook\r",
+  "Cook\u{0}",
+  "Co\"ok",
+  " \"Cook\"",
+  "\"Cook\" ",
+  "\"Cook",
+  "a\"\"b",
+  "\"a\"\"b\"",
+  "a\rb",
+  "\"a\rb\"",
+  "\"a\nb\"",
+  "\"a,b\"",
+  "a\",\"b",
+  "",
+  "\"\"",
+  " ",
+  "!",
+  "é",
+  "x".repeat(63),
+  "x".repeat(64),
+  "x".repeat(9000),
+]
+
+const odd_counts: List<Text> = [
+  "1",
+  "0",
+  "255",
+  "256",
+  "\"7\"",
+  " 7 ",
+  "\"7\" ",
+  "7\r",
+  "\"7\"\r",
+  "7\r\r",
+  "7\r ",
+  "\"7\r\"",
+  "7\u{c}",
+  "",
+  "x",
+  "-1",
+  "1,1",
+  "1\n",
+  "1\n\r\r",
+  "4611686018427387904",
+  "00000000000000000000000000000007",
+]
+
+const known_rows = "Cook,\"a\"\"b\",1\n\"a\rb\",\"a\nb\",1\n\"a,b\",{"x".repeat(63)},1\n"
+
+// Returns the first bad row's line and problem.
+fn first_problem(text: [u8]) -> Invalid? {
+  var reader = Rows.new(text)
+  while reader.has_more() {
+    _ = reader.read_row() catch problem {
+      return Invalid.bad_row(text[..reader.row_start].count(byte => byte == '\n') + 1, problem)
+    }
+  }
+
+  none
+}
+
+fn load_in_two(text: [u8], cut: Size) -> Market {
+  var loader = Loader.new()
+  _ = loader.feed(text[..cut], true)
+  _ = loader.feed(text[cut..], true)
+  loader.finish()
+}
+
+// The rows come after titles that are known by then, and before enough others to be read quickly.
+fn expect_the_plain_reading(rows_between: [u8]) {
+  text = concat([known_rows, rows_between, known_rows])
+  market = load_in_two(text, known_rows.size) catch failure {
+    expect failure == first_problem(text)
+    return
+  }
+
+  expected = reference.load(text)
+  var weights = Map<(Text, Text), Int>()
+  for node, edges in expected.graph {
+    for other, weight in edges {
+      weights[(expected.titles[node], expected.titles[other])] = weight
+    }
+  }
+
+  expect market.titles == expected.titles and market.weights() == weights
+}
+
+test "an odd cell is read or refused just as the plain reader would" {
+  for cell in odd_cells {
+    expect_the_plain_reading("{cell},Cook,1\n")
+    expect_the_plain_reading("Chef,{cell},2\n\n{cell},{cell},3\n")
+  }
+
+  for count in odd_counts { expect_the_plain_reading("Cook,\"a,b\",{count}\n") }
+  expect_the_plain_reading(concat(["Cook,", [u8(255)], ",1\n"]))
+  expect_the_plain_reading("{"Cook,\"a\nb\",1\n".repeat(2000)}Cook,1\n")
+}
+
+test "so are several together" (drawn: [(u8, u8, u8); 3]) {
+  lines = drawn.map(((a, b, count)) => {
+    cells = [a, b].map(n => odd_cells.get(n % 64) else odd_cells[n % 4])
+    "{cells[0]},{cells[1]},{odd_counts.get(count % 64) else odd_counts[count % 6]}\n"
+  })
+
+  expect_the_plain_reading(lines.join(""))
 }

@@ -1,86 +1,208 @@
 // Gives each title a number.
 //
-// Nearly every lookup in a large table misses the cache twice, for its slot and for its title. A
-// Map would wait for each miss in turn, whereas `find_all` has many under way at once.
-import xxh
-
+// Nearly every title is *simple*: it has 1 to 63 bytes of UTF-8, with no quote or carriage return
+// in it and no whitespace around it. It's kept as a Key, which is one cache line, so it's hashed
+// and compared by a few vector instructions, and found with two cache misses. The others are kept
+// in a Map.
 const max_titles = Int(u32.max_value())
-
+const max_simple_size = 63
 const initial_slots = 16
-const lookahead = 16
+const never_simple = ascii_set("\"\r")
 
-// Its title is bytes[start..end]. No title is blank, so a slot is empty if its end is 0.
-type Slot { start: Int = 0, end: Int = 0, tag: u32 = 0, number: u32 = 0 }
+// A title's bytes, then zeros, and its size in the last byte.
+pub type Key = [u64; 8]
+
+// No title has this key.
+pub const no_key: Key = [0, 0, 0, 0, 0, 0, 0, u64.max_value()]
+
+type KeySize = Int where 0 <= it <= max_simple_size
+
+// For each size, the bits that a title fills, and those that give its size.
+const filled_bits: List<Key> = List.filled_by(64, size => key_of_bytes(List.filled(size, 255), 0))
+const size_bits: List<Key> = List.filled_by(64, size => key_of_bytes([], size))
+
+const hash_salt: Key = [
+  0x9e37_79b9_7f4a_7c15,
+  0xbf58_476d_1ce4_e5b9,
+  0x94d0_49bb_1331_11eb,
+  0xd6e8_feb8_6659_fd93,
+  0xa076_1d64_78bd_642f,
+  0xe703_7ed1_a0b4_28db,
+  0x8ebc_6af0_9c88_c6e3,
+  0x5899_65cc_7537_4cc3,
+]
+
+fn key_of_bytes(title: [u8], size: KeySize) -> Key {
+  var bytes = [u8(0); 64], key = [u64(0); 8]
+  bytes[..title.size].copy_from(title)
+  bytes[63] = u8(size)
+  for k in 0..8 { key[k] = bytes.load_le64(8 * k) }
+  key
+}
+
+// The key of the `size` bytes at `start`, or one that no title has if they're too many. It reads 64
+// bytes, whatever the size.
+pub inline fn key_at(text: [u8], start: Size, size: Size) -> Key {
+  bytes = text[start..start + 64]
+  kept = if size <= max_simple_size { size } else { 0 }
+  var key = [u64(0); 8]
+  for k in 0..8 {
+    key[k] = (bytes.load_le64(8 * k) & filled_bits[kept][k]) | size_bits[kept][k]
+  }
+
+  key
+}
+
+pub inline fn hash_of(key: Key) -> u64 {
+  var sum: u64 = 0
+  for k in 0..8 {
+    word = key[k] ^ hash_salt[k]
+    sum +%= (word & 0xffff_ffff) *% (word >> 32)
+  }
+
+  (sum ^ (sum >> 32)) *% hash_salt[0]
+}
+
+inline fn is_simple(title: [u8]) -> Bool {
+  0 < title.size <= max_simple_size
+    and title.find_in(never_simple) is none
+    and title.trim().size == title.size
+    and title.utf8() is not none
+}
+
+pub inline fn is_simple_key(key: Key) -> Bool { is_simple(bytes_of(key)[..size_of(key)]) }
+
+inline fn size_of(key: Key) -> Int { Int(key[7] >> 56) }
+
+inline fn bytes_of(key: Key) -> [u8; 64] {
+  var bytes = [u8(0); 64]
+  for k in 0..8 { bytes.store_le64(8 * k, key[k]) }
+  bytes
+}
 
 pub type Titles {
-  pub readonly hashes: List<u64>,  // By number.
-  bytes: List<u8>,
-  starts: List<Int>,  // Title n is bytes[starts[n]..starts[n + 1]].
-  slots: List<Slot>,  // Their count is a power of two, and at least half are empty.
+  keys: List<Key> = [],  // By number. For the others, it's `no_key` with a position in `others`.
+  other_titles: List<List<u8>> = [],
+  other_numbers: Map<List<u8>, u32> = Map(),
+
+  // A slot is 0 if it's empty, or else a number plus one, with bits of its hash in the rest. Their
+  // count is a power of two, and at least half are empty.
+  slots: List<u32> = List.filled(initial_slots, 0),
+  number_mask: u32 = initial_slots - 1,
+  slot_shift: Int where 0 <= it < 64 = 60,
 }
 
-pub fn Titles.new() -> Titles {
-  Titles { hashes: [], bytes: [], starts: [0], slots: List.filled(initial_slots, Slot {}) }
+pub fn Titles.new() -> Titles { Titles {} }
+
+pub inline fn Titles.count(self) -> Size { @keys.size }
+
+// Passes a title's bytes to `use`.
+pub inline fn Titles.with_title<R: Owned>(self, number: Int, use: fn([u8]) -> R) -> R {
+  key = @keys[number]
+  if key[7] == no_key[7] { return use(@other_titles[Int(key[0])]) }
+  use(bytes_of(key)[..size_of(key)])
 }
 
-pub fn Titles.count(self) -> Size { @hashes.size }
+pub inline fn Titles.prefetch_slot(self, hash: u64) { @slots.prefetch(Int(hash >> @slot_shift)) }
 
-pub fn Titles.title(self, number: Int) -> [u8] { @bytes[@starts[number]..@starts[number + 1]] }
+pub inline fn Titles.prefetch_key(self, number: Int) { @keys.prefetch(number) }
+
+// The number of the title that most likely has this hash, or -1. It takes no branch.
+pub inline fn Titles.guess(self, hash: u64) -> Int {
+  at = Int(hash >> @slot_shift)
+  tag = u32.wrap(hash) & ~@number_mask
+  wrap = @slots.size - 1
+
+  // A slot with the same tag leaves only its number, and any other leaves more.
+  first = min(@slots[at] ^ tag, @slots[(at + 1) & wrap] ^ tag)
+  Int(min(first, @slots[(at + 2) & wrap] ^ tag)) - 1
+}
+
+pub inline fn Titles.has_at(self, number: Int, key: Key) -> Bool {
+  held = @keys.get(number) else return false
+  var difference: u64 = 0
+  for k in 0..8 { difference |= held[k] ^ key[k] }
+  difference == 0
+}
+
+pub inline fn Titles.find_key(self, key: Key, hash: u64) -> u32? {
+  var at = Int(hash >> @slot_shift)
+  tag = u32.wrap(hash) & ~@number_mask
+  while @slots[at] != 0 {
+    held = @slots[at] ^ tag
+    if held <= @number_mask and @has_at(Int(held) - 1, key) { return held - 1 }
+    at = (at + 1) & (@slots.size - 1)
+  }
+
+  none
+}
+
+pub fn Titles.find(self, title: [u8]) -> u32? {
+  if not is_simple(title) { return @other_numbers.get(title) }
+  key = key_of_bytes(title, title.size)
+  @find_key(key, hash_of(key))
+}
 
 // Returns the title's number, which is the next one if it's new, or none if there are too many.
 pub fn Titles.add(edit self, title: [u8]) -> u32? {
-  require title.size > 0
+  if is_simple(title) {
+    key = key_of_bytes(title, title.size)
+    return @add_key(key, hash_of(key))
+  }
 
-  hash = xxh.xxh64(title)
-  if @find(title, hash) is some(number) { return number }
+  if @other_numbers.get(title) is some(number) { return number }
   if @count() == max_titles { return none }
-
-  added = u32(@count())
-  @hashes.push(hash)
-  @bytes.extend(title)
-  @starts.push(@bytes.size)
-  @place(added)
-  if @count() > @slots.size / 2 { @grow() }
-  added
+  var key = no_key
+  key[0] = u64(@other_titles.size)
+  @other_titles.push(title.list())
+  @other_numbers[title] = u32(@count())
+  @push(key)
 }
 
-// Returns the number of each title that has one.
-pub fn Titles.find_all(self, titles: [[u8]]) -> List<u32?> {
-  hashes = titles.map(title => xxh.xxh64(title))
-  List.filled_by(titles.size, i => {
-    if hashes.get(i + 2 * lookahead) is some(later) { @slots.prefetch(@home(later)) }
-    if hashes.get(i + lookahead) is some(soon) {
-      slot = @slots[@home(soon)]
-      @bytes.prefetch(slot.start)
-      @bytes.prefetch(slot.end - 1)
+// The same, for the key of a simple title.
+pub inline fn Titles.add_key(edit self, key: Key, hash: u64) -> u32? {
+  if @find_key(key, hash) is some(number) { return number }
+  if @count() == max_titles { return none }
+  @place(u32(@count()), hash)
+  @push(key)
+}
+
+// Adds another table's titles, and returns their numbers here.
+pub simd fn Titles.add_all(edit self, more: Titles) -> List<u32>? {
+  hashes = more.keys.map(key => hash_of(key))
+  var numbers = List<u32>.filled(hashes.size, 0)
+  for i, key in more.keys {
+    if hashes.get(i + 16) is some(later) { @prefetch_slot(later) }
+    if hashes.get(i + 8) is some(soon) { @prefetch_key(@guess(soon)) }
+    numbers[i] = try if key[7] == no_key[7] {
+      @add(more.other_titles[Int(key[0])])
+    } else {
+      @add_key(key, hashes[i])
     }
+  }
 
-    @find(titles[i], hashes[i])
-  })
+  numbers
 }
 
-inline fn Titles.find(self, title: [u8], hash: u64) -> u32? {
-  var at = @home(hash)
-  loop {
-    slot = @slots[at]
-    if slot.end == 0 { return none }
-    if slot.tag == tag_of(hash) and @bytes[slot.start..slot.end] == title { return slot.number }
-    at = (at + 1) & (@slots.size - 1)
+inline fn Titles.push(edit self, key: Key) -> u32 {
+  @keys.push(key)
+  if @count() > @slots.size / 2 { @grow() }
+  u32(@count() - 1)
+}
+
+inline fn Titles.place(edit self, number: u32, hash: u64) {
+  var at = Int(hash >> @slot_shift)
+  while @slots[at] != 0 { at = (at + 1) & (@slots.size - 1) }
+  @slots[at] = (u32.wrap(hash) & ~@number_mask) | (number + 1)
+}
+
+simd fn Titles.grow(edit self) {
+  @slots = List.filled(4 * @slots.size, 0)
+  @number_mask = u32(min(@slots.size - 1, max_titles))
+  @slot_shift -= 2
+  hashes = @keys.map(key => hash_of(key))
+  for number, hash in hashes {
+    if hashes.get(number + 16) is some(later) { @prefetch_slot(later) }
+    if @keys[number][7] != no_key[7] { @place(u32(number), hash) }
   }
 }
-
-fn Titles.place(edit self, number: u32) {
-  hash = @hashes[number]
-  var at = @home(hash)
-  while @slots[at].end != 0 { at = (at + 1) & (@slots.size - 1) }
-  @slots[at] = Slot { start: @starts[number], end: @starts[number + 1], tag: tag_of(hash), number }
-}
-
-fn Titles.grow(edit self) {
-  @slots = List.filled(2 * @slots.size, Slot {})
-  for number in 0..@count() { @place(u32(number)) }
-}
-
-inline fn Titles.home(self, hash: u64) -> Int { Int(hash & u64(@slots.size - 1)) }
-
-inline fn tag_of(hash: u64) -> u32 { u32(hash >> 32) }
