@@ -33,11 +33,11 @@ pub Invalid is Shown {
 }
 
 pub type Loader {
-  known: Titles,
+  pub readonly known: Titles,
   links: List<Links> = [],
   total_weight: i128 = 0,
   lines_read: Int = 0,
-  has_seen_row: Bool = false,
+  pub readonly has_seen_row: Bool = false,
 }
 
 pub fn Loader.new() -> Loader { Loader { known: Titles.new() } }
@@ -109,7 +109,8 @@ fn Loader.skip_preamble(edit self, text: [u8]) -> Int {
   size
 }
 
-fn Loader.add_piece(edit self, take piece: Piece) {
+// The pieces have to come in order.
+pub fn Loader.add_piece(edit self, take piece: Piece) {
   @lines_read += piece.lines
   if piece.problem is some(problem) { fail Invalid.bad_row(@lines_read + 1, problem) }
   if piece.has_too_many_titles { fail Invalid.too_many_titles }

@@ -1,13 +1,12 @@
-// The command line. This is the only module that reads or writes anything.
+// The command line. Only this module and input.stet read or write anything.
 import cli
 import cores
 import io
 import ./families { Level }
-import ./loading { Loader, Market }
+import ./input
+import ./loading { Market }
 import ./report
 import ./tables
-
-const read_bytes = 4 << 20
 
 type Positive = Int where it >= 1, "must be at least 1"
 type Table = families | bridges
@@ -32,17 +31,6 @@ Options is cli.Cli {
   threads as "-j --threads N"
 }
 
-fn load(file: cli.FileOrDash?) -> Market {
-  var input = io.reader_or_stdin(file?.path()), loader = Loader.new()
-  loop {
-    // What's left over is part of a row. Doubling it keeps a huge row from taking quadratic time.
-    wanted = max(read_bytes, 2 * input.buffered().size)
-    is_last = input.fill(wanted) < wanted
-    input.skip(loader.feed(input.buffered(), is_last))
-    if is_last { return loader.finish() }
-  }
-}
-
 fn render(market: Market, levels: [Level], options: Options) -> Text {
   limits = report.Limits {
     levels: options.levels,
@@ -61,7 +49,7 @@ fn main() -> u8 {
   options = cli.read<Options>("job-families") catch e { return cli.report(e) }
   if options.threads is some(count) { cores.at_most(count) }
 
-  market = load(options.file) catch e {
+  market = input.load(options.file?.path()) catch e {
     return match e {
       loading.Invalid(reason) => io.report(1, "job-families: {reason}")
       io.Error(reason) => io.report(2, "job-families: {reason}")

@@ -2,6 +2,7 @@
 import random
 import tasks
 import server/scenarios { CommandResult, run_command, start_command }
+import ./loading { Loader }
 import ./reference
 
 const demo: Str = embed "../demo/applications.csv"

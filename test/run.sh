@@ -28,3 +28,22 @@ expect_text err 'no such file or folder'
 
 expect_exit 0 "$PROGRAM" --help
 expect_text out usage
+
+expect_exit 2 "$PROGRAM" .
+expect_text err 'folder'
+
+# A file that's large enough to be read in spans gives the same as any other way to pass it.
+awk 'BEGIN { for (i = 0; i < 200000; i++) print "Cook " i % 999 ",Chef " i % 1013 "," i % 7 }' > in
+cat in | "$PROGRAM" > expected
+expect_exit 0 "$PROGRAM" in
+diff expected out
+expect_exit 0 "$PROGRAM" < in
+diff expected out
+mkfifo pipe
+cat in > pipe &
+expect_exit 0 "$PROGRAM" pipe
+diff expected out
+
+sed '150000s/,/;/' in > bad
+expect_exit 1 "$PROGRAM" bad
+expect_text err 'line 150000: expected three cells'
