@@ -8,7 +8,8 @@ const in_order = Sizes { first_read: 1 << 30 }
 
 fn outcome(sizes: Sizes) -> (List<Text>, List<Int>, Int, Invalid?) {
   market = load("in", sizes) catch Invalid(reason) { return ([], [], 0, reason) }
-  (market.titles, market.network.strengths, market.network.edge_count(), none)
+  titles = List.filled_by(market.titles.count, node => "{market.titles.text(node)}")
+  (titles, market.network.strengths, market.network.edge_count(), none)
 }
 
 // What can stop a span, or make its guess wrong.

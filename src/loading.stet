@@ -5,7 +5,9 @@
 import parallel
 import xxh
 import csv/split
+import sorted/numbers
 import ./links { Links }
+import ./names { Names }
 import ./network { Network, max_total_weight }
 import ./pieces { Piece, PieceReader, line_count }
 import ./rows { Rows }
@@ -15,7 +17,7 @@ const piece_bytes = 256 * 1024
 const byte_order_mark = "\u{feff}"
 
 pub data Market {
-  titles: List<Text>,       // The title of each node.
+  titles: Names,            // The title of each node.
   alphabetical: List<u32>,  // The nodes, in the byte order of their titles.
   network: Network,
 }
@@ -71,24 +73,45 @@ pub fn Loader.finish(take self) -> Market {
   if @total_weight > max_total_weight { fail Invalid.too_many_applicants }
 
   Loader { known, links: pieces, .. } = take self
-  count = known.count()
-  var by_hash = parallel.filled_by(count, i => (known.with_title(i, title => xxh.xxh64(title)), i))
-  parallel.sort_with(edit by_hash, (a, b) => {
-    a.0 < b.0
-      or (a.0 == b.0
-        and known.with_title(a.1, x => x.list()) < known.with_title(b.1, x => x.list()))
+  (titles, node_of) = name_nodes(known)
+  alphabetical = titles.alphabetical()
+  Market { titles, alphabetical, network: Network.of_links(pieces, node_of) }
+}
+
+// Returns each node's title, and each title's node. It frees the table, before the network is
+// built.
+fn name_nodes(take known: Titles) -> (Names, List<u32>) {
+  by_hash = in_order_of_hash(known)
+  var node_of = List<u32>.filled(by_hash.size, 0)
+  for node, number in by_hash { node_of[number] = u32(node) }
+  titles = Names.of(by_hash.size, (node, edit bytes) => {
+    if by_hash.get(node + 16) is some(later) { known.prefetch_key(later) }
+    known.add_text(by_hash[node], edit bytes)
   })
 
-  var node_of = List<u32>.filled(count, 0)
-  for node, (_, number) in by_hash { node_of[number] = u32(node) }
+  (titles, node_of)
+}
 
-  names = parallel.map(
-    by_hash,
-    ((_, number)) => known.with_title(number, title => rows.title_text(title)),
-  )
-  var alphabetical = List.filled_by(count, node => u32(node))
-  parallel.sort_with(edit alphabetical, (a, b) => names[a] < names[b])
-  Market { titles: names, alphabetical, network: Network.of_links(pieces, node_of) }
+// The titles' numbers, in order of their hashes and then of their bytes.
+fn in_order_of_hash(known: Titles) -> List<u32> {
+  var words = parallel.filled_by(known.count(), number => {
+    (known.with_title(number, title => xxh.xxh64(title)) & 0xffff_ffff_0000_0000) | u64(number)
+  })
+
+  numbers.sort_u64s(edit words)
+  var sorted = words.map(word => u32.wrap(word)), start = 0
+  for end in 1..=words.size {
+    if end < words.size and words[end] >> 32 == words[start] >> 32 { continue }
+    if end - start > 1 {
+      sorted[start..end].sort_by(
+        number => known.with_title(number, title => (xxh.xxh64(title), title.list()))
+      )
+    }
+
+    start = end
+  }
+
+  sorted
 }
 
 // Returns how many bytes come before the first link: a byte-order mark, blank lines and a header.
@@ -115,11 +138,11 @@ pub fn Loader.add_piece(edit self, take piece: Piece) {
   if piece.problem is some(problem) { fail Invalid.bad_row(@lines_read + 1, problem) }
   if piece.has_too_many_titles { fail Invalid.too_many_titles }
 
-  numbers = @known.add_all(piece.new_titles) else fail Invalid.too_many_titles
+  new_numbers = @known.add_all(piece.new_titles) else fail Invalid.too_many_titles
   var more = Links.with_room_for(piece.new_links.size)
   for link in piece.new_links {
-    a = numbers.get(link.a - piece.known_count) else link.a
-    b = numbers.get(link.b - piece.known_count) else link.b
+    a = new_numbers.get(link.a - piece.known_count) else link.a
+    b = new_numbers.get(link.b - piece.known_count) else link.b
     more.add(a, b, link.weight)
   }
 

@@ -9,10 +9,15 @@ fn load(text: [u8], step: Size = 1 << 20, piece_size: Size = piece_bytes) -> Mar
   loader.finish()
 }
 
+fn Market.title_list(self) -> List<Text> {
+  List.filled_by(@titles.count, node => "{@titles.text(node)}")
+}
+
 fn Market.weights(self) -> Map<(Text, Text), Int> {
   var weights = Map<(Text, Text), Int>()
-  for node, title in @titles {
-    @network.edges(node).each((target, weight) => { weights[(title, @titles[target])] = weight })
+  titles = @title_list()
+  for node, title in titles {
+    @network.edges(node).each((target, weight) => { weights[(title, titles[target])] = weight })
   }
 
   weights
@@ -48,7 +53,7 @@ test "however the file is cut up, no link is lost, and a bad row's line is right
 
   market = load(text, step, piece_size)
   expect market.weights() == weights
-  expect market.alphabetical.map(node => market.titles[node]) == titles.keys().sorted()
+  expect market.alphabetical.map(node => market.title_list()[node]) == titles.keys().sorted()
 
   bad_line = text.count("\n") + 1
   _ = load(text + "a,b,-1\n\"", step, piece_size) catch failure {
@@ -60,7 +65,7 @@ test "however the file is cut up, no link is lost, and a bad row's line is right
 }
 
 test "the order of the rows doesn't change the titles' numbers" {
-  expect load("a,b,1\nc,d,2\ne,a,3").titles == load("a,e,3\nd,c,2\nb,a,1").titles
+  expect load("a,b,1\nc,d,2\ne,a,3").title_list() == load("a,e,3\nd,c,2\nb,a,1").title_list()
 }
 
 test "only the first row can be a header" {
@@ -165,7 +170,7 @@ fn expect_the_plain_reading(rows_between: [u8]) {
     }
   }
 
-  expect market.titles == expected.titles and market.weights() == weights
+  expect market.title_list() == expected.titles and market.weights() == weights
 }
 
 test "an odd cell is read or refused just as the plain reader would" {
@@ -186,4 +191,12 @@ test "so are several together" (drawn: [(u8, u8, u8); 3]) {
   })
 
   expect_the_plain_reading(lines.join(""))
+}
+
+test "titles whose hashes start alike are put in order by the rest" {
+  // Each of these pairs agrees in its top 32 bits.
+  pairs = [("Cook 64413", "Cook 108052"), ("Cook 2106", "Cook 124642")]
+  text = pairs.map(((a, b)) => "{a},{b},1\n").join("")
+  expect pairs.all(((a, b)) => xxh.xxh64(a) >> 32 == xxh.xxh64(b) >> 32)
+  expect load(text).title_list() == reference.load(text).titles
 }

@@ -29,7 +29,7 @@ fn summary(market: Market, levels: [Level]) -> Text {
     rows.push(["{depth + 1}", level.families.count.with_commas(), modularity])
   }
 
-  titles = market.titles.size.with_noun("title")
+  titles = market.titles.count.with_noun("title")
   links = (market.network.edge_count() / 2).with_noun("link")
   "{titles}, {links}\n\n" + unicode.format_table(rows, [:right, :right, :right])
 }
@@ -121,4 +121,6 @@ fn Outline.heading(self, depth: Int, family: Int) -> Text {
   "L{depth + 1}-{family + 1} {@name(@tiers[depth].titles_of(family)[0])} family"
 }
 
-fn Outline.name(self, title: u32) -> Text { printf.replace_control_chars(@market.titles[title]) }
+fn Outline.name(self, title: u32) -> Text {
+  printf.replace_control_chars(@market.titles.text(title))
+}

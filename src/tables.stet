@@ -12,7 +12,7 @@ pub fn family_table(market: Market, levels: [Level]) -> Text {
   out.end_row()
 
   for title in market.alphabetical {
-    out.write_cell(market.titles[title])
+    out.write_cell(market.titles.text(title))
     for level in levels { out.write_cell("{level.families.group_of[title] + 1}") }
     out.end_row()
   }
@@ -28,7 +28,7 @@ pub fn bridge_table(market: Market, levels: [Level]) -> Text {
     for bridge in bridges.find(market.network, level.families, market.alphabetical) {
       out.write_row([
         "{depth + 1}",
-        market.titles[bridge.title],
+        market.titles.text(bridge.title),
         "{bridge.family + 1}",
         "{bridge.other_family + 1}",
         "{bridge.weight}",

@@ -4,6 +4,8 @@
 // in it and no whitespace around it. It's kept as a Key, which is one cache line, so it's hashed
 // and compared by a few vector instructions, and found with two cache misses. The others are kept
 // in a Map.
+import ./rows
+
 const max_titles = Int(u32.max_value())
 const max_simple_size = 63
 const initial_slots = 16
@@ -101,6 +103,17 @@ pub inline fn Titles.with_title<R: Owned>(self, number: Int, use: fn([u8]) -> R)
   key = @keys[number]
   if key[7] == no_key[7] { return use(@other_titles[Int(key[0])]) }
   use(bytes_of(key)[..size_of(key)])
+}
+
+// Appends a title, with its quotes no longer doubled.
+pub inline fn Titles.add_text(self, number: Int, edit out: List<u8>) {
+  key = @keys[number]
+  if key[7] == no_key[7] {
+    out.extend(rows.title_text(@other_titles[Int(key[0])]))
+  } else {
+    out.extend(bytes_of(key))
+    out.truncate(out.size - 64 + size_of(key))
+  }
 }
 
 pub inline fn Titles.prefetch_slot(self, hash: u64) { @slots.prefetch(Int(hash >> @slot_shift)) }
