@@ -1,3 +1,5 @@
+import random
+import ./links { Link }
 import ./plain { SmallLink, SmallNode, links_of, matrix_of, network_of, small_size }
 
 test "nodes stay together just if a path inside their group joins them" (
@@ -13,4 +15,24 @@ test "nodes stay together just if a path inside their group joins them" (
   }
 
   expect plain.score(matrix, pieces) >= plain.score(matrix, labels)
+}
+
+test "a long path is joined up, in whatever order its nodes come" (seed: u32) {
+  size = 300
+  var order = List.filled_by(size, node => u32(node)), rng = random.new(seed)
+  rng.shuffle(edit order)
+  path = List.filled_by(size - 1, i => Link {
+    a: order[i],
+    b: order[i + 1],
+    weight: 1 << (40 * (i % 2)),
+  })
+
+  // Every hundredth node is in another group, which cuts the rest in three.
+  var labels = List<u32>.filled(size, 0)
+  for i in 0..size by 100 { labels[order[i]] = 1 }
+  pieces = split_into_pieces(network_of(size, path), Grouping.of_labels(labels))
+  expect pieces.count == 6
+  expect size.all_below(
+    i => pieces.members(pieces.group_of[order[i]]).size == if i % 100 == 0 { 1 } else { 99 }
+  )
 }

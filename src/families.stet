@@ -1,4 +1,5 @@
 // Builds the levels of families: move nodes, split what's not connected, collapse, and repeat.
+import parallel
 import ./connected
 import ./grouping { Grouping }
 import ./moves
@@ -6,7 +7,7 @@ import ./network { Network }
 import ./partition
 
 pub data Level {
-  families: Grouping,  // Its nodes are the titles.
+  families: Grouping,  // Its nodes are the titles, and its members are in alphabetical order.
   score: i128,         // Modularity, times the square of the network's total strength.
 }
 
@@ -17,30 +18,29 @@ pub fn discover(network: Network, alphabetical: [u32], threads: Int) -> List<Lev
   claim result.size > 0
   claim every level in result { level.families.group_of.size == network.node_count() }
 
-  var levels = cluster(network, threads)
-  levels.reverse()
-
-  var parent_of = List<u32>.filled(network.node_count(), 0)
-  for edit level in levels {
-    level.families = numbered(level.families, parent_of, alphabetical)
-    parent_of = level.families.group_of
-  }
-
-  levels
+  rounds = cluster(network, threads)
+  numberings = number_families(rounds, alphabetical)
+  parallel.filled_by(rounds.size, depth => {
+    at = rounds.size - 1 - depth
+    numbers = numberings[at]
+    families = rounds[0].groups.regrouped(numbers, rounds[at].groups.count, alphabetical)
+    Level { families, score: rounds[at].score }
+  })
 }
 
-// Returns the levels, narrowest first. Without links, there's one, where each title is alone.
-fn cluster(network: Network, threads: Int) -> List<Level> {
-  claim result.size > 0
-  claim every level in result { level.families.group_of.size == network.node_count() }
+// The first round groups titles, and each later one the groups of the round before.
+data Round { groups: Grouping, score: i128 }
 
-  var families = connected_groups(network, threads)
-  var collapsed = network.collapse(families), levels = List<Level>()
+// Without links, there's one round, where each title is alone.
+fn cluster(network: Network, threads: Int) -> List<Round> {
+  claim result.size > 0 and result[0].groups.group_of.size == network.node_count()
+
+  var groups = connected_groups(network, threads)
+  var collapsed = network.collapse(groups), rounds = List<Round>()
   loop {
-    levels.push(Level { families, score: partition.score_apart(collapsed) })
+    rounds.push(Round { groups, score: partition.score_apart(collapsed) })
     groups = connected_groups(collapsed, threads)
-    if groups.count == families.count { return levels }
-    families = families.merged_by(groups)
+    if groups.count == collapsed.node_count() { return rounds }
     collapsed = collapsed.collapse(groups)
   }
 }
@@ -50,14 +50,44 @@ fn connected_groups(network: Network, threads: Int) -> Grouping {
   connected.split_into_pieces(network, Grouping.of_labels(moves.find_groups(network, threads)))
 }
 
-fn numbered(families: Grouping, parent_of: [u32], alphabetical: [u32]) -> Grouping {
-  var first_ranks = List.filled(families.count, 0)
-  for rank, title in reverse alphabetical { first_ranks[families.group_of[title]] = rank }
+// For each round, returns the family number of each of the first round's groups.
+fn number_families(rounds: [Round], alphabetical: [u32]) -> List<List<u32>> {
+  narrowest = rounds[0].groups
+  in_order = first_appearances(alphabetical, narrowest.group_of, narrowest.count)
 
-  keys = List.filled_by(families.count, family => {
-    members = families.members(family)
-    (parent_of[members[0]], -members.size, first_ranks[family])
-  })
+  // For each round, the group that each of the narrowest is in.
+  var within = List<List<u32>>(), inside = List.filled_by(narrowest.count, group => u32(group))
+  for i, round in rounds {
+    if i > 0 { inside = inside.map(group => round.groups.group_of[group]) }
+    within.push(inside)
+  }
 
-  families.renumbered_by(keys)
+  var parent_of = List<u32>.filled(narrowest.count, 0)
+  for i in reverse 0..rounds.size {
+    count = rounds[i].groups.count
+    var sizes = List.filled(count, 0), parents = List<u32>.filled(count, 0)
+    for small, group in within[i] {
+      sizes[group] += narrowest.members(small).size
+      parents[group] = parent_of[small]
+    }
+
+    var order = first_appearances(in_order, within[i], count), numbers = List<u32>.filled(count, 0)
+    order.sort_by_int(group => -sizes[group])
+    order.sort_by_int(group => parents[group])
+    for number, group in order { numbers[group] = u32(number) }
+    parent_of = within[i].map(group => numbers[group])
+    within[i] = parent_of
+  }
+
+  within
+}
+
+// The groups, in the order that their first nodes come in `nodes`.
+fn first_appearances(nodes: [u32], group_of: [u32], count: Size) -> List<u32> {
+  var is_found = List.filled(count, false), found = List<u32>()
+  for node in nodes {
+    if not replace(edit is_found[group_of[node]], true) { found.push(group_of[node]) }
+  }
+
+  found
 }

@@ -46,14 +46,14 @@ pub fn Grouping.of_labels(labels: [u32]) -> Grouping {
     }
   }
 
-  Grouping.of_numbers(group_of, count)
+  Grouping.of_numbers(group_of, count, List.filled_by(labels.size, node => u32(node)))
 }
 
-fn Grouping.of_numbers(take group_of: List<u32>, count: Size) -> Grouping {
+// Each group's members keep the order that they have in `nodes`.
+fn Grouping.of_numbers(take group_of: List<u32>, count: Size, take nodes: List<u32>) -> Grouping {
   require every group in group_of { group < count }
   claim result.group_of == old group_of and result.count == count
 
-  var nodes = List.filled_by(group_of.size, node => u32(node))
   starts = counting_sort(edit nodes, count, node => group_of[node])
   Grouping { group_of, count, nodes, starts }
 }
@@ -62,19 +62,9 @@ pub inline fn Grouping.members(self, group: Int) -> [u32] {
   @nodes[@starts[group]..@starts[group + 1]]
 }
 
-// `outer` is a grouping of these groups. Returns the grouping of the nodes that follows from it.
-pub fn Grouping.merged_by(self, outer: Grouping) -> Grouping {
+// Puts the nodes of each group g in the group numbers[g], whose members follow `order`.
+pub fn Grouping.regrouped(self, numbers: [u32], count: Size, order: [u32]) -> Grouping {
   claim result.group_of.size == @group_of.size
 
-  Grouping.of_numbers(@group_of.map(group => outer.group_of[group]), outer.count)
-}
-
-// Returns the same groups, numbered in order of their keys.
-pub fn Grouping.renumbered_by<K: Ordered>(self, keys: [K]) -> Grouping {
-  require keys.size == @count
-  claim result.group_of.size == @group_of.size
-
-  var numbers = List<u32>.filled(@count, 0)
-  for number, group in keys.sorted_indexes((a, b) => a < b) { numbers[group] = u32(number) }
-  Grouping.of_numbers(@group_of.map(group => numbers[group]), @count)
+  Grouping.of_numbers(@group_of.map(group => numbers[group]), count, order.list())
 }

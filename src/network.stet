@@ -68,6 +68,15 @@ pub inline fn Edges.each_group(self, group_of: [u32], visit: fn(Int, u32, Int)) 
   for i, edge in @wide { visit(@packed.size + i, group_of[edge.target], edge.weight) }
 }
 
+// Returns the target of an edge that passes a test, if there is one.
+pub inline fn Edges.find(self, is_wanted: fn(u32) -> Bool) -> u32? {
+  for word in @packed {
+    if is_wanted(word >> @weight_bits) { return word >> @weight_bits }
+  }
+
+  @wide.first_where(edge => is_wanted(edge.target))?.target
+}
+
 // Visits only the edges whose targets are in first..end.
 pub inline fn Edges.each_between(self, first: Int, end: Int, visit: fn(u32, Int)) {
   bits = @weight_bits
