@@ -28,6 +28,15 @@ pub fn discover(network: Network, alphabetical: [u32], threads: Int) -> List<Lev
   })
 }
 
+// The family one level broader that each family at this depth is in.
+pub fn parents(levels: [Level], depth: Int) -> List<u32> {
+  families = levels[depth].families
+  List.filled_by(
+    families.count,
+    family => levels[depth - 1].families.group_of[families.members(family)[0]],
+  )
+}
+
 // The first round groups titles, and each later one the groups of the round before.
 data Round { groups: Grouping, score: i128 }
 
@@ -65,15 +74,15 @@ fn number_families(rounds: [Round], alphabetical: [u32]) -> List<List<u32>> {
   var parent_of = List<u32>.filled(narrowest.count, 0)
   for i in reverse 0..rounds.size {
     count = rounds[i].groups.count
-    var sizes = List.filled(count, 0), parents = List<u32>.filled(count, 0)
+    var sizes = List.filled(count, 0), above = List<u32>.filled(count, 0)
     for small, group in within[i] {
       sizes[group] += narrowest.members(small).size
-      parents[group] = parent_of[small]
+      above[group] = parent_of[small]
     }
 
     var order = first_appearances(in_order, within[i], count), numbers = List<u32>.filled(count, 0)
     order.sort_by_int(group => -sizes[group])
-    order.sort_by_int(group => parents[group])
+    order.sort_by_int(group => above[group])
     for number, group in order { numbers[group] = u32(number) }
     parent_of = within[i].map(group => numbers[group])
     within[i] = parent_of

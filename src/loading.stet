@@ -14,7 +14,7 @@ import ./rows { Rows }
 import ./titles { Titles }
 
 const piece_bytes = 256 * 1024
-const byte_order_mark = "\u{feff}"
+pub const byte_order_mark = "\u{feff}"
 
 pub data Market {
   titles: Names,            // The title of each node.

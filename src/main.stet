@@ -2,6 +2,7 @@
 import cli
 import cores
 import io
+import ./bridges { Bridges }
 import ./families { Level }
 import ./input
 import ./loading { Market }
@@ -31,19 +32,44 @@ Options is cli.Cli {
   threads as "-j --threads N"
 }
 
-fn render(market: Market, levels: [Level], options: Options) -> Text {
-  limits = report.Limits {
-    levels: options.levels,
-    families: options.families,
-    titles: options.titles,
-  }
-
+fn print_results(market: Market, levels: [Level], options: Options) {
   match options.csv {
-    none => report.render(market, levels, limits)
-    some(:families) => tables.family_table(market, levels)
-    some(:bridges) => tables.bridge_table(market, levels)
+    none => {
+      limits = report.Limits {
+        levels: options.levels,
+        families: options.families,
+        titles: options.titles,
+      }
+
+      print(report.render(market, levels, limits))
+    }
+
+    some(:families) => {
+      print(tables.family_header(levels))
+      _ = cores.fold(
+        tables.family_parts(market),
+        :in_order,
+        0,
+        titles => tables.family_rows(market, levels, titles),
+        (edit _, take rows) => print(rows),
+      )
+    }
+
+    some(:bridges) => {
+      found = Bridges.find(market.network, levels)
+      print(tables.bridge_header)
+      _ = cores.fold(
+        tables.bridge_parts(levels),
+        :in_order,
+        0,
+        part => tables.bridge_rows(market, levels, found, part),
+        (edit _, take rows) => print(rows),
+      )
+    }
   }
 }
+
+fn print(bytes: [u8]) { io.with_stdout(add => add(bytes)) }
 
 fn main() -> u8 {
   options = cli.read<Options>("job-families") catch e { return cli.report(e) }
@@ -57,8 +83,7 @@ fn main() -> u8 {
   }
 
   levels = families.discover(market.network, market.alphabetical, cores.count())
-  output = render(market, levels, options)
-  io.with_stdout(add => add(output)) catch e {
+  print_results(market, levels, options) catch e {
     return io.report(3, "job-families: the output is incomplete: {e}")
   }
 

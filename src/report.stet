@@ -1,7 +1,7 @@
 // The report for people: a summary of the levels, and then an outline of the families.
 import printf
 import unicode
-import ./bridges { Bridge }
+import ./bridges { Bridges }
 import ./counting { counting_sort }
 import ./families { Level }
 import ./grouping { Grouping }
@@ -16,9 +16,15 @@ pub fn render(market: Market, levels: [Level], limits: Limits) -> Text {
   var busiest_first = copy market.alphabetical
   busiest_first.sort_by_int(title => -market.network.strengths[title])
 
-  tiers =
-    levels.first_items(limits.levels).map(level => Tier.new(market, level.families, busiest_first))
-  Outline { market, tiers, limits }.add_families(edit out, 0, 0, levels[0].families.count)
+  tiers = levels.first_items(limits.levels).map(level => Tier.new(level.families, busiest_first))
+  Outline {
+    market,
+    levels,
+    bridges: Bridges.find(market.network, levels),
+    tiers,
+    limits,
+  }.add_families(edit out, 0, 0, levels[0].families.count)
+
   out
 }
 
@@ -45,23 +51,22 @@ type Tier {
   family_of: List<u32>,
   titles: List<u32>,  // In order of family, and then with the most shared applicants first.
   starts: List<Int>,
-  bridges: List<Bridge>,
 }
 
-fn Tier.new(market: Market, families: Grouping, take titles: List<u32>) -> Tier {
+fn Tier.new(families: Grouping, take titles: List<u32>) -> Tier {
   starts = counting_sort(edit titles, families.count, title => families.group_of[title])
-  found = bridges.find(market.network, families, market.alphabetical)
-  Tier { family_of: families.group_of, titles, starts, bridges: found }
+  Tier { family_of: families.group_of, titles, starts }
 }
 
 fn Tier.titles_of(self, family: Int) -> [u32] { @titles[@starts[family]..@starts[family + 1]] }
 
-fn Tier.bridges_of(self, family: Int) -> [Bridge] {
-  first = @bridges.partition_point(bridge => bridge.family < family)
-  @bridges[first..@bridges.partition_point(bridge => bridge.family <= family)]
+type Outline {
+  market: read Market,
+  levels: [Level],
+  bridges: Bridges,
+  tiers: List<Tier>,
+  limits: Limits,
 }
-
-type Outline { market: read Market, tiers: List<Tier>, limits: Limits }
 
 // Adds the families first..end of one level, and those inside them.
 fn Outline.add_families(self, edit out: Text, depth: Int, first: Int, end: Int) {
@@ -102,7 +107,7 @@ fn Outline.details(self, depth: Int, family: Int) -> List<Text> {
   }
 
   var lines: List<Text> = ["titles: {names.join("; ")}"]
-  found = @tiers[depth].bridges_of(family)
+  found = @bridges.of_titles(depth, @levels[depth].families.members(family))
   for bridge in found.first_items(@limits.titles) {
     share =
       "{bridge.weight.with_commas()} of its {@market.network.strengths[bridge.title].with_commas()}"

@@ -1,41 +1,109 @@
 // The complete results as CSV, for other programs to read.
-import csv
-import ./bridges
+//
+// A table is made in parts, so that threads can work on the next ones while one is being written.
+import ./bridges { Bridge, Bridges }
 import ./families { Level }
-import ./loading { Market }
+import ./loading { Market, byte_order_mark }
 
-// One row for each title, with its family at each level.
-pub fn family_table(market: Market, levels: [Level]) -> Text {
-  var out = csv.Writer.for_programs(',', line_ending: :lf)
-  out.write_cell("title")
-  for depth in 0..levels.size { out.write_cell("level_{depth + 1}") }
-  out.end_row()
+const titles_per_part = 4096
+const needs_quotes = ascii_set(",\"\r\n")
 
-  for title in market.alphabetical {
-    out.write_cell(market.titles.text(title))
-    for level in levels { out.write_cell("{level.families.group_of[title] + 1}") }
-    out.end_row()
-  }
-
-  out.take_text()
+pub fn family_header(levels: [Level]) -> Text {
+  "title{List.filled_by(levels.size, depth => ",level_{depth + 1}").join("")}\n"
 }
 
-// One row for each level's bridges.
-pub fn bridge_table(market: Market, levels: [Level]) -> Text {
-  var out = csv.Writer.for_programs(',', line_ending: :lf)
-  out.write_row(["level", "title", "family", "other_family", "shared_with_other", "shared_in_all"])
+pub fn family_parts(market: Market) -> List<[u32]> {
+  market.alphabetical.chunks(titles_per_part).list()
+}
+
+// One row for each title, with its family at each level.
+pub simd fn family_rows(market: Market, levels: [Level], titles: [u32]) -> List<u8> {
+  var out = List<u8>()
+  out.reserve(64 * titles.size)
+  last = titles.size - 1
+  for i, title in titles {
+    soon = titles[min(i + 8, last)]
+    market.titles.prefetch(soon, titles[min(i + 16, last)])
+    for level in levels { level.families.group_of.prefetch(soon) }
+
+    add_title(edit out, market.titles.bytes(title))
+    for level in levels {
+      add_number(edit out, Int(level.families.group_of[title]) + 1)
+    }
+
+    out.push('\n')
+  }
+
+  out
+}
+
+pub const bridge_header = "level,title,family,other_family,shared_with_other,shared_in_all\n"
+
+// The families first..end of one level.
+pub data BridgePart { depth: Int, first: Int, end: Int }
+
+pub fn bridge_parts(levels: [Level]) -> List<BridgePart> {
+  var parts = List<BridgePart>()
   for depth, level in levels {
-    for bridge in bridges.find(market.network, level.families, market.alphabetical) {
-      out.write_row([
-        "{depth + 1}",
-        market.titles.text(bridge.title),
-        "{bridge.family + 1}",
-        "{bridge.other_family + 1}",
-        "{bridge.weight}",
-        "{market.network.strengths[bridge.title]}",
-      ])
+    var first = 0
+    for end in 1..=level.families.count {
+      size = level.families.starts[end] - level.families.starts[first]
+      if size < titles_per_part and end < level.families.count { continue }
+      parts.push(BridgePart { depth, first, end })
+      first = end
     }
   }
 
-  out.take_text()
+  parts
+}
+
+// One row for each bridge, in order of family, then heaviest first, and then by title.
+pub simd fn bridge_rows(
+  market: Market,
+  levels: [Level],
+  bridges: Bridges,
+  part: BridgePart,
+) -> List<u8> {
+  grouping = levels[part.depth].families
+  var found = List<(Int, Bridge)>()
+  for family in part.first..part.end {
+    for bridge in bridges.of_titles(part.depth, grouping.members(family)) {
+      found.push((family, bridge))
+    }
+  }
+
+  var out = List<u8>()
+  out.reserve(64 * found.size)
+  level = "{part.depth + 1},"
+  last = found.size - 1
+  for i, (family, bridge) in found {
+    soon = found[min(i + 8, last)].1.title
+    market.titles.prefetch(soon, found[min(i + 16, last)].1.title)
+    market.network.strengths.prefetch(soon)
+
+    out.extend(level)
+    add_title(edit out, market.titles.bytes(bridge.title))
+    add_number(edit out, family + 1)
+    add_number(edit out, Int(bridge.other_family) + 1)
+    add_number(edit out, bridge.weight)
+    add_number(edit out, market.network.strengths[bridge.title])
+    out.push('\n')
+  }
+
+  out
+}
+
+inline fn add_number(edit out: List<u8>, number: Int) {
+  out.push(',')
+  out.extend_number(number, 10)
+}
+
+inline fn add_title(edit out: List<u8>, title: [u8]) {
+  if title.find_in(needs_quotes) is none and not title.starts_with(byte_order_mark) {
+    return out.extend(title)
+  }
+
+  out.push('"')
+  if title.has('"') { out.extend(title.replace("\"", "\"\"")) } else { out.extend(title) }
+  out.push('"')
 }

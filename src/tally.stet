@@ -26,15 +26,43 @@ pub inline fn Tally.add_edges(edit self, edges: Edges, key_of: fn(u32) -> u32) {
   edit sums = @sums[..]
   edit keys = @keys[..]
   var count = @count
-  edges.each_numbered((i, _, weight) => {
-    key = fetched[i]
-    before = sums[key]
-    sums[key] = before + weight
-    keys[count] = key
-    count += Int(before == 0)
-  })
+  edges.each_numbered(
+    (i, _, weight) => add_to(edit sums, edit keys, edit count, fetched[i], weight)
+  )
+  @count = count
+}
+
+// The same, for one node's groups, if the next node's will follow.
+pub inline fn Tally.add_groups(edit self, edges: Edges, group_of: [u32]) {
+  edit sums = @sums[..]
+  edit keys = @keys[..]
+  var count = @count
+  edges.each_group(
+    group_of,
+    (_, key, weight) => add_to(edit sums, edit keys, edit count, key, weight),
+  )
+  @count = count
+}
+
+// Adds each weights[i], which has to be above 0, to the key key_of[items[i]].
+pub inline fn Tally.add_weights(edit self, items: [u32], weights: [Int], key_of: [u32]) {
+  require items.size == weights.size
+
+  edit sums = @sums[..]
+  edit keys = @keys[..]
+  var count = @count
+  for i, item in items {
+    add_to(edit sums, edit keys, edit count, key_of[item], weights[i])
+  }
 
   @count = count
+}
+
+inline fn add_to(edit sums: [Int], edit keys: [u32], edit count: Size, key: u32, weight: Int) {
+  before = sums[key]
+  sums[key] = before + weight
+  keys[count] = key
+  count += Int(before == 0)
 }
 
 // Returns a key's sum, and leaves it at 0. Nothing more may be added until the tally is emptied.

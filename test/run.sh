@@ -47,3 +47,9 @@ diff expected out
 sed '150000s/,/;/' in > bad
 expect_exit 1 "$PROGRAM" bad
 expect_text err 'line 150000: expected three cells'
+
+# A table is written in parts, by several threads, and losing any of it is still reported.
+if [ -w /dev/full ]; then
+  expect_exit 3 sh -c '"$PROGRAM" in --csv bridges > /dev/full'
+  expect_text err 'the output is incomplete'
+fi
