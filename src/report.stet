@@ -1,10 +1,10 @@
 // The report for people: a summary of the levels, and then an outline of the families.
+import parallel
 import printf
 import unicode
-import ./bridges { Bridges }
-import ./counting { counting_sort }
 import ./families { Level }
 import ./grouping { Grouping }
+import ./highlights { Highlights }
 import ./loading { Market }
 
 // The most that the outline shows: of levels, of families in each parent, and of titles and of
@@ -12,20 +12,13 @@ import ./loading { Market }
 pub data Limits { levels: Int, families: Int, titles: Int }
 
 pub fn render(market: Market, levels: [Level], limits: Limits) -> Text {
-  var out = summary(market, levels)
-  var busiest_first = copy market.alphabetical
-  busiest_first.sort_by_int(title => -market.network.strengths[title])
+  shown = levels.first_items(limits.levels)
+  var entries = List<Entry>()
+  add_entries(edit entries, shown, limits.families, 0, 0, levels[0].families.count)
 
-  tiers = levels.first_items(limits.levels).map(level => Tier.new(level.families, busiest_first))
-  Outline {
-    market,
-    levels,
-    bridges: Bridges.find(market.network, levels),
-    tiers,
-    limits,
-  }.add_families(edit out, 0, 0, levels[0].families.count)
-
-  out
+  namesakes = parallel.map(shown, level => busiest_titles(market, level.families))
+  outline = Outline { market, levels: shown, namesakes, most_titles: limits.titles }
+  summary(market, levels) + parallel.map(entries, entry => outline.text(entry)).join("")
 }
 
 fn summary(market: Market, levels: [Level]) -> Text {
@@ -46,84 +39,86 @@ fn modularity_text(score: i128, total_strength: Int) -> Text {
   (F64(score) / F64(total_strength) / F64(total_strength)).to_fixed(4)
 }
 
-// What the outline needs to know of one level.
-type Tier {
-  family_of: List<u32>,
-  titles: List<u32>,  // In order of family, and then with the most shared applicants first.
-  starts: List<Int>,
-}
-
-fn Tier.new(families: Grouping, take titles: List<u32>) -> Tier {
-  starts = counting_sort(edit titles, families.count, title => families.group_of[title])
-  Tier { family_of: families.group_of, titles, starts }
-}
-
-fn Tier.titles_of(self, family: Int) -> [u32] { @titles[@starts[family]..@starts[family + 1]] }
-
-type Outline {
-  market: read Market,
-  levels: [Level],
-  bridges: Bridges,
-  tiers: List<Tier>,
-  limits: Limits,
-}
+// The outline lists families, and says how many it leaves out of each list.
+type Entry = family(depth: Int, family: u32) | more(depth: Int, count: Int)
 
 // Adds the families first..end of one level, and those inside them.
-fn Outline.add_families(self, edit out: Text, depth: Int, first: Int, end: Int) {
-  margin: Text = if depth == 0 { "\n" } else { "    ".repeat(depth) }
-  shown_end = first + min(end - first, @limits.families)
+fn add_entries(
+  edit entries: List<Entry>,
+  levels: [Level],
+  most: Int,
+  depth: Int,
+  first: Int,
+  end: Int,
+) {
+  shown_end = first + min(end - first, most)
   for family in first..shown_end {
-    size = @tiers[depth].titles_of(family).size
-    out.add("{margin}{@heading(depth, family)} ({size.with_noun("title")})\n")
-    for line in @details(depth, family) { out.add("{"    ".repeat(depth + 1)}{line}\n") }
-    if depth + 1 < @tiers.size {
-      @add_families(
-        edit out,
-        depth + 1,
-        @first_child(depth, family),
-        @first_child(depth, family + 1),
-      )
+    entries.push(:family(depth, u32(family)))
+    if depth + 1 < levels.size {
+      children = (first_child(levels, depth, family), first_child(levels, depth, family + 1))
+      add_entries(edit entries, levels, most, depth + 1, children.0, children.1)
     }
   }
 
-  if shown_end < end {
-    out.add("{margin}and {(end - shown_end).with_noun("more family", "more families")}\n")
-  }
+  if shown_end < end { entries.push(:more(depth, end - shown_end)) }
 }
 
 // Families are numbered in order of their parents, so each one's children follow the last one's.
-fn Outline.first_child(self, depth: Int, family: Int) -> Int {
-  below = @tiers[depth + 1]
-  child_count = below.starts.size - 1
-  child_count.partition_point(child => @tiers[depth].family_of[below.titles_of(child)[0]] < family)
+fn first_child(levels: [Level], depth: Int, family: Int) -> Int {
+  below = levels[depth + 1].families
+  below.count.partition_point(
+    child => levels[depth].families.group_of[below.members(child)[0]] < family
+  )
+}
+
+// A family is named after its title with the most shared applicants.
+fn busiest_titles(market: Market, families: Grouping) -> List<u32> {
+  List.filled_by(families.count, family => {
+    families.members(family).min_by(title => -market.network.strengths[title])
+      else panic("no family is empty")
+  })
+}
+
+type Outline { market: read Market, levels: [Level], namesakes: List<List<u32>>, most_titles: Int }
+
+fn Outline.text(self, entry: Entry) -> Text {
+  match entry {
+    :more(depth, count) => "{margin(depth)}and {count.with_noun("more family", "more families")}\n"
+    :family(depth, family) => {
+      size = @levels[depth].families.members(family).size
+      var out = "{margin(depth)}{@heading(depth, family)} ({size.with_noun("title")})\n"
+      for line in @details(depth, family, size) { out.add("{"    ".repeat(depth + 1)}{line}\n") }
+      out
+    }
+  }
+}
+
+fn margin(depth: Int) -> Text {
+  if depth == 0 { "\n" } else { "    ".repeat(depth) }
 }
 
 // A line with a family's main titles, and a line for each of its main bridges.
-fn Outline.details(self, depth: Int, family: Int) -> List<Text> {
-  titles = @tiers[depth].titles_of(family)
-  var names = titles.first_items(@limits.titles).map(title => @name(title))
-  if names.size < titles.size {
-    names.push("and {(titles.size - names.size).with_commas()} more")
-  }
+fn Outline.details(self, depth: Int, family: u32, size: Size) -> List<Text> {
+  main = Highlights.of(@market.network, @levels[depth].families, family, @most_titles)
+  var names = main.titles.map(title => @name(title))
+  if names.size < size { names.push("and {(size - names.size).with_commas()} more") }
 
   var lines: List<Text> = ["titles: {names.join("; ")}"]
-  found = @bridges.of_titles(depth, @levels[depth].families.members(family))
-  for bridge in found.first_items(@limits.titles) {
+  for bridge in main.bridges {
     share =
       "{bridge.weight.with_commas()} of its {@market.network.strengths[bridge.title].with_commas()}"
     lines.push("bridge: {@name(bridge.title)} -> {@heading(depth, bridge.other_family)} ({share})")
   }
 
-  if found.size > @limits.titles {
-    lines.push("and {(found.size - @limits.titles).with_noun("more bridge")}")
+  if main.bridges.size < main.bridge_count {
+    lines.push("and {(main.bridge_count - main.bridges.size).with_noun("more bridge")}")
   }
 
   lines
 }
 
-// A family is named after its title with the most shared applicants.
-fn Outline.heading(self, depth: Int, family: Int) -> Text {
-  "L{depth + 1}-{family + 1} {@name(@tiers[depth].titles_of(family)[0])} family"
+fn Outline.heading(self, depth: Int, family: u32) -> Text {
+  "L{depth + 1}-{Int(family) + 1} {@name(@namesakes[depth][family])} family"
 }
 
 fn Outline.name(self, title: u32) -> Text {
