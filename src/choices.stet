@@ -3,6 +3,7 @@
 // With T for the network's total strength, a group's *pull* on a node is T times their weight, less
 // the product of their strengths. The node goes to the neighboring group with the most pull. In a
 // tie it stays where it is, or else takes the lowest number.
+import ./due { Due }
 import ./leads { Leads }
 import ./network { Network }
 import ./partition { Move, Partition, Proposal }
@@ -19,6 +20,7 @@ pub simd fn propose(
   network: Network,
   partition: Partition,
   leads: Leads?,
+  due: Due,
   first: Size,
   nodes: [u32],
 ) -> Proposal {
@@ -32,7 +34,8 @@ pub simd fn propose(
   for i, node in nodes {
     network.prefetch_ahead(nodes, i)
     (own, strength) = (group_of[node], network.strengths[node])
-    if leads is some(known) and known.weights_of_hub(node) is some(weights) {
+    edges = network.edges(node)
+    if leads is some(known) and known.weights_of_hub(node, edges.count()) is some(weights) {
       own_pull = total * weights[own] - i128(strength) * (group_strengths[own] - strength)
       add_rivals(edit rivals, weights, own, max(Int(own_pull / total), 0) + 1)
       contests.push(Contest { node, own_weight: weights[own], rivals_end: rivals.size })
@@ -41,7 +44,7 @@ pub simd fn propose(
 
     // The most weight that a group can make up for by having less strength.
     slack = Int((i128(strength) * strongest_share) >> 62)
-    weights = scales.weigh(network.edges(node), strength, group_of, own)
+    weights = scales.weigh(edges, strength, group_of, own)
     lead = weights.own - weights.rival - slack
     if lead > 0 {
       if leads is not none { proposal.leads.push((node, lead)) }
@@ -60,7 +63,8 @@ pub simd fn propose(
   var start = 0
   for contest in contests {
     if decide(network, partition, contest, rivals[start..contest.rivals_end]) is some(move) {
-      proposal.add(move, network.edges(move.node), first)
+      edges = network.edges(move.node)
+      if due.confirms(edges, move.from) { proposal.add(move, edges, first) }
     }
 
     start = contest.rivals_end

@@ -19,14 +19,15 @@ pub type Leads {
   // position in `hub_weights`.
   marks: List<i16>,
   hub_weights: List<List<Int>>,
+  hub_edges: Int,                    // No hub has fewer.
   pub readonly strength_limit: Int,  // The leads hold while no group is stronger than this.
 }
 
 // No node has a lead yet.
 pub fn Leads.new(network: Network, partition: Partition, min_hub_edges: Int) -> Leads {
   group_count = partition.group_strengths.size
-  hubs = network.nodes_with_edges(max(min_hub_edges, group_count / max_groups_per_hub_edge))
-    .sorted_by(node => -network.edges(node).count())
+  hub_edges = max(min_hub_edges, group_count / max_groups_per_hub_edge)
+  hubs = network.nodes_with_edges(hub_edges).sorted_by(node => -network.edges(node).count())
   var marks = List<i16>.filled(network.node_count(), 0)
   for i, hub in hubs.first_items(max_hubs) { marks[hub] = i16(-1 - i) }
   hub_weights = parallel.map(hubs.first_items(max_hubs), hub => {
@@ -37,14 +38,20 @@ pub fn Leads.new(network: Network, partition: Partition, min_hub_edges: Int) -> 
   })
 
   headroom = min(partition.strongest, network.total_strength - partition.strongest)
-  Leads { marks, hub_weights, strength_limit: partition.strongest + headroom }
+  Leads { marks, hub_weights, hub_edges, strength_limit: partition.strongest + headroom }
 }
 
 pub inline fn Leads.is_sure_to_stay(self, node: Int) -> Bool { @marks[node] > 0 }
 
 // A hub's weight to each group.
-pub inline fn Leads.weights_of_hub(self, node: Int) -> [Int]? {
-  if @marks[node] < 0 { @hub_weights[-1 - Int(@marks[node])][..] } else { none }
+//
+// The edges are counted first, since a thread that reads `marks` slows the one that writes them.
+pub inline fn Leads.weights_of_hub(self, node: Int, edge_count: Int) -> [Int]? {
+  if edge_count >= @hub_edges and @marks[node] < 0 {
+    @hub_weights[-1 - Int(@marks[node])][..]
+  } else {
+    none
+  }
 }
 
 // The node isn't a hub. A lead that's too large to keep is understated, which is safe.
@@ -56,17 +63,31 @@ pub inline fn Leads.record(edit self, node: u32, lead: Int) {
 
 pub simd fn Leads.allow_for(edit self, network: Network, moves: [Move]) {
   edit marks = @marks[..]
+  movers = moves.map(move => move.node)
+  var at_hubs = List<(Int, u32, u32, Int)>()
   for i, move in moves {
-    if moves.get(i + 2) is some(later) { network.edges(later.node).prefetch() }
+    network.prefetch_ahead(movers, i)
+    if movers.get(i + 1) is some(next) {
+      network.edges(next).each((target, _) => marks.prefetch(target))
+    }
+
     network.edges(move.node).each((target, weight) => {
       mark = Int(marks[target])
       if mark >= 0 {
         marks[target] = i16(max(mark - 2 * weight, 0))
       } else {
-        edit weights = @hub_weights[-1 - mark]
-        weights[move.from] -= weight
-        weights[move.to] += weight
+        at_hubs.push((-1 - mark, move.from, move.to, weight))
       }
     })
+  }
+
+  for (hub, from, to, _) in at_hubs {
+    @hub_weights[hub].prefetch(from)
+    @hub_weights[hub].prefetch(to)
+  }
+
+  for (hub, from, to, weight) in at_hubs {
+    @hub_weights[hub][from] -= weight
+    @hub_weights[hub][to] += weight
   }
 }

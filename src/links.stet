@@ -72,6 +72,10 @@ pub simd fn Grid.of(take pieces: List<Links>, node_of: [u32], block_bits: BlockB
     edit words = piece.packed[..]
     var kept = 0
     for i in 0..words.size {
+      later = unpack(words[min(i + 32, words.size - 1)])
+      node_of.prefetch(later.a)
+      node_of.prefetch(later.b)
+
       link = unpack(words[i])
       (a, b) = (node_of[link.a], node_of[link.b])
       if link.weight > heaviest {
@@ -81,7 +85,6 @@ pub simd fn Grid.of(take pieces: List<Links>, node_of: [u32], block_bits: BlockB
 
       (low, high) = (Int(min(a, b)), Int(max(a, b)))
       cell = cell_of(low >> block_bits, high >> block_bits)
-      starts[cell] += 1
       mask = (1 << block_bits) - 1
       word = ((((link.weight - 1) << block_bits) | (high & mask)) << block_bits) | (low & mask)
       words[kept] = (u64(cell) << 32) | u64(word)
@@ -89,6 +92,7 @@ pub simd fn Grid.of(take pieces: List<Links>, node_of: [u32], block_bits: BlockB
     }
 
     piece.packed.truncate(kept)
+    for word in piece.packed { starts[Int(word >> 32)] += 1 }
   }
 
   // Each start is the end of its cell at first, and moves back as the cell is filled.

@@ -3,9 +3,9 @@
 // A *sweep* goes through the nodes in batches whose bounds depend only on the number of nodes.
 // Threads propose a batch's moves while nothing changes, and then it's kept or refused as a whole.
 // So it can't matter which thread proposed what, or when.
-import bitset { BitSet }
 import parallel
 import ./choices { propose }
+import ./due { Due }
 import ./leads { Leads }
 import ./network { Network }
 import ./partition { Partition, Proposal }
@@ -24,8 +24,8 @@ data Tuning {
   threads: Int,
   work_per_share: Int = 2048,
   min_hub_edges: Int = 4096,
-  // Leads are kept up on one thread, which pays once this few of the edges have moved in a sweep.
-  most_moved_percent: Int = 20,
+  // Once a sweep moves this few of the edges, it pays to keep leads, and to list who is due.
+  most_moved_percent: Int = 10,
 }
 
 const shares_per_thread = 2
@@ -41,8 +41,9 @@ type Search {
   network: read Network,
   tuning: Tuning,
   partition: Partition,
-  due: BitSet,  // The nodes that this sweep looks at.
+  due: Due,
   moved: List<u32> = [],
+  moved_edges: Int = 0,
   leads: Leads? = none,
 }
 
@@ -50,8 +51,7 @@ fn run_sweeps(network: Network, batch_size: Int, tuning: Tuning) -> List<u32> {
   require batch_size > 0
 
   node_count = network.node_count()
-  due = BitSet.new().complement(node_count)
-  var search = Search { network, tuning, partition: Partition.new(network), due }
+  var search = Search { network, tuning, partition: Partition.new(network), due: :all }
   for _ in 0..max_sweeps {
     for first in 0..node_count by batch_size {
       search.run_batch(first, min(first + batch_size, node_count))
@@ -65,18 +65,24 @@ fn run_sweeps(network: Network, batch_size: Int, tuning: Tuning) -> List<u32> {
 }
 
 fn Search.prepare_next_sweep(edit self) {
-  (due, moved_edges) = unsettled_by(@network, @partition.group_of, @moved, @tuning.threads)
-  @due = due
-  @moved.clear()
+  is_settling = 100 * @moved_edges <= @tuning.most_moved_percent * @network.edge_count()
+  if not is_settling or @leads is none {
+    strengths = @partition.group_strengths[..]
+    if 4 * strengths.count(strength => strength == 0) > strengths.size {
+      @partition.drop_empty_groups()
+    }
 
-  is_settling = 100 * moved_edges <= @tuning.most_moved_percent * @network.edge_count()
-  if is_settling and @leads is not none { return }
-  strengths = @partition.group_strengths[..]
-  if 4 * strengths.count(strength => strength == 0) > strengths.size {
-    @partition.drop_empty_groups()
+    @leads = if is_settling { Leads.new(@network, @partition, @tuning.min_hub_edges) } else { none }
   }
 
-  @leads = if is_settling { Leads.new(@network, @partition, @tuning.min_hub_edges) } else { none }
+  @due = if is_settling {
+    Due.listed_after(@network, @partition.group_of, @moved, @tuning.threads)
+  } else {
+    Due.implied_by(@partition.group_of, @moved)
+  }
+
+  @moved.clear()
+  @moved_edges = 0
 }
 
 // Moves the nodes in first..end that are due. If their moves spoil each other, each half gets a
@@ -93,6 +99,7 @@ fn Search.run_batch(edit self, first: Size, end: Size) {
   if @partition.commit(@network, first, end, proposals) {
     for proposal in proposals {
       for move in proposal.moves { @moved.push(move.node) }
+      @moved_edges += proposal.edge_count
       if edit @leads is some(leads) { leads.allow_for(@network, proposal.moves) }
     }
 
@@ -114,7 +121,7 @@ fn Search.run_batch(edit self, first: Size, end: Size) {
 
 fn Search.propose_all(self, first: Size, end: Size) -> List<Proposal> {
   var nodes = List<u32>.filled(end - first, 0), count = 0
-  @due.each_in(first, end, node => {
+  @due.each_candidate(first, end, node => {
     nodes[count] = u32(node)
     count += Int(not (@leads is some(leads) and leads.is_sure_to_stay(node)))
   })
@@ -126,7 +133,7 @@ fn Search.propose_all(self, first: Size, end: Size) -> List<Proposal> {
   parallel.filled_by(shares, share => {
     from = share_start(@network, asked, share, shares)
     to = share_start(@network, asked, share + 1, shares)
-    propose(@network, @partition, @leads, first, asked[from..to])
+    propose(@network, @partition, @leads, @due, first, asked[from..to])
   })
 }
 
@@ -141,31 +148,4 @@ fn share_start(network: Network, nodes: [u32], share: Int, shares: Int) -> Size 
 
 inline fn work_before(network: Network, node: Int) -> Int {
   network.edges_before(node) + edges_per_node * node
-}
-
-// The nodes that the next sweep looks at: those with a neighbor that moved, and is in another
-// group. It also returns how many edges the movers have.
-fn unsettled_by(network: Network, group_of: [u32], moved: [u32], threads: Int) -> (BitSet, Int) {
-  parts = parallel.map(moved.chunks(moved.size / threads + 1).list(), part => {
-    neighbors_elsewhere(network, group_of, part)
-  })
-
-  var due = BitSet.new()
-  for part in parts { due.add_all(part.0) }
-  (due, parts.sum(part => part.1))
-}
-
-simd fn neighbors_elsewhere(network: Network, group_of: [u32], nodes: [u32]) -> (BitSet, Int) {
-  var words = List<u64>.filled(group_of.size.ceil_div(64), 0), edge_count = 0
-  for i, node in nodes {
-    network.prefetch_ahead(nodes, i)
-    group = group_of[node]
-    edges = network.edges(node)
-    edge_count += edges.count()
-    edges.each((target, _) => {
-      words[target >> 6] |= u64(Int(group_of[target] != group)) << Int(target & 63)
-    })
-  }
-
-  (BitSet.of_words(words), edge_count)
 }

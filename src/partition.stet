@@ -15,6 +15,7 @@ pub data Move { node: u32, from: u32, to: u32, added: Int }
 // One thread's share of a batch.
 pub type Proposal {
   pub readonly moves: List<Move> = [],
+  pub readonly edge_count: Int = 0,  // Of the movers.
   pub leads: List<(u32, Int)> = [],  // The nodes that stay with a lead (leads.stet), and its size.
   nearby: List<Link> = [],  // The movers' links to earlier nodes of the batch, which may move too.
 }
@@ -24,6 +25,7 @@ pub fn Proposal.new() -> Proposal { Proposal {} }
 // `edges` are the mover's, and `first` is the first node of the batch.
 pub inline fn Proposal.add(edit self, move: Move, edges: Edges, first: Int) {
   @moves.push(move)
+  @edge_count += edges.count()
   edges.each_between(first, move.node, (b, weight) => @nearby.push(Link {
     a: move.node,
     b,
@@ -71,7 +73,12 @@ pub fn Partition.commit(
   var destinations = copy @group_of[first..end], added_inside: i128 = 0, added_squares: i128 = 0
   var strongest = @strongest
   for proposal in proposals {
-    for move in proposal.moves {
+    for i, move in proposal.moves {
+      if proposal.moves.get(i + 12) is some(later) {
+        @group_strengths.prefetch(later.from)
+        @group_strengths.prefetch(later.to)
+      }
+
       destinations[move.node - first] = move.to
       added_inside += move.added
       strength = network.strengths[move.node]

@@ -182,7 +182,10 @@ simd fn find_separators(text: [u8], size: Size, edit found: [u16]) -> (Size, Siz
 
     // Each bit becomes whether an odd number of quotes come up to it.
     var quoted = masks.bitmask_x64(k => block[k] == '"')
-    for step in 0..6 { quoted ^= quoted <<% (1 << step) }
+    if quoted != 0 {
+      for step in 0..6 { quoted ^= quoted <<% (1 << step) }
+    }
+
     quoted ^= in_quotes
     in_quotes = 0 -% (quoted >> 63)
 
@@ -191,12 +194,12 @@ simd fn find_separators(text: [u8], size: Size, edit found: [u16]) -> (Size, Siz
     edit places = found[count..count + 64]
     count += left.count_ones()
     line_feeds += ends.count_ones()
-    for k in 0..5 {
+    for k in 0..4 {
       places[k] = u16.wrap(at + masks.first_set_bit(left))
       left = masks.clear_first_set_bit(left)
     }
 
-    var k = 5
+    var k = 4
     while left != 0 {
       places[k] = u16.wrap(at + masks.first_set_bit(left))
       left = masks.clear_first_set_bit(left)

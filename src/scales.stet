@@ -1,19 +1,23 @@
 // Weighs one node's edges by the group that they lead to. This is the clustering's hottest loop.
 //
 // It's a hash table that's small enough to stay in the fastest cache, and to be made anew for each
-// share of a batch. A slot is one word, with a sum above its group, or 0 if it's empty.
+// share of a batch. A slot is one word, with a sum above a *key*, which is a group plus `base`.
+// Raising the base for each node makes all the older keys stale, so nothing has to be cleared.
 import hint
 import ./network { Edges }
 
 const min_slots = 2048
-const slots_per_edge = 8
+const max_roomy_slots = 1 << 14
 const max_quick_strength = (1 << 31) - 1
 
+// The node's own group starts at this sum, so that it's never taken for a rival.
+const handicap = -(1 << 31)
+
 pub type Scales {
-  most_slots: Size,  // With this many, every group has one to itself.
-  slots: List<u64> = [],
-  places: List<u32> = [],
-  words: List<u64> = [],
+  group_count: u32,
+  base: u32 = 1,
+  slots: List<Int> = [],
+  words: List<Int> = [],  // What each edge's slot held once that edge was added.
   count: Size = 0,
   heavy: List<(u32, Int)> = [],  // The sums instead, if they may not fit in a word.
 }
@@ -21,9 +25,7 @@ pub type Scales {
 // The node's weight to its own group, and the most that it has to any other.
 pub data Weights { own: Int, rival: Int }
 
-pub fn Scales.new(group_count: Size) -> Scales {
-  Scales { most_slots: 1 << group_count.bit_width() }
-}
+pub fn Scales.new(group_count: Size) -> Scales { Scales { group_count: u32(group_count) } }
 
 // `strength` is at least the sum of the edges' weights.
 pub inline fn Scales.weigh(
@@ -37,50 +39,52 @@ pub inline fn Scales.weigh(
   if strength > max_quick_strength { return @weigh_heavy(edges, group_of, own) }
 
   count = edges.count()
-  slot_count = min(1 << ((slots_per_edge * count) | (min_slots - 1)).bit_width(), @most_slots)
-  if count > @places.size or slot_count > @slots.size { @make_room(count, slot_count) }
-  @count = count
-  edit slots = @slots[..slot_count]
-  edit places = @places[..count]
-  edit words = @words[..count]
+  slot_count = if count < min_slots / 8 { min_slots } else { slots_for(count, @group_count) }
+  if count > @words.size or slot_count > @slots.size { @make_room(count, slot_count) }
+  if Int(@base) + 2 * Int(@group_count) < u32.max_value() {
+    @base += @group_count
+  } else {
+    @slots.fill(0)
+    @base = 1
+  }
 
+  @count = count
+  base = @base
+  edit slots = @slots[..slot_count]
+  edit words = @words[..count]
+  own_at = Int(own) & (slots.size - 1)
+  slots[own_at] = (handicap << 32) | Int(base + own)
+
+  // Nothing here overflows: the keys were checked above, and the sums are at most `strength`.
+  var most = 0
   edges.each_group(group_of, (i, group, weight) => {
-    (at, word) = find(slots, group)
-    slots[at] = (word | u64(group)) + (u64(weight) << 32)
-    places[i] = u32(at)
+    key = base +% group
+    var at = Int(group) & (slots.size - 1)
+    var word = if u32.wrap(slots[at]) < base { Int(key) } else { slots[at] }
+    while u32.wrap(word) != key {
+      hint.cold_path()
+      at = (at + 1) & (slots.size - 1)
+      word = if u32.wrap(slots[at]) < base { Int(key) } else { slots[at] }
+    }
+
+    word += weight << 32
+    (slots[at], words[i]) = (word, word)
+    most = max(most, word)
   })
 
-  (own_at, own_word) = find(slots, own)
-  slots[own_at] = 0
-  var most: u64 = 0
-  for i, at in places {
-    words[i] = replace(edit slots[at], 0)
-    most = max(most, words[i])
-  }
-
-  Weights { own: Int(own_word >> 32), rival: Int(most >> 32) }
+  Weights { own: (slots[own_at] >> 32) - handicap, rival: most >> 32 }
 }
 
-// Returns the slot that has the group, or else the empty one where it belongs, and what's in it.
-inline fn find(slots: [u64], group: u32) -> (Int, u64) {
-  var at = Int(group) & (slots.size - 1)
-  var word = slots[at]
-
-  // This is one test, which is seldom true. Each half by itself would be hard to predict.
-  while u64(u32.wrap(word) ^ group) *% (word >> 32) != 0 {
-    hint.cold_path()
-    at = (at + 1) & (slots.size - 1)
-    word = slots[at]
-  }
-
-  (at, word)
+// It's a power of two, and either leaves half of the slots empty or gives each group its own.
+fn slots_for(edge_count: Int, group_count: u32) -> Int {
+  wanted = max(min(8 * edge_count, max_roomy_slots - 1), 2 * edge_count)
+  1 << min(wanted, Int(group_count)).bit_width()
 }
 
 fn Scales.make_room(edit self, count: Size, slot_count: Size) {
   hint.no_inline()
   if slot_count > @slots.size { @slots = List.filled(slot_count, 0) }
-  @places.grow_to(max(count, 256), 0)
-  @words.grow_to(@places.size, 0)
+  if count > @words.size { @words = List.filled(max(count, 512), 0) }
 }
 
 fn Scales.weigh_heavy(edit self, edges: Edges, group_of: [u32], own: u32) -> Weights {
@@ -104,13 +108,15 @@ fn Scales.weigh_heavy(edit self, edges: Edges, group_of: [u32], own: u32) -> Wei
   Weights { own: own_weight, rival: @heavy.map(((_, weight)) => weight).max() else 0 }
 }
 
-// Visits each other group that the last node has a weight of at least `least` to, in any order.
+// Visits each other group that the last node has a weight of at least `least` to, in any order. A
+// group may also be visited with a part of its weight, if that's at least `least` too.
 pub inline fn Scales.each_rival(self, least: Int, visit: fn(u32, Int)) {
   require least > 0
 
-  floor = u64(min(least, max_quick_strength + 1)) << 32
+  floor = if least > max_quick_strength { Int.max_value() } else { least << 32 }
+  base = @base
   for word in @words[..@count] {
-    if word >= floor { visit(u32.wrap(word), Int(word >> 32)) }
+    if word >= floor { visit(u32.wrap(word) - base, word >> 32) }
   }
 
   for (group, weight) in @heavy {

@@ -14,9 +14,12 @@ fn expect_a_maps_sums(network: Network, group_of: [u32], group_count: Size, node
       == Weights { own, rival }
 
     for least in [1, max(rival, 1), rival + 1] {
-      var found = List<(u32, Int)>()
-      scales.each_rival(least, (group, weight) => found.push((group, weight)))
-      expect found.sorted()
+      var found = Map<u32, Int>()
+      scales.each_rival(least, (group, weight) => {
+        found[group] = max(found.get(group) else 0, weight)
+      })
+
+      expect found.map((group, weight) => (group, weight)).sorted()
         == model.map((group, weight) => (group, weight)).filter(pair => pair.1 >= least).sorted()
     }
   }
@@ -31,7 +34,12 @@ test "scales that are used again and again agree with a Map, at any weight" (
   spacing = u32(each(1, min_slots))
   group_of = labels.map(label => label * spacing)
   nodes = List.filled_by(small_size, node => node)
-  expect_a_maps_sums(network_of(small_size, links), group_of, small_size * min_slots, nodes)
+  expect_a_maps_sums(
+    network_of(small_size, links),
+    group_of,
+    each(small_size * min_slots, 1 << 30, (1 << 32) - 1),
+    nodes,
+  )
 }
 
 test "groups that collide are kept apart, as the table grows" {
