@@ -4,7 +4,7 @@
 // the product of their strengths. The node goes to the neighboring group with the most pull. In a
 // tie it stays where it is, or else takes the lowest number.
 import ./due { Due }
-import ./leads { Leads }
+import ./leads { Leads, Slack }
 import ./network { Network }
 import ./partition { Move, Partition, Proposal }
 import ./scales { Scales }
@@ -27,8 +27,7 @@ pub simd fn propose(
   group_of = partition.group_of[..]
   group_strengths = partition.group_strengths[..]
   total = i128(network.total_strength)
-  strength_limit = leads?.strength_limit else partition.strongest
-  strongest_share = Int((i128(strength_limit) << 62) / max(total, 1)) + 1
+  bound = leads?.slack else Slack.new(partition.strongest, network.total_strength)
   var scales = Scales.new(group_strengths.size), proposal = Proposal.new()
   var contests = List<Contest>(), rivals = List<(u32, Int)>()
   for i, node in nodes {
@@ -42,8 +41,7 @@ pub simd fn propose(
       continue
     }
 
-    // The most weight that a group can make up for by having less strength.
-    slack = Int((i128(strength) * strongest_share) >> 62)
+    slack = bound.of(strength)
     weights = scales.weigh(edges, strength, group_of, own)
     lead = weights.own - weights.rival - slack
     if lead > 0 {

@@ -14,13 +14,26 @@ import ./partition { Move, Partition }
 const max_hubs = 256
 const max_groups_per_hub_edge = 4
 
+// Bounds the weight that one group can make up for, by having less strength than another.
+pub type Slack {
+  strength_limit: Int,  // It holds while no group is stronger than this.
+  share: Int,           // The limit's share of the total strength, times 2^62, rounded up.
+}
+
+pub fn Slack.new(strength_limit: Int, total_strength: Int) -> Slack {
+  Slack { strength_limit, share: Int((i128(strength_limit) << 62) / max(total_strength, 1)) + 1 }
+}
+
+// For a node with this strength, rounded down.
+pub inline fn Slack.of(self, strength: Int) -> Int { Int((i128(strength) * @share) >> 62) }
+
 pub type Leads {
   // At most the node's lead, or 0 if it isn't known to have one. For a hub, it's -1 less its
   // position in `hub_weights`.
   marks: List<i16>,
   hub_weights: List<List<Int>>,
-  hub_edges: Int,                    // No hub has fewer.
-  pub readonly strength_limit: Int,  // The leads hold while no group is stronger than this.
+  hub_edges: Int,             // No hub has fewer.
+  pub readonly slack: Slack,  // The leads have this taken off.
 }
 
 // No node has a lead yet.
@@ -37,8 +50,27 @@ pub fn Leads.new(network: Network, partition: Partition, min_hub_edges: Int) -> 
     weights
   })
 
-  headroom = min(partition.strongest, network.total_strength - partition.strongest)
-  Leads { marks, hub_weights, hub_edges, strength_limit: partition.strongest + headroom }
+  Leads { marks, hub_weights, hub_edges, slack: roomy_slack(network, partition) }
+}
+
+fn roomy_slack(network: Network, partition: Partition) -> Slack {
+  headroom = min(partition.strongest / 4, network.total_strength - partition.strongest)
+  Slack.new(partition.strongest + headroom, network.total_strength)
+}
+
+// If a group has grown too strong for the slack, takes a larger one out of every lead.
+pub fn Leads.allow_for_strengths(edit self, network: Network, partition: Partition) {
+  if partition.strongest <= @slack.strength_limit { return }
+  before = replace(edit @slack, roomy_slack(network, partition))
+  after = @slack
+  @marks.parallel_chunks(1 << 15, (first, edit part) => {
+    for i, edit mark in part {
+      strength = network.strengths[first + i]
+      if mark > 0 {
+        mark = i16(max(mark - (after.of(strength) - before.of(strength)), 0))
+      }
+    }
+  })
 }
 
 pub inline fn Leads.is_sure_to_stay(self, node: Int) -> Bool { @marks[node] > 0 }

@@ -103,10 +103,7 @@ fn Search.run_batch(edit self, first: Size, end: Size) {
       if edit @leads is some(leads) { leads.allow_for(@network, proposal.moves) }
     }
 
-    if @leads is some(leads) and @partition.strongest > leads.strength_limit {
-      @leads = Leads.new(@network, @partition, @tuning.min_hub_edges)
-    }
-
+    if edit @leads is some(leads) { leads.allow_for_strengths(@network, @partition) }
     return
   }
 
