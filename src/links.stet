@@ -54,14 +54,17 @@ pub type Grid {
   wide_starts: List<Int>,
 }
 
-// The cell for two blocks, where low <= high.
-inline fn cell_of(low: Int, high: Int) -> Int { ((high * (high + 1)) >> 1) + low }
+// The cell for two blocks, where low <= high. They're in order of `low`, and then of `high`.
+inline fn cell_of(low: Int, high: Int, block_count: Size) -> Int {
+  ((low * (2 * block_count - low - 1)) >> 1) + high
+}
 
 // Replaces each end n of the links with node_of[n].
 pub simd fn Grid.of(take pieces: List<Links>, node_of: [u32], block_bits: BlockBits) -> Grid {
   block_count = node_of.size.ceil_div(1 << block_bits)
   heaviest = if block_bits > 16 { 0 } else { 1 << (32 - 2 * block_bits) }
-  var starts = List.filled(cell_of(0, block_count) + 1, 0), wide = List<Link>()
+  var starts = List.filled(cell_of(block_count, block_count, block_count) + 1, 0)
+  var wide = List<Link>()
 
   // Each packed link is rewritten in place, with its cell above its four bytes.
   for edit piece in pieces {
@@ -84,7 +87,7 @@ pub simd fn Grid.of(take pieces: List<Links>, node_of: [u32], block_bits: BlockB
       }
 
       (low, high) = (Int(min(a, b)), Int(max(a, b)))
-      cell = cell_of(low >> block_bits, high >> block_bits)
+      cell = cell_of(low >> block_bits, high >> block_bits, block_count)
       mask = (1 << block_bits) - 1
       word = ((((link.weight - 1) << block_bits) | (high & mask)) << block_bits) | (low & mask)
       words[kept] = (u64(cell) << 32) | u64(word)
@@ -116,7 +119,11 @@ pub inline fn Grid.each_packed(self, block: Int, visit: fn(Int, u32, Int)) {
   bits = @block_bits
   mask = (1 << bits) - 1
   for other in 0..=block {
-    cell = cell_of(other, block)
+    @starts.prefetch(cell_of(min(other + 8, block), block, @block_count))
+    soon = @starts[cell_of(min(other + 4, block), block, @block_count)]
+    for line in 0..5 { @packed.prefetch(soon + 16 * line) }
+
+    cell = cell_of(other, block, @block_count)
     first = other << bits
     for word in @packed[@starts[cell]..@starts[cell + 1]] {
       above = Int(word) >> bits
@@ -125,8 +132,7 @@ pub inline fn Grid.each_packed(self, block: Int, visit: fn(Int, u32, Int)) {
   }
 
   for other in block..@block_count {
-    if other + 2 < @block_count { @prefetch(cell_of(block, other + 2)) }
-    cell = cell_of(block, other)
+    cell = cell_of(block, other, @block_count)
     first = other << bits
     for word in @packed[@starts[cell]..@starts[cell + 1]] {
       above = Int(word) >> bits
@@ -135,9 +141,10 @@ pub inline fn Grid.each_packed(self, block: Int, visit: fn(Int, u32, Int)) {
   }
 }
 
-inline fn Grid.prefetch(self, cell: Int) {
-  start = @starts[cell]
-  for line in 0..4 { @packed.prefetch(start + 16 * line) }
+// Frees the packed links that only this block and later ones need.
+pub fn Grid.drop_from(edit self, block: Int) {
+  @packed.truncate(@starts[cell_of(block, block, @block_count)])
+  @packed.shrink_to_fit()
 }
 
 // The other links whose `a` is in a block.

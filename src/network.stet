@@ -16,6 +16,7 @@ pub const max_total_weight = Int.max_value() / 2
 // These only decide how the work is shared out.
 const block_count_bits = 7
 const links_per_grid = 1 << 19
+const wave_sizes = [64, 32, 16, 16]  // They add up to the most blocks that there can be.
 
 const prefetch_distance = 64
 
@@ -166,10 +167,23 @@ pub fn Network.of_links(take pieces: List<Links>, node_of: [u32]) -> Network {
 
   var sorted = List<Grid>()
   for grid in take grids { sorted.push(grid else panic("each bundle has a grid")) }
-  Network.of_blocks(node_count, 0, (first, end) => {
-    block = Block.of_grids(sorted, first >> block_bits, end - first, node_count)
-    block.with_repeats_added(node_count)
-  })
+
+  // The blocks are built from the last, in waves, so that the grids can shrink as they grow.
+  block_count = node_count.ceil_div(1 << block_bits)
+  var blocks = List<Block>()
+  for size in wave_sizes {
+    end = block_count - blocks.size
+    first = max(end - size, 0)
+    var wave = parallel.filled_by(end - first, i => {
+      Block.of_grids(sorted, first + i, node_count).with_repeats_added(node_count)
+    })
+
+    wave.append(blocks.take())
+    blocks = wave
+    for edit grid in sorted { grid.drop_from(first) }
+  }
+
+  Network.of_blocks(blocks, node_count, 0)
 }
 
 // Puts pieces together, so that a grid has enough links to fill its cells.
@@ -191,9 +205,12 @@ fn bundled(take pieces: List<Links>) -> List<List<Links>> {
 // Makes each group a single node. The links inside a group still count toward its strength, so a
 // grouping of the new nodes has the modularity that it would have here.
 pub fn Network.collapse(self, groups: Grouping) -> Network {
-  Network.of_blocks(groups.count, @strength_inside, (first, end) => {
-    @collapsed_block(groups, first, end)
+  size = 1 << block_bits_for(groups.count)
+  blocks = parallel.filled_by(groups.count.ceil_div(size), i => {
+    @collapsed_block(groups, i * size, min((i + 1) * size, groups.count))
   })
+
+  Network.of_blocks(blocks, groups.count, @strength_inside)
 }
 
 simd fn Network.collapsed_block(self, groups: Grouping, first: Int, end: Int) -> Block {
@@ -263,18 +280,8 @@ fn block_bits_for(node_count: Size) -> BlockBits {
 
 fn weight_bits_for(node_count: Size) -> WeightBits { 32 - max(node_count.bit_width(), 1) }
 
-// `build` makes the block for the nodes in first..end.
-inline fn Network.of_blocks(
-  node_count: Size,
-  inside_before: Int,
-  build: pure fn(Int, Int) -> Block,
-) -> Network {
+fn Network.of_blocks(take blocks: List<Block>, node_count: Size, inside_before: Int) -> Network {
   block_bits = block_bits_for(node_count)
-  size = 1 << block_bits
-  var blocks = parallel.filled_by(node_count.ceil_div(size), i => {
-    build(i * size, min((i + 1) * size, node_count))
-  })
-
   var strengths = List<Int>(), block_starts: List<Int> = [0]
   strengths.reserve_exact(node_count)
   for edit block in blocks {
@@ -288,7 +295,9 @@ inline fn Network.of_blocks(
 }
 
 // Collects a block's edges, with any repeats, and leaves its strengths to be worked out.
-simd fn Block.of_grids(grids: [Grid], number: Int, size: Size, node_count: Size) -> Block {
+simd fn Block.of_grids(grids: [Grid], number: Int, node_count: Size) -> Block {
+  block_bits = block_bits_for(node_count)
+  size = min(node_count - (number << block_bits), 1 << block_bits)
   bits = weight_bits_for(node_count)
   var starts = List.filled(size + 1, 0), wide = List<links.Link>()
   for grid in grids {
@@ -296,7 +305,7 @@ simd fn Block.of_grids(grids: [Grid], number: Int, size: Size, node_count: Size)
     wide.extend(grid.wide_links(number))
   }
 
-  mask = (1 << block_bits_for(node_count)) - 1
+  mask = (1 << block_bits) - 1
   for link in wide { starts[Int(link.a) & mask] += Int(link.weight >> bits == 0) }
 
   // Each start is the end of its node's edges at first, and moves back as they're filled in.
