@@ -12,7 +12,7 @@ test "the highlights are the start of the full lists" (
   for most in [1, 2, 3, Int.max_value()] {
     for family in 0..grouping.count {
       members = grouping.members(family)
-      found = all.of_titles(0, members)
+      found = all.of_families(0, grouping, family, family + 1).map(pair => pair.1)
       expect Highlights.of(network, grouping, u32(family), most) == Highlights {
         titles: members.sorted_by(title => -network.strengths[title]).first_items(most).list(),
         bridges: found.first_items(most).list(),

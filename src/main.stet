@@ -46,26 +46,25 @@ fn print_results(market: Market, levels: [Level], options: Options) {
 
     some(:families) => {
       print(tables.family_header(levels))
-      _ = cores.fold(
-        tables.family_parts(market),
-        :in_order,
-        0,
-        titles => tables.family_rows(market, levels, titles),
-        (edit _, take rows) => print(rows),
-      )
+      parts = tables.family_parts(market)
+      print_parts(market, parts, titles => tables.family_rows(market, levels, titles))
     }
 
     some(:bridges) => {
       found = Bridges.find(market.network, levels)
       print(tables.bridge_header)
-      _ = cores.fold(
-        tables.bridge_parts(levels),
-        :in_order,
-        0,
-        part => tables.bridge_rows(market, levels, found, part),
-        (edit _, take rows) => print(rows),
-      )
+      parts = tables.bridge_parts(levels)
+      print_parts(market, parts, part => tables.bridge_rows(market, levels, found, part))
     }
+  }
+}
+
+// A small table is done sooner than threads would start.
+inline fn print_parts<T: Any>(market: Market, parts: [T], rows_of: concurrent fn(T) -> List<u8>) {
+  if market.titles.count <= tables.titles_per_part {
+    for part in parts { print(rows_of(part)) }
+  } else {
+    _ = cores.fold(parts, :in_order, 0, rows_of, (edit _, take rows) => print(rows))
   }
 }
 

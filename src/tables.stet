@@ -1,11 +1,11 @@
 // The complete results as CSV, for other programs to read.
 //
 // A table is made in parts, so that threads can work on the next ones while one is being written.
-import ./bridges { Bridge, Bridges }
+import ./bridges { Bridges }
 import ./families { Level }
 import ./loading { Market, byte_order_mark }
 
-const titles_per_part = 4096
+pub const titles_per_part = 4096
 const needs_quotes = ascii_set(",\"\r\n")
 
 pub fn family_header(levels: [Level]) -> Text {
@@ -64,14 +64,7 @@ pub simd fn bridge_rows(
   bridges: Bridges,
   part: BridgePart,
 ) -> List<u8> {
-  grouping = levels[part.depth].families
-  var found = List<(Int, Bridge)>()
-  for family in part.first..part.end {
-    for bridge in bridges.of_titles(part.depth, grouping.members(family)) {
-      found.push((family, bridge))
-    }
-  }
-
+  found = bridges.of_families(part.depth, levels[part.depth].families, part.first, part.end)
   var out = List<u8>()
   out.reserve(64 * found.size)
   level = "{part.depth + 1},"

@@ -33,7 +33,7 @@ expect_exit 2 "$PROGRAM" .
 expect_text err 'folder'
 
 # A file that's large enough to be read in spans gives the same as any other way to pass it.
-awk 'BEGIN { for (i = 0; i < 200000; i++) print "Cook " i % 999 ",Chef " i % 1013 "," i % 7 }' > in
+awk 'BEGIN { for (i = 0; i < 200000; i++) print "Cook " i % 4999 ",Chef " i % 1013 "," i % 7 }' > in
 cat in | "$PROGRAM" > expected
 expect_exit 0 "$PROGRAM" in
 diff expected out
