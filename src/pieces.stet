@@ -5,7 +5,6 @@
 //
 // That checks little of a row's form, and doesn't have to. A cell that's the same as a known simple
 // title has to be a valid one. Any row that's in doubt goes to rows.stet, which has the rules.
-import hint
 import masks
 import ./links { Link, Links }
 import ./network { max_total_weight }
@@ -236,7 +235,6 @@ simd fn make_keys(
       weights[row] = count_in(text, second + 1, third - Int(text[third - 1] == '\r'))
       next += 3
     } else {
-      hint.cold_path()
       next += 1 + (separators[next..].find_where(at => text[at] == '\n') else break)
       weights[row] = in_doubt
     }

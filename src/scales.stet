@@ -3,7 +3,6 @@
 // It's a hash table that's small enough to stay in the fastest cache, and to be made anew for each
 // share of a batch. A slot is one word, with a sum above a *key*, which is a group plus `base`.
 // Raising the base for each node makes all the older keys stale, so nothing has to be cleared.
-import hint
 import ./network { Edges }
 
 const min_slots = 2048
@@ -62,7 +61,6 @@ pub inline fn Scales.weigh(
     var at = Int(group) & (slots.size - 1)
     var word = if u32.wrap(slots[at]) < base { Int(key) } else { slots[at] }
     while u32.wrap(word) != key {
-      hint.cold_path()
       at = (at + 1) & (slots.size - 1)
       word = if u32.wrap(slots[at]) < base { Int(key) } else { slots[at] }
     }
@@ -82,13 +80,11 @@ fn slots_for(edge_count: Int, group_count: u32) -> Int {
 }
 
 fn Scales.make_room(edit self, count: Size, slot_count: Size) {
-  hint.no_inline()
   if slot_count > @slots.size { @slots = List.filled(slot_count, 0) }
   if count > @words.size { @words = List.filled(max(count, 512), 0) }
 }
 
 fn Scales.weigh_heavy(edit self, edges: Edges, group_of: [u32], own: u32) -> Weights {
-  hint.no_inline()
   var found = List<(u32, Int)>(), own_weight = 0
   edges.each((target, weight) => {
     group = group_of[target]
