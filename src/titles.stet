@@ -9,6 +9,7 @@ import ./rows
 const max_titles = Int(u32.max_value())
 const max_simple_size = 63
 const initial_slots = 16
+const bucket_size = 8
 const never_simple = ascii_set("\"\r")
 
 // A title's bytes, then zeros, and its size in the last byte.
@@ -116,19 +117,23 @@ pub inline fn Titles.add_text(self, number: Int, edit out: List<u8>) {
   }
 }
 
-pub inline fn Titles.prefetch_slot(self, hash: u64) { @slots.prefetch(Int(hash >> @slot_shift)) }
+// A search starts at the beginning of a bucket, and nearly always ends inside it.
+inline fn Titles.first_slot(self, hash: u64) -> Int { Int(hash >> @slot_shift) & -bucket_size }
+
+pub inline fn Titles.prefetch_slot(self, hash: u64) { @slots.prefetch(@first_slot(hash)) }
 
 pub inline fn Titles.prefetch_key(self, number: Int) { @keys.prefetch(number) }
 
 // The number of the title that most likely has this hash, or -1. It takes no branch.
 pub inline fn Titles.guess(self, hash: u64) -> Int {
-  at = Int(hash >> @slot_shift)
+  at = @first_slot(hash)
+  bucket = @slots[at..at + bucket_size]
   tag = u32.wrap(hash) & ~@number_mask
-  wrap = @slots.size - 1
 
   // A slot with the same tag leaves only its number, and any other leaves more.
-  first = min(@slots[at] ^ tag, @slots[(at + 1) & wrap] ^ tag)
-  Int(min(first, @slots[(at + 2) & wrap] ^ tag)) - 1
+  var least = u32.max_value()
+  for k in 0..bucket_size { least = min(least, bucket[k] ^ tag) }
+  Int(least) - 1
 }
 
 pub inline fn Titles.has_at(self, number: Int, key: Key) -> Bool {
@@ -139,7 +144,7 @@ pub inline fn Titles.has_at(self, number: Int, key: Key) -> Bool {
 }
 
 pub inline fn Titles.find_key(self, key: Key, hash: u64) -> u32? {
-  var at = Int(hash >> @slot_shift)
+  var at = @first_slot(hash)
   tag = u32.wrap(hash) & ~@number_mask
   while @slots[at] != 0 {
     held = @slots[at] ^ tag
@@ -204,7 +209,7 @@ inline fn Titles.push(edit self, key: Key) -> u32 {
 }
 
 inline fn Titles.place(edit self, number: u32, hash: u64) {
-  var at = Int(hash >> @slot_shift)
+  var at = @first_slot(hash)
   while @slots[at] != 0 { at = (at + 1) & (@slots.size - 1) }
   @slots[at] = (u32.wrap(hash) & ~@number_mask) | (number + 1)
 }

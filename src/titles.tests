@@ -36,3 +36,11 @@ test "a key from the middle of a text has only its own bytes" {
   expect key_at(text, 3, size) == key_of_bytes(text.bytes[3..3 + size], size)
   expect not is_simple_key(key_at(text, 3, 64))
 }
+
+test "nearly every guess is right, even in a table that's about to grow" {
+  var titles = Titles.new()
+  for n in 0..2048 { _ = titles.add("Cook {n}") }
+  var wrong = 0
+  for number, key in titles.keys { wrong += Int(titles.guess(hash_of(key)) != number) }
+  expect wrong < 40
+}
