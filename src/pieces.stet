@@ -154,6 +154,8 @@ simd fn PieceReader.read_window(edit self, text: [u8], size: Size) -> Size {
     if row == row_count { break }
     start = if row == 0 { 0 } else { Int(@row_ends[row - 1]) }
     if not @add_unknown_row(row) {
+      soon = min(row + 4, row_count - 1)
+      for guess in @guesses[2 * soon..2 * soon + 2] { @known.prefetch_other_bytes(guess) }
       @piece.lines = 0
       _ = @read_plainly(text[start..@row_ends[row]], Int.max_value())
       if @piece.problem is not none {

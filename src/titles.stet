@@ -2,8 +2,9 @@
 //
 // Nearly every title is *simple*: it has 1 to 63 bytes of UTF-8, with no quote or carriage return
 // in it and no whitespace around it. It's kept as a Key, which is one cache line, so it's hashed
-// and compared by a few vector instructions, and found with two cache misses. The others are kept
-// in a Map.
+// and compared by a few vector instructions, and found with two cache misses. The others share
+// the table, but their bytes are kept apart, which costs a third.
+import xxh
 import ./rows
 
 const max_titles = Int(u32.max_value())
@@ -43,18 +44,24 @@ fn key_of_bytes(title: [u8], size: KeySize) -> Key {
   key
 }
 
-// The key of the `size` bytes at `start`, or one that no title has if they're too many. It reads 64
-// bytes, whatever the size.
+// The key of the `size` bytes at `start`. It reads at least 64 bytes, whatever the size.
 pub inline fn key_at(text: [u8], start: Size, size: Size) -> Key {
+  if size > max_simple_size { return long_key(text[start..start + size]) }
   bytes = text[start..start + 64]
-  kept = if size <= max_simple_size { size } else { 0 }
   var key = [u64(0); 8]
   for k in 0..8 {
-    key[k] = (bytes.load_le64(8 * k) & filled_bits[kept][k]) | size_bits[kept][k]
+    key[k] = (bytes.load_le64(8 * k) & filled_bits[size][k]) | size_bits[size][k]
   }
 
   key
 }
+
+inline fn key_of(title: [u8]) -> Key {
+  if title.size > max_simple_size { long_key(title) } else { key_of_bytes(title, title.size) }
+}
+
+// This is only good for hashing. Its size is 0, so it's never the key of a simple title.
+inline fn long_key(title: [u8]) -> Key { [xxh.xxh64(title), 0, 0, 0, 0, 0, 0, 0] }
 
 pub inline fn hash_of(key: Key) -> u64 {
   var sum: u64 = 0
@@ -84,9 +91,9 @@ inline fn bytes_of(key: Key) -> [u8; 64] {
 }
 
 pub type Titles {
-  keys: List<Key> = [],  // By number. For the others, it's `no_key` with a position in `others`.
-  other_titles: List<List<u8>> = [],
-  other_numbers: Map<List<u8>, u32> = Map(),
+  // By number. For the others, it's `no_key` with a start and an end in `other_bytes`, and a hash.
+  keys: List<Key> = [],
+  other_bytes: List<u8> = [],
 
   // A slot is 0 if it's empty, or else a number plus one, with bits of its hash in the rest. Their
   // count is a power of two, and at least half are empty.
@@ -99,18 +106,26 @@ pub fn Titles.new() -> Titles { Titles {} }
 
 pub inline fn Titles.count(self) -> Size { @keys.size }
 
+inline fn is_other(held: Key) -> Bool { held[7] == no_key[7] }
+
+inline fn Titles.other_title(self, held: Key) -> [u8] { @other_bytes[Int(held[0])..Int(held[1])] }
+
+inline fn Titles.hashes(self) -> List<u64> {
+  @keys.map(held => if is_other(held) { held[2] } else { hash_of(held) })
+}
+
 // Passes a title's bytes to `use`.
 pub inline fn Titles.with_title<R: Owned>(self, number: Int, use: fn([u8]) -> R) -> R {
   key = @keys[number]
-  if key[7] == no_key[7] { return use(@other_titles[Int(key[0])]) }
+  if is_other(key) { return use(@other_title(key)) }
   use(bytes_of(key)[..size_of(key)])
 }
 
 // Appends a title, with its quotes no longer doubled.
 pub inline fn Titles.add_text(self, number: Int, edit out: List<u8>) {
   key = @keys[number]
-  if key[7] == no_key[7] {
-    out.extend(rows.title_text(@other_titles[Int(key[0])]))
+  if is_other(key) {
+    out.extend(rows.title_text(@other_title(key)))
   } else {
     out.extend(bytes_of(key))
     out.truncate(out.size - 64 + size_of(key))
@@ -123,6 +138,13 @@ inline fn Titles.first_slot(self, hash: u64) -> Int { Int(hash >> @slot_shift) &
 pub inline fn Titles.prefetch_slot(self, hash: u64) { @slots.prefetch(@first_slot(hash)) }
 
 pub inline fn Titles.prefetch_key(self, number: Int) { @keys.prefetch(number) }
+
+pub inline fn Titles.prefetch_other_bytes(self, number: Int) {
+  if @keys.get(number) is some(held) and is_other(held) {
+    @other_bytes.prefetch(Int(held[0]))
+    @other_bytes.prefetch(Int(held[1]) - 1)
+  }
+}
 
 // The number of the title that most likely has this hash, or -1. It takes no branch.
 pub inline fn Titles.guess(self, hash: u64) -> Int {
@@ -143,38 +165,39 @@ pub inline fn Titles.has_at(self, number: Int, key: Key) -> Bool {
   difference == 0
 }
 
-pub inline fn Titles.find_key(self, key: Key, hash: u64) -> u32? {
+inline fn Titles.search(self, hash: u64, is_wanted: fn(u32) -> Bool) -> u32? {
   var at = @first_slot(hash)
   tag = u32.wrap(hash) & ~@number_mask
   while @slots[at] != 0 {
     held = @slots[at] ^ tag
-    if held <= @number_mask and @has_at(Int(held) - 1, key) { return held - 1 }
+    if held <= @number_mask and is_wanted(held - 1) { return held - 1 }
     at = (at + 1) & (@slots.size - 1)
   }
 
   none
 }
 
+pub inline fn Titles.find_key(self, key: Key, hash: u64) -> u32? {
+  @search(hash, number => @has_at(number, key))
+}
+
 pub fn Titles.find(self, title: [u8]) -> u32? {
-  if not is_simple(title) { return @other_numbers.get(title) }
-  key = key_of_bytes(title, title.size)
-  @find_key(key, hash_of(key))
+  @search(hash_of(key_of(title)), number => @with_title(number, held => held == title))
 }
 
 // Returns the title's number, which is the next one if it's new, or none if there are too many.
 pub fn Titles.add(edit self, title: [u8]) -> u32? {
-  if is_simple(title) {
-    key = key_of_bytes(title, title.size)
-    return @add_key(key, hash_of(key))
-  }
-
-  if @other_numbers.get(title) is some(number) { return number }
+  key = key_of(title)
+  hash = hash_of(key)
+  if is_simple(title) { return @add_key(key, hash) }
+  if @find(title) is some(number) { return number }
   if @count() == max_titles { return none }
-  var key = no_key
-  key[0] = u64(@other_titles.size)
-  @other_titles.push(title.list())
-  @other_numbers[title] = u32(@count())
-  @push(key)
+
+  var held = no_key
+  (held[0], held[1], held[2]) = (u64(@other_bytes.size), u64(@other_bytes.size + title.size), hash)
+  @other_bytes.extend(title)
+  @place(u32(@count()), hash)
+  @push(held)
 }
 
 // The same, for the key of a simple title.
@@ -187,13 +210,13 @@ pub inline fn Titles.add_key(edit self, key: Key, hash: u64) -> u32? {
 
 // Adds another table's titles, and returns their numbers here.
 pub simd fn Titles.add_all(edit self, more: Titles) -> List<u32>? {
-  hashes = more.keys.map(key => hash_of(key))
+  hashes = more.hashes()
   var numbers = List<u32>.filled(hashes.size, 0)
   for i, key in more.keys {
     if hashes.get(i + 16) is some(later) { @prefetch_slot(later) }
     if hashes.get(i + 8) is some(soon) { @prefetch_key(@guess(soon)) }
-    numbers[i] = try if key[7] == no_key[7] {
-      @add(more.other_titles[Int(key[0])])
+    numbers[i] = try if is_other(key) {
+      @add(more.other_title(key))
     } else {
       @add_key(key, hashes[i])
     }
@@ -218,9 +241,9 @@ simd fn Titles.grow(edit self) {
   @slots = List.filled(4 * @slots.size, 0)
   @number_mask = u32(min(@slots.size - 1, max_titles))
   @slot_shift -= 2
-  hashes = @keys.map(key => hash_of(key))
+  hashes = @hashes()
   for number, hash in hashes {
     if hashes.get(number + 16) is some(later) { @prefetch_slot(later) }
-    if @keys[number][7] != no_key[7] { @place(u32(number), hash) }
+    @place(u32(number), hash)
   }
 }

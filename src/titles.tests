@@ -44,3 +44,11 @@ test "nearly every guess is right, even in a table that's about to grow" {
   for number, key in titles.keys { wrong += Int(titles.guess(hash_of(key)) != number) }
   expect wrong < 40
 }
+
+test "a title that isn't simple can be guessed, but its key alone never finds it" {
+  title: Text = each("a\"\"b", "x".repeat(64), "x".repeat(999))
+  var titles = Titles.new()
+  expect titles.add(title) == 0
+  key = key_at(title + " ".repeat(64), 0, title.size)
+  expect titles.guess(hash_of(key)) == 0 and titles.find_key(key, hash_of(key)) is none
+}
