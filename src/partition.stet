@@ -66,7 +66,14 @@ pub fn Partition.commit(
   end: Size,
   proposals: [Proposal],
 ) -> Bool {
-  tested claim if result { @score > old @score } else { identical(self, old self) }
+  claim if result {
+    @score > old @score
+  } else {
+    @score == old @score and @group_of == old @group_of
+  }
+
+  // A refused batch's strengths are put back too.
+  tested claim result or identical(self, old self)
 
   // The batch's effect isn't the sum of what each move would gain alone, since many nodes may crowd
   // into one group, or two neighbors may trade places.

@@ -83,3 +83,14 @@ test "a gain that's too small for a float still counts" {
   expect partition.try_moves(network, 0, [2])
   expect not partition.try_moves(network, 0, [1])
 }
+
+test "a long batch that's refused leaves every strength as it was" {
+  size = 40
+  links = List.filled_by(size / 2, i => Link { a: u32(2 * i), b: u32(2 * i + 1), weight: i + 1 })
+  network = network_of(size, links)
+  var partition = Partition.new(network)
+
+  // The nodes crowd into two groups, with every link between them.
+  expect not partition.try_moves(network, 0, List.filled_by(size, node => u32(node % 2)))
+  expect partition.group_strengths == network.strengths
+}
