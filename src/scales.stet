@@ -35,8 +35,6 @@ pub inline fn Scales.weigh(
   own: u32,
 ) -> Weights {
   @heavy.clear()
-  if strength > max_quick_strength { return @weigh_heavy(edges, group_of, own) }
-
   count = edges.count()
   slot_count = if count < min_slots / 8 { min_slots } else { slots_for(count, @group_count) }
   if count > @words.size or slot_count > @slots.size { @make_room(count, slot_count) }
@@ -46,6 +44,8 @@ pub inline fn Scales.weigh(
     @slots.fill(0)
     @base = 1
   }
+
+  if strength > max_quick_strength { return @weigh_heavy(edges, group_of, own, slot_count) }
 
   @count = count
   base = @base
@@ -84,21 +84,34 @@ fn Scales.make_room(edit self, count: Size, slot_count: Size) {
   if count > @words.size { @words = List.filled(max(count, 512), 0) }
 }
 
-fn Scales.weigh_heavy(edit self, edges: Edges, group_of: [u32], own: u32) -> Weights {
-  var found = List<(u32, Int)>(), own_weight = 0
-  edges.each((target, weight) => {
-    group = group_of[target]
-    if group == own { own_weight += weight } else { found.push((group, weight)) }
-  })
+// Here a slot has a position in `heavy` in place of a sum.
+fn Scales.weigh_heavy(
+  edit self,
+  edges: Edges,
+  group_of: [u32],
+  own: u32,
+  slot_count: Size,
+) -> Weights {
+  var own_weight = 0
+  edges.each_group(group_of, (_, group, weight) => {
+    if group == own {
+      own_weight += weight
+      return
+    }
 
-  found.sort_by_int(((group, _)) => group)
-  for (group, weight) in found {
-    if edit @heavy.last() is some(last) and last.0 == group {
-      last.1 += weight
+    key = @base + group
+    var at = Int(group) & (slot_count - 1)
+    while u32.wrap(@slots[at]) >= @base and u32.wrap(@slots[at]) != key {
+      at = (at + 1) & (slot_count - 1)
+    }
+
+    if u32.wrap(@slots[at]) == key {
+      @heavy[@slots[at] >> 32].1 += weight
     } else {
+      @slots[at] = (@heavy.size << 32) | Int(key)
       @heavy.push((group, weight))
     }
-  }
+  })
 
   @count = 0
   Weights { own: own_weight, rival: @heavy.map(((_, weight)) => weight).max() else 0 }

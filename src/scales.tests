@@ -43,7 +43,8 @@ test "scales that are used again and again agree with a Map, at any weight" (
 }
 
 test "groups that collide are kept apart, as the table grows" {
-  star = List.filled_by(999, i => Link { a: 0, b: u32(i + 1), weight: i + 1 })
+  shift = each(0, 40)
+  star = List.filled_by(999, i => Link { a: 0, b: u32(i + 1), weight: (i + 1) << shift })
   group_of = List.filled_by(1000, node => u32(node * node % 4096 * 64 + 63))
   expect_a_maps_sums(network_of(1000, star), group_of, 1 << 18, [1, 0, 2, 0])
 }
