@@ -41,24 +41,26 @@ Level 1 is the broadest, and L2-1 is family 1 of level 2. A family is named afte
 
 It exits with 1 for invalid data, 2 for a wrong option or a file that can't be read, and 3 if output was lost.
 
-Ten million rows (460 MB) with 500,000 titles take about 1.8 s on four cores or 5 s on one, and 750 MB of memory. A hundred million rows with the same titles take 12 s and 7 GB.
+An export of 1 GB, with 14 million rows and 500,000 titles, takes about 0.7 s on four cores or 2 s on one, and 220 MB of memory, once the system has the file cached. The table of bridges takes 0.1 s longer, and reading from a pipe 0.3 s. `python3 bench/make_export.py` prints such a file.
 
 ## How it works
 
-1. Titles are numbered by their hashes, which fixes the batches (src/loading.stet).
-2. Threads propose the best group for each title in a batch, while nothing changes (src/moves.stet).
+1. Threads read the rows (src/input.stet, src/pieces.stet) into a network whose edges mostly take four bytes (src/network.stet). Titles are numbered by their hashes, which fixes the batches (src/loading.stet).
+2. Threads propose the best group for each title in a batch, while nothing changes (src/moves.stet, src/choices.stet). They skip the titles that can't want to move (src/leads.stet).
 3. The batch's effect on modularity is worked out in 128-bit integers, and it's kept only if that's a gain (src/partition.stet). Otherwise each half gets its own turn.
 4. Groups are split into their connected pieces and collapsed into single nodes. That makes a level, and it repeats until nothing merges (src/families.stet).
 
 ## What's proved, and what's tested
 
 Proved, for calls that return:
-- A refused batch changes nothing, and a kept one raises the running score. That holds because the gain is checked for every batch. That the score is exactly modularity, scaled to a whole number, is only tested.
+- A kept batch raises the running score, and a refused one leaves the score and every title's group as they were. That holds because the gain is checked for every batch. That a refused batch's changes to the groups' strengths are undone is only tested. So is that the score is exactly modularity, scaled to a whole number.
 - The clustering returns at least one level, and each level gives every title in the network exactly one of its family numbers. Reading the titles and printing them are only tested.
 - Turning group labels into consecutive numbers neither joins nor splits a group.
 
 Only tested:
 - The scores, the choice of moves and the bridges match slow, plain versions, on generated networks.
+- The report and both tables match those of a plain version of the whole program (src/reference.tests), on the demo and on generated exports.
+- Skipping the titles that can't want to move never changes the moves.
 - Families are connected, nested and numbered in order.
 - Reading loses no link, however the file is cut into pieces.
 - 1, 2, 3 and 7 threads give the same families, and reversed rows the same report. test/large.py checks that on up to two million links, where it also works out modularity and connectedness for itself.
