@@ -60,3 +60,34 @@ test "with many nodes, the weights on both sides of each limit are kept" {
     expect found == [(link.b, link.weight), (link.a, link.weight)]
   }
 }
+
+// From 2^19 nodes, a grid has room for fewer weights than a list of links does. From 2^23 it has
+// room for none.
+test "every link is kept, on both sides of each size at which the packing changes" {
+  set_time_limit(120s)
+  size = (1 << each(19..=23)) - each(1, 0)
+  weights = List.filled_by(48, i => (1 << (i / 3 + 1)) + i % 3 - 1)
+  var links = List<Link>()
+  for i, weight in weights {
+    // Across the grid, inside the last block, and a pair that's listed both ways.
+    (far, last, middle) = (u32(size / 50 * i), u32(size - 1 - i), u32(size / 2 - 1 - i))
+    for (a, b) in [(last, far), (last - 99, last), (middle, last), (last, middle)] {
+      links.push(Link { a, b, weight })
+    }
+  }
+
+  var graph = Map<u32, Map<u32, Int>>()
+  for link in links {
+    graph.get_or_insert(link.a, Map()).get_or_insert(link.b, 0) += link.weight
+    graph.get_or_insert(link.b, Map()).get_or_insert(link.a, 0) += link.weight
+  }
+
+  network = network_of(size, links)
+  expect network.total_strength == 2 * links.sum(link => link.weight)
+  expect network.edge_count() == graph.values().sum(edges => edges.size)
+  for node, edges in graph {
+    var found = Map<u32, Int>()
+    network.edges(node).each((target, weight) => { found[target] = weight })
+    expect found == edges and network.strengths[node] == edges.values().sum()
+  }
+}

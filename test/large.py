@@ -113,7 +113,19 @@ def check_generic_titles():
     check(size, links, "37e08697031c8ce2")
 
 
+def check_many_titles():
+    """More than 2^19 titles, from where a count above 64 is packed in another way."""
+    size, links = 530_000, []
+    counts = [1, 2, 63, 64, 65, 255, 256, 4095, 4096]
+    for a in range(size):
+        for span in [10] + [size] * (a % 8 == 0):
+            b = a - a % span + (a + rng.randrange(1, span)) % span
+            links.append((a, b, rng.choice(counts)))
+    check(size, links, "b9bf9362ed47cfb0")
+
+
 check_planted_markets()
 check_hubs()
 check_rising_chain()
 check_generic_titles()
+check_many_titles()
