@@ -49,12 +49,12 @@ pub fn Grouping.of_labels(labels: [u32]) -> Grouping {
   Grouping.of_numbers(group_of, count, List.filled_by(labels.size, node => u32(node)))
 }
 
-// Each group's members keep the order that they have in `nodes`.
-fn Grouping.of_numbers(take group_of: List<u32>, count: Size, take nodes: List<u32>) -> Grouping {
+// Each group's members keep the order that they have in `order`.
+fn Grouping.of_numbers(take group_of: List<u32>, count: Size, order: [u32]) -> Grouping {
   require every group in group_of { group < count }
   claim result.group_of == old group_of and result.count == count
 
-  starts = counting_sort(edit nodes, count, node => group_of[node])
+  (nodes, starts) = counting_sort(order, count, node => group_of[node])
   Grouping { group_of, count, nodes, starts }
 }
 
@@ -66,5 +66,5 @@ pub inline fn Grouping.members(self, group: Int) -> [u32] {
 pub fn Grouping.regrouped(self, numbers: [u32], count: Size, order: [u32]) -> Grouping {
   claim result.group_of.size == @group_of.size
 
-  Grouping.of_numbers(@group_of.map(group => numbers[group]), count, order.list())
+  Grouping.of_numbers(@group_of.map(group => numbers[group]), count, order)
 }

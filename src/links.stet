@@ -110,8 +110,8 @@ pub simd fn Grid.of(take pieces: List<Links>, node_of: [u32], block_bits: BlockB
   }
 
   wide.append(wide.map(link => Link { a: link.b, b: link.a, weight: link.weight }))
-  wide_starts = counting_sort(edit wide, block_count, link => Int(link.a) >> block_bits)
-  Grid { block_bits, block_count, packed, starts, wide, wide_starts }
+  (sorted, wide_starts) = counting_sort(wide, block_count, link => Int(link.a) >> block_bits)
+  Grid { block_bits, block_count, packed, starts, wide: sorted, wide_starts }
 }
 
 // Visits each link end in a block, with its place in the block, the other end and the weight.
