@@ -1,7 +1,7 @@
 // Builds the levels of families: move nodes, split what's not connected, collapse, and repeat.
 import parallel
 import ./connected
-import ./grouping { Grouping }
+import ./grouping { Grouping, have_same_groups, is_numbering, lists_each_once, merge, nodes_below }
 import ./moves
 import ./network { Network }
 import ./partition
@@ -14,16 +14,18 @@ pub data Level {
 // Returns the levels, broadest first. Each level's families are numbered in order of their parents,
 // then from largest to smallest, and then by which has the first title in `alphabetical`.
 pub fn discover(network: Network, alphabetical: [u32], threads: Int) -> List<Level> {
+  proved require lists_each_once(alphabetical, network.node_count())
+
   // Every title has one family at each level.
   claim result.size > 0
   claim every level in result { level.families.group_of.size == network.node_count() }
 
-  rounds = cluster(network, threads)
-  numberings = number_families(rounds, alphabetical)
+  narrowest = connected_groups(network, threads)
+  rounds = cluster(network, narrowest, threads)
+  numberings = number_families(narrowest, rounds, alphabetical)
   parallel.filled_by(rounds.size, depth => {
     at = rounds.size - 1 - depth
-    numbers = numberings[at]
-    families = rounds[0].groups.regrouped(numbers, rounds[at].groups.count, alphabetical)
+    families = narrowest.regrouped(numberings[at], rounds[at].count, alphabetical)
     Level { families, score: rounds[at].score }
   })
 }
@@ -37,19 +39,24 @@ pub fn parents(levels: [Level], depth: Int) -> List<u32> {
   )
 }
 
-// The first round groups titles, and each later one the groups of the round before.
-data Round { groups: Grouping, score: i128 }
+// A level before it's numbered. `group_of` has the group that each of the narrowest is in.
+type Round { group_of: List<u32>, count: Size, score: i128 }
+  claim is_numbering(@group_of, @count)
 
-// Without links, there's one round, where each title is alone.
-fn cluster(network: Network, threads: Int) -> List<Round> {
-  claim result.size > 0 and result[0].groups.group_of.size == network.node_count()
+// The first round has just the narrowest groups, and each later one merges some of the last one's.
+fn cluster(network: Network, narrowest: Grouping, threads: Int) -> List<Round> {
+  claim result.size > 0 and every round in result { round.group_of.size == narrowest.count }
 
-  var groups = connected_groups(network, threads)
-  var collapsed = network.collapse(groups), rounds = List<Round>()
+  var collapsed = network.collapse(narrowest), rounds = List<Round>()
+  var group_of = nodes_below(narrowest.count)
   loop {
-    rounds.push(Round { groups, score: partition.score_apart(collapsed) })
+    invariant group_of.size == narrowest.count and is_numbering(group_of, collapsed.node_count())
+
+    count = collapsed.node_count()
+    rounds.push(Round { group_of, count, score: partition.score_apart(collapsed) })
     groups = connected_groups(collapsed, threads)
-    if groups.count == collapsed.node_count() { return rounds }
+    if groups.count == count { return rounds }
+    group_of = merge(group_of, groups.group_of)
     collapsed = collapsed.collapse(groups)
   }
 }
@@ -59,44 +66,77 @@ fn connected_groups(network: Network, threads: Int) -> Grouping {
   connected.split_into_pieces(network, Grouping.of_labels(moves.find_groups(network, threads)))
 }
 
-// For each round, returns the family number of each of the first round's groups.
-fn number_families(rounds: [Round], alphabetical: [u32]) -> List<List<u32>> {
-  narrowest = rounds[0].groups
+// For each round, returns the family number of each of the narrowest groups.
+fn number_families(narrowest: Grouping, rounds: [Round], alphabetical: [u32]) -> List<List<u32>> {
+  proved require lists_each_once(alphabetical, narrowest.group_of.size)
+  proved require every round in rounds { round.group_of.size == narrowest.count }
+  claim result.size == rounds.size and every i, round in rounds { renumbers(result[i], round) }
+
   in_order = first_appearances(alphabetical, narrowest.group_of, narrowest.count)
-
-  // For each round, the group that each of the narrowest is in.
-  var within = List<List<u32>>(), inside = List.filled_by(narrowest.count, group => u32(group))
-  for i, round in rounds {
-    if i > 0 { inside = inside.map(group => round.groups.group_of[group]) }
-    within.push(inside)
-  }
-
-  var parent_of = List<u32>.filled(narrowest.count, 0)
+  no_parents = List<u32>.filled(narrowest.count, 0)
+  var numberings = List.filled(rounds.size, List<u32>())
   for i in reverse 0..rounds.size {
-    count = rounds[i].groups.count
-    var sizes = List.filled(count, 0), above = List<u32>.filled(count, 0)
-    for small, group in within[i] {
-      sizes[group] += narrowest.members(small).size
-      above[group] = parent_of[small]
-    }
+    invariant numberings.size == rounds.size
+    invariant every done in i..rounds.size { renumbers(numberings[done], rounds[done]) }
 
-    var order = first_appearances(in_order, within[i], count), numbers = List<u32>.filled(count, 0)
-    order.sort_by_int(group => -sizes[group])
-    order.sort_by_int(group => above[group])
-    for number, group in order { numbers[group] = u32(number) }
-    parent_of = within[i].map(group => numbers[group])
-    within[i] = parent_of
+    parent_of = if i + 1 < rounds.size { numberings[i + 1][..] } else { no_parents[..] }
+    numberings[i] = number_round(rounds[i], narrowest, in_order, parent_of)
   }
 
-  within
+  numberings
+}
+
+spec fn renumbers(numbers: [u32], round: Round) -> Bool {
+  is_numbering(numbers, round.count) and have_same_groups(numbers, round.group_of)
+}
+
+fn number_round(round: Round, narrowest: Grouping, in_order: [u32], parent_of: [u32]) -> List<u32> {
+  proved require lists_each_once(in_order, round.group_of.size)
+  claim renumbers(result, round)
+
+  var sizes = List.filled(round.count, 0), above = List<u32>.filled(round.count, 0)
+  for small, group in round.group_of {
+    sizes[group] += narrowest.members(small).size
+    above[group] = parent_of[small]
+  }
+
+  var order = first_appearances(in_order, round.group_of, round.count)
+  order.sort_by_int(group => -sizes[group])
+  order.sort_by_int(group => above[group])
+  merge(round.group_of, positions(order, round.count))
+}
+
+// Where each group comes in `order`.
+fn positions(order: [u32], count: Size) -> List<u32> {
+  proved require lists_each_once(order, count)
+  claim result.size == count and is_numbering(result, count)
+  claim every group, position in result { order.get(position) == u32(group) }
+
+  proof grouping.each_once_is_distinct(order, count)
+  var found = List<u32>.filled(count, 0)
+  for position, group in order {
+    invariant found.size == count and every done in 0..position { found[order[done]] == done }
+
+    found[group] = u32(position)
+  }
+
+  found
 }
 
 // The groups, in the order that their first nodes come in `nodes`.
 fn first_appearances(nodes: [u32], group_of: [u32], count: Size) -> List<u32> {
+  proved require lists_each_once(nodes, group_of.size), is_numbering(group_of, count)
+  claim lists_each_once(result, count)
+
   var is_found = List.filled(count, false), found = List<u32>()
-  for node in nodes {
+  for at, node in nodes {
+    invariant is_found.size == count and every group in found { group < count }
+    invariant every group in 0..count { found.count(each => each == group) == Int(is_found[group]) }
+    invariant every done in 0..at { is_found[group_of[nodes[done]]] }
+
     if not replace(edit is_found[group_of[node]], true) { found.push(group_of[node]) }
   }
 
+  prove every node in 0..group_of.size { is_found[group_of[node]] }
   found
 }

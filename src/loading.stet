@@ -6,6 +6,7 @@ import parallel
 import xxh
 import csv/split
 import sorted/numbers
+import ./grouping { lists_each_once }
 import ./links { Links }
 import ./names { Names }
 import ./network { Network, max_total_weight }
@@ -16,11 +17,12 @@ import ./titles { Titles }
 const piece_bytes = 256 * 1024
 pub const byte_order_mark = "\u{feff}"
 
-pub data Market {
-  titles: Names,            // The title of each node.
-  alphabetical: List<u32>,  // The nodes, in the byte order of their titles.
-  network: Network,
+pub type Market {
+  pub readonly titles: Names,            // The title of each node.
+  pub readonly alphabetical: List<u32>,  // The nodes, in the byte order of their titles.
+  pub readonly network: Network,
 }
+  claim @network.node_count() == @titles.count and lists_each_once(@alphabetical, @titles.count)
 
 pub type Invalid = bad_row(line: Int, problem: rows.Problem) | too_many_titles | too_many_applicants
 

@@ -1,6 +1,7 @@
 // The text of each node's title, packed into a few lists.
 import parallel
 import sorted/numbers
+import ./grouping { lists_each_once }
 
 const page_bits = 12
 
@@ -49,14 +50,23 @@ pub inline fn Names.prefetch(self, soon: Int, later: Int) {
 
 // The nodes, in the byte order of their titles.
 pub fn Names.alphabetical(self) -> List<u32> {
-  var words = List.filled_by(@count, node => u64(node))
+  claim lists_each_once(result, @count)
+
+  nodes = grouping.nodes_below(@count)
+  var words = nodes.map(node => u64(node))
+  prove nodes_in(words) == nodes
   @sort(edit words, 0)
   words.map(word => u32.wrap(word))
 }
 
+spec fn nodes_in(words: [u64]) -> List<u32> { words.map(word => u32.wrap(word)) }
+
 // Each word has a node in its low half. Their titles agree before `depth`, if a short one is taken
 // to end in zeros.
 fn Names.sort(self, edit words: [u64], depth: Size) {
+  spec nodes = nodes_in(old words)
+  claim is_permutation(nodes_in(words), nodes)
+
   if words.size <= short_run or depth >= max_depth_bytes {
     words.sort_with((a, b) => @bytes(u32.wrap(a)) < @bytes(u32.wrap(b)))
     return
@@ -64,6 +74,8 @@ fn Names.sort(self, edit words: [u64], depth: Size) {
 
   last = words.size - 1
   for i in 0..words.size {
+    invariant nodes_in(words) == nodes
+
     @prefetch(u32.wrap(words[min(i + 8, last)]), u32.wrap(words[min(i + 16, last)]))
     node = u32.wrap(words[i])
     words[i] = (u64(four_bytes(@bytes(node), depth)) << 32) | u64(node)
@@ -77,15 +89,30 @@ fn Names.sort(self, edit words: [u64], depth: Size) {
 
   bounds.push(words.size)
   if words.size >= long_run {
-    parallel.parts(edit words, bounds, (_, edit run) => @sort(edit run, depth + 4))
+    parallel.parts(edit words, bounds, (i, edit run) => {
+      invariant is_permutation(nodes_in(words), nodes)
+
+      spec before = words
+      @sort(edit run, depth + 4)
+      proof sorting_a_run(before, bounds[i], bounds[i + 1], run)
+    })
+
     return
   }
 
   for i in 1..bounds.size {
+    invariant is_permutation(nodes_in(words), nodes)
+
     if bounds[i] - bounds[i - 1] > 1 { @sort(edit words[bounds[i - 1]..bounds[i]], depth + 4) }
   }
 }
 
 inline fn four_bytes(title: [u8], at: Size) -> u32 {
   title.be32(at) else u32(title[min(at, title.size)..].load_le64_padded()).swap_bytes()
+}
+
+proof fn sorting_a_run(words: [u64], start: Int, end: Int, run: [u64]) {
+  require 0 <= start <= end <= words.size,
+    is_permutation(nodes_in(run), nodes_in(words[start..end]))
+  claim is_permutation(nodes_in(words[..start] + run + words[end..]), nodes_in(words))
 }

@@ -155,6 +155,8 @@ pub type Network {
 
 // Each end n of a link stands for the node node_of[n]. Links between the same two nodes add up.
 pub fn Network.of_links(take pieces: List<Links>, node_of: [u32]) -> Network {
+  claim result.node_count() == node_of.size
+
   node_count = node_of.size
   block_bits = block_bits_for(node_count)
 
@@ -205,6 +207,8 @@ fn bundled(take pieces: List<Links>) -> List<List<Links>> {
 // Makes each group a single node. The links inside a group still count toward its strength, so a
 // grouping of the new nodes has the modularity that it would have here.
 pub fn Network.collapse(self, groups: Grouping) -> Network {
+  claim result.node_count() == groups.count
+
   size = 1 << block_bits_for(groups.count)
   blocks = parallel.filled_by(groups.count.ceil_div(size), i => {
     @collapsed_block(groups, i * size, min((i + 1) * size, groups.count))
@@ -289,6 +293,7 @@ fn Network.of_blocks(take blocks: List<Block>, node_count: Size, inside_before: 
     block_starts.push(block_starts[block_starts.size - 1] + block.packed.size + block.wide.size)
   }
 
+  if strengths.size != node_count { panic("each node is in one block") }
   total_strength = strengths.sum()
   strength_inside = inside_before + blocks.sum(block => block.strength_inside)
   Network { blocks, block_bits, block_starts, strengths, total_strength, strength_inside }
