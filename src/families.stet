@@ -1,7 +1,9 @@
 // Builds the levels of families: move nodes, split what's not connected, collapse, and repeat.
 import parallel
 import ./connected
-import ./grouping { Grouping, have_same_groups, is_numbering, lists_each_once, merge, nodes_below }
+import ./grouping {
+  Grouping, have_same_groups, is_numbering, lists_each_once, merge, merged, nests_in, nodes_below,
+}
 import ./moves
 import ./network { Network }
 import ./partition
@@ -20,14 +22,37 @@ pub fn discover(network: Network, alphabetical: [u32], threads: Int) -> List<Lev
   claim result.size > 0
   claim every level in result { level.families.group_of.size == network.node_count() }
 
+  // Titles that share a family also share every broader one.
+  claim every depth, level in result {
+    every broader in 0..depth {
+      nests_in(level.families.group_of, result[broader].families.group_of)
+    }
+  }
+
   narrowest = connected_groups(network, threads)
   rounds = cluster(network, narrowest, threads)
   numberings = number_families(narrowest, rounds, alphabetical)
-  parallel.filled_by(rounds.size, depth => {
+  levels = parallel.filled_by(rounds.size, depth => {
     at = rounds.size - 1 - depth
     families = narrowest.regrouped(numberings[at], rounds[at].count, alphabetical)
     Level { families, score: rounds[at].score }
   })
+
+  prove every depth, level in levels {
+    every broader in 0..depth {
+      nests_in(level.families.group_of, levels[broader].families.group_of)
+    }
+  } by {
+    (earlier, later) = (rounds.size - 1 - depth, rounds.size - 1 - broader)
+    prove nests_in(rounds[earlier].group_of, rounds[later].group_of)
+    prove renumbers(numberings[earlier], rounds[earlier]),
+      renumbers(numberings[later], rounds[later])
+    prove nests_in(numberings[earlier], numberings[later])
+    prove level.families.group_of == merged(narrowest.group_of, numberings[earlier])
+    prove levels[broader].families.group_of == merged(narrowest.group_of, numberings[later])
+  }
+
+  levels
 }
 
 // The family one level broader that each family at this depth is in.
@@ -43,14 +68,22 @@ pub fn parents(levels: [Level], depth: Int) -> List<u32> {
 type Round { group_of: List<u32>, count: Size, score: i128 }
   claim is_numbering(@group_of, @count)
 
+spec fn are_nested(rounds: [Round]) -> Bool {
+  every later in 0..rounds.size {
+    every earlier in 0..later { nests_in(rounds[earlier].group_of, rounds[later].group_of) }
+  }
+}
+
 // The first round has just the narrowest groups, and each later one merges some of the last one's.
 fn cluster(network: Network, narrowest: Grouping, threads: Int) -> List<Round> {
   claim result.size > 0 and every round in result { round.group_of.size == narrowest.count }
+  claim are_nested(result)
 
   var collapsed = network.collapse(narrowest), rounds = List<Round>()
   var group_of = nodes_below(narrowest.count)
   loop {
     invariant group_of.size == narrowest.count and is_numbering(group_of, collapsed.node_count())
+    invariant are_nested(rounds) and every round in rounds { nests_in(round.group_of, group_of) }
 
     count = collapsed.node_count()
     rounds.push(Round { group_of, count, score: partition.score_apart(collapsed) })

@@ -22,6 +22,15 @@ pub spec fn have_same_groups(labels: [u32], others: [u32]) -> Bool {
   }
 }
 
+// Nodes that share a narrow group share a broad one.
+pub spec fn nests_in(narrow: [u32], broad: [u32]) -> Bool {
+  narrow.size == broad.size and every a in 0..narrow.size {
+    every b in 0..narrow.size {
+      if narrow[a] == narrow[b] { broad[a] == broad[b] }
+    }
+  }
+}
+
 // Each node's label, once each group g has been put in the group outer[g].
 pub spec fn merged(group_of: [u32], outer: [u32]) -> List<u32> {
   group_of.map(group => outer.get(group) else 0)
