@@ -94,6 +94,7 @@ pub inline fn counting_sort<T: Plain>(
   key: fn(T) -> Int,
 ) -> (List<T>, List<Int>) {
   claim result.1.size == key_count + 1 and are_starts(result.1, result.0.size)
+  claim every item in items { 0 <= key(item) < key_count }
   claim every k in 0..key_count {
     identical(run_of(result.0, result.1, k), items.filter(item => key(item) == k))
   }

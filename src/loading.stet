@@ -83,6 +83,8 @@ pub fn Loader.finish(take self) -> Market {
 // Returns each node's title, and each title's node. It frees the table, before the network is
 // built.
 fn name_nodes(take known: Titles) -> (Names, List<u32>) {
+  claim every node in result.1 { node < result.1.size }
+
   by_hash = in_order_of_hash(known)
   var node_of = List<u32>.filled(by_hash.size, 0)
   for node, number in by_hash { node_of[number] = u32(node) }

@@ -6,8 +6,9 @@
 // An edge takes four bytes if its weight fits in the bits that its target leaves free. The few
 // that don't are *wide*, and have a list of their own.
 import parallel
+import ./grid { BlockBits, Grid, Layout }
 import ./grouping { Grouping }
-import ./links { BlockBits, Grid, Links }
+import ./links { Link, Links }
 import ./tally { Tally }
 
 // Each link counts at both of its ends, and that total has to fit in an Int.
@@ -155,26 +156,24 @@ pub type Network {
 
 // Each end n of a link stands for the node node_of[n]. Links between the same two nodes add up.
 pub fn Network.of_links(take pieces: List<Links>, node_of: [u32]) -> Network {
+  proved require every node in node_of { node < node_of.size }
   claim result.node_count() == node_of.size
 
   node_count = node_of.size
-  block_bits = block_bits_for(node_count)
+  layout = layout_for(node_count)
 
   // A thread can't write to another's block. So the links are first sorted into grids, and each
   // block then collects its own from every grid.
   var bundles = bundled(pieces), grids = List<Grid?>.filled(bundles.size, none)
-  parallel.each_index(bundles.size, i => {
-    grids[i] = Grid.of(bundles[i].take(), node_of, block_bits)
-  })
+  parallel.each_index(bundles.size, i => { grids[i] = Grid.of(bundles[i].take(), node_of, layout) })
 
   var sorted = List<Grid>()
   for grid in take grids { sorted.push(grid else panic("each bundle has a grid")) }
 
   // The blocks are built from the last, in waves, so that the grids can shrink as they grow.
-  block_count = node_count.ceil_div(1 << block_bits)
   var blocks = List<Block>()
   for size in wave_sizes {
-    end = block_count - blocks.size
+    end = layout.block_count - blocks.size
     first = max(end - size, 0)
     var wave = parallel.filled_by(end - first, i => {
       Block.of_grids(sorted, first + i, node_count).with_repeats_added(node_count)
@@ -278,6 +277,16 @@ pub fn Network.nodes_with_edges(self, least: Int) -> List<u32> {
     .flatten()
 }
 
+fn layout_for(node_count: Size) -> Layout {
+  claim result.bits == block_bits_for(node_count)
+  claim every node: u32 {
+    if node < node_count { result.has(node) }
+  }
+
+  bits = block_bits_for(node_count)
+  Layout { bits, block_count: node_count.ceil_div(1 << bits) }
+}
+
 fn block_bits_for(node_count: Size) -> BlockBits {
   max(node_count.bit_width() - block_count_bits, 1)
 }
@@ -304,7 +313,7 @@ simd fn Block.of_grids(grids: [Grid], number: Int, node_count: Size) -> Block {
   block_bits = block_bits_for(node_count)
   size = min(node_count - (number << block_bits), 1 << block_bits)
   bits = weight_bits_for(node_count)
-  var starts = List.filled(size + 1, 0), wide = List<links.Link>()
+  var starts = List.filled(size + 1, 0), wide = List<Link>()
   for grid in grids {
     grid.each_packed(number, (i, _, _) => { starts[i] += 1 })
     wide.extend(grid.wide_links(number))
