@@ -2,9 +2,8 @@
 //
 // The nodes are divided into blocks, each of which packs its edges into one list. So threads build
 // the blocks side by side, and nothing has to be joined afterward.
-//
-// An edge takes four bytes if its weight fits in the bits that its target leaves free. The few
-// that don't are *wide*, and have a list of their own.
+part blocks, edges
+
 import parallel
 import ./grid { BlockBits, Grid, Layout }
 import ./grouping { Grouping }
@@ -18,132 +17,6 @@ pub const max_total_weight = Int.max_value() / 2
 const block_count_bits = 7
 const links_per_grid = 1 << 19
 const wave_sizes = [64, 32, 16, 16]  // They add up to the most blocks that there can be.
-
-const prefetch_distance = 64
-
-type Edge { target: u32, weight: Int }
-
-type WeightBits = Int where 0 <= it <= 31
-
-// A node's edges. There's one for each neighbor. Their order follows the input's, so nothing may
-// depend on it.
-pub type Edges {
-  packed: [u32],
-  // As many edges, from a little further on in the block. They're only for prefetching.
-  later: [u32],
-  wide: [Edge],
-  weight_bits: WeightBits,
-}
-
-pub inline fn Edges.count(self) -> Int { @packed.size + @wide.size }
-
-pub inline fn Edges.prefetch(self) {
-  for line in 0..4 { @packed.prefetch(16 * line) }
-}
-
-// Visits each edge's target and weight.
-pub inline fn Edges.each(self, visit: fn(u32, Int)) {
-  bits = @weight_bits
-  mask = (u32(1) << bits) - 1
-  for word in @packed { visit(word >> bits, Int(word & mask)) }
-  for edge in @wide { visit(edge.target, edge.weight) }
-}
-
-// The same, with each edge's position first.
-pub inline fn Edges.each_numbered(self, visit: fn(Int, u32, Int)) {
-  bits = @weight_bits
-  mask = (u32(1) << bits) - 1
-  for i, word in @packed { visit(i, word >> bits, Int(word & mask)) }
-  for i, edge in @wide { visit(@packed.size + i, edge.target, edge.weight) }
-}
-
-// The same, with the target's group in place of the target.
-pub inline fn Edges.each_group(self, group_of: [u32], visit: fn(Int, u32, Int)) {
-  bits = @weight_bits
-  mask = (u32(1) << bits) - 1
-  later = @later[..@packed.size]
-  for i, word in @packed {
-    group_of.prefetch(later[i] >> bits)
-    visit(i, group_of[word >> bits], Int(word & mask))
-  }
-
-  for i, edge in @wide { visit(@packed.size + i, group_of[edge.target], edge.weight) }
-}
-
-// Returns the target of an edge that passes a test, if there is one.
-pub inline fn Edges.find(self, is_wanted: fn(u32) -> Bool) -> u32? {
-  for word in @packed {
-    if is_wanted(word >> @weight_bits) { return word >> @weight_bits }
-  }
-
-  @wide.first_where(edge => is_wanted(edge.target))?.target
-}
-
-// Visits only the edges whose targets are in first..end.
-pub inline fn Edges.each_between(self, first: Int, end: Int, visit: fn(u32, Int)) {
-  bits = @weight_bits
-  (low, span) = (u32(first) << bits, u32(end - first) << bits)
-  for word in @packed {
-    if word -% low < span { visit(word >> bits, Int(word & ((u32(1) << bits) - 1))) }
-  }
-
-  for edge in @wide {
-    if first <= edge.target < end { visit(edge.target, edge.weight) }
-  }
-}
-
-type Block {
-  weight_bits: WeightBits,
-  packed: List<u32> = [],   // Each is a target, above its weight.
-  starts: List<Int> = [0],  // Node i has packed[starts[i]..starts[i + 1]].
-  wide: List<Edge> = [],
-  wide_starts: List<Int> = [],  // Likewise, but it stops at the last node that has any.
-  strengths: List<Int> = [],
-  strength_inside: Int = 0,
-}
-
-inline fn Block.edges(self, i: Int) -> Edges {
-  wide = if i + 1 < @wide_starts.size {
-    @wide[@wide_starts[i]..@wide_starts[i + 1]]
-  } else {
-    @wide[..0]
-  }
-
-  (start, end) = (@starts[i], @starts[i + 1])
-  lead = min(prefetch_distance, @packed.size - end)
-  Edges {
-    packed: @packed[start..end],
-    later: @packed[start + lead..end + lead],
-    wide,
-    weight_bits: @weight_bits,
-  }
-}
-
-// Adds a node that has an edge for each of the tally's sums, and empties the tally.
-inline fn Block.add_node(edit self, edit tally: Tally, strength: Int) {
-  bits = @weight_bits
-  var at = @packed.size
-  @packed.grow_by(tally.count, 0)
-  tally.drain((target, weight) => {
-    if weight >> bits == 0 {
-      @packed[at] = (target << bits) | u32(weight)
-      at += Int(weight > 0)
-    } else {
-      @add_wide(@strengths.size, Edge { target, weight })
-    }
-  })
-
-  @packed.truncate(at)
-  @starts.push(at)
-  @strengths.push(strength)
-}
-
-// No later node may have a wide edge yet.
-fn Block.add_wide(edit self, i: Int, edge: Edge) {
-  @wide_starts.grow_to(i + 2, @wide.size)
-  @wide.push(edge)
-  @wide_starts[i + 1] = @wide.size
-}
 
 pub type Network {
   blocks: List<Block>,
@@ -306,78 +179,4 @@ fn Network.of_blocks(take blocks: List<Block>, node_count: Size, inside_before: 
   total_strength = strengths.sum()
   strength_inside = inside_before + blocks.sum(block => block.strength_inside)
   Network { blocks, block_bits, block_starts, strengths, total_strength, strength_inside }
-}
-
-// Collects a block's edges, with any repeats, and leaves its strengths to be worked out.
-simd fn Block.of_grids(grids: [Grid], number: Int, node_count: Size) -> Block {
-  block_bits = block_bits_for(node_count)
-  size = min(node_count - (number << block_bits), 1 << block_bits)
-  bits = weight_bits_for(node_count)
-  var starts = List.filled(size + 1, 0), wide = List<Link>()
-  for grid in grids {
-    grid.each_packed(number, (i, _, _) => { starts[i] += 1 })
-    wide.extend(grid.wide_links(number))
-  }
-
-  mask = (1 << block_bits) - 1
-  for link in wide { starts[Int(link.a) & mask] += Int(link.weight >> bits == 0) }
-
-  // Each start is the end of its node's edges at first, and moves back as they're filled in.
-  for i in 0..size { starts[i + 1] += starts[i] }
-  var packed = List<u32>.filled(starts[size], 0)
-
-  // A grid's packed weights fit: they have at most 8 bits, and it has none past 2^23 nodes.
-  for grid in grids {
-    grid.each_packed(number, (i, target, weight) => {
-      starts[i] -= 1
-      packed[starts[i]] = (target << bits) | u32(weight)
-    })
-  }
-
-  for link in wide {
-    if link.weight >> bits != 0 { continue }
-    edit start = starts[Int(link.a) & mask]
-    start -= 1
-    packed[start] = (link.b << bits) | u32(link.weight)
-  }
-
-  var block = Block { weight_bits: bits, packed, starts }
-  wide.retain(link => link.weight >> bits != 0)
-  wide.sort_by_int(link => link.a)
-  for link in wide {
-    block.add_wide(Int(link.a) & mask, Edge { target: link.b, weight: link.weight })
-  }
-
-  block
-}
-
-// Works out the strengths, and joins the edges of a node that have the same target.
-simd fn Block.with_repeats_added(take self, node_count: Size) -> Block {
-  size = @starts.size - 1
-  var seen = List<u64>.filled(node_count.ceil_div(64), 0), repeats: u64 = 0
-  for i in 0..size {
-    edges = @edges(i)
-    var strength = 0
-    edges.each((target, weight) => {
-      bit = u64(1) << Int(target & 63)
-      edit word = seen[target >> 6]
-      repeats |= word & bit
-      word |= bit
-      strength += weight
-    })
-
-    edges.each((target, _) => { seen[target >> 6] = 0 })
-    @strengths.push(strength)
-  }
-
-  if repeats == 0 { return self }
-
-  var block = Block { weight_bits: @weight_bits }, tally = Tally.new(node_count)
-  for i in 0..size {
-    tally.add_edges(@edges(i), target => target)
-    block.add_node(edit tally, @strengths[i])
-  }
-
-  block.packed.shrink_to_fit()
-  block
 }

@@ -1,0 +1,76 @@
+// The ways to read one node's edges.
+//
+// An edge takes four bytes if its weight fits in the bits that its target leaves free. The few
+// that don't are *wide*, and have a list of their own.
+part of network
+
+type Edge { target: u32, weight: Int }
+
+type WeightBits = Int where 0 <= it <= 31
+
+// A node's edges. There's one for each neighbor. Their order follows the input's, so nothing may
+// depend on it.
+pub type Edges {
+  packed: [u32],
+  // As many edges, from a little further on in the block. They're only for prefetching.
+  later: [u32],
+  wide: [Edge],
+  weight_bits: WeightBits,
+}
+
+pub inline fn Edges.count(self) -> Int { @packed.size + @wide.size }
+
+pub inline fn Edges.prefetch(self) {
+  for line in 0..4 { @packed.prefetch(16 * line) }
+}
+
+// Visits each edge's target and weight.
+pub inline fn Edges.each(self, visit: fn(u32, Int)) {
+  bits = @weight_bits
+  mask = (u32(1) << bits) - 1
+  for word in @packed { visit(word >> bits, Int(word & mask)) }
+  for edge in @wide { visit(edge.target, edge.weight) }
+}
+
+// The same, with each edge's position first.
+pub inline fn Edges.each_numbered(self, visit: fn(Int, u32, Int)) {
+  bits = @weight_bits
+  mask = (u32(1) << bits) - 1
+  for i, word in @packed { visit(i, word >> bits, Int(word & mask)) }
+  for i, edge in @wide { visit(@packed.size + i, edge.target, edge.weight) }
+}
+
+// The same, with the target's group in place of the target.
+pub inline fn Edges.each_group(self, group_of: [u32], visit: fn(Int, u32, Int)) {
+  bits = @weight_bits
+  mask = (u32(1) << bits) - 1
+  later = @later[..@packed.size]
+  for i, word in @packed {
+    group_of.prefetch(later[i] >> bits)
+    visit(i, group_of[word >> bits], Int(word & mask))
+  }
+
+  for i, edge in @wide { visit(@packed.size + i, group_of[edge.target], edge.weight) }
+}
+
+// Returns the target of an edge that passes a test, if there is one.
+pub inline fn Edges.find(self, is_wanted: fn(u32) -> Bool) -> u32? {
+  for word in @packed {
+    if is_wanted(word >> @weight_bits) { return word >> @weight_bits }
+  }
+
+  @wide.first_where(edge => is_wanted(edge.target))?.target
+}
+
+// Visits only the edges whose targets are in first..end.
+pub inline fn Edges.each_between(self, first: Int, end: Int, visit: fn(u32, Int)) {
+  bits = @weight_bits
+  (low, span) = (u32(first) << bits, u32(end - first) << bits)
+  for word in @packed {
+    if word -% low < span { visit(word >> bits, Int(word & ((u32(1) << bits) - 1))) }
+  }
+
+  for edge in @wide {
+    if first <= edge.target < end { visit(edge.target, edge.weight) }
+  }
+}
