@@ -3,23 +3,55 @@ part of network
 
 const prefetch_distance = 64
 
+// Node i has edges[starts[i]..starts[i + 1]]. The starts stop at the last node that has any.
+type WideEdges { edges: List<Edge> = [], starts: List<Int> = [0] }
+  claim are_starts(@starts, @edges.size) and every edge in @edges { edge.weight > 0 }
+
+inline fn WideEdges.of_node(self, i: Int) -> [Edge] {
+  claim result == @list(i)
+
+  if i + 1 < @starts.size { @edges[@starts[i]..@starts[i + 1]] } else { @edges[..0] }
+}
+
+spec fn WideEdges.list(self, i: Int) -> List<Edge> { run_of(@edges, @starts, i) }
+
+fn WideEdges.add(edit self, i: Size, edge: Edge) {
+  // No later node may have a wide edge yet.
+  proved require @starts.size <= i + 2, edge.weight > 0
+  claim @starts.size == i + 2 and @list(i) == (old self).list(i) + [edge]
+  claim every other: Int { other == i or @list(other) == (old self).list(other) }
+
+  @starts.grow_to(i + 2, @edges.size)
+  @edges.push(edge)
+  @starts[i + 1] = @edges.size
+}
+
 type Block {
   weight_bits: WeightBits,
   packed: List<u32> = [],   // Each is a target, above its weight.
   starts: List<Int> = [0],  // Node i has packed[starts[i]..starts[i + 1]].
-  wide: List<Edge> = [],
-  wide_starts: List<Int> = [],  // Likewise, but it stops at the last node that has any.
+  wide: WideEdges = WideEdges {},
   strengths: List<Int> = [],
   strength_inside: Int = 0,
 }
 
-inline fn Block.edges(self, i: Int) -> Edges {
-  wide = if i + 1 < @wide_starts.size {
-    @wide[@wide_starts[i]..@wide_starts[i + 1]]
-  } else {
-    @wide[..0]
-  }
+inline fn Block.size(self) -> Int { @starts.size - 1 }
 
+spec fn Block.list(self, i: Int) -> List<Edge> {
+  opaque
+  unpacked(run_of(@packed, @starts, i), @weight_bits) + @wide.list(i)
+}
+
+spec fn Block.has_weights(self) -> Bool {
+  every i in 0..@size() {
+    every edge in @list(i) { edge.weight > 0 }
+  }
+}
+
+inline fn Block.edges(self, i: Int) -> Edges {
+  claim result.list() == @list(i) and 0 <= i < @size()
+
+  wide = @wide.of_node(i)
   (start, end) = (@starts[i], @starts[i + 1])
   lead = min(prefetch_distance, @packed.size - end)
   Edges {
@@ -40,7 +72,7 @@ inline fn Block.add_node(edit self, edit tally: Tally, strength: Int) {
       @packed[at] = (target << bits) | u32(weight)
       at += Int(weight > 0)
     } else {
-      @add_wide(@strengths.size, Edge { target, weight })
+      @wide.add(@strengths.size, Edge { target, weight })
     }
   })
 
@@ -49,59 +81,170 @@ inline fn Block.add_node(edit self, edit tally: Tally, strength: Int) {
   @strengths.push(strength)
 }
 
-// No later node may have a wide edge yet.
-fn Block.add_wide(edit self, i: Int, edge: Edge) {
-  @wide_starts.grow_to(i + 2, @wide.size)
-  @wide.push(edge)
-  @wide_starts[i + 1] = @wide.size
-}
-
 // Collects a block's edges, with any repeats, and leaves its strengths to be worked out.
-simd fn Block.of_grids(grids: [Grid], number: Int, node_count: Size) -> Block {
+fn Block.of_grids(grids: [Grid], number: Size, node_count: Size) -> Block {
+  spec layout = layout_for(node_count)
+  proved require every grid in grids { grid.layout == layout }
+  claim result.size() == min(node_count - (number << layout.bits), 1 << layout.bits)
+  claim result.has_weights() and result.strengths.is_empty() and result.strength_inside == 0
+  claim every a: u32 {
+    every b: u32 {
+      if block_of(a, layout.bits) == number {
+        weight_to(result.list(place_of(a, layout.bits)), b) == grids.sum(grid => grid.between(a, b))
+      }
+    }
+  }
+
+  var cells = List<Cell>(), wide = List<Link>()
+  for at, grid in grids {
+    invariant cells.all(cell => cell.bits == layout.bits) and wide.all(end => end.weight > 0)
+    invariant every a: u32 {
+      every b: u32 {
+        if block_of(a, layout.bits) == number {
+          weight_from(ends_in(cells) + wide, place_of(a, layout.bits), b)
+            == grids[..at].sum(done => done.between(a, b))
+        }
+      }
+    }
+
+    cells.append(grid.cells(number))
+    wide.append(grid.wide_ends(number))
+  }
+
   block_bits = block_bits_for(node_count)
   size = min(node_count - (number << block_bits), 1 << block_bits)
-  bits = weight_bits_for(node_count)
-  var starts = List.filled(size + 1, 0), wide = List<Link>()
-  for grid in grids {
-    grid.each_packed(number, (i, _, _) => { starts[i] += 1 })
-    wide.extend(grid.wide_links(number))
+  proof packed_weights_fit(node_count)
+  Block.of_ends(cells, wide, size, weight_bits_for(node_count))
+}
+
+fn Block.of_ends(cells: [Cell], take others: List<Link>, size: Size, bits: WeightBits) -> Block {
+  proved require every cell in cells { heaviest_word(cell.bits) < 1 << bits }
+  proved require every end in others { end.weight > 0 }
+  claim result.size() == size
+  claim result.has_weights() and result.strengths.is_empty() and result.strength_inside == 0
+  claim every i: Int {
+    every b: u32 {
+      weight_to(result.list(i), b) == weight_from(ends_in(cells) + others, i, b)
+    }
   }
 
-  mask = (1 << block_bits) - 1
-  for link in wide { starts[Int(link.a) & mask] += Int(link.weight >> bits == 0) }
-
-  // Each start is the end of its node's edges at first, and moves back as they're filled in.
-  for i in 0..size { starts[i + 1] += starts[i] }
-  var packed = List<u32>.filled(starts[size], 0)
-
-  // A grid's packed weights fit: they have at most 8 bits, and it has none past 2^23 nodes.
-  for grid in grids {
-    grid.each_packed(number, (i, target, weight) => {
-      starts[i] -= 1
-      packed[starts[i]] = (target << bits) | u32(weight)
-    })
+  light = others.filter(end => end.weight >> bits == 0)
+  others.retain(end => end.weight >> bits != 0)
+  prove every i: Int {
+    every b: u32 {
+      weight_from(light, i, b) + weight_from(others, i, b) == weight_from(old others, i, b)
+    }
   }
 
-  for link in wide {
-    if link.weight >> bits != 0 { continue }
-    edit start = starts[Int(link.a) & mask]
-    start -= 1
-    packed[start] = (link.b << bits) | u32(link.weight)
+  (packed, starts) = pack_ends(cells, light, count_ends(cells, light, size), bits)
+  Block { weight_bits: bits, packed, starts, wide: WideEdges.of_ends(others) }
+}
+
+simd fn count_ends(cells: [Cell], light: [Link], size: Size) -> List<Int> {
+  claim result.size == size and are_counts(result, ends_in(cells) + light)
+
+  var counts = List.filled(size, 0)
+  for at, cell in cells {
+    invariant counts.size == size and are_counts(counts, ends_in(cells[..at]))
+
+    prefetch_cell(cells, at + 4)
+    for i, word in cell.words {
+      invariant counts.size == size and are_counts(counts, ends_in(cells[..at]) + cell.ends()[..i])
+
+      counts[cell.end(word).a] += 1
+    }
   }
 
-  var block = Block { weight_bits: bits, packed, starts }
-  wide.retain(link => link.weight >> bits != 0)
-  wide.sort_by_int(link => link.a)
-  for link in wide {
-    block.add_wide(Int(link.a) & mask, Edge { target: link.b, weight: link.weight })
+  for at, end in light {
+    invariant counts.size == size and are_counts(counts, ends_in(cells) + light[..at])
+
+    counts[end.a] += 1
   }
 
-  block
+  counts
+}
+
+// Returns the packed edges, and where each node's start.
+simd fn pack_ends(
+  cells: [Cell],
+  light: [Link],
+  counts: [Int],
+  bits: WeightBits,
+) -> (List<u32>, List<Int>) {
+  spec ends = ends_in(cells) + light
+  proved require are_counts(counts, ends),
+    every cell in cells { heaviest_word(cell.bits) < 1 << bits }
+  proved require every end in light { end.weight > 0 and end.weight >> bits == 0 }
+  claim result.1.size == counts.size + 1
+  claim every i: Int {
+    are_edges(unpacked(run_of(result.0, result.1, i), bits), ends, i)
+  }
+
+  var runs = Runs.new(counts, u32(0))
+  for at, cell in cells {
+    invariant runs.counts == counts and are_packed(runs.placed, ends_in(cells[..at]), bits)
+
+    prefetch_cell(cells, at + 4)
+    for i, word in cell.words {
+      spec done = ends_in(cells[..at]) + cell.ends()[..i]
+
+      invariant runs.counts == counts and are_packed(runs.placed, done, bits)
+
+      end = cell.end(word)
+      prove done + [end] == ends_in(cells[..at]) + cell.ends()[..i + 1]
+      pack_end(edit runs, end, bits, proof_only(done))
+    }
+
+    prove ends_in(cells[..at + 1]) == ends_in(cells[..at]) + cell.ends()
+  }
+
+  for at, end in light {
+    spec done = ends_in(cells) + light[..at]
+
+    invariant runs.counts == counts and are_packed(runs.placed, done, bits)
+
+    prove done + [end] == ends_in(cells) + light[..at + 1]
+    pack_end(edit runs, end, bits, proof_only(done))
+  }
+
+  runs.finish()
+}
+
+inline fn pack_end(edit runs: Runs<u32>, end: Link, bits: WeightBits, done: ProofOnly<List<Link>>) {
+  proved require are_packed(runs.placed, done, bits), end.weight > 0, end.weight >> bits == 0
+  claim runs.counts == old runs.counts and are_packed(runs.placed, done + [end], bits)
+
+  runs.place(end.a, pack_edge(end.b, end.weight, bits))
+}
+
+inline fn prefetch_cell(cells: [Cell], at: Int) {
+  cell = cells.get(at) else return
+  for line in 0..5 { cell.words.prefetch(16 * line) }
+}
+
+fn WideEdges.of_ends(take ends: List<Link>) -> WideEdges {
+  proved require every end in ends { end.weight > 0 }
+  claim every i: Int {
+    every b: u32 { weight_to(result.list(i), b) == weight_from(ends, i, b) }
+  }
+
+  ends.sort_by_int(end => end.a)
+  var wide = WideEdges {}
+  for at, end in ends {
+    invariant every later in at..ends.size { wide.starts.size <= ends[later].a + 2 }
+    invariant every i: Int {
+      every b: u32 { weight_to(wide.list(i), b) == weight_from(ends[..at], i, b) }
+    }
+
+    wide.add(end.a, Edge { target: end.b, weight: end.weight })
+  }
+
+  wide
 }
 
 // Works out the strengths, and joins the edges of a node that have the same target.
 simd fn Block.with_repeats_added(take self, node_count: Size) -> Block {
-  size = @starts.size - 1
+  size = @size()
   var seen = List<u64>.filled(node_count.ceil_div(64), 0), repeats: u64 = 0
   for i in 0..size {
     edges = @edges(i)

@@ -4,9 +4,28 @@
 // that don't are *wide*, and have a list of their own.
 part of network
 
-type Edge { target: u32, weight: Int }
+pub data Edge { target: u32, weight: Int }
+
+pub spec fn weight_to(edges: [Edge], target: Int) -> Int {
+  edges.sum(edge => if edge.target == target { edge.weight } else { 0 })
+}
 
 type WeightBits = Int where 0 <= it <= 31
+
+inline fn pack_edge(target: u32, weight: Int, bits: WeightBits) -> u32 {
+  proved require weight >> bits == 0
+  claim unpack_edge(result, bits) == Edge { target, weight }
+
+  (target << bits) | u32(weight)
+}
+
+spec fn unpack_edge(word: u32, bits: WeightBits) -> Edge {
+  Edge { target: word >> bits, weight: Int(word & ((u32(1) << bits) - 1)) }
+}
+
+spec fn unpacked(words: [u32], bits: WeightBits) -> List<Edge> {
+  words.map(word => unpack_edge(word, bits))
+}
 
 // A node's edges. There's one for each neighbor. Their order follows the input's, so nothing may
 // depend on it.
@@ -17,6 +36,8 @@ pub type Edges {
   wide: [Edge],
   weight_bits: WeightBits,
 }
+
+pub spec fn Edges.list(self) -> List<Edge> { unpacked(@packed, @weight_bits) + @wide }
 
 pub inline fn Edges.count(self) -> Int { @packed.size + @wide.size }
 

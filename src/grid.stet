@@ -2,7 +2,7 @@
 part proofs/grid
 
 import ./counting { Runs, are_starts, counting_sort, run_of }
-import ./links { Link, Links, max_packed_weight, unpack }
+import ./links { Link, Links, max_packed_weight, unpack, weight_from }
 
 // A block is 2^BlockBits nodes in a row.
 pub type BlockBits = Int where 0 <= it <= 31
@@ -24,7 +24,7 @@ inline fn low_place(word: u32, bits: BlockBits) -> Int { place_of(word, bits) }
 inline fn high_place(word: u32, bits: BlockBits) -> Int { place_of(word >> bits, bits) }
 inline fn word_weight(word: u32, bits: BlockBits) -> Int { Int((word >> bits) >> bits) + 1 }
 
-inline fn heaviest_word(bits: BlockBits) -> Int {
+pub inline fn heaviest_word(bits: BlockBits) -> Int {
   if bits > 16 { 0 } else { min(1 << (32 - 2 * bits), max_packed_weight) }
 }
 
@@ -239,40 +239,146 @@ fn Layout.sort_wide(self, take links: List<Link>) -> (List<Link>, List<Int>) {
   counting_sort(links, @block_count, link => block_of(link.a, @bits))
 }
 
-// Visits each link end in a block, with its place in the block, the other end and the weight.
-pub inline fn Grid.each_packed(self, block: Int, visit: fn(Int, u32, Int)) {
+// A cell, as one of its two blocks reads it.
+pub type Cell {
+  pub readonly words: [u32],
+  pub readonly bits: BlockBits,
+  own_shift: BlockBits,
+  other_shift: BlockBits,
+  other_first: u32,
+}
+  claim every word in @words { word_weight(word, @bits) <= heaviest_word(@bits) }
+
+// An *end* is a link whose `a` is a place in the block that reads it.
+pub inline fn Cell.end(self, word: u32) -> Link {
+  Link {
+    a: u32(place_of(word >> @own_shift, @bits)),
+    b: @other_first | u32(place_of(word >> @other_shift, @bits)),
+    weight: word_weight(word, @bits),
+  }
+}
+
+pub spec fn Cell.ends(self) -> List<Link> { @words.map(word => @end(word)) }
+pub spec fn ends_in(cells: [Cell]) -> List<Link> { cells.flat_map(cell => cell.ends()) }
+
+// The cells that have a block's packed links. The one inside the block comes twice, once for each
+// end.
+pub fn Grid.cells(self, block: Size) -> List<Cell> {
+  require block < @layout.block_count
+  claim every cell in result { cell.bits == @layout.bits }
+  claim every a: u32 {
+    every b: u32 {
+      if block_of(a, @layout.bits) == block {
+        weight_from(ends_in(result), place_of(a, @layout.bits), b)
+          == @packed_from_to(a, b) + @packed_from_to(b, a)
+      }
+    }
+  }
+
+  spec bits = @layout.bits
+  var cells = List<Cell>()
+  cells.reserve_exact(@layout.block_count + 1)
+  for n in 0..@layout.block_count + 1 {
+    invariant every cell in cells { cell.bits == bits }
+    invariant every a: u32 {
+      every b: u32 {
+        if block_of(a, bits) == block {
+          weight_from(ends_in(cells), place_of(a, bits), b)
+            == (if block_of(b, bits) < n { @packed_from_to(b, a) } else { 0 })
+              + (if block_of(b, bits) < n - 1 { @packed_from_to(a, b) } else { 0 })
+        }
+      }
+    }
+
+    cells.push(if n <= block { @cell(block, n, true) } else { @cell(block, n - 1, false) })
+  }
+
+  cells
+}
+
+inline fn Grid.cell(self, own: Size, other: Size, is_high: Bool) -> Cell {
+  spec bits = @layout.bits
+  proved require if is_high {
+    other <= own < @layout.block_count
+  } else {
+    own <= other < @layout.block_count
+  }
+
+  claim result.bits == bits
+  claim every a: u32 {
+    every b: u32 {
+      spec kept = if is_high { @packed_from_to(b, a) } else { @packed_from_to(a, b) }
+      if block_of(a, bits) == own {
+        weight_from(result.ends(), place_of(a, bits), b)
+          == if block_of(b, bits) == other { kept } else { 0 }
+      }
+    }
+  }
+
+  number = @layout.cell_of(min(own, other), max(own, other))
+  cell = Cell {
+    words: @packed[@starts[number]..@starts[number + 1]],
+    bits: @layout.bits,
+    own_shift: if is_high { @layout.bits } else { 0 },
+    other_shift: if is_high { 0 } else { @layout.bits },
+    other_first: u32(other << @layout.bits),
+  }
+
+  prove cell.words == run_of(@packed, @starts, number)
+  proof reading_a_cell(@layout, cell, other, is_high)
+  cell
+}
+
+// The other ends that a block has.
+pub fn Grid.wide_ends(self, block: Size) -> List<Link> {
+  claim every end in result { end.weight > 0 }
+  claim every a: u32 {
+    every b: u32 {
+      if block_of(a, @layout.bits) == block {
+        weight_from(result, place_of(a, @layout.bits), b) == @wide_from_to(a, b)
+      }
+    }
+  }
+
+  links = @wide[@wide_starts[block]..@wide_starts[block + 1]]
+  prove links == run_of(@wide, @wide_starts, block)
   bits = @layout.bits
-  mask = (1 << bits) - 1
-  for other in 0..=block {
-    @starts.prefetch(@layout.cell_of(min(other + 8, block), block))
-    soon = @starts[@layout.cell_of(min(other + 4, block), block)]
-    for line in 0..5 { @packed.prefetch(soon + 16 * line) }
-
-    cell = @layout.cell_of(other, block)
-    first = other << bits
-    for word in @packed[@starts[cell]..@starts[cell + 1]] {
-      above = Int(word) >> bits
-      visit(above & mask, u32(first | (Int(word) & mask)), (above >> bits) + 1)
+  ends = links.map(link => Link { ..link, a: u32(place_of(link.a, bits)) })
+  prove every a: u32 {
+    every b: u32 {
+      if block_of(a, bits) == block {
+        weight_from(ends, place_of(a, bits), b) == weight_from(links, a, b)
+      }
+    }
+  } by {
+    prove every link in links {
+      (place_of(link.a, bits) == place_of(a, bits)) == (link.a == a)
     }
   }
 
-  for other in block..@layout.block_count {
-    cell = @layout.cell_of(block, other)
-    first = other << bits
-    for word in @packed[@starts[cell]..@starts[cell + 1]] {
-      above = Int(word) >> bits
-      visit(Int(word) & mask, u32(first | (above & mask)), (above >> bits) + 1)
-    }
-  }
+  ends
 }
 
 // Frees the packed links that only this block and later ones need.
-pub fn Grid.drop_from(edit self, block: Int) {
-  @packed.truncate(@starts[@layout.cell_of(block, block)])
-  @packed.shrink_to_fit()
-}
+pub fn Grid.drop_from(edit self, block: Size) {
+  require block <= @layout.block_count
+  claim @layout == old @layout
+  claim every a: u32 {
+    every b: u32 {
+      if block_of(a, @layout.bits) < block { @between(a, b) == (old self).between(a, b) }
+    }
+  }
 
-// The other links whose `a` is in a block.
-pub fn Grid.wide_links(self, block: Int) -> [Link] {
-  @wide[@wide_starts[block]..@wide_starts[block + 1]]
+  first = @layout.cell_of(block, block)
+  prove every cell in 0..first + 1 {
+    if first < @starts.size { @starts[cell] <= @starts[first] }
+  }
+
+  @packed.truncate(@starts[first])
+  @packed.shrink_to_fit()
+  prove every cell in 0..first {
+    run_of(@packed, @starts, cell) == run_of(old @packed, @starts, cell)
+  }
+
+  proof earlier_cells_come_first(@layout, block)
 }

@@ -14,6 +14,10 @@ pub spec fn Link.from_to(self, a: Int, b: Int) -> Int {
   if @a == a and @b == b { @weight } else { 0 }
 }
 
+pub spec fn weight_from(links: [Link], a: Int, b: Int) -> Int {
+  links.sum(link => link.from_to(a, b))
+}
+
 pub spec fn Link.renamed(self, node_of: [u32]) -> Link {
   Link { a: node_of.get(@a) else 0, b: node_of.get(@b) else 0, weight: @weight }
 }

@@ -2,12 +2,13 @@
 //
 // The nodes are divided into blocks, each of which packs its edges into one list. So threads build
 // the blocks side by side, and nothing has to be joined afterward.
-part blocks, edges
+part blocks, edges, proofs/blocks
 
 import parallel
-import ./grid { BlockBits, Grid, Layout }
+import ./counting { Runs, are_starts, run_of }
+import ./grid { BlockBits, Cell, Grid, Layout, block_of, ends_in, heaviest_word, place_of }
 import ./grouping { Grouping }
-import ./links { Link, Links }
+import ./links { Link, Links, weight_from }
 import ./tally { Tally }
 
 // Each link counts at both of its ends, and that total has to fit in an Int.
@@ -172,7 +173,9 @@ fn Network.of_blocks(take blocks: List<Block>, node_count: Size, inside_before: 
   strengths.reserve_exact(node_count)
   for edit block in blocks {
     strengths.append(block.strengths.take())
-    block_starts.push(block_starts[block_starts.size - 1] + block.packed.size + block.wide.size)
+    block_starts.push(
+      block_starts[block_starts.size - 1] + block.packed.size + block.wide.edges.size
+    )
   }
 
   if strengths.size != node_count { panic("each node is in one block") }

@@ -171,3 +171,53 @@ proof fn placing_an_entry(layout: Layout, cells: [List<u32>], entries: [u64], en
     )
   }
 }
+
+proof fn reading_a_cell(layout: Layout, cell: Cell, other: Size, is_high: Bool) {
+  spec bits = layout.bits
+
+  require cell.bits == bits, cell.other_first == other << bits
+  require (cell.own_shift, cell.other_shift) == if is_high { (bits, 0) } else { (0, bits) }
+
+  claim every a: u32 {
+    every b: u32 {
+      spec kept = if is_high {
+        layout.cell_from_to(cell.words, b, a)
+      } else {
+        layout.cell_from_to(cell.words, a, b)
+      }
+
+      weight_from(cell.ends(), place_of(a, bits), b)
+        == if block_of(b, bits) == other { kept } else { 0 }
+    }
+  } by {
+    prove every word: u32 {
+      ((cell.other_first | u32(place_of(word, bits))) == b)
+        == (block_of(b, bits) == other and place_of(word, bits) == place_of(b, bits))
+    }
+
+    prove every word in cell.words {
+      spec kept = if is_high {
+        layout.word_from_to(word, b, a)
+      } else {
+        layout.word_from_to(word, a, b)
+      }
+
+      cell.end(word).from_to(place_of(a, bits), b)
+        == if block_of(b, bits) == other { kept } else { 0 }
+    }
+  }
+}
+
+proof fn earlier_cells_come_first(layout: Layout, block: Size) {
+  require block <= layout.block_count
+  claim every a: u32 {
+    every b: u32 {
+      if min(block_of(a, layout.bits), block_of(b, layout.bits)) < block {
+        layout.cell_between(a, b) < layout.cell_number(block, block)
+      }
+    }
+  } by {
+    cells_are_in_order(layout, 0, 0, block, block)
+    cells_are_in_order(layout, block_of(a, layout.bits), block_of(b, layout.bits), block, block)
+  }
+}
