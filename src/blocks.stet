@@ -16,8 +16,8 @@ inline fn WideEdges.of_node(self, i: Int) -> [Edge] {
 spec fn WideEdges.list(self, i: Int) -> List<Edge> { run_of(@edges, @starts, i) }
 
 fn WideEdges.add(edit self, i: Size, edge: Edge) {
-  // No later node may have a wide edge yet.
-  proved require @starts.size <= i + 2, edge.weight > 0
+  require edge.weight > 0
+  proved require @starts.size <= i + 2  // No later node has a wide edge yet.
   claim @starts.size == i + 2 and @list(i) == (old self).list(i) + [edge]
   claim every other: Int { other == i or @list(other) == (old self).list(other) }
 
@@ -62,23 +62,50 @@ inline fn Block.edges(self, i: Int) -> Edges {
   }
 }
 
+spec fn Block.can_grow(self) -> Bool {
+  are_starts(@starts, @packed.size)
+    and @strengths.size == @size()
+    and @wide.starts.size <= @starts.size
+    and @has_weights()
+}
+
 // Adds a node that has an edge for each of the tally's sums, and empties the tally.
 inline fn Block.add_node(edit self, edit tally: Tally, strength: Int) {
-  bits = @weight_bits
-  var at = @packed.size
-  @packed.grow_by(tally.count, 0)
-  tally.drain((target, weight) => {
-    if weight >> bits == 0 {
-      @packed[at] = (target << bits) | u32(weight)
-      at += Int(weight > 0)
-    } else {
-      @wide.add(@strengths.size, Edge { target, weight })
-    }
-  })
+  spec node = old @strengths.size
+  proved require @can_grow()
+  claim @can_grow() and tally.count == 0
+  claim @strengths == old @strengths + [strength] and @strength_inside == old @strength_inside
+  claim every i in 0..node { @list(i) == (old self).list(i) }
+  claim every b: u32 { weight_to(@list(node), b) == (old tally).sum_of(b) }
 
-  @packed.truncate(at)
-  @starts.push(at)
+  bits = @weight_bits
+  spec start = @packed.size
+  while tally.count > 0 {
+    spec added = unpacked(@packed[start..], bits) + @wide.list(node)
+
+    invariant (old @packed).is_prefix_of(@packed) and @wide.starts.size <= node + 2
+    invariant every i in 0..node { @wide.list(i) == (old @wide).list(i) }
+    invariant every edge in added { edge.weight > 0 }
+    invariant every b: u32 {
+      weight_to(added, b) + tally.sum_of(b) == (old tally).sum_of(b)
+    }
+
+    (target, weight) = tally.pop()
+    if weight >> bits != 0 {
+      @wide.add(@strengths.size, Edge { target, weight })
+    } else if weight > 0 {
+      @packed.push(pack_edge(target, weight, bits))
+    }
+  }
+
+  @starts.push(@packed.size)
   @strengths.push(strength)
+  prove run_of(@packed, @starts, node) == @packed[start..]
+  prove every i in 0..node {
+    run_of(@packed, @starts, i) == run_of(old @packed, old @starts, i)
+  }
+
+  prove every i in 0..node { @list(i) == (old self).list(i) }
 }
 
 // Collects a block's edges, with any repeats, and leaves its strengths to be worked out.
@@ -86,7 +113,7 @@ fn Block.of_grids(grids: [Grid], number: Size, node_count: Size) -> Block {
   spec layout = layout_for(node_count)
   proved require every grid in grids { grid.layout == layout }
   claim result.size() == min(node_count - (number << layout.bits), 1 << layout.bits)
-  claim result.has_weights() and result.strengths.is_empty() and result.strength_inside == 0
+  claim result.has_weights() and result.strength_inside == 0
   claim every a: u32 {
     every b: u32 {
       if block_of(a, layout.bits) == number {
@@ -121,7 +148,7 @@ fn Block.of_ends(cells: [Cell], take others: List<Link>, size: Size, bits: Weigh
   proved require every cell in cells { heaviest_word(cell.bits) < 1 << bits }
   proved require every end in others { end.weight > 0 }
   claim result.size() == size
-  claim result.has_weights() and result.strengths.is_empty() and result.strength_inside == 0
+  claim result.has_weights() and result.strength_inside == 0
   claim every i: Int {
     every b: u32 {
       weight_to(result.list(i), b) == weight_from(ends_in(cells) + others, i, b)
@@ -244,12 +271,50 @@ fn WideEdges.of_ends(take ends: List<Link>) -> WideEdges {
 
 // Works out the strengths, and joins the edges of a node that have the same target.
 simd fn Block.with_repeats_added(take self, node_count: Size) -> Block {
-  size = @size()
-  var seen = List<u64>.filled(node_count.ceil_div(64), 0), repeats: u64 = 0
-  for i in 0..size {
+  proved require @has_weights()
+  claim result.size() == @size() and result.has_weights() and result.strengths.size == @size()
+  claim every i in 0..@size() { result.strengths[i] == weight_of(@list(i)) }
+  claim every i in 0..@size() {
+    every b: u32 { weight_to(result.list(i), b) == weight_to(@list(i), b) }
+  }
+
+  (strengths, has_repeats) = @measure(node_count)
+  if not has_repeats {
+    @strengths = strengths
+    return self
+  }
+
+  var block = Block { weight_bits: @weight_bits }, tally = Tally.new(node_count)
+  for i in 0..@size() {
+    invariant block.can_grow() and block.strengths == strengths[..i] and tally.count == 0
+    invariant every done in 0..i {
+      every b: u32 { weight_to(block.list(done), b) == weight_to(@list(done), b) }
+    }
+
+    tally.add_targets(@edges(i))
+    block.add_node(edit tally, strengths[i])
+  }
+
+  block.packed.shrink_to_fit()
+  block
+}
+
+// Returns each node's strength, and whether any has two edges with the same target.
+inline fn Block.measure(self, node_count: Size) -> (List<Int>, Bool) {
+  require @size() >= 0
+  claim result.0.size == @size()
+    and every i, strength in result.0 { strength == weight_of(@list(i)) }
+
+  var strengths = List<Int>(), seen = List<u64>.filled(node_count.ceil_div(64), 0), repeats: u64 = 0
+  for i in 0..@size() {
+    invariant strengths.size == i
+      and every done in 0..i { strengths[done] == weight_of(@list(done)) }
+
     edges = @edges(i)
     var strength = 0
-    edges.each((target, weight) => {
+    edges.each_numbered((at, target, weight) => {
+      invariant strength == weight_of(edges.list()[..at])
+
       bit = u64(1) << Int(target & 63)
       edit word = seen[target >> 6]
       repeats |= word & bit
@@ -258,17 +323,8 @@ simd fn Block.with_repeats_added(take self, node_count: Size) -> Block {
     })
 
     edges.each((target, _) => { seen[target >> 6] = 0 })
-    @strengths.push(strength)
+    strengths.push(strength)
   }
 
-  if repeats == 0 { return self }
-
-  var block = Block { weight_bits: @weight_bits }, tally = Tally.new(node_count)
-  for i in 0..size {
-    tally.add_edges(@edges(i), target => target)
-    block.add_node(edit tally, @strengths[i])
-  }
-
-  block.packed.shrink_to_fit()
-  block
+  (strengths, repeats != 0)
 }

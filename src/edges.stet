@@ -6,8 +6,14 @@ part of network
 
 pub data Edge { target: u32, weight: Int }
 
+pub spec fn weight_of(edges: [Edge]) -> Int { edges.sum(edge => edge.weight) }
+
 pub spec fn weight_to(edges: [Edge], target: Int) -> Int {
   edges.sum(edge => if edge.target == target { edge.weight } else { 0 })
+}
+
+pub spec fn weight_into(edges: [Edge], group_of: [u32], group: Int) -> Int {
+  edges.sum(edge => if is_in(group_of, edge.target, group) { edge.weight } else { 0 })
 }
 
 type WeightBits = Int where 0 <= it <= 31

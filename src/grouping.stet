@@ -15,6 +15,10 @@ pub spec fn is_numbering(numbers: [u32], count: Int) -> Bool {
     })
 }
 
+pub spec fn is_in(group_of: [u32], node: Int, group: Int) -> Bool {
+  0 <= node < group_of.size and group_of[node] == group
+}
+
 // The two differ only in what they call the groups.
 pub spec fn have_same_groups(labels: [u32], others: [u32]) -> Bool {
   labels.size == others.size and every a in 0..labels.size {

@@ -7,7 +7,7 @@ part blocks, edges, proofs/blocks
 import parallel
 import ./counting { Runs, are_starts, run_of }
 import ./grid { BlockBits, Cell, Grid, Layout, block_of, ends_in, heaviest_word, place_of }
-import ./grouping { Grouping }
+import ./grouping { Grouping, is_in }
 import ./links { Link, Links, weight_from }
 import ./tally { Tally }
 
@@ -99,7 +99,7 @@ simd fn Network.collapsed_block(self, groups: Grouping, first: Int, end: Int) ->
     for at in groups.starts[group]..groups.starts[group + 1] {
       @prefetch_ahead(groups.nodes, at)
       node = groups.nodes[at]
-      tally.add_edges(@edges(node), target => group_of[target])
+      tally.add_edges(@edges(node), group_of)
       strength += @strengths[node]
     }
 

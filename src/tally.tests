@@ -10,7 +10,7 @@ test "a tally that's used again and again agrees with a Map" (
   for nodes in uses {
     var model = Map<u32, Int>(), found = List<(u32, Int)>()
     for node in nodes + nodes {
-      tally.add_edges(network.edges(node), target => keys[target])
+      tally.add_edges(network.edges(node), keys)
       network.edges(node)
         .each((target, weight) => { model.get_or_insert(keys[target], 0) += weight })
     }
