@@ -111,7 +111,7 @@ inline fn Block.add_node(edit self, edit tally: Tally, strength: Int) {
 // Collects a block's edges, with any repeats, and leaves its strengths to be worked out.
 fn Block.of_grids(grids: [Grid], number: Size, node_count: Size) -> Block {
   spec layout = layout_for(node_count)
-  proved require every grid in grids { grid.layout == layout }
+  proved require node_count < 1 << 32, every grid in grids { grid.layout == layout }
   claim result.size() == min(node_count - (number << layout.bits), 1 << layout.bits)
   claim result.has_weights() and result.strength_inside == 0
   claim every a: u32 {
@@ -271,9 +271,10 @@ fn WideEdges.of_ends(take ends: List<Link>) -> WideEdges {
 
 // Works out the strengths, and joins the edges of a node that have the same target.
 simd fn Block.with_repeats_added(take self, node_count: Size) -> Block {
-  proved require @has_weights()
+  proved require @has_weights(), @strength_inside == 0
+  claim result.strength_inside == 0
   claim result.size() == @size() and result.has_weights() and result.strengths.size == @size()
-  claim every i in 0..@size() { result.strengths[i] == weight_of(@list(i)) }
+  claim every i in 0..@size() { result.strengths[i] == weight_of(result.list(i)) }
   claim every i in 0..@size() {
     every b: u32 { weight_to(result.list(i), b) == weight_to(@list(i), b) }
   }
@@ -296,6 +297,10 @@ simd fn Block.with_repeats_added(take self, node_count: Size) -> Block {
   }
 
   block.packed.shrink_to_fit()
+  prove every i in 0..@size() { weight_of(block.list(i)) == weight_of(@list(i)) } by {
+    same_weights_add_up_the_same(block.list(i), @list(i))
+  }
+
   block
 }
 

@@ -2,7 +2,7 @@
 part proofs/grid
 
 import ./counting { Runs, are_starts, counting_sort, run_of }
-import ./links { Link, Links, max_packed_weight, unpack, weight_from }
+import ./links { Link, Links, have_no_loops, max_packed_weight, total_between, unpack, weight_from }
 
 // A block is 2^BlockBits nodes in a row.
 pub type BlockBits = Int where 0 <= it <= 31
@@ -56,17 +56,26 @@ pub spec fn Grid.between(self, a: u32, b: u32) -> Int {
   @packed_from_to(a, b) + @packed_from_to(b, a) + @wide_from_to(a, b)
 }
 
+// No link is lost or miscounted.
+pub spec fn Grid.holds(self, pieces: [Links], node_of: [u32]) -> Bool {
+  have_no_loops(pieces, node_of) and every a: u32 {
+    every b: u32 { @between(a, b) == total_between(pieces, node_of, a, b) }
+  }
+}
+
+// The blocks before `end` read back what they did from the earlier grid.
+pub spec fn Grid.keeps(self, earlier: Grid, end: Int) -> Bool {
+  @layout == earlier.layout and every a: u32 {
+    every b: u32 {
+      if block_of(a, @layout.bits) < end { @between(a, b) == earlier.between(a, b) }
+    }
+  }
+}
+
 // Replaces each end n of the links with node_of[n].
 pub simd fn Grid.of(take pieces: List<Links>, node_of: [u32], layout: Layout) -> Grid {
   proved require layout.has_all(node_of)
-  claim result.layout == layout and have_no_loops(pieces, node_of)
-
-  // No link is lost or miscounted, whatever the size of a block.
-  claim every a: u32 {
-    every b: u32 {
-      result.between(a, b) == pieces.sum(piece => piece.between(node_of, a, b))
-    }
-  }
+  claim result.layout == layout and result.holds(pieces, node_of)
 
   var counts = List.filled(layout.cell_of(layout.block_count, layout.block_count), 0)
   var filed = List<List<u64>>(), wide = List<Link>()
@@ -362,12 +371,7 @@ pub fn Grid.wide_ends(self, block: Size) -> List<Link> {
 // Frees the packed links that only this block and later ones need.
 pub fn Grid.drop_from(edit self, block: Size) {
   require block <= @layout.block_count
-  claim @layout == old @layout
-  claim every a: u32 {
-    every b: u32 {
-      if block_of(a, @layout.bits) < block { @between(a, b) == (old self).between(a, b) }
-    }
-  }
+  claim @keeps(old self, block)
 
   first = @layout.cell_of(block, block)
   prove every cell in 0..first + 1 {

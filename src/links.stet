@@ -33,6 +33,14 @@ pub spec fn Links.between(self, node_of: [u32], a: Int, b: Int) -> Int {
   @list().sum(link => link.renamed(node_of).between(a, b))
 }
 
+pub spec fn total_between(pieces: [Links], node_of: [u32], a: Int, b: Int) -> Int {
+  pieces.sum(piece => piece.between(node_of, a, b))
+}
+
+pub spec fn have_no_loops(pieces: [Links], node_of: [u32]) -> Bool {
+  every node: u32 { total_between(pieces, node_of, node, node) == 0 }
+}
+
 pub fn Links.with_room_for(count: Size) -> Links {
   claim result.list().size == 0
 

@@ -8,7 +8,7 @@ import parallel
 import ./counting { Runs, are_starts, run_of }
 import ./grid { BlockBits, Cell, Grid, Layout, block_of, ends_in, heaviest_word, place_of }
 import ./grouping { Grouping, is_in }
-import ./links { Link, Links, weight_from }
+import ./links { Link, Links, have_no_loops, total_between, weight_from }
 import ./tally { Tally }
 
 // Each link counts at both of its ends, and that total has to fit in an Int.
@@ -28,53 +28,127 @@ pub type Network {
   pub readonly strength_inside: Int,  // The part of that from links that are inside a node.
 }
 
-// Each end n of a link stands for the node node_of[n]. Links between the same two nodes add up.
-pub fn Network.of_links(take pieces: List<Links>, node_of: [u32]) -> Network {
-  proved require every node in node_of { node < node_of.size }
-  claim result.node_count() == node_of.size
+pub spec fn Network.list(self, node: Int) -> List<Edge> { list_in(@blocks, @block_bits, node) }
 
-  node_count = node_of.size
-  layout = layout_for(node_count)
+// The weight from one node to another.
+pub spec fn Network.weight(self, a: Int, b: Int) -> Int { weight_to(@list(a), b) }
+
+// Each end n of a link stands for the node node_of[n].
+pub fn Network.of_links(take pieces: List<Links>, node_of: [u32]) -> Network {
+  require node_of.size < 1 << 32
+  proved require every node in node_of { node < node_of.size }
+  claim result.node_count() == node_of.size and result.strength_inside == 0
+
+  // No link is lost or miscounted: the weight between two nodes is the sum of their links.
+  claim every a in 0..node_of.size {
+    every b: u32 { result.weight(a, b) == total_between(pieces, node_of, a, b) }
+  }
+
+  claim every node, strength in result.strengths { strength == weight_of(result.list(node)) }
 
   // A thread can't write to another's block. So the links are first sorted into grids, and each
   // block then collects its own from every grid.
-  var bundles = bundled(pieces), grids = List<Grid?>.filled(bundles.size, none)
-  parallel.each_index(bundles.size, i => { grids[i] = Grid.of(bundles[i].take(), node_of, layout) })
+  layout = layout_for(node_of.size)
+  blocks = blocks_of(grids_of(pieces, node_of, layout), node_of.size)
+  Network.of_blocks(blocks, node_of.size, 0)
+}
 
-  var sorted = List<Grid>()
-  for grid in take grids { sorted.push(grid else panic("each bundle has a grid")) }
-
-  // The blocks are built from the last, in waves, so that the grids can shrink as they grow.
-  var blocks = List<Block>()
-  for size in wave_sizes {
-    end = layout.block_count - blocks.size
-    first = max(end - size, 0)
-    var wave = parallel.filled_by(end - first, i => {
-      Block.of_grids(sorted, first + i, node_count).with_repeats_added(node_count)
-    })
-
-    wave.append(blocks.take())
-    blocks = wave
-    for edit grid in sorted { grid.drop_from(first) }
+fn grids_of(take pieces: List<Links>, node_of: [u32], layout: Layout) -> List<Grid> {
+  proved require layout.has_all(node_of)
+  claim result.all(grid => grid.layout == layout) and have_no_loops(pieces, node_of)
+  claim every a: u32 {
+    every b: u32 {
+      grids_between(result, a, b) == total_between(pieces, node_of, a, b)
+    }
   }
 
-  Network.of_blocks(blocks, node_count, 0)
+  var bundles = bundled(pieces), grids = List<Grid?>.filled(bundles.size, none)
+  spec whole = bundles
+  parallel.each_index(bundles.size, i => {
+    invariant bundles.size == whole.size
+      and every later in i..whole.size { bundles[later] == whole[later] }
+    invariant every done in 0..i {
+      grids[done] is some(grid) and grid.layout == layout and grid.holds(whole[done], node_of)
+    }
+
+    grids[i] = Grid.of(bundles[i].take(), node_of, layout)
+  })
+
+  var sorted = List<Grid>()
+  for at, grid in take grids {
+    invariant sorted.size == at
+      and every i, done in sorted { done.layout == layout and done.holds(whole[i], node_of) }
+
+    sorted.push(grid else panic("each bundle has a grid"))
+  }
+
+  proof grids_add_up(sorted, whole, node_of)
+  sorted
 }
 
 // Puts pieces together, so that a grid has enough links to fill its cells.
 fn bundled(take pieces: List<Links>) -> List<List<Links>> {
-  var bundles = List<List<Links>>(), room = 0
-  for piece in take pieces {
-    if room <= 0 {
-      bundles.push([])
-      room = links_per_grid
-    }
+  claim result.flat_map(bundle => bundle) == pieces
 
-    room -= piece.count()
-    bundles[bundles.size - 1].push(piece)
+  var bundles = List<List<Links>>(), bundle = List<Links>(), size = 0
+  for at, piece in take pieces {
+    invariant bundles.flat_map(full => full) + bundle == (old pieces)[..at]
+
+    size += piece.count()
+    bundle.push(piece)
+    if size >= links_per_grid {
+      bundles.push(bundle.take())
+      size = 0
+    }
   }
 
+  if not bundle.is_empty() { bundles.push(bundle) }
   bundles
+}
+
+// The blocks are built from the last, in waves, so that the grids can shrink as they grow.
+fn blocks_of(take grids: List<Grid>, node_count: Size) -> List<Block> {
+  spec layout = layout_for(node_count)
+  proved require node_count < 1 << 32, grids.all(grid => grid.layout == layout)
+  claim result.size == layout.block_count
+  claim every number, block in result { block.is_built(grids, layout.bits, number) }
+
+  block_count = layout_for(node_count).block_count
+  var blocks = List<Block>()
+  for at, size in wave_sizes {
+    spec left = block_count - blocks.size
+
+    invariant blocks.size == min(wave_sizes[..at].sum(), block_count)
+    invariant every i, block in blocks { block.is_built(old grids, layout.bits, left + i) }
+    invariant grids.size == (old grids).size
+      and every i, grid in grids { grid.keeps((old grids)[i], left) }
+
+    end = block_count - blocks.size
+    first = max(end - size, 0)
+    var wave = parallel.filled_by(end - first, i => build_block(grids, first + i, node_count))
+    prove every i, block in wave { block.is_built(old grids, layout.bits, first + i) } by {
+      built_from_what_is_kept(block, grids, old grids, layout, first + i, end)
+    }
+
+    wave.append(blocks.take())
+    blocks = wave
+    for i in 0..grids.size {
+      invariant grids.size == (old grids).size
+        and every j, grid in grids { grid.keeps((old grids)[j], first) }
+
+      grids[i].drop_from(first)
+    }
+  }
+
+  blocks
+}
+
+fn build_block(grids: [Grid], number: Size, node_count: Size) -> Block {
+  spec layout = layout_for(node_count)
+  proved require node_count < 1 << 32, grids.all(grid => grid.layout == layout)
+  claim result.is_built(grids, layout.bits, number)
+
+  Block.of_grids(grids, number, node_count).with_repeats_added(node_count)
 }
 
 // Makes each group a single node. The links inside a group still count toward its strength, so a
@@ -133,6 +207,8 @@ pub inline fn Network.edges_before(self, node: Int) -> Int {
 }
 
 pub inline fn Network.edges(self, node: Int) -> Edges {
+  claim result.list() == @list(node)
+
   @blocks[node >> @block_bits].edges(node & ((1 << @block_bits) - 1))
 }
 
@@ -152,6 +228,9 @@ pub fn Network.nodes_with_edges(self, least: Int) -> List<u32> {
 }
 
 fn layout_for(node_count: Size) -> Layout {
+  require node_count < 1 << 32
+  claim never panics
+  claim result.block_count <= 1 << block_count_bits
   claim result.bits == block_bits_for(node_count)
   claim every node: u32 {
     if node < node_count { result.has(node) }
@@ -168,18 +247,33 @@ fn block_bits_for(node_count: Size) -> BlockBits {
 fn weight_bits_for(node_count: Size) -> WeightBits { 32 - max(node_count.bit_width(), 1) }
 
 fn Network.of_blocks(take blocks: List<Block>, node_count: Size, inside_before: Int) -> Network {
-  block_bits = block_bits_for(node_count)
-  var strengths = List<Int>(), block_starts: List<Int> = [0]
-  strengths.reserve_exact(node_count)
-  for edit block in blocks {
-    strengths.append(block.strengths.take())
-    block_starts.push(
-      block_starts[block_starts.size - 1] + block.packed.size + block.wide.edges.size
-    )
+  spec bits = block_bits_for(node_count)
+  claim result.node_count() == node_count
+    and every node: Int { result.list(node) == list_in(blocks, bits, node) }
+  claim every node, strength in result.strengths {
+    blocks.get(node >> bits) is some(block)
+      and block.strengths.get(node & ((1 << bits) - 1)) == strength
   }
 
-  if strengths.size != node_count { panic("each node is in one block") }
-  total_strength = strengths.sum()
+  claim result.strength_inside == inside_before + blocks.sum(block => block.strength_inside)
+
+  block_bits = block_bits_for(node_count)
+  strengths = List.filled_by(
+    node_count,
+    node => blocks[node >> block_bits].strengths[node & ((1 << block_bits) - 1)],
+  )
   strength_inside = inside_before + blocks.sum(block => block.strength_inside)
+  var block_starts: List<Int> = [0]
+  for at in 0..blocks.size {
+    invariant blocks.size == (old blocks).size and every i, block in blocks {
+      block == Block { ..(old blocks)[i], strengths: block.strengths }
+    }
+
+    edit block = blocks[at]
+    block.strengths = []
+    block_starts.push(block_starts[at] + block.packed.size + block.wide.edges.size)
+  }
+
+  total_strength = strengths.sum()
   Network { blocks, block_bits, block_starts, strengths, total_strength, strength_inside }
 }

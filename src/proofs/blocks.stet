@@ -24,3 +24,97 @@ proof fn packed_weights_fit(node_count: Size) {
     heaviest_word(block_bits_for(node_count)) < 1 << weight_bits_for(node_count)
   }
 }
+
+spec fn list_in(blocks: [Block], bits: BlockBits, node: Int) -> List<Edge> {
+  opaque
+  if 0 <= node >> bits < blocks.size {
+    blocks[node >> bits].list(node & ((1 << bits) - 1))
+  } else {
+    []
+  }
+}
+
+spec fn grids_between(grids: [Grid], a: u32, b: u32) -> Int {
+  grids.sum(grid => grid.between(a, b))
+}
+
+// It has the edges that the grids give the block with this number, and their strengths.
+spec fn Block.is_built(self, grids: [Grid], bits: BlockBits, number: Int) -> Bool {
+  opaque
+  @has_weights()
+    and @strength_inside == 0
+    and @strengths.size == @size()
+    and (every i, strength in @strengths { strength == weight_of(@list(i)) })
+    and every a: u32 {
+      every b: u32 {
+        if block_of(a, bits) == number and place_of(a, bits) < @size() {
+          weight_to(@list(place_of(a, bits)), b) == grids_between(grids, a, b)
+        }
+      }
+    }
+}
+
+proof fn built_from_what_is_kept(
+  block: Block,
+  grids: [Grid],
+  whole: [Grid],
+  layout: Layout,
+  number: Int,
+  end: Int,
+) {
+  require grids.size == whole.size,
+    every i, grid in grids { grid.layout == layout and grid.keeps(whole[i], end) }
+  require number < end, block.is_built(grids, layout.bits, number)
+  claim block.is_built(whole, layout.bits, number)
+
+  prove every a: u32 {
+    every b: u32 {
+      if block_of(a, layout.bits) < end { grids_between(grids, a, b) == grids_between(whole, a, b) }
+    }
+  } by {
+    prove every n in 0..grids.size + 1 {
+      block_of(a, layout.bits) >= end
+        or grids_between(grids[..n], a, b) == grids_between(whole[..n], a, b)
+    }
+  }
+}
+
+proof fn grids_add_up(grids: [Grid], bundles: [List<Links>], node_of: [u32]) {
+  spec pieces = bundles.flat_map(bundle => bundle)
+
+  require grids.size == bundles.size, every i, grid in grids { grid.holds(bundles[i], node_of) }
+
+  claim have_no_loops(pieces, node_of)
+  claim every a: u32 {
+    every b: u32 {
+      grids_between(grids, a, b) == total_between(pieces, node_of, a, b)
+    }
+  }
+
+  if grids.size > 0 {
+    grids_add_up(grids[..grids.size - 1], bundles[..grids.size - 1], node_of)
+    prove pieces == bundles[..grids.size - 1].flat_map(bundle => bundle) + bundles[grids.size - 1]
+    prove grids[grids.size - 1].holds(bundles[grids.size - 1], node_of)
+  }
+}
+
+// A sum over some edges can be taken a target at a time.
+proof fn sum_by_target(edges: [Edge], count: Int, is_counted: fn(Int) -> Bool) {
+  require count >= 0
+  decreases count
+  claim edges.sum(edge => if edge.target < count and is_counted(edge.target) {
+    edge.weight
+  } else {
+    0
+  }) == range_list(0, count).sum(b => if is_counted(b) { weight_to(edges, b) } else { 0 })
+
+  if count > 0 { sum_by_target(edges, count - 1, is_counted) }
+}
+
+proof fn same_weights_add_up_the_same(edges: [Edge], others: [Edge]) {
+  require every b: u32 { weight_to(edges, b) == weight_to(others, b) }
+  claim weight_of(edges) == weight_of(others)
+
+  sum_by_target(edges, 1 << 32, _ => true)
+  sum_by_target(others, 1 << 32, _ => true)
+}

@@ -10,10 +10,6 @@ pub spec fn Layout.has_all(self, nodes: [u32]) -> Bool {
   every node in nodes { @has(node) }
 }
 
-spec fn have_no_loops(pieces: [Links], node_of: [u32]) -> Bool {
-  every node: u32 { pieces.sum(piece => piece.between(node_of, node, node)) == 0 }
-}
-
 spec fn Layout.is_light(self, word: u32) -> Bool {
   word_weight(word, @bits) <= heaviest_word(@bits)
 }
