@@ -19,6 +19,12 @@ pub spec fn is_in(group_of: [u32], node: Int, group: Int) -> Bool {
   0 <= node < group_of.size and group_of[node] == group
 }
 
+// Adds up a value over the nodes of one group.
+pub spec fn sum_in(group_of: [u32], group: Int, value: fn(Int) -> Int) -> Int {
+  range_list(0, group_of.size)
+    .sum(node => if is_in(group_of, node, group) { value(node) } else { 0 })
+}
+
 // The two differ only in what they call the groups.
 pub spec fn have_same_groups(labels: [u32], others: [u32]) -> Bool {
   labels.size == others.size and every a in 0..labels.size {
@@ -149,5 +155,38 @@ pub proof fn each_once_is_distinct(nodes: [u32], count: Int) {
     (each, node) => Int(each == node),
     _ => 1,
     _ => 1,
+  )
+}
+
+pub proof fn sum_of_members(members: [u32], group_of: [u32], group: Int, value: fn(Int) -> Int) {
+  require are_members(members, group_of, group)
+  claim members.sum(node => value(node)) == sum_in(group_of, group, value)
+
+  nodes = range_list(0, group_of.size)
+  prove every member in members {
+    value(member) == nodes.sum(node => if member == node { value(node) } else { 0 })
+  } by {
+    sum_differs_at(nodes, member, node => if member == node { value(node) } else { 0 }, _ => 0)
+  }
+
+  prove every node in 0..group_of.size {
+    members.sum(member => if member == node { value(node) } else { 0 })
+      == if is_in(group_of, node, group) { value(node) } else { 0 }
+  } by {
+    sum_scaled(
+      members,
+      value(node),
+      member => Int(member == node),
+      member => if member == node { value(node) } else { 0 },
+    )
+    prove members.sum(member => Int(member == node)) == Int(is_in(group_of, node, group))
+  }
+
+  sum_by_rows_or_columns(
+    members,
+    nodes,
+    (member, node) => if member == node { value(node) } else { 0 },
+    member => value(member),
+    node => if is_in(group_of, node, group) { value(node) } else { 0 },
   )
 }

@@ -2,12 +2,12 @@
 //
 // The nodes are divided into blocks, each of which packs its edges into one list. So threads build
 // the blocks side by side, and nothing has to be joined afterward.
-part blocks, edges, proofs/blocks
+part blocks, edges, proofs/blocks, proofs/network
 
 import parallel
 import ./counting { Runs, are_starts, run_of }
 import ./grid { BlockBits, Cell, Grid, Layout, block_of, ends_in, heaviest_word, place_of }
-import ./grouping { Grouping, is_in }
+import ./grouping { Grouping, is_in, sum_in }
 import ./links { Link, Links, have_no_loops, total_between, weight_from }
 import ./tally { Tally }
 
@@ -27,11 +27,28 @@ pub type Network {
   pub readonly total_strength: Int,   // Twice the weight of all links, the textbooks' 2m.
   pub readonly strength_inside: Int,  // The part of that from links that are inside a node.
 }
+  claim @total_strength == @strengths.sum()
+  // Every edge has some weight, the same both ways, and joins two different nodes.
+  claim is_undirected(@blocks, @block_bits, @strengths.size)
 
 pub spec fn Network.list(self, node: Int) -> List<Edge> { list_in(@blocks, @block_bits, node) }
 
 // The weight from one node to another.
 pub spec fn Network.weight(self, a: Int, b: Int) -> Int { weight_to(@list(a), b) }
+
+pub spec fn Network.strength(self, node: Int) -> Int { @strengths.get(node) else 0 }
+
+pub spec fn Network.group_strength(self, group_of: [u32], group: Int) -> Int {
+  sum_in(group_of, group, node => @strength(node))
+}
+
+pub spec fn Network.weight_to_group(self, a: Int, group_of: [u32], group: Int) -> Int {
+  sum_in(group_of, group, b => @weight(a, b))
+}
+
+pub spec fn Network.weight_between(self, group_of: [u32], group: Int, other: Int) -> Int {
+  sum_in(group_of, group, a => @weight_to_group(a, group_of, other))
+}
 
 // Each end n of a link stands for the node node_of[n].
 pub fn Network.of_links(take pieces: List<Links>, node_of: [u32]) -> Network {
@@ -50,6 +67,20 @@ pub fn Network.of_links(take pieces: List<Links>, node_of: [u32]) -> Network {
   // block then collects its own from every grid.
   layout = layout_for(node_of.size)
   blocks = blocks_of(grids_of(pieces, node_of, layout), node_of.size)
+  prove every a in 0..node_of.size {
+    every b: u32 {
+      weight_to(list_in(blocks, layout.bits, a), b) == total_between(old pieces, node_of, a, b)
+    }
+  }
+
+  prove every a: u32 {
+    every b: u32 {
+      total_between(old pieces, node_of, a, b) == total_between(old pieces, node_of, b, a)
+    }
+  } by {
+    prove every piece in old pieces { piece.between(node_of, a, b) == piece.between(node_of, b, a) }
+  }
+
   Network.of_blocks(blocks, node_of.size, 0)
 }
 
@@ -111,7 +142,7 @@ fn blocks_of(take grids: List<Grid>, node_count: Size) -> List<Block> {
   spec layout = layout_for(node_count)
   proved require node_count < 1 << 32, grids.all(grid => grid.layout == layout)
   claim result.size == layout.block_count
-  claim every number, block in result { block.is_built(grids, layout.bits, number) }
+  claim every number, block in result { block.is_built(grids, node_count, number) }
 
   block_count = layout_for(node_count).block_count
   var blocks = List<Block>()
@@ -119,15 +150,15 @@ fn blocks_of(take grids: List<Grid>, node_count: Size) -> List<Block> {
     spec left = block_count - blocks.size
 
     invariant blocks.size == min(wave_sizes[..at].sum(), block_count)
-    invariant every i, block in blocks { block.is_built(old grids, layout.bits, left + i) }
+    invariant every i, block in blocks { block.is_built(old grids, node_count, left + i) }
     invariant grids.size == (old grids).size
       and every i, grid in grids { grid.keeps((old grids)[i], left) }
 
     end = block_count - blocks.size
     first = max(end - size, 0)
     var wave = parallel.filled_by(end - first, i => build_block(grids, first + i, node_count))
-    prove every i, block in wave { block.is_built(old grids, layout.bits, first + i) } by {
-      built_from_what_is_kept(block, grids, old grids, layout, first + i, end)
+    prove every i, block in wave { block.is_built(old grids, node_count, first + i) } by {
+      built_from_what_is_kept(block, grids, old grids, node_count, first + i, end)
     }
 
     wave.append(blocks.take())
@@ -146,7 +177,7 @@ fn blocks_of(take grids: List<Grid>, node_count: Size) -> List<Block> {
 fn build_block(grids: [Grid], number: Size, node_count: Size) -> Block {
   spec layout = layout_for(node_count)
   proved require node_count < 1 << 32, grids.all(grid => grid.layout == layout)
-  claim result.is_built(grids, layout.bits, number)
+  claim result.is_built(grids, node_count, number)
 
   Block.of_grids(grids, number, node_count).with_repeats_added(node_count)
 }
@@ -154,35 +185,90 @@ fn build_block(grids: [Grid], number: Size, node_count: Size) -> Block {
 // Makes each group a single node. The links inside a group still count toward its strength, so a
 // grouping of the new nodes has the modularity that it would have here.
 pub fn Network.collapse(self, groups: Grouping) -> Network {
-  claim result.node_count() == groups.count
+  require groups.group_of.size == @node_count()
+  claim result.node_count() == groups.count and result.is_collapse_of(self, groups.group_of)
 
-  size = 1 << block_bits_for(groups.count)
-  blocks = parallel.filled_by(groups.count.ceil_div(size), i => {
-    @collapsed_block(groups, i * size, min((i + 1) * size, groups.count))
+  bits = block_bits_for(groups.count)
+  blocks = parallel.filled_by(layout_for(groups.count).block_count, i => {
+    @collapsed_block(groups, i << bits, min((i + 1) << bits, groups.count))
   })
 
+  proof collapsed_blocks_fit_together(self, groups.group_of, groups.count, blocks, bits)
   Network.of_blocks(blocks, groups.count, @strength_inside)
 }
 
-simd fn Network.collapsed_block(self, groups: Grouping, first: Int, end: Int) -> Block {
+pub spec fn Network.is_collapse_of(self, whole: Network, group_of: [u32]) -> Bool {
+  opaque
+  groups = range_list(0, @node_count())
+  @strength_inside == whole.strength_inside + groups.sum(a => whole.weight_between(group_of, a, a))
+    and every a in 0..@node_count() {
+      @strengths[a] == whole.group_strength(group_of, a) and every b in 0..@node_count() {
+        @weight(a, b) == if a == b { 0 } else { whole.weight_between(group_of, a, b) }
+      }
+    }
+}
+
+simd fn Network.collapsed_block(self, groups: Grouping, first: Size, end: Size) -> Block {
+  require first <= end <= groups.count, groups.group_of.size == @node_count()
+  claim result.has_groups(self, groups.group_of, first, end)
+
   var block = Block { weight_bits: weight_bits_for(groups.count) }
   var tally = Tally.new(groups.count)
-  group_of = groups.group_of[..]
   for group in first..end {
-    var strength = 0
-    for at in groups.starts[group]..groups.starts[group + 1] {
-      @prefetch_ahead(groups.nodes, at)
-      node = groups.nodes[at]
-      tally.add_edges(@edges(node), group_of)
-      strength += @strengths[node]
-    }
+    invariant block.can_grow() and tally.count == 0
+    invariant block.has_groups(self, groups.group_of, first, group)
 
-    block.strength_inside += tally.remove(u32(group))
+    strength = @add_members(groups, group, edit tally)
+    inside = tally.remove(u32(group))
     block.add_node(edit tally, strength)
+    spec grown = block
+    block.strength_inside += inside
+    prove every i: Int { block.list(i) == grown.list(i) }
   }
 
   block.packed.shrink_to_fit()
   block
+}
+
+// Adds up a group's weight to every group, and returns its strength.
+inline fn Network.add_members(self, groups: Grouping, group: Size, edit tally: Tally) -> Int {
+  proved require tally.count == 0, group < groups.count, groups.group_of.size == @node_count()
+  claim result == @group_strength(groups.group_of, group)
+  claim every other: Int {
+    tally.sum_of(other) == @weight_between(groups.group_of, group, other)
+  }
+
+  var strength = 0
+  start = groups.starts[group]
+  for at in start..groups.starts[group + 1] {
+    spec done = groups.nodes[start..at]
+
+    invariant strength == done.sum(node => @strength(node))
+    invariant every other: Int {
+      tally.sum_of(other) == done.sum(node => @weight_to_group(node, groups.group_of, other))
+    }
+
+    @prefetch_ahead(groups.nodes, at)
+    node = groups.nodes[at]
+    proof edges_give_the_weights(self, node, groups.group_of)
+    tally.add_edges(@edges(node), groups.group_of)
+    strength += @strengths[node]
+  }
+
+  spec members = run_of(groups.nodes, groups.starts, group)
+  proof grouping.sum_of_members(members, groups.group_of, group, node => @strength(node))
+  prove every other: Int {
+    tally.sum_of(other) == @weight_between(groups.group_of, group, other)
+  } by {
+    grouping.sum_of_members(
+      members,
+      groups.group_of,
+      group,
+      node => @weight_to_group(node, groups.group_of, other),
+    )
+  }
+
+  strength
 }
 
 // For a loop that's at nodes[at], and will go on to the edges of the nodes after it.
@@ -248,6 +334,7 @@ fn weight_bits_for(node_count: Size) -> WeightBits { 32 - max(node_count.bit_wid
 
 fn Network.of_blocks(take blocks: List<Block>, node_count: Size, inside_before: Int) -> Network {
   spec bits = block_bits_for(node_count)
+  proved require is_undirected(blocks, bits, node_count)
   claim result.node_count() == node_count
     and every node: Int { result.list(node) == list_in(blocks, bits, node) }
   claim every node, strength in result.strengths {

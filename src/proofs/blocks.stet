@@ -39,9 +39,11 @@ spec fn grids_between(grids: [Grid], a: u32, b: u32) -> Int {
 }
 
 // It has the edges that the grids give the block with this number, and their strengths.
-spec fn Block.is_built(self, grids: [Grid], bits: BlockBits, number: Int) -> Bool {
+spec fn Block.is_built(self, grids: [Grid], node_count: Size, number: Int) -> Bool {
   opaque
+  bits = block_bits_for(node_count)
   @has_weights()
+    and @size() == min(node_count - (number << bits), 1 << bits)
     and @strength_inside == 0
     and @strengths.size == @size()
     and (every i, strength in @strengths { strength == weight_of(@list(i)) })
@@ -58,23 +60,26 @@ proof fn built_from_what_is_kept(
   block: Block,
   grids: [Grid],
   whole: [Grid],
-  layout: Layout,
+  node_count: Size,
   number: Int,
   end: Int,
 ) {
   require grids.size == whole.size,
-    every i, grid in grids { grid.layout == layout and grid.keeps(whole[i], end) }
-  require number < end, block.is_built(grids, layout.bits, number)
-  claim block.is_built(whole, layout.bits, number)
+    every i, grid in grids {
+      grid.layout.bits == block_bits_for(node_count) and grid.keeps(whole[i], end)
+    }
 
+  require number < end, block.is_built(grids, node_count, number)
+  claim block.is_built(whole, node_count, number)
+
+  bits = block_bits_for(node_count)
   prove every a: u32 {
     every b: u32 {
-      if block_of(a, layout.bits) < end { grids_between(grids, a, b) == grids_between(whole, a, b) }
+      if block_of(a, bits) < end { grids_between(grids, a, b) == grids_between(whole, a, b) }
     }
   } by {
     prove every n in 0..grids.size + 1 {
-      block_of(a, layout.bits) >= end
-        or grids_between(grids[..n], a, b) == grids_between(whole[..n], a, b)
+      block_of(a, bits) >= end or grids_between(grids[..n], a, b) == grids_between(whole[..n], a, b)
     }
   }
 }
