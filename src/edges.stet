@@ -82,6 +82,10 @@ pub inline fn Edges.each_group(self, group_of: [u32], visit: fn(Int, u32, Int)) 
 
 // Returns the target of an edge that passes a test, if there is one.
 pub inline fn Edges.find(self, is_wanted: fn(u32) -> Bool) -> u32? {
+  claim if result is some(target) {
+    any edge in @list() { edge.target == target }
+  }
+
   for word in @packed {
     if is_wanted(word >> @weight_bits) { return word >> @weight_bits }
   }

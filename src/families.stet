@@ -136,24 +136,7 @@ fn number_round(round: Round, narrowest: Grouping, in_order: [u32], parent_of: [
   var order = first_appearances(in_order, round.group_of, round.count)
   order.sort_by_int(group => -sizes[group])
   order.sort_by_int(group => above[group])
-  merge(round.group_of, positions(order, round.count))
-}
-
-// Where each group comes in `order`.
-fn positions(order: [u32], count: Size) -> List<u32> {
-  proved require lists_each_once(order, count)
-  claim result.size == count and is_numbering(result, count)
-  claim every group, position in result { order.get(position) == u32(group) }
-
-  proof grouping.each_once_is_distinct(order, count)
-  var found = List<u32>.filled(count, 0)
-  for position, group in order {
-    invariant found.size == count and every done in 0..position { found[order[done]] == done }
-
-    found[group] = u32(position)
-  }
-
-  found
+  merge(round.group_of, grouping.positions(order, round.count))
 }
 
 // The groups, in the order that their first nodes come in `nodes`.

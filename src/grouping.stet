@@ -143,6 +143,40 @@ pub fn merge(group_of: [u32], outer: [u32]) -> List<u32> {
   group_of.map(group => outer[group])
 }
 
+// Where each node comes in `order`.
+pub fn positions(order: [u32], count: Size) -> List<u32> {
+  proved require lists_each_once(order, count)
+  claim result.size == count and is_numbering(result, count)
+  claim every node, position in result { order.get(position) == u32(node) }
+  claim every position, node in order { result[node] == position }
+
+  proof each_once_is_distinct(order, count)
+  var found = List<u32>.filled(count, 0)
+  for position, node in order {
+    invariant found.size == count and every done in 0..position { found[order[done]] == done }
+
+    found[node] = u32(position)
+  }
+
+  found
+}
+
+pub proof fn each_node_is_listed_once(groups: Grouping) {
+  claim lists_each_once(groups.nodes, groups.group_of.size)
+
+  prove every end in 0..groups.count + 1 {
+    spec done = groups.nodes[..groups.starts[end]]
+    (every node in done { node < groups.group_of.size }) and every node in 0..groups.group_of.size {
+      done.count(each => each == node) == Int(groups.group_of[node] < end)
+    }
+  } by {
+    if end > 0 {
+      prove groups.nodes[..groups.starts[end]]
+        == groups.nodes[..groups.starts[end - 1]] + run_of(groups.nodes, groups.starts, end - 1)
+    }
+  }
+}
+
 pub proof fn each_once_is_distinct(nodes: [u32], count: Int) {
   require count >= 0, lists_each_once(nodes, count)
   claim nodes.all_distinct(node => Int(node))
