@@ -35,6 +35,17 @@ spec fn cuts_no_link(side: [Bool], network: Network, group_of: [u32]) -> Bool {
 
 spec fn is_on(side: [Bool], node: Int) -> Bool { 0 <= node < side.size and side[node] }
 
+// Each node of `collapsed` is a group of the network's, and any connected group of those is
+// connected in the network too.
+pub spec fn carries_connections(collapsed: Network, network: Network, group_of: [u32]) -> Bool {
+  opaque
+  every outer: List<u32> {
+    if outer.size == collapsed.node_count() and are_connected(collapsed, outer) {
+      are_connected(network, merged(group_of, outer))
+    }
+  }
+}
+
 // Splits each group into its connected pieces. That can only raise modularity, since no link is
 // cut.
 pub fn split_into_pieces(network: Network, groups: Grouping) -> Grouping {

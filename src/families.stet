@@ -1,6 +1,6 @@
 // Builds the levels of families: move nodes, split what's not connected, collapse, and repeat.
 import parallel
-import ./connected
+import ./connected { are_connected, carries_connections }
 import ./grouping {
   Grouping, have_same_groups, is_numbering, lists_each_once, merge, merged, nests_in, nodes_below,
 }
@@ -29,6 +29,9 @@ pub fn discover(network: Network, alphabetical: [u32], threads: Int) -> List<Lev
     }
   }
 
+  // Every family is connected.
+  claim every level in result { are_connected(network, level.families.group_of) }
+
   narrowest = connected_groups(network, threads)
   rounds = cluster(network, narrowest, threads)
   numberings = number_families(narrowest, rounds, alphabetical)
@@ -50,6 +53,16 @@ pub fn discover(network: Network, alphabetical: [u32], threads: Int) -> List<Lev
     prove nests_in(numberings[earlier], numberings[later])
     prove level.families.group_of == merged(narrowest.group_of, numberings[earlier])
     prove levels[broader].families.group_of == merged(narrowest.group_of, numberings[later])
+  }
+
+  prove every depth, level in levels { are_connected(network, level.families.group_of) } by {
+    at = rounds.size - 1 - depth
+    prove renumbers(numberings[at], rounds[at])
+    connected.renaming_keeps_connected(
+      network,
+      merged(narrowest.group_of, rounds[at].group_of),
+      level.families.group_of,
+    )
   }
 
   levels
@@ -76,26 +89,46 @@ spec fn are_nested(rounds: [Round]) -> Bool {
 
 // The first round has just the narrowest groups, and each later one merges some of the last one's.
 fn cluster(network: Network, narrowest: Grouping, threads: Int) -> List<Round> {
+  proved require narrowest.group_of.size == network.node_count(),
+    are_connected(network, narrowest.group_of)
   claim result.size > 0 and every round in result { round.group_of.size == narrowest.count }
   claim are_nested(result)
+  claim every round in result {
+    are_connected(network, merged(narrowest.group_of, round.group_of))
+  }
 
   var collapsed = network.collapse(narrowest), rounds = List<Round>()
   var group_of = nodes_below(narrowest.count)
+  proof connected.collapsing_carries_connections(collapsed, network, narrowest)
+  prove merged(narrowest.group_of, group_of) == narrowest.group_of
   loop {
+    spec family_of = merged(narrowest.group_of, group_of)
+
     invariant group_of.size == narrowest.count and is_numbering(group_of, collapsed.node_count())
     invariant are_nested(rounds) and every round in rounds { nests_in(round.group_of, group_of) }
+    invariant are_connected(network, family_of)
+      and carries_connections(collapsed, network, family_of)
+    invariant every round in rounds {
+      are_connected(network, merged(narrowest.group_of, round.group_of))
+    }
 
     count = collapsed.node_count()
     rounds.push(Round { group_of, count, score: partition.score_apart(collapsed) })
     groups = connected_groups(collapsed, threads)
     if groups.count == count { return rounds }
-    group_of = merge(group_of, groups.group_of)
-    collapsed = collapsed.collapse(groups)
+    spec before = merged(narrowest.group_of, group_of)
+    smaller = collapsed.collapse(groups)
+    proof connected.collapsing_carries_connections(smaller, collapsed, groups)
+    proof connected.connections_carry_on(smaller, collapsed, network, before, groups.group_of)
+    (group_of, collapsed) = (merge(group_of, groups.group_of), smaller)
+    prove merged(narrowest.group_of, group_of) == merged(before, groups.group_of)
   }
 }
 
 // A connected group of connected families is connected too, so this serves at every level.
 fn connected_groups(network: Network, threads: Int) -> Grouping {
+  claim result.group_of.size == network.node_count() and are_connected(network, result.group_of)
+
   connected.split_into_pieces(network, Grouping.of_labels(moves.find_groups(network, threads)))
 }
 

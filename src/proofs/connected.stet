@@ -287,3 +287,94 @@ pub proof fn renaming_keeps_connected(network: Network, labels: [u32], others: [
     prove splits_no_group(side, labels)
   }
 }
+
+proof fn a_side_of_the_groups(
+  collapsed: Network,
+  network: Network,
+  groups: Grouping,
+  outer: [u32],
+  side: List<Bool>,
+) {
+  spec group_of = groups.group_of
+
+  require group_of.size == network.node_count(),
+    collapsed.node_count() == groups.count,
+    outer.size == groups.count
+  require collapsed.is_collapse_of(network, group_of),
+    are_connected(network, group_of),
+    are_connected(collapsed, outer)
+  require cuts_no_link(side, network, merged(group_of, outer))
+
+  claim splits_no_group(side, merged(group_of, outer))
+
+  prove cuts_no_link(side, network, group_of)
+  prove splits_no_group(side, group_of)
+
+  // So each group is wholly on one side.
+  sides = range_list(0, groups.count)
+    .map(group => any node in 0..group_of.size { group_of[node] == group and is_on(side, node) })
+  prove every node, group in group_of { is_on(sides, group) == is_on(side, node) }
+  prove every a in 0..outer.size {
+    every b in 0..outer.size {
+      if outer[a] == outer[b] and is_on(sides, a) != is_on(sides, b) { collapsed.weight(a, b) <= 0 }
+    }
+  } by {
+    prove every node in 0..group_of.size {
+      if group_of[node] == a { network.weight_to_group(node, group_of, b) <= 0 }
+    } by {
+      prove every other in 0..group_of.size {
+        group_of[other] != b or network.weight(node, other) <= 0
+      }
+    }
+
+    prove network.weight_between(group_of, a, b) <= 0
+  }
+
+  prove cuts_no_link(sides, collapsed, outer)
+  prove splits_no_group(sides, outer)
+}
+
+pub proof fn collapsing_carries_connections(
+  collapsed: Network,
+  network: Network,
+  groups: Grouping,
+) {
+  require groups.group_of.size == network.node_count(), collapsed.node_count() == groups.count
+  require collapsed.is_collapse_of(network, groups.group_of),
+    are_connected(network, groups.group_of)
+  claim carries_connections(collapsed, network, groups.group_of)
+
+  prove every outer: List<u32> {
+    every side: List<Bool> {
+      if outer.size == groups.count
+          and are_connected(collapsed, outer)
+          and cuts_no_link(side, network, merged(groups.group_of, outer)) {
+        splits_no_group(side, merged(groups.group_of, outer))
+      }
+    }
+  } by {
+    a_side_of_the_groups(collapsed, network, groups, outer, side)
+  }
+}
+
+pub proof fn connections_carry_on(
+  twice: Network,
+  once: Network,
+  network: Network,
+  inner: [u32],
+  middle: [u32],
+) {
+  require middle.size == once.node_count(), is_numbering(inner, middle.size)
+  require carries_connections(twice, once, middle), carries_connections(once, network, inner)
+  claim carries_connections(twice, network, merged(inner, middle))
+  claim if are_connected(once, middle) { are_connected(network, merged(inner, middle)) }
+
+  prove every outer: List<u32> {
+    if outer.size == twice.node_count() and are_connected(twice, outer) {
+      are_connected(network, merged(merged(inner, middle), outer))
+    }
+  } by {
+    prove are_connected(once, merged(middle, outer))
+    prove merged(merged(inner, middle), outer) == merged(inner, merged(middle, outer))
+  }
+}
