@@ -66,21 +66,28 @@ pub fn Partition.commit(
   end: Size,
   proposals: [Proposal],
 ) -> Bool {
-  claim if result {
-    @score > old @score
-  } else {
-    @score == old @score and @group_of == old @group_of
-  }
-
-  // A refused batch's strengths are put back too.
-  tested claim result or identical(self, old self)
+  claim if result { @score > old @score } else { identical(self, old self) }
 
   // The batch's effect isn't the sum of what each move would gain alone, since many nodes may crowd
   // into one group, or two neighbors may trade places.
   var destinations = copy @group_of[first..end], added_inside: i128 = 0, added_squares: i128 = 0
   var strongest = @strongest
-  for proposal in proposals {
+  for at, proposal in proposals {
+    invariant are_shifted(
+      @group_strengths,
+      old @group_strengths,
+      network,
+      moves_in(proposals[..at]),
+    )
+
     for i, move in proposal.moves {
+      invariant are_shifted(
+        @group_strengths,
+        old @group_strengths,
+        network,
+        moves_in(proposals[..at]) + proposal.moves[..i],
+      )
+
       if proposal.moves.get(i + 12) is some(later) {
         @group_strengths.prefetch(later.from)
         @group_strengths.prefetch(later.to)
@@ -106,13 +113,7 @@ pub fn Partition.commit(
   // Both sums are halves, since a link counts at both of its ends.
   half_gain = added_inside * network.total_strength - added_squares
   if half_gain <= 0 {
-    for proposal in proposals {
-      for move in proposal.moves {
-        strength = network.strengths[move.node]
-        _ = shift(edit @group_strengths, move.to, move.from, strength)
-      }
-    }
-
+    shift_back(edit @group_strengths, network, proposals)
     return false
   }
 
@@ -120,6 +121,40 @@ pub fn Partition.commit(
   @score += 2 * half_gain
   @strongest = strongest
   true
+}
+
+spec fn moves_in(proposals: [Proposal]) -> List<Move> {
+  proposals.flat_map(proposal => proposal.moves)
+}
+
+spec fn are_shifted(after: [Int], before: [Int], network: Network, moves: [Move]) -> Bool {
+  after.size == before.size and every group in 0..after.size {
+    after[group] == before[group] + moves.sum(move => move.strength_for(network, group))
+  }
+}
+
+spec fn Move.strength_for(self, network: Network, group: Int) -> Int {
+  strength = network.strength(@node)
+  (if @to == group { strength } else { 0 }) - (if @from == group { strength } else { 0 })
+}
+
+fn shift_back(edit strengths: [Int], network: Network, proposals: [Proposal]) {
+  claim are_shifted(old strengths, strengths, network, moves_in(proposals))
+
+  for at, proposal in proposals {
+    invariant are_shifted(old strengths, strengths, network, moves_in(proposals[..at]))
+
+    for i, move in proposal.moves {
+      invariant are_shifted(
+        old strengths,
+        strengths,
+        network,
+        moves_in(proposals[..at]) + proposal.moves[..i],
+      )
+
+      _ = shift(edit strengths, move.to, move.from, network.strengths[move.node])
+    }
+  }
 }
 
 // Moves strength between two groups. Returns half of what that adds to the sum of their squares.
