@@ -1,9 +1,12 @@
 // Builds the levels of families: move nodes, split what's not connected, collapse, and repeat.
+part proofs/families
+
 import parallel
 import ./connected { are_connected, carries_connections }
 import ./grouping {
   Grouping, have_same_groups, is_numbering, lists_each_once, merge, merged, nests_in, nodes_below,
 }
+import ./modularity { carries_scores, score_of }
 import ./moves
 import ./network { Network }
 import ./partition
@@ -32,6 +35,9 @@ pub fn discover(network: Network, alphabetical: [u32], threads: Int) -> List<Lev
   // Every family is connected.
   claim every level in result { are_connected(network, level.families.group_of) }
 
+  // A level's score is the modularity of its families.
+  claim every level in result { level.score == score_of(network, level.families.group_of) }
+
   narrowest = connected_groups(network, threads)
   rounds = cluster(network, narrowest, threads)
   numberings = number_families(narrowest, rounds, alphabetical)
@@ -41,30 +47,7 @@ pub fn discover(network: Network, alphabetical: [u32], threads: Int) -> List<Lev
     Level { families, score: rounds[at].score }
   })
 
-  prove every depth, level in levels {
-    every broader in 0..depth {
-      nests_in(level.families.group_of, levels[broader].families.group_of)
-    }
-  } by {
-    (earlier, later) = (rounds.size - 1 - depth, rounds.size - 1 - broader)
-    prove nests_in(rounds[earlier].group_of, rounds[later].group_of)
-    prove renumbers(numberings[earlier], rounds[earlier]),
-      renumbers(numberings[later], rounds[later])
-    prove nests_in(numberings[earlier], numberings[later])
-    prove level.families.group_of == merged(narrowest.group_of, numberings[earlier])
-    prove levels[broader].families.group_of == merged(narrowest.group_of, numberings[later])
-  }
-
-  prove every depth, level in levels { are_connected(network, level.families.group_of) } by {
-    at = rounds.size - 1 - depth
-    prove renumbers(numberings[at], rounds[at])
-    connected.renaming_keeps_connected(
-      network,
-      merged(narrowest.group_of, rounds[at].group_of),
-      level.families.group_of,
-    )
-  }
-
+  proof numbering_keeps_the_rules(network, narrowest.group_of, rounds, numberings, levels)
   levels
 }
 
@@ -81,47 +64,35 @@ pub fn parents(levels: [Level], depth: Int) -> List<u32> {
 type Round { group_of: List<u32>, count: Size, score: i128 }
   claim is_numbering(@group_of, @count)
 
-spec fn are_nested(rounds: [Round]) -> Bool {
-  every later in 0..rounds.size {
-    every earlier in 0..later { nests_in(rounds[earlier].group_of, rounds[later].group_of) }
-  }
-}
-
 // The first round has just the narrowest groups, and each later one merges some of the last one's.
 fn cluster(network: Network, narrowest: Grouping, threads: Int) -> List<Round> {
-  proved require narrowest.group_of.size == network.node_count(),
-    are_connected(network, narrowest.group_of)
-  claim result.size > 0 and every round in result { round.group_of.size == narrowest.count }
-  claim are_nested(result)
+  spec first = narrowest.group_of
+  proved require first.size == network.node_count(), are_connected(network, first)
+  claim result.size > 0 and are_nested(result)
   claim every round in result {
-    are_connected(network, merged(narrowest.group_of, round.group_of))
+    round.group_of.size == narrowest.count and round.is_right(network, first)
   }
 
   var collapsed = network.collapse(narrowest), rounds = List<Round>()
   var group_of = nodes_below(narrowest.count)
-  proof connected.collapsing_carries_connections(collapsed, network, narrowest)
-  prove merged(narrowest.group_of, group_of) == narrowest.group_of
+  proof collapsing_once(collapsed, network, narrowest)
+  prove merged(first, group_of) == first
   loop {
-    spec family_of = merged(narrowest.group_of, group_of)
-
     invariant group_of.size == narrowest.count and is_numbering(group_of, collapsed.node_count())
-    invariant are_nested(rounds) and every round in rounds { nests_in(round.group_of, group_of) }
-    invariant are_connected(network, family_of)
-      and carries_connections(collapsed, network, family_of)
+    invariant stands_for(collapsed, network, merged(first, group_of)) and are_nested(rounds)
     invariant every round in rounds {
-      are_connected(network, merged(narrowest.group_of, round.group_of))
+      nests_in(round.group_of, group_of) and round.is_right(network, first)
     }
 
     count = collapsed.node_count()
+    prove merged(merged(first, group_of), grouping.apart(count)) == merged(first, group_of)
     rounds.push(Round { group_of, count, score: partition.score_apart(collapsed) })
     groups = connected_groups(collapsed, threads)
     if groups.count == count { return rounds }
-    spec before = merged(narrowest.group_of, group_of)
+
     smaller = collapsed.collapse(groups)
-    proof connected.collapsing_carries_connections(smaller, collapsed, groups)
-    proof connected.connections_carry_on(smaller, collapsed, network, before, groups.group_of)
+    proof collapsing_again(smaller, collapsed, network, first, group_of, groups)
     (group_of, collapsed) = (merge(group_of, groups.group_of), smaller)
-    prove merged(narrowest.group_of, group_of) == merged(before, groups.group_of)
   }
 }
 
@@ -150,10 +121,6 @@ fn number_families(narrowest: Grouping, rounds: [Round], alphabetical: [u32]) ->
   }
 
   numberings
-}
-
-spec fn renumbers(numbers: [u32], round: Round) -> Bool {
-  is_numbering(numbers, round.count) and have_same_groups(numbers, round.group_of)
 }
 
 fn number_round(round: Round, narrowest: Grouping, in_order: [u32], parent_of: [u32]) -> List<u32> {

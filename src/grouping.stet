@@ -102,6 +102,9 @@ pub fn Grouping.of_labels(labels: [u32]) -> Grouping {
   Grouping.of_numbers(group_of, count, nodes_below(labels.size))
 }
 
+// Each node in a group of its own.
+pub spec fn apart(count: Int) -> List<u32> { range_list(0, count).map(node => u32.wrap(node)) }
+
 pub fn nodes_below(count: Size) -> List<u32> {
   claim result.size == count and every i, node in result { node == i }
   claim lists_each_once(result, count)

@@ -1,12 +1,10 @@
 // Decides which batches of moves are kept.
 //
-// With T for the network's total strength, modularity is
-//
-//     inside / T - (the sum of each group's strength squared) / T^2
-//
-// where `inside` is the weight of the edges that stay in their group. A *score* is modularity times
-// T^2, which is a whole number. T fits in an Int, so a score fits in an i128.
+// A *score* is modularity times the square of the network's total strength (modularity.stet). That
+// total fits in an Int, so a score fits in an i128.
+import ./grouping { apart }
 import ./links { Link }
+import ./modularity { score_of }
 import ./network { Edges, Network }
 
 // `added` is the node's weight to the group that it joins, less that to the one that it leaves.
@@ -53,6 +51,10 @@ pub fn Partition.new(network: Network) -> Partition {
 
 // The score with each node in a group of its own.
 pub fn score_apart(network: Network) -> i128 {
+  require network.node_count() < 1 << 32
+  claim result == score_of(network, apart(network.node_count()))
+
+  proof modularity.nodes_apart(network, apart(network.node_count()))
   squares = network.strengths.sum(strength => i128(strength) * strength)
   i128(network.total_strength) * network.strength_inside - squares
 }
