@@ -5,7 +5,7 @@
 // tie it stays where it is, or else takes the lowest number.
 import ./due { Due }
 import ./leads { Leads, Slack }
-import ./network { Network }
+import ./network { Network, edges_have_weight }
 import ./partition { Move, Partition, Proposal }
 import ./scales { Scales }
 
@@ -31,6 +31,8 @@ pub simd fn propose(
   var scales = Scales.new(group_strengths.size), proposal = Proposal.new()
   var contests = List<Contest>(), rivals = List<(u32, Int)>()
   for i, node in nodes {
+    invariant scales.group_count == group_strengths.size
+
     network.prefetch_ahead(nodes, i)
     (own, strength) = (group_of[node], network.strengths[node])
     edges = network.edges(node)
@@ -42,6 +44,7 @@ pub simd fn propose(
     }
 
     slack = bound.of(strength)
+    proof edges_have_weight(network, node)
     weights = scales.weigh(edges, strength, group_of, own)
     lead = weights.own - weights.rival - slack
     if lead > 0 {
@@ -50,10 +53,9 @@ pub simd fn propose(
     }
 
     group_strengths.prefetch(own)
-    scales.each_rival(max(weights.rival - slack, 1), (group, weight) => {
-      group_strengths.prefetch(group)
-      rivals.push((group, weight))
-    })
+    rivals_start = rivals.size
+    scales.add_rivals(max(weights.rival - slack, 1), edit rivals)
+    for (group, _) in rivals[rivals_start..] { group_strengths.prefetch(group) }
 
     contests.push(Contest { node, own_weight: weights.own, rivals_end: rivals.size })
   }

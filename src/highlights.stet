@@ -4,7 +4,7 @@
 // titles only need a look at whether any of their links leaves the family.
 import ./bridges { Bridge }
 import ./grouping { Grouping }
-import ./network { Network }
+import ./network { Network, edges_have_weight }
 import ./scales { Scales }
 
 // Both lists are heaviest first, and otherwise in the order of the family's members.
@@ -18,7 +18,7 @@ pub simd fn Highlights.of(
   most: Int,
 ) -> Highlights {
   var titles = Heaviest<u32> { most }, bridges = Heaviest<Bridge> { most }, bridge_count = 0
-  var scales = Scales.new(families.count)
+  var scales = Scales.new(families.count), rivals = List<(u32, Int)>()
   members = families.members(family)
   group_of = families.group_of[..]
   for i, title in members {
@@ -31,9 +31,11 @@ pub simd fn Highlights.of(
     bridge_count += 1
     if strength <= bridges.bar { continue }
 
+    proof edges_have_weight(network, title)
     weight = scales.weigh(edges, strength, group_of, family).rival
-    var other_family = u32.max_value()
-    scales.each_rival(weight, (other, _) => { other_family = min(other_family, other) })
+    rivals.clear()
+    scales.add_rivals(weight, edit rivals)
+    (other_family, _) = rivals.min() else panic("the heaviest other family is a rival")
     bridges.offer(weight, Bridge { title, other_family, weight })
   }
 

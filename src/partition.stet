@@ -2,7 +2,7 @@
 //
 // A *score* is modularity times the square of the network's total strength (modularity.stet). That
 // total fits in an Int, so a score fits in an i128.
-import ./grouping { apart }
+import ./grouping { apart, have_same_groups }
 import ./links { Link }
 import ./modularity { score_of }
 import ./network { Edges, Network }
@@ -37,6 +37,7 @@ pub type Partition {
   pub readonly score: i128,
   pub readonly strongest: Int,  // No group has more strength than this.
 }
+  claim every group in @group_of { group < @group_strengths.size }
 
 // Puts each node in a group of its own.
 pub fn Partition.new(network: Network) -> Partition {
@@ -170,16 +171,63 @@ inline fn shift(edit strengths: [Int], from: u32, to: u32, strength: Int) -> i12
 // Closes the gaps that empty groups have left, so that the tables that are indexed by group fit in
 // a faster cache. The groups stay in order, and only that breaks ties.
 pub fn Partition.drop_empty_groups(edit self) {
-  var numbers = List<u32>.filled(@group_strengths.size, 0), count: u32 = 0
-  for group in @group_of { numbers[group] = 1 }
-  for group in 0..numbers.size {
-    @group_strengths[count] = @group_strengths[group]
-    count += replace(edit numbers[group], count)
+  claim have_same_groups(@group_of, old @group_of)
+
+  spec before = @group_of
+  var is_used = List.filled(@group_strengths.size, false)
+  for at, group in @group_of {
+    invariant every each, used in is_used {
+      used == any node in 0..at { before[node] == each }
+    }
+
+    is_used[group] = true
   }
 
-  @group_strengths.truncate(count)
+  numbers = close_gaps(edit @group_strengths, is_used)
   @strongest = @group_strengths.max() else 0
-  @group_of.parallel_chunks(1 << 15, (_, edit part) => {
+  edit group_of = @group_of[..]
+  group_of.parallel_chunks(1 << 15, (first, edit part) => {
+    invariant every node, group in group_of {
+      group == if node < first { numbers[before[node]] } else { before[node] }
+    }
+
     for edit group in part { group = numbers[group] }
   })
+}
+
+// Keeps just the strengths that are used, and returns where each of those now is.
+fn close_gaps(edit strengths: List<Int>, is_used: [Bool]) -> List<u32> {
+  require is_used.size == strengths.size
+  claim result.size == is_used.size
+    and are_kept(strengths, old strengths, is_used, result, is_used.size)
+
+  var numbers = List<u32>.filled(strengths.size, 0), count: u32 = 0
+  for group, used in is_used {
+    invariant count <= group and strengths.size == is_used.size and numbers.size == is_used.size
+    invariant every later in group..is_used.size { strengths[later] == (old strengths)[later] }
+    invariant are_kept(strengths[..count], old strengths, is_used, numbers, group)
+
+    (strengths[count], numbers[group]) = (strengths[group], count)
+    count += u32(Int(used))
+  }
+
+  strengths.truncate(count)
+  numbers
+}
+
+// The used groups before `end` have just the places in `kept`, in order, with their strengths.
+spec fn are_kept(kept: [Int], strengths: [Int], is_used: [Bool], numbers: [u32], end: Int) -> Bool {
+  end <= strengths.size
+    and end <= is_used.size
+    and end <= numbers.size
+    and (every place in 0..kept.size {
+      any group in 0..end { is_used[group] and numbers[group] == place }
+    })
+    and every group in 0..end {
+      if is_used[group] {
+        kept.get(numbers[group]) == strengths[group] and every earlier in 0..group {
+          not is_used[earlier] or numbers[earlier] < numbers[group]
+        }
+      }
+    }
 }

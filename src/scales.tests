@@ -14,10 +14,9 @@ fn expect_a_maps_sums(network: Network, group_of: [u32], group_count: Size, node
       == Weights { own, rival }
 
     for least in [1, max(rival, 1), rival + 1] {
-      var found = Map<u32, Int>()
-      scales.each_rival(least, (group, weight) => {
-        found[group] = max(found.get(group) else 0, weight)
-      })
+      var rivals = List<(u32, Int)>(), found = Map<u32, Int>()
+      scales.add_rivals(least, edit rivals)
+      for (group, weight) in rivals { found[group] = max(found.get(group) else 0, weight) }
 
       expect found.map((group, weight) => (group, weight)).sorted()
         == model.map((group, weight) => (group, weight)).filter(pair => pair.1 >= least).sorted()
