@@ -5,12 +5,22 @@
 // tie it stays where it is, or else takes the lowest number.
 import ./due { Due }
 import ./leads { Leads, Slack }
-import ./network { Network, edges_have_weight }
+import ./network { Edges, Network, edges_give_the_weights, edges_have_weight, weight_into }
 import ./partition { Move, Partition, Proposal }
-import ./scales { Scales }
+import ./scales { Scales, are_rivals, the_heaviest_are_rivals }
 
-// A node that may move. Its rivals are those before `rivals_end`, back to the last contest's.
-data Contest { node: u32, own_weight: Int, rivals_end: Int }
+// A node that may move, and where its rivals are in the list of all of them.
+data Contest { node: u32, is_hub: Bool, own_weight: Int, start: Size, end: Size }
+
+// A hub's weights were kept up to date, and not worked out, so nothing is claimed of those.
+spec fn Contest.is_weighed(self, network: Network, group_of: [u32], rivals: [(u32, Int)]) -> Bool {
+  edges = network.list(@node)
+  @start <= @end <= rivals.size
+    and group_of.get(@node) is some(own)
+    and (@is_hub
+      or (@own_weight == weight_into(edges, group_of, own)
+        and are_rivals(rivals[@start..@end], edges, group_of, own)))
+}
 
 // `first` is the first node of the batch.
 //
@@ -24,6 +34,9 @@ pub simd fn propose(
   first: Size,
   nodes: [u32],
 ) -> Proposal {
+  claim result.is_right(network, partition.group_of, first)
+
+  if network.total_strength <= 0 { return Proposal.new() }
   group_of = partition.group_of[..]
   group_strengths = partition.group_strengths[..]
   total = i128(network.total_strength)
@@ -32,14 +45,29 @@ pub simd fn propose(
   var contests = List<Contest>(), rivals = List<(u32, Int)>()
   for i, node in nodes {
     invariant scales.group_count == group_strengths.size
+    invariant proposal.is_right(network, group_of, first)
+    invariant every contest in contests { contest.is_weighed(network, group_of, rivals) }
 
+    spec earlier = rivals
+    start = rivals.size
     network.prefetch_ahead(nodes, i)
     (own, strength) = (group_of[node], network.strengths[node])
     edges = network.edges(node)
     if leads is some(known) and known.weights_of_hub(node, edges.count()) is some(weights) {
       own_pull = total * weights[own] - i128(strength) * (group_strengths[own] - strength)
       add_rivals(edit rivals, weights, own, max(Int(own_pull / total), 0) + 1)
-      contests.push(Contest { node, own_weight: weights[own], rivals_end: rivals.size })
+      prove every contest in contests {
+        rivals[contest.start..contest.end] == earlier[contest.start..contest.end]
+      }
+
+      contests.push(Contest {
+        node,
+        is_hub: true,
+        own_weight: weights[own],
+        start,
+        end: rivals.size,
+      })
+
       continue
     }
 
@@ -53,21 +81,26 @@ pub simd fn propose(
     }
 
     group_strengths.prefetch(own)
-    rivals_start = rivals.size
-    scales.add_rivals(max(weights.rival - slack, 1), edit rivals)
-    for (group, _) in rivals[rivals_start..] { group_strengths.prefetch(group) }
+    least = max(weights.rival - slack, 1)
+    scales.add_rivals(least, edit rivals)
+    for (group, _) in rivals[start..] { group_strengths.prefetch(group) }
 
-    contests.push(Contest { node, own_weight: weights.own, rivals_end: rivals.size })
-  }
-
-  var start = 0
-  for contest in contests {
-    if decide(network, partition, contest, rivals[start..contest.rivals_end]) is some(move) {
-      edges = network.edges(move.node)
-      if due.confirms(edges, move.from) { proposal.add(move, edges, first) }
+    proof the_heaviest_are_rivals(scales.readings(), least, edges.list(), group_of, own)
+    prove every contest in contests {
+      rivals[contest.start..contest.end] == earlier[contest.start..contest.end]
     }
 
-    start = contest.rivals_end
+    prove are_rivals(rivals[start..], network.list(node), group_of, own)
+    contests.push(Contest { node, is_hub: false, own_weight: weights.own, start, end: rivals.size })
+  }
+
+  for contest in contests {
+    invariant proposal.is_right(network, group_of, first)
+
+    move = decide(network, partition, contest, rivals) else continue
+    if due.confirms(network.edges(move.node), move.from) {
+      proposal.add(move, network, proof_only(group_of), first)
+    }
   }
 
   proposal
@@ -75,6 +108,8 @@ pub simd fn propose(
 
 // `weights` has one for every group.
 inline fn add_rivals(edit rivals: List<(u32, Int)>, weights: [Int], own: u32, least: Int) {
+  claim (old rivals).is_prefix_of(rivals)
+
   for group, weight in weights {
     if weight >= least and group != own { rivals.push((u32(group), weight)) }
   }
@@ -86,21 +121,59 @@ inline fn decide(
   contest: Contest,
   rivals: [(u32, Int)],
 ) -> Move? {
-  Contest { node, own_weight, .. } = contest
+  proved require network.total_strength > 0, contest.is_weighed(network, partition.group_of, rivals)
+  claim if result is some(move) { move.is_right(network, partition.group_of) }
+
+  Contest { node, is_hub, own_weight, start, end } = contest
   total = i128(network.total_strength)
   (own, strength) = (partition.group_of[node], network.strengths[node])
   var best = own, best_weight = own_weight
   var best_pull = total * own_weight - i128(strength) * (partition.group_strengths[own] - strength)
-  for (group, weight) in rivals {
+  own_rivals = rivals[start..end]
+  for at, (group, weight) in own_rivals {
+    // Of a group's readings, the heaviest pulls most.
+    invariant best == own or own_rivals[..at].has((best, best_weight))
+    invariant best == own or best_pull == pull_of(network, partition, node, (best, best_weight))
+    invariant every rival in own_rivals[..at] {
+      pull_of(network, partition, node, rival) <= best_pull
+    }
+
     pull = total * weight - i128(strength) * partition.group_strengths[group]
     if pull > best_pull or (pull == best_pull and best != own and group < best) {
       (best, best_weight, best_pull) = (group, weight, pull)
     }
   }
 
-  if best == own {
-    none
+  if best == own { return none }
+  prove every rival in own_rivals { rival.0 != best or rival.1 <= best_weight }
+  prove is_hub or best_weight == weight_into(network.list(node), partition.group_of, best)
+  proof edges_give_the_weights(network, node, partition.group_of)
+  added = if is_hub {
+    weigh_move(network.edges(node), partition.group_of, own, best)
   } else {
-    Move { node, from: own, to: best, added: best_weight - own_weight }
+    best_weight - own_weight
   }
+
+  Move { node, from: own, to: best, added }
+}
+
+spec fn pull_of(network: Network, partition: Partition, node: u32, rival: (u32, Int)) -> Int {
+  network.total_strength * rival.1
+    - network.strength(node) * (partition.group_strengths.get(rival.0) else 0)
+}
+
+// A hub seldom moves, so what it adds is worked out afresh. A slip in its kept weights then can't
+// make the score wrong.
+fn weigh_move(edges: Edges, group_of: [u32], from: u32, to: u32) -> Int {
+  spec list = edges.list()
+  claim result == weight_into(list, group_of, to) - weight_into(list, group_of, from)
+
+  var added = 0
+  edges.each_group(group_of, (i, group, weight) => {
+    invariant added == weight_into(list[..i], group_of, to) - weight_into(list[..i], group_of, from)
+
+    added += weight * (Int(group == to) - Int(group == from))
+  })
+
+  added
 }

@@ -93,15 +93,34 @@ pub inline fn Edges.find(self, is_wanted: fn(u32) -> Bool) -> u32? {
   @wide.first_where(edge => is_wanted(edge.target))?.target
 }
 
-// Visits only the edges whose targets are in first..end.
-pub inline fn Edges.each_between(self, first: Int, end: Int, visit: fn(u32, Int)) {
+// Adds a link from `node` for each edge whose target is in first..node.
+pub inline fn Edges.add_links_back(self, node: u32, first: Size, edit links: List<Link>) {
+  require first <= node
+  claim links == old links + links_back(@list(), node, first)
+
   bits = @weight_bits
-  (low, span) = (u32(first) << bits, u32(end - first) << bits)
-  for word in @packed {
-    if word -% low < span { visit(word >> bits, Int(word & ((u32(1) << bits) - 1))) }
+  low = u32(first) << bits
+  span = (node << bits) - low
+  for at, word in @packed {
+    invariant links == old links + links_back(@list()[..at], node, first)
+
+    prove (word -% low < span) == (first <= word >> bits < node)
+    if word -% low < span {
+      links.push(Link { a: node, b: word >> bits, weight: Int(word & ((u32(1) << bits) - 1)) })
+    }
   }
 
-  for edge in @wide {
-    if first <= edge.target < end { visit(edge.target, edge.weight) }
+  for at, edge in @wide {
+    invariant links == old links + links_back(@list()[..@packed.size + at], node, first)
+
+    if first <= edge.target < node {
+      links.push(Link { a: node, b: edge.target, weight: edge.weight })
+    }
   }
+}
+
+pub spec fn links_back(edges: [Edge], node: u32, first: Int) -> List<Link> {
+  edges
+    .filter(edge => first <= edge.target < node)
+    .map(edge => Link { a: node, b: edge.target, weight: edge.weight })
 }

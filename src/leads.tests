@@ -26,7 +26,12 @@ test "a lead shrinks as neighbors move, and as groups grow" {
 
   // The limit goes from 126 of 402 to 250, so a strength of 101 has a slack of 62 in place of 31.
   var proposal = Proposal.new()
-  proposal.add(Move { node: 0, from: 0, to: 1, added: 100 }, network.edges(0), 0)
+  proposal.add(
+    Move { node: 0, from: 0, to: 1, added: 100 },
+    network,
+    proof_only(partition.group_of),
+    0,
+  )
   expect partition.commit(network, 0, 1, [proposal])
   leads.record(2, 40)
   leads.allow_for_strengths(network, partition)

@@ -117,6 +117,8 @@ fn Search.run_batch(edit self, first: Size, end: Size) {
 }
 
 fn Search.propose_all(self, first: Size, end: Size) -> List<Proposal> {
+  claim every proposal in result { proposal.is_right(@network, @partition.group_of, first) }
+
   var nodes = List<u32>.filled(end - first, 0), count = 0
   @due.each_candidate(first, end, node => {
     nodes[count] = u32(node)

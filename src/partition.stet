@@ -5,10 +5,18 @@
 import ./grouping { apart, have_same_groups }
 import ./links { Link }
 import ./modularity { score_of }
-import ./network { Edges, Network }
+import ./network { Network, links_back }
 
 // `added` is the node's weight to the group that it joins, less that to the one that it leaves.
 pub data Move { node: u32, from: u32, to: u32, added: Int }
+
+pub spec fn Move.is_right(self, network: Network, group_of: [u32]) -> Bool {
+  group_of.get(@node) == @from
+    and @to != @from
+    and @added
+      == network.weight_to_group(@node, group_of, @to)
+        - network.weight_to_group(@node, group_of, @from)
+}
 
 // One thread's share of a batch.
 pub type Proposal {
@@ -18,17 +26,33 @@ pub type Proposal {
   nearby: List<Link> = [],  // The movers' links to earlier nodes of the batch, which may move too.
 }
 
+pub spec fn Proposal.is_right(self, network: Network, group_of: [u32], first: Int) -> Bool {
+  opaque
+  (every move in @moves { move.is_right(network, group_of) })
+    and @nearby == nearby_links(network, @moves, first)
+}
+
+spec fn nearby_links(network: Network, moves: [Move], first: Int) -> List<Link> {
+  moves.flat_map(move => links_back(network.list(move.node), move.node, first))
+}
+
 pub fn Proposal.new() -> Proposal { Proposal {} }
 
-// `edges` are the mover's, and `first` is the first node of the batch.
-pub inline fn Proposal.add(edit self, move: Move, edges: Edges, first: Int) {
+// `first` is the first node of the batch.
+pub inline fn Proposal.add(
+  edit self,
+  move: Move,
+  network: Network,
+  group_of: ProofOnly<List<u32>>,
+  first: Size,
+) {
+  proved require @is_right(network, group_of, first), move.is_right(network, group_of)
+  claim @is_right(network, group_of, first)
+
+  edges = network.edges(move.node)
   @moves.push(move)
   @edge_count += edges.count()
-  edges.each_between(first, move.node, (b, weight) => @nearby.push(Link {
-    a: move.node,
-    b,
-    weight,
-  }))
+  edges.add_links_back(move.node, first, edit @nearby)
 }
 
 pub type Partition {
@@ -69,6 +93,7 @@ pub fn Partition.commit(
   end: Size,
   proposals: [Proposal],
 ) -> Bool {
+  proved require every proposal in proposals { proposal.is_right(network, @group_of, first) }
   claim if result { @score > old @score } else { identical(self, old self) }
 
   // The batch's effect isn't the sum of what each move would gain alone, since many nodes may crowd

@@ -18,7 +18,8 @@ fn Partition.try_moves(edit self, network: Network, first: Size, destinations: [
 
     proposals[i % 2].add(
       Move { node, from: @group_of[node], to, added },
-      network.edges(node),
+      network,
+      proof_only(@group_of),
       first,
     )
   }
