@@ -46,6 +46,7 @@ type Search {
   moved_edges: Int = 0,
   leads: Leads? = none,
 }
+  claim identical(@partition.network, @network)
 
 fn run_sweeps(network: Network, batch_size: Int, tuning: Tuning) -> List<u32> {
   require batch_size > 0

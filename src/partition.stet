@@ -2,10 +2,12 @@
 //
 // A *score* is modularity times the square of the network's total strength (modularity.stet). That
 // total fits in an Int, so a score fits in an i128.
-import ./grouping { apart, have_same_groups }
+part proofs/partition
+
+import ./grouping { apart, have_same_groups, is_in }
 import ./links { Link }
-import ./modularity { score_of }
-import ./network { Network, links_back }
+import ./modularity { missed_by, score_of, share_of, weight_inside }
+import ./network { Network, links_back, sum_with_factors }
 
 // `added` is the node's weight to the group that it joins, less that to the one that it leaves.
 pub data Move { node: u32, from: u32, to: u32, added: Int }
@@ -60,17 +62,26 @@ pub type Partition {
   pub readonly group_strengths: List<Int>,
   pub readonly score: i128,
   pub readonly strongest: Int,  // No group has more strength than this.
+  pub readonly network: ProofOnly<Network>,
 }
+  // The running score is always the modularity of the groups.
+  claim @group_of.size == @network.node_count() and @score == score_of(@network, @group_of)
   claim every group in @group_of { group < @group_strengths.size }
+  claim are_strengths(@group_strengths, @network, @group_of)
 
 // Puts each node in a group of its own.
 pub fn Partition.new(network: Network) -> Partition {
-  group_of = List.filled_by(network.node_count(), node => u32(node))
+  claim identical(result.network, network)
+
+  group_of = grouping.nodes_below(network.node_count())
+  prove group_of == apart(network.node_count())
+  proof modularity.nodes_apart(network, group_of)
   Partition {
     group_of,
     group_strengths: network.strengths,
     score: score_apart(network),
     strongest: network.strengths.max() else 0,
+    network: proof_only(network),
   }
 }
 
@@ -84,6 +95,19 @@ pub fn score_apart(network: Network) -> i128 {
   i128(network.total_strength) * network.strength_inside - squares
 }
 
+spec fn moves_in(proposals: [Proposal]) -> List<Move> {
+  proposals.flat_map(proposal => proposal.moves)
+}
+
+// Each node's group, once the moves are made.
+spec fn moved(group_of: [u32], moves: [Move]) -> List<u32> {
+  claim result.size == group_of.size
+
+  last = moves.last() else return group_of
+  earlier = moved(group_of, moves[..moves.size - 1])
+  if last.node < earlier.size { earlier.with_item_at(last.node, last.to) } else { earlier }
+}
+
 // Makes the moves of the batch first..end all at once, if that raises the score. Returns whether it
 // did.
 pub fn Partition.commit(
@@ -93,77 +117,149 @@ pub fn Partition.commit(
   end: Size,
   proposals: [Proposal],
 ) -> Bool {
-  proved require every proposal in proposals { proposal.is_right(network, @group_of, first) }
-  claim if result { @score > old @score } else { identical(self, old self) }
+  spec before = old @group_of
+  spec after = moved(before, moves_in(proposals))
+  proved require identical(network, @network)
+  proved require every proposal in proposals { proposal.is_right(network, before, first) }
+
+  // A batch is kept just if it raises modularity, and a refused one changes nothing.
+  claim result == (score_of(network, after) > score_of(network, before))
+  claim if result { @group_of == after and @score > old @score } else { identical(self, old self) }
+  claim identical(@network, network)
+
+  proof proposals_add_up(network, before, first, proposals)
+  var destinations = copy @group_of[first..end]
+  effect = shift_all(
+    edit @group_strengths,
+    edit destinations,
+    network,
+    proof_only(before),
+    first,
+    proposals,
+  )
 
   // The batch's effect isn't the sum of what each move would gain alone, since many nodes may crowd
   // into one group, or two neighbors may trade places.
-  var destinations = copy @group_of[first..end], added_inside: i128 = 0, added_squares: i128 = 0
-  var strongest = @strongest
-  for at, proposal in proposals {
-    invariant are_shifted(
-      @group_strengths,
-      old @group_strengths,
-      network,
-      moves_in(proposals[..at]),
-    )
-
-    for i, move in proposal.moves {
-      invariant are_shifted(
-        @group_strengths,
-        old @group_strengths,
-        network,
-        moves_in(proposals[..at]) + proposal.moves[..i],
-      )
-
-      if proposal.moves.get(i + 12) is some(later) {
-        @group_strengths.prefetch(later.from)
-        @group_strengths.prefetch(later.to)
-      }
-
-      destinations[move.node - first] = move.to
-      added_inside += move.added
-      strength = network.strengths[move.node]
-      added_squares += shift(edit @group_strengths, move.from, move.to, strength)
-      strongest = max(strongest, @group_strengths[move.to])
-    }
-  }
-
-  for proposal in proposals {
-    for link in proposal.nearby {
-      (a_from, a_to) = (@group_of[link.a], destinations[link.a - first])
-      (b_from, b_to) = (@group_of[link.b], destinations[link.b - first])
-      missed = Int(a_to == b_to) + Int(a_from == b_from) - Int(a_to == b_from) - Int(b_to == a_from)
-      added_inside += missed * link.weight
-    }
-  }
+  added_inside = effect.added_inside
+    + weight_missed(@group_of, destinations, proof_only(after), first, proposals)
 
   // Both sums are halves, since a link counts at both of its ends.
-  half_gain = added_inside * network.total_strength - added_squares
+  half_gain = added_inside * network.total_strength - effect.added_squares
+  proof a_batch_adds(
+    network,
+    before,
+    moves_in(proposals),
+    first,
+    end,
+    old @group_strengths,
+    @group_strengths,
+    added_inside,
+  )
+  prove score_of(network, after) == @score + 2 * half_gain
   if half_gain <= 0 {
     shift_back(edit @group_strengths, network, proposals)
+    prove @group_strengths == old @group_strengths
     return false
   }
 
   @group_of[first..end].copy_from(destinations)
+  proof only_movers_move(before, moves_in(proposals), first, end)
+  prove @group_of == after
   @score += 2 * half_gain
-  @strongest = strongest
+  @strongest = max(@strongest, effect.strongest)
   true
 }
 
-spec fn moves_in(proposals: [Proposal]) -> List<Move> {
-  proposals.flat_map(proposal => proposal.moves)
-}
+// `added_inside` takes each move as if it were the only one.
+data Effect { added_inside: i128 = 0, added_squares: i128 = 0, strongest: Int = 0 }
 
-spec fn are_shifted(after: [Int], before: [Int], network: Network, moves: [Move]) -> Bool {
-  after.size == before.size and every group in 0..after.size {
-    after[group] == before[group] + moves.sum(move => move.strength_for(network, group))
+// Moves each mover's strength, and notes where it goes. `destinations` starts at the node `first`.
+inline fn shift_all(
+  edit strengths: [Int],
+  edit destinations: [u32],
+  network: Network,
+  before: ProofOnly<List<u32>>,
+  first: Size,
+  proposals: [Proposal],
+) -> Effect {
+  spec end = first + old destinations.size
+  proved require end <= before.size, destinations == before[first..end]
+  proved require every proposal in proposals {
+    every move in proposal.moves { move.is_right(network, before) }
   }
+
+  claim are_destinations(destinations, before, moves_in(proposals), first, end)
+  claim result.is_of(moves_in(proposals), network, old strengths, strengths)
+
+  var effect = Effect {}
+  for at, proposal in proposals {
+    invariant are_destinations(destinations, before, moves_in(proposals[..at]), first, end)
+    invariant effect.is_of(moves_in(proposals[..at]), network, old strengths, strengths)
+
+    for i, move in proposal.moves {
+      spec done = moves_in(proposals[..at]) + proposal.moves[..i]
+
+      invariant are_destinations(destinations, before, done, first, end)
+      invariant effect.is_of(done, network, old strengths, strengths)
+
+      if proposal.moves.get(i + 12) is some(later) {
+        strengths.prefetch(later.from)
+        strengths.prefetch(later.to)
+      }
+
+      if destinations[move.node - first] != move.from {
+        panic("a node moves at most once in a batch")
+      }
+
+      prove done + [move] == moves_in(proposals[..at]) + proposal.moves[..i + 1]
+      proof one_more_destination(destinations, before, done, move, first, end)
+      destinations[move.node - first] = move.to
+      effect.added_inside += move.added
+      effect.added_squares += shift(
+        edit strengths,
+        move.from,
+        move.to,
+        network.strengths[move.node],
+      )
+      effect.strongest = max(effect.strongest, strengths[move.to])
+    }
+
+    prove moves_in(proposals[..at + 1]) == moves_in(proposals[..at]) + proposal.moves
+  }
+
+  effect
 }
 
-spec fn Move.strength_for(self, network: Network, group: Int) -> Int {
-  strength = network.strength(@node)
-  (if @to == group { strength } else { 0 }) - (if @from == group { strength } else { 0 })
+// What the moves' own numbers miss, where both ends of a link move.
+inline fn weight_missed(
+  before: [u32],
+  destinations: [u32],
+  after: ProofOnly<List<u32>>,
+  first: Size,
+  proposals: [Proposal],
+) -> i128 {
+  proved require first + destinations.size <= after.size,
+    destinations == after[first..first + destinations.size]
+  claim result == missed_in(nearby_in(proposals), before, after)
+
+  var sum: i128 = 0
+  for at, proposal in proposals {
+    spec earlier = missed_in(nearby_in(proposals[..at]), before, after)
+
+    invariant sum == earlier
+
+    for i, link in proposal.nearby {
+      invariant sum == earlier + missed_in(proposal.nearby[..i], before, after)
+
+      (a_from, a_to) = (before[link.a], destinations[link.a - first])
+      (b_from, b_to) = (before[link.b], destinations[link.b - first])
+      missed = Int(a_to == b_to) + Int(a_from == b_from) - Int(a_to == b_from) - Int(b_to == a_from)
+      prove missed == missed_by(before, after, link.a, link.b)
+      sum += link.weight * missed
+    }
+  }
+
+  sum
 }
 
 fn shift_back(edit strengths: [Int], network: Network, proposals: [Proposal]) {
@@ -187,6 +283,8 @@ fn shift_back(edit strengths: [Int], network: Network, proposals: [Proposal]) {
 
 // Moves strength between two groups. Returns half of what that adds to the sum of their squares.
 inline fn shift(edit strengths: [Int], from: u32, to: u32, strength: Int) -> i128 {
+  claim squares(strengths) == squares(old strengths) + 2 * result
+
   strengths[from] -= strength
   difference = strengths[to] - strengths[from]
   strengths[to] += strength
@@ -196,7 +294,7 @@ inline fn shift(edit strengths: [Int], from: u32, to: u32, strength: Int) -> i12
 // Closes the gaps that empty groups have left, so that the tables that are indexed by group fit in
 // a faster cache. The groups stay in order, and only that breaks ties.
 pub fn Partition.drop_empty_groups(edit self) {
-  claim have_same_groups(@group_of, old @group_of)
+  claim have_same_groups(@group_of, old @group_of) and identical(@network, old @network)
 
   spec before = @group_of
   var is_used = List.filled(@group_strengths.size, false)
@@ -218,6 +316,17 @@ pub fn Partition.drop_empty_groups(edit self) {
 
     for edit group in part { group = numbers[group] }
   })
+
+  proof modularity.renaming_keeps_the_score(@network, before, @group_of)
+  proof renumbering_keeps_strengths(
+    @network,
+    before,
+    @group_of,
+    old @group_strengths,
+    @group_strengths,
+    is_used,
+    numbers,
+  )
 }
 
 // Keeps just the strengths that are used, and returns where each of those now is.
@@ -238,21 +347,4 @@ fn close_gaps(edit strengths: List<Int>, is_used: [Bool]) -> List<u32> {
 
   strengths.truncate(count)
   numbers
-}
-
-// The used groups before `end` have just the places in `kept`, in order, with their strengths.
-spec fn are_kept(kept: [Int], strengths: [Int], is_used: [Bool], numbers: [u32], end: Int) -> Bool {
-  end <= strengths.size
-    and end <= is_used.size
-    and end <= numbers.size
-    and (every place in 0..kept.size {
-      any group in 0..end { is_used[group] and numbers[group] == place }
-    })
-    and every group in 0..end {
-      if is_used[group] {
-        kept.get(numbers[group]) == strengths[group] and every earlier in 0..group {
-          not is_used[earlier] or numbers[earlier] < numbers[group]
-        }
-      }
-    }
 }

@@ -123,3 +123,22 @@ proof fn same_weights_add_up_the_same(edges: [Edge], others: [Edge]) {
   sum_by_target(edges, 1 << 32, _ => true)
   sum_by_target(others, 1 << 32, _ => true)
 }
+
+// This is `sum_by_target`, with a factor for each target.
+pub proof fn sum_with_factors(edges: [Edge], count: Int, factor: fn(Int) -> Int) {
+  require count >= 0
+  decreases count
+  claim edges.sum(edge => if edge.target < count { edge.weight * factor(edge.target) } else { 0 })
+    == range_list(0, count).sum(b => weight_to(edges, b) * factor(b))
+
+  if count > 0 {
+    last = count - 1
+    sum_with_factors(edges, last, factor)
+    sum_scaled(
+      edges,
+      factor(last),
+      edge => if edge.target == last { edge.weight } else { 0 },
+      edge => if edge.target == last { edge.weight * factor(edge.target) } else { 0 },
+    )
+  }
+}

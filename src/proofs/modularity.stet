@@ -304,3 +304,88 @@ pub proof fn renaming_keeps_the_score(network: Network, labels: [u32], others: [
   prove weight_inside(network, labels) == weight_inside(network, others)
   prove strength_products(network, labels) == strength_products(network, others)
 }
+
+// Whether two nodes come together (1) or part (-1), less what each one's move would do alone.
+pub spec fn missed_by(before: [u32], after: [u32], a: Int, b: Int) -> Int {
+  opaque
+  joins = Int(label(after, a) == label(after, b)) - Int(label(before, a) == label(before, b))
+  joins - joins_alone(before, after, a, b) - joins_alone(before, after, b, a)
+}
+
+spec fn joins_alone(before: [u32], after: [u32], a: Int, b: Int) -> Int {
+  Int(label(after, a) == label(before, b)) - Int(label(before, a) == label(before, b))
+}
+
+// A node's share of what many moves add inside groups: what its own would add alone, and what that
+// misses on its links to earlier nodes.
+pub spec fn share_of(network: Network, before: [u32], after: [u32], a: Int) -> Int {
+  opaque
+
+  claim if label(after, a) == label(before, a) { result == 0 }
+
+  network.weight_to_group(a, before, label(after, a))
+    - network.weight_to_group(a, before, label(before, a))
+    + range_list(0, a).sum(b => network.weight(a, b) * missed_by(before, after, a, b))
+}
+
+spec fn share_of_link(network: Network, before: [u32], after: [u32], a: Int, b: Int) -> Int {
+  opaque
+  weight = network.weight(a, b)
+  (if is_in(before, b, label(after, a)) { weight } else { 0 })
+    - (if is_in(before, b, label(before, a)) { weight } else { 0 })
+    + (if b < a { weight * missed_by(before, after, a, b) } else { 0 })
+}
+
+pub proof fn shares_add_up(network: Network, before: [u32], after: [u32]) {
+  spec nodes = range_list(0, before.size)
+
+  require before.size == network.node_count(), after.size == before.size
+
+  claim weight_inside(network, after) - weight_inside(network, before)
+    == 2 * nodes.sum(a => share_of(network, before, after, a))
+
+  prove every a in 0..before.size {
+    share_of(network, before, after, a)
+      == nodes.sum(b => share_of_link(network, before, after, a, b))
+  } by {
+    range_list_join(0, a, before.size)
+    prove range_list(0, a).sum(b => network.weight(a, b) * missed_by(before, after, a, b))
+      == nodes.sum(b => if b < a {
+        network.weight(a, b) * missed_by(before, after, a, b)
+      } else {
+        0
+      })
+
+    unfold share_of(network, before, after, a)
+  }
+
+  // The shares at a link's two ends make up all that happens to it.
+  prove every a in 0..before.size {
+    network.weight_to_group(a, after, label(after, a))
+        - network.weight_to_group(a, before, label(before, a))
+      == nodes.sum(b => share_of_link(network, before, after, a, b))
+        + nodes.sum(b => share_of_link(network, before, after, b, a))
+  } by {
+    weights_go_both_ways(network, a)
+    prove every b in 0..before.size {
+      (if is_in(after, b, label(after, a)) { network.weight(a, b) } else { 0 })
+          - (if is_in(before, b, label(before, a)) { network.weight(a, b) } else { 0 })
+        == share_of_link(network, before, after, a, b) + share_of_link(network, before, after, b, a)
+    }
+  }
+
+  sum_by_rows_or_columns(
+    nodes,
+    nodes,
+    (a, b) => share_of_link(network, before, after, a, b),
+    a => share_of(network, before, after, a),
+    b => gained_by(network, before, after, b) - share_of(network, before, after, b),
+  )
+  prove weight_inside(network, after) - weight_inside(network, before)
+    == nodes.sum(a => gained_by(network, before, after, a))
+}
+
+spec fn gained_by(network: Network, before: [u32], after: [u32], a: Int) -> Int {
+  network.weight_to_group(a, after, label(after, a))
+    - network.weight_to_group(a, before, label(before, a))
+}
