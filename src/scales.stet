@@ -229,10 +229,11 @@ pub inline fn Scales.add_rivals(self, least: Int, edit rivals: List<(u32, Int)>)
   claim rivals == old rivals + at_least(@readings(), least)
 
   base = @base
+  too_light = if least > max_quick_strength { Int.max_value() } else { (least << 32) - 1 }
   for at, word in @words[..@count] {
     invariant rivals == old rivals + at_least(@readings()[..at], least)
 
-    if word >> 32 >= least { rivals.push(reading_of(word, base)) }
+    if word > too_light { rivals.push(reading_of(word, base)) }
   }
 
   for at, sum in @heavy {
