@@ -1,13 +1,33 @@
 import random
 import system { FakeDisk }
 import ./loading { Invalid }
+import ./titles { Titles }
 
 with Fs, Disk, FileInfo, FileControl = FakeDisk.new()
 
 const in_order = Sizes { first_read: 1 << 30 }
 
-fn outcome(sizes: Sizes) -> (List<Text>, List<Int>, Int, Invalid?) {
-  market = load("in", sizes) catch Invalid(reason) { return ([], [], 0, reason) }
+type Outcome = (List<Text>, List<Int>, Int, Invalid?)
+
+fn outcome(sizes: Sizes) -> Outcome {
+  summary(load("in", sizes)) catch Invalid(reason) { ([], [], 0, reason) }
+}
+
+// A reader's first fill takes in all of a small file, which leaves `load` nothing for spans. So
+// this starts with them.
+fn outcome_of_spans(text: [u8], sizes: Sizes) -> Outcome {
+  var loader = Loader.new()
+  {
+    first = loader.feed(text[..text.find_or_end('\n') + 1], true)
+    stop = read_spans(io.open("in"), first, text.size, edit loader, sizes)
+    _ = loader.feed(text[stop..], true)
+    summary(loader.finish())
+  } catch Invalid(reason) {
+    ([], [], 0, reason)
+  }
+}
+
+fn summary(market: Market) -> Outcome {
   titles = List.filled_by(market.titles.count, node => "{market.titles.text(node)}")
   (titles, market.network.strengths, market.network.edge_count(), none)
 }
@@ -31,7 +51,8 @@ test "reading in spans gives what reading in order does" (seed: u32) {
     rows[rng.below(rows.size)] = odd_rows[rng.below(odd_rows.size)]
   }
 
-  Fs.files["in"] = concat(["a,b,n\n", rows.join("\n")])
+  text = concat(["a,b,n\n", rows.join("\n")])
+  Fs.files["in"] = text
 
   sizes = Sizes {
     first_read: 1 + rng.below(99),
@@ -40,6 +61,15 @@ test "reading in spans gives what reading in order does" (seed: u32) {
     span_buffer: 1 + rng.below(999),
   }
 
+  expected = outcome(in_order)
+  expect outcome(sizes) == expected and outcome_of_spans(text, sizes) == expected
+}
+
+test "an odd row loses no link, in a file that's large enough for `load` to read in spans" {
+  set_time_limit(120s)
+  rows = List.filled_by(9000, n => "Cook {n % 99},\"Chef, {n % 7}\",{n % 300}\n").join("")
+  Fs.files["in"] = concat([rows, odd_rows[each(0..odd_rows.size)], "\n", rows])
+  sizes = Sizes { first_read: 99, read: 9999, span: each(300, 7000), span_buffer: 999 }
   expect outcome(sizes) == outcome(in_order)
 }
 
@@ -63,4 +93,16 @@ test "a file that gets shorter as it's read is refused" {
   Fs.files["in"] = concat(["Cook,Chef,1\n".repeat(1000)])
   expect reader.seek(read_spans(file, 0, 24_000, edit loader, Sizes { span: 999 }))
   expect reader.fill(24_000) fails io.Error { reason: :busy, .. }
+}
+
+test "a span that can't be read is left to be read in order" {
+  text = concat(["Cook,Chef,1\n".repeat(2000)])
+  Fs.files["in"] = text
+  expected = outcome(in_order)
+  Disk.read_at_yielding.answer_next(:failed(:denied))
+  expect outcome_of_spans(text, Sizes { span: 999 }) == expected
+
+  Disk.read_at_yielding.answer_next(:failed(:denied))
+  known = Titles.new()
+  expect read_span(io.open("in"), 0, 1200, PieceReader.new(known, 0), 999) is none
 }

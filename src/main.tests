@@ -113,6 +113,11 @@ test "each failure has its message and exit code" with scenarios {
   with_tool(() => {
     expect run_command("", input: "a,b,1\n,b,1\n")
       == CommandResult { exit_code: 1, stderr: "job-families: line 2: a title is blank\n" }
+    expect run_command("", input: "a,b,4611686018427387903\nc,d,1\n") == CommandResult {
+      exit_code: 1,
+      stderr: "job-families: the shared applicants add up to more than 2^62 - 1\n",
+    }
+
     expect run_command("x")
       == CommandResult { exit_code: 2, stderr: "job-families: \"x\": no such file or folder\n" }
     expect run_command("demo --threads 0").exit_code == 2
