@@ -35,6 +35,20 @@ spec fn cuts_no_link(side: [Bool], network: Network, group_of: [u32]) -> Bool {
 
 spec fn is_on(side: [Bool], node: Int) -> Bool { 0 <= node < side.size and side[node] }
 
+// So nobody is in a group with others, yet linked to none of them.
+pub proof fn nobody_is_a_stranger(network: Network, group_of: [u32], node: u32, other: u32) {
+  require are_connected(network, group_of), group_of.size == network.node_count()
+  require node != other, max(node, other) < group_of.size, group_of[node] == group_of[other]
+  claim any b in 0..group_of.size {
+    group_of[b] == group_of[node] and network.weight(node, b) > 0
+  }
+
+  alone = range_list(0, group_of.size).map(each => each == node)
+  prove is_on(alone, node) and not is_on(alone, other)
+  prove not cuts_no_link(alone, network, group_of)
+  weights_go_both_ways(network, node)
+}
+
 // Each node of `collapsed` is a group of the network's, and any connected group of those is
 // connected in the network too.
 pub spec fn carries_connections(collapsed: Network, network: Network, group_of: [u32]) -> Bool {

@@ -53,6 +53,11 @@ pub fn discover(network: Network, alphabetical: [u32], threads: Int) -> List<Lev
 
 // The family one level broader that each family at this depth is in.
 pub fn parents(levels: [Level], depth: Int) -> List<u32> {
+  require 0 < depth < levels.size
+  spec narrow = levels[depth].families.group_of
+  spec broad = levels[depth - 1].families.group_of
+  claim if nests_in(narrow, broad) { merged(narrow, result) == broad }
+
   families = levels[depth].families
   List.filled_by(
     families.count,

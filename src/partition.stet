@@ -68,6 +68,10 @@ pub type Partition {
   claim @group_of.size == @network.node_count() and @score == score_of(@network, @group_of)
   claim every group in @group_of { group < @group_strengths.size }
   claim are_strengths(@group_strengths, @network, @group_of)
+  // Nothing changes who is with whom without raising the score.
+  claim every method {
+    @score > old @score or have_same_groups(@group_of, old @group_of)
+  }
 
 // Puts each node in a group of its own.
 pub fn Partition.new(network: Network) -> Partition {
