@@ -101,9 +101,6 @@ inline fn Block.add_node(edit self, edit tally: Tally, strength: Int) {
   @starts.push(@packed.size)
   @strengths.push(strength)
   prove run_of(@packed, @starts, node) == @packed[start..]
-  prove every i in 0..node {
-    run_of(@packed, @starts, i) == run_of(old @packed, old @starts, i)
-  }
 
   prove every i in 0..node { @list(i) == (old self).list(i) }
 }
@@ -218,11 +215,8 @@ simd fn pack_ends(
       invariant runs.counts == counts and are_packed(runs.placed, done, bits)
 
       end = cell.end(word)
-      prove done + [end] == ends_in(cells[..at]) + cell.ends()[..i + 1]
       pack_end(edit runs, end, bits, proof_only(done))
     }
-
-    prove ends_in(cells[..at + 1]) == ends_in(cells[..at]) + cell.ends()
   }
 
   for at, end in light {
@@ -230,7 +224,6 @@ simd fn pack_ends(
 
     invariant runs.counts == counts and are_packed(runs.placed, done, bits)
 
-    prove done + [end] == ends_in(cells) + light[..at + 1]
     pack_end(edit runs, end, bits, proof_only(done))
   }
 
@@ -258,7 +251,6 @@ fn WideEdges.of_ends(take ends: List<Link>) -> WideEdges {
   ends.sort_by_int(end => end.a)
   var wide = WideEdges {}
   for at, end in ends {
-    invariant every later in at..ends.size { wide.starts.size <= ends[later].a + 2 }
     invariant every i: Int {
       every b: u32 { weight_to(wide.list(i), b) == weight_from(ends[..at], i, b) }
     }

@@ -5,7 +5,7 @@
 // tie it stays where it is, or else takes the lowest number.
 import ./due { Due }
 import ./leads { Leads, Slack }
-import ./network { Edges, Network, edges_give_the_weights, edges_have_weight, weight_into }
+import ./network { Edges, Network, edges_give_the_weights, weight_into }
 import ./partition { Move, Partition, Proposal }
 import ./scales { Scales, are_rivals, the_heaviest_are_rivals }
 
@@ -44,11 +44,8 @@ pub simd fn propose(
   var scales = Scales.new(group_strengths.size), proposal = Proposal.new()
   var contests = List<Contest>(), rivals = List<(u32, Int)>()
   for i, node in nodes {
-    invariant scales.group_count == group_strengths.size
-    invariant proposal.is_right(network, group_of, first)
     invariant every contest in contests { contest.is_weighed(network, group_of, rivals) }
 
-    spec earlier = rivals
     start = rivals.size
     network.prefetch_ahead(nodes, i)
     (own, strength) = (group_of[node], network.strengths[node])
@@ -56,9 +53,6 @@ pub simd fn propose(
     if leads is some(known) and known.weights_of_hub(node, edges.count()) is some(weights) {
       own_pull = total * weights[own] - i128(strength) * (group_strengths[own] - strength)
       add_rivals(edit rivals, weights, own, max(Int(own_pull / total), 0) + 1)
-      prove every contest in contests {
-        rivals[contest.start..contest.end] == earlier[contest.start..contest.end]
-      }
 
       contests.push(Contest {
         node,
@@ -72,7 +66,6 @@ pub simd fn propose(
     }
 
     slack = bound.of(strength)
-    proof edges_have_weight(network, node)
     weights = scales.weigh(edges, strength, group_of, own)
     lead = weights.own - weights.rival - slack
     if lead > 0 {
@@ -86,17 +79,11 @@ pub simd fn propose(
     for (group, _) in rivals[start..] { group_strengths.prefetch(group) }
 
     proof the_heaviest_are_rivals(scales.readings(), least, edges.list(), group_of, own)
-    prove every contest in contests {
-      rivals[contest.start..contest.end] == earlier[contest.start..contest.end]
-    }
 
-    prove are_rivals(rivals[start..], network.list(node), group_of, own)
     contests.push(Contest { node, is_hub: false, own_weight: weights.own, start, end: rivals.size })
   }
 
   for contest in contests {
-    invariant proposal.is_right(network, group_of, first)
-
     move = decide(network, partition, contest, rivals) else continue
     if due.confirms(network.edges(move.node), move.from) {
       proposal.add(move, network, proof_only(group_of), first)
@@ -146,7 +133,6 @@ inline fn decide(
 
   if best == own { return none }
   prove every rival in own_rivals { rival.0 != best or rival.1 <= best_weight }
-  prove is_hub or best_weight == weight_into(network.list(node), partition.group_of, best)
   proof edges_give_the_weights(network, node, partition.group_of)
   added = if is_hub {
     weigh_move(network.edges(node), partition.group_of, own, best)

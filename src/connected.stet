@@ -45,8 +45,6 @@ pub proof fn nobody_is_a_stranger(network: Network, group_of: [u32], node: u32, 
 
   alone = range_list(0, group_of.size).map(each => each == node)
   prove is_on(alone, node) and not is_on(alone, other)
-  prove not cuts_no_link(alone, network, group_of)
-  weights_go_both_ways(network, node)
 }
 
 // Each node of `collapsed` is a group of the network's, and any connected group of those is
@@ -82,7 +80,6 @@ pub fn split_into_pieces(network: Network, groups: Grouping) -> Grouping {
   labels = places.map(place => roots[place])
   pieces = Grouping.of_labels(labels)
   proof every_group_is_split(network, groups, places, roots, labels)
-  proof renaming_keeps_connected(network, labels, pieces.group_of)
   pieces
 }
 
@@ -109,8 +106,6 @@ simd fn find_roots(network: Network, nodes: [u32], places: [u32], start: Size, e
   for at in 0..size { roots[at] = u32(at) }
   var labels: ProofOnly<List<u32>> = proof_only(roots)
   for at in 0..size {
-    invariant is_forest(roots, labels) and are_joined(network, members, labels)
-
     network.prefetch_ahead(nodes, start + at)
     found = network.edges(nodes[start + at]).find(target => u32.wrap(places[target] - start) < size)
     if found is some(target) {
@@ -122,11 +117,7 @@ simd fn find_roots(network: Network, nodes: [u32], places: [u32], start: Size, e
   }
 
   var sizes = List<u32>.filled(size, 0)
-  for at in 0..size {
-    invariant is_forest(roots, labels)
-
-    sizes[root_of(edit roots, labels, at)] += 1
-  }
+  for at in 0..size { sizes[root_of(edit roots, labels, at)] += 1 }
 
   largest = sizes.find_max_by(count => count) else never
   for at in 0..size {
@@ -134,7 +125,6 @@ simd fn find_roots(network: Network, nodes: [u32], places: [u32], start: Size, e
     invariant are_finished(network, members, labels, largest, at)
 
     if root_of(edit roots, labels, at) == root_of(edit roots, labels, largest) { continue }
-    spec before = labels
     join_neighbors(
       network,
       proof_only(members),
@@ -144,7 +134,6 @@ simd fn find_roots(network: Network, nodes: [u32], places: [u32], start: Size, e
       edit roots,
       edit labels,
     )
-    proof finishing_the_next(network, members, before, labels, largest, at)
   }
 
   // Each points to an earlier one, which by now has its root.

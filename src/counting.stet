@@ -81,7 +81,6 @@ pub inline fn Runs.finish<T: Plain>(take self) -> (List<T>, List<Int>) {
   claim result.1.size == @counts.size + 1 and are_starts(result.1, result.0.size)
   claim every k in 0..@counts.size { identical(run_of(result.0, result.1, k), @placed[k]) }
 
-  prove @starts == @final_starts
   Runs { items, starts, .. } = take self
   (items, starts)
 }
@@ -101,16 +100,10 @@ pub inline fn counting_sort<T: Plain>(
 
   if items.is_empty() { return ([], List.filled(key_count + 1, 0)) }
   var counts = List.filled(key_count, 0)
-  for at, item in items {
-    invariant counts.size == key_count
-    invariant every k in 0..key_count { counts[k] == items[..at].count(each => key(each) == k) }
-
-    counts[key(item)] += 1
-  }
+  for item in items { counts[key(item)] += 1 }
 
   var runs = Runs.new(counts, items[0])
   for at, item in reverse items {
-    invariant runs.counts == counts
     invariant every k in 0..key_count {
       identical(runs.placed[k], items[at..].filter(each => key(each) == k))
     }

@@ -118,9 +118,6 @@ fn number_families(narrowest: Grouping, rounds: [Round], alphabetical: [u32]) ->
   no_parents = List<u32>.filled(narrowest.count, 0)
   var numberings = List.filled(rounds.size, List<u32>())
   for i in reverse 0..rounds.size {
-    invariant numberings.size == rounds.size
-    invariant every done in i..rounds.size { renumbers(numberings[done], rounds[done]) }
-
     parent_of = if i + 1 < rounds.size { numberings[i + 1][..] } else { no_parents[..] }
     numberings[i] = number_round(rounds[i], narrowest, in_order, parent_of)
   }
@@ -158,6 +155,5 @@ fn first_appearances(nodes: [u32], group_of: [u32], count: Size) -> List<u32> {
     if not replace(edit is_found[group_of[node]], true) { found.push(group_of[node]) }
   }
 
-  prove every node in 0..group_of.size { is_found[group_of[node]] }
   found
 }

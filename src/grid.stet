@@ -10,7 +10,8 @@ pub type BlockBits = Int where 0 <= it <= 31
 pub inline fn block_of(node: u32, bits: BlockBits) -> Int { Int(node) >> bits }
 pub inline fn place_of(node: u32, bits: BlockBits) -> Int { Int(node) & ((1 << bits) - 1) }
 
-// A link in four bytes: its weight less one, above the higher end's place and the lower end's.
+// A *word* is a link in four bytes: its weight less one, above the higher end's place and the lower
+// end's.
 inline fn word_of(low: u32, high: u32, weight: Int, bits: BlockBits) -> u32 {
   proved require 0 < weight <= heaviest_word(bits)
   claim low_place(result, bits) == place_of(low, bits)
@@ -124,7 +125,6 @@ inline fn Layout.file(self, take piece: Links, node_of: [u32], edit wide: List<L
   var words = packed, kept = 0
   for i in 0..words.size {
     invariant 0 <= kept <= i and words.size == source.size and words[i..] == source[i..]
-    invariant @are_valid(words[..kept], wide)
     invariant @holds(words[..kept], wide, first_wide, links[..i], node_of)
     invariant every link in links[..i] { link.renamed(node_of).a != link.renamed(node_of).b }
 
@@ -288,7 +288,6 @@ pub fn Grid.cells(self, block: Size) -> List<Cell> {
   var cells = List<Cell>()
   cells.reserve_exact(@layout.block_count + 1)
   for n in 0..@layout.block_count + 1 {
-    invariant every cell in cells { cell.bits == bits }
     invariant every a: u32 {
       every b: u32 {
         if block_of(a, bits) == block {
@@ -380,9 +379,6 @@ pub fn Grid.drop_from(edit self, block: Size) {
 
   @packed.truncate(@starts[first])
   @packed.shrink_to_fit()
-  prove every cell in 0..first {
-    run_of(@packed, @starts, cell) == run_of(old @packed, @starts, cell)
-  }
 
   proof earlier_cells_come_first(@layout, block)
 }

@@ -75,7 +75,6 @@ pub fn Grouping.of_labels(labels: [u32]) -> Grouping {
   var numbers = List<u32?>.filled(labels.size, none), group_of = List<u32>(), count: Size = 0
   for node, label in labels {
     invariant group_of.size == node and numbers.size == labels.size
-    invariant is_numbering(group_of, count)
     invariant every i in 0..node {
       labels[i] < numbers.size and numbers[labels[i]] == group_of[i]
     }
@@ -155,11 +154,7 @@ pub fn positions(order: [u32], count: Size) -> List<u32> {
 
   proof each_once_is_distinct(order, count)
   var found = List<u32>.filled(count, 0)
-  for position, node in order {
-    invariant found.size == count and every done in 0..position { found[order[done]] == done }
-
-    found[node] = u32(position)
-  }
+  for position, node in order { found[node] = u32(position) }
 
   found
 }
@@ -204,19 +199,6 @@ pub proof fn sum_of_members(members: [u32], group_of: [u32], group: Int, value: 
     value(member) == nodes.sum(node => if member == node { value(node) } else { 0 })
   } by {
     sum_differs_at(nodes, member, node => if member == node { value(node) } else { 0 }, _ => 0)
-  }
-
-  prove every node in 0..group_of.size {
-    members.sum(member => if member == node { value(node) } else { 0 })
-      == if is_in(group_of, node, group) { value(node) } else { 0 }
-  } by {
-    sum_scaled(
-      members,
-      value(node),
-      member => Int(member == node),
-      member => if member == node { value(node) } else { 0 },
-    )
-    prove members.sum(member => Int(member == node)) == Int(is_in(group_of, node, group))
   }
 
   sum_by_rows_or_columns(

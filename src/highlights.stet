@@ -4,7 +4,7 @@
 // titles only need a look at whether any of their links leaves the family.
 import ./bridges { Bridge }
 import ./grouping { Grouping }
-import ./network { Network, edges_have_weight }
+import ./network { Network }
 import ./scales { Scales }
 
 // Both lists are heaviest first, and otherwise in the order of the family's members.
@@ -31,7 +31,6 @@ pub simd fn Highlights.of(
     bridge_count += 1
     if strength <= bridges.bar { continue }
 
-    proof edges_have_weight(network, title)
     weight = scales.weigh(edges, strength, group_of, family).rival
     rivals.clear()
     scales.add_rivals(weight, edit rivals)

@@ -54,7 +54,6 @@ pub fn Names.alphabetical(self) -> List<u32> {
 
   nodes = grouping.nodes_below(@count)
   var words = nodes.map(node => u64(node))
-  prove nodes_in(words) == nodes
   @sort(edit words, 0)
   words.map(word => u32.wrap(word))
 }
@@ -74,8 +73,6 @@ fn Names.sort(self, edit words: [u64], depth: Size) {
 
   last = words.size - 1
   for i in 0..words.size {
-    invariant nodes_in(words) == nodes
-
     @prefetch(u32.wrap(words[min(i + 8, last)]), u32.wrap(words[min(i + 16, last)]))
     node = u32.wrap(words[i])
     words[i] = (u64(four_bytes(@bytes(node), depth)) << 32) | u64(node)
@@ -90,8 +87,6 @@ fn Names.sort(self, edit words: [u64], depth: Size) {
   bounds.push(words.size)
   if words.size >= long_run {
     parallel.parts(edit words, bounds, (i, edit run) => {
-      invariant is_permutation(nodes_in(words), nodes)
-
       spec before = words
       @sort(edit run, depth + 4)
       proof sorting_a_run(before, bounds[i], bounds[i + 1], run)

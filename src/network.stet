@@ -163,12 +163,7 @@ fn blocks_of(take grids: List<Grid>, node_count: Size) -> List<Block> {
 
     wave.append(blocks.take())
     blocks = wave
-    for i in 0..grids.size {
-      invariant grids.size == (old grids).size
-        and every j, grid in grids { grid.keeps((old grids)[j], first) }
-
-      grids[i].drop_from(first)
-    }
+    for i in 0..grids.size { grids[i].drop_from(first) }
   }
 
   blocks
@@ -215,7 +210,6 @@ simd fn Network.collapsed_block(self, groups: Grouping, first: Size, end: Size) 
   var block = Block { weight_bits: weight_bits_for(groups.count) }
   var tally = Tally.new(groups.count)
   for group in first..end {
-    invariant block.can_grow() and tally.count == 0
     invariant block.has_groups(self, groups.group_of, first, group)
 
     strength = @add_members(groups, group, edit tally)

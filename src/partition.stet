@@ -78,7 +78,6 @@ pub fn Partition.new(network: Network) -> Partition {
   claim identical(result.network, network)
 
   group_of = grouping.nodes_below(network.node_count())
-  prove group_of == apart(network.node_count())
   proof modularity.nodes_apart(network, group_of)
   Partition {
     group_of,
@@ -159,16 +158,16 @@ pub fn Partition.commit(
     @group_strengths,
     added_inside,
   )
+
+  // So the test below is on modularity itself.
   prove score_of(network, after) == @score + 2 * half_gain
   if half_gain <= 0 {
     shift_back(edit @group_strengths, network, proposals)
-    prove @group_strengths == old @group_strengths
     return false
   }
 
   @group_of[first..end].copy_from(destinations)
   proof only_movers_move(before, moves_in(proposals), first, end)
-  prove @group_of == after
   @score += 2 * half_gain
   @strongest = max(@strongest, effect.strongest)
   true
@@ -341,10 +340,6 @@ fn close_gaps(edit strengths: List<Int>, is_used: [Bool]) -> List<u32> {
 
   var numbers = List<u32>.filled(strengths.size, 0), count: u32 = 0
   for group, used in is_used {
-    invariant count <= group and strengths.size == is_used.size and numbers.size == is_used.size
-    invariant every later in group..is_used.size { strengths[later] == (old strengths)[later] }
-    invariant are_kept(strengths[..count], old strengths, is_used, numbers, group)
-
     (strengths[count], numbers[group]) = (strengths[group], count)
     count += u32(Int(used))
   }

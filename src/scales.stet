@@ -160,7 +160,6 @@ fn Scales.weigh_heavy(
   spec end = Int(base) + @group_count
   edit slots = @slots[..slot_count]
   edit heavy = @heavy
-  proof an_empty_table(slots, base)
 
   var own_weight = 0
   edges.each_group(group_of, (i, group, weight) => {
@@ -189,7 +188,6 @@ fn Scales.weigh_heavy(
     }
   })
 
-  prove every sum in heavy { sum.1 == weight_into(list, group_of, sum.0) }
   Weights { own: own_weight, rival: @heavy.map(((_, weight)) => weight).max() else 0 }
 }
 

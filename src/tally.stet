@@ -47,7 +47,6 @@ pub inline fn Tally.add_edges(edit self, edges: Edges, key_of: [u32]) {
   edit keys = @keys[..]
   var count = @count
   edges.each_numbered((i, _, weight) => {
-    invariant are_listed(sums, keys, count)
     invariant every key: Int {
       (sums.get(key) else 0) == (old self).sum_of(key) + weight_into(list[..i], key_of, key)
     }
@@ -68,7 +67,6 @@ pub inline fn Tally.add_targets(edit self, edges: Edges) {
   edit keys = @keys[..]
   var count = @count
   edges.each_numbered((i, target, weight) => {
-    invariant are_listed(sums, keys, count)
     invariant every key: Int {
       (sums.get(key) else 0) == (old self).sum_of(key) + weight_to(edges.list()[..i], key)
     }
@@ -84,12 +82,10 @@ pub inline fn Tally.add_groups(edit self, edges: Edges, group_of: [u32]) {
   edit sums = @sums[..]
   edit keys = @keys[..]
   var count = @count
-  edges.each_group(group_of, (_, key, weight) => {
-    invariant are_listed(sums, keys, count)
-
-    add_to(edit sums, edit keys, edit count, key, weight)
-  })
-
+  edges.each_group(
+    group_of,
+    (_, key, weight) => add_to(edit sums, edit keys, edit count, key, weight),
+  )
   @count = count
 }
 
@@ -101,8 +97,6 @@ pub inline fn Tally.add_weights(edit self, items: [u32], weights: [Int], key_of:
   edit keys = @keys[..]
   var count = @count
   for i, item in items {
-    invariant are_listed(sums, keys, count)
-
     add_to(edit sums, edit keys, edit count, key_of[item], weights[i])
   }
 

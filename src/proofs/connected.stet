@@ -63,16 +63,6 @@ proof fn joining_along_a_link(network: Network, members: [u32], labels: [u32], a
       and 0 <= b < labels.size
       and network.weight(members[a], members[b]) > 0 {
     are_joined(network, members, joined(labels, a, b))
-  } by {
-    prove every side: List<Bool> {
-      if cuts_no_piece(side, network, members, joined(labels, a, b)) {
-        splits_no_piece(side, members, joined(labels, a, b))
-      }
-    } by {
-      prove cuts_no_piece(side, network, members, labels)
-      prove splits_no_piece(side, members, labels)
-      prove is_on(side, members[a]) == is_on(side, members[b])
-    }
   }
 }
 
@@ -92,19 +82,6 @@ spec fn are_finished(
   every at in 0..end {
     labels.get(at) == labels.get(largest) or has_its_neighbors(network, members, labels, at)
   }
-}
-
-proof fn finishing_the_next(
-  network: Network,
-  members: [u32],
-  before: [u32],
-  labels: [u32],
-  largest: Int,
-  at: Int,
-) {
-  require are_finished(network, members, before, largest, at), nests_in(before, labels)
-  require has_its_neighbors(network, members, labels, at)
-  claim are_finished(network, members, labels, largest, at + 1)
 }
 
 // The roots are places of this group, and tell its connected pieces apart.
@@ -132,15 +109,9 @@ proof fn all_are_finished(
     are_finished(network, members, labels, largest, members.size)
   claim are_pieces(network, members, roots, start)
 
+  // A link that leaves the largest piece was looked at from its other end.
   prove every at in 0..roots.size { has_its_neighbors(network, members, roots, at) } by {
     weights_go_both_ways(network, members[at])
-  }
-
-  prove every side: List<Bool> {
-    if cuts_no_piece(side, network, members, roots) { splits_no_piece(side, members, roots) }
-  } by {
-    prove cuts_no_piece(side, network, members, labels)
-    prove splits_no_piece(side, members, labels)
   }
 }
 
@@ -173,11 +144,6 @@ proof fn splitting_the_next(
   claim every done in 0..group + 1 { is_split(network, groups, after, done) }
 
   prove every done in 0..group + 1 { groups.starts[done] <= start }
-  prove every done in 0..group {
-    run_of(after, groups.starts, done) == run_of(roots, groups.starts, done)
-  }
-
-  prove run_of(after, groups.starts, group) == own
 }
 
 // What one group's run of `roots` says of the label of one of its nodes.
@@ -202,11 +168,7 @@ proof fn a_node_is_in_its_run(
     and groups.group_of[groups.nodes[roots[places[node]]]] == group
 
   members = run_of(groups.nodes, groups.starts, group)
-  start = groups.starts[group]
   prove members.count(each => each == node) == 1
-  prove start <= places[node] < groups.starts[group + 1]
-  prove roots[places[node]] == run_of(roots, groups.starts, group)[places[node] - start]
-  prove groups.nodes.get(roots[places[node]]) == members[roots[places[node]] - start]
 }
 
 proof fn every_group_is_split(
@@ -270,22 +232,12 @@ proof fn two_members(
     if cuts_no_link(side, network, labels) and roots[a] == roots[b] {
       is_on(side, members[a]) == is_on(side, members[b])
     }
-  } by {
-    prove cuts_no_piece(side, network, members, roots)
-    prove splits_no_piece(side, members, roots)
   }
 }
 
 pub proof fn renaming_keeps_connected(network: Network, labels: [u32], others: [u32]) {
   require are_connected(network, labels), have_same_groups(others, labels)
   claim are_connected(network, others)
-
-  prove every side: List<Bool> {
-    if cuts_no_link(side, network, others) { splits_no_group(side, others) }
-  } by {
-    prove cuts_no_link(side, network, labels)
-    prove splits_no_group(side, labels)
-  }
 }
 
 proof fn a_side_of_the_groups(
@@ -308,7 +260,6 @@ proof fn a_side_of_the_groups(
   claim splits_no_group(side, merged(group_of, outer))
 
   prove cuts_no_link(side, network, group_of)
-  prove splits_no_group(side, group_of)
 
   // So each group is wholly on one side.
   sides = range_list(0, groups.count)
@@ -330,7 +281,6 @@ proof fn a_side_of_the_groups(
     prove network.weight_between(group_of, a, b) <= 0
   }
 
-  prove cuts_no_link(sides, collapsed, outer)
   prove splits_no_group(sides, outer)
 }
 
@@ -374,7 +324,6 @@ pub proof fn connections_carry_on(
       are_connected(network, merged(merged(inner, middle), outer))
     }
   } by {
-    prove are_connected(once, merged(middle, outer))
     prove merged(merged(inner, middle), outer) == merged(inner, merged(middle, outer))
   }
 }

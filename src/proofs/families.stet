@@ -83,12 +83,7 @@ proof fn numbering_keeps_the_rules(
     }
   } by {
     (earlier, later) = (last - depth, last - broader)
-    prove nests_in(rounds[earlier].group_of, rounds[later].group_of)
-    prove renumbers(numberings[earlier], rounds[earlier]),
-      renumbers(numberings[later], rounds[later])
     prove nests_in(numberings[earlier], numberings[later])
-    prove level.families.group_of == merged(first, numberings[earlier])
-    prove levels[broader].families.group_of == merged(first, numberings[later])
   }
 
   claim every depth, level in levels {
@@ -96,7 +91,6 @@ proof fn numbering_keeps_the_rules(
       and level.score == score_of(network, level.families.group_of)
   } by {
     round = rounds[last - depth]
-    prove renumbers(numberings[last - depth], round)
     connected.renaming_keeps_connected(
       network,
       merged(first, round.group_of),

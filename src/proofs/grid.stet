@@ -149,8 +149,6 @@ proof fn an_entry_has_one_pair(layout: Layout, low: u32, high: u32, a: u32, b: u
   }
 
   (first, second) = (block_of(low, bits), block_of(high, bits))
-  prove first <= second
-  cells_are_in_order(layout, first, second, layout.block_count, layout.block_count)
   cells_are_in_order(layout, first, second, block_of(a, bits), block_of(b, bits))
   cells_are_in_order(layout, block_of(a, bits), block_of(b, bits), first, second)
 }
@@ -212,8 +210,5 @@ proof fn earlier_cells_come_first(layout: Layout, block: Size) {
         layout.cell_between(a, b) < layout.cell_number(block, block)
       }
     }
-  } by {
-    cells_are_in_order(layout, 0, 0, block, block)
-    cells_are_in_order(layout, block_of(a, layout.bits), block_of(b, layout.bits), block, block)
   }
 }

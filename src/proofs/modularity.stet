@@ -80,20 +80,8 @@ pub proof fn nodes_apart(network: Network, group_of: [u32]) {
     == network.total_strength * network.strength_inside
       - network.strengths.sum(strength => strength * strength)
 
-  prove every node, strength in network.strengths {
-    strength == network.group_strength(group_of, node)
-  } by {
-    sum_of_one(group_of.size, node, b => if is_in(group_of, b, node) {
-      network.strength(b)
-    } else {
-      0
-    })
-  }
-
   prove every a in 0..group_of.size {
     network.weight_to_group(a, group_of, label(group_of, a)) == 0
-  } by {
-    weights_go_both_ways(network, a)
   }
 
   prove weight_inside(network, group_of) == 0
@@ -277,15 +265,6 @@ pub proof fn scores_carry_on(
   require middle.size == once.node_count(), is_numbering(inner, middle.size)
   require carries_scores(twice, once, middle), carries_scores(once, network, inner)
   claim carries_scores(twice, network, merged(inner, middle))
-
-  prove every outer: List<u32> {
-    if outer.size == twice.node_count() {
-      score_of(twice, outer) == score_of(network, merged(merged(inner, middle), outer))
-    }
-  } by {
-    prove score_of(twice, outer) == score_of(once, merged(middle, outer))
-    prove merged(merged(inner, middle), outer) == merged(inner, merged(middle, outer))
-  }
 }
 
 pub proof fn renaming_keeps_the_score(network: Network, labels: [u32], others: [u32]) {
@@ -297,12 +276,9 @@ pub proof fn renaming_keeps_the_score(network: Network, labels: [u32], others: [
         == network.weight_to_group(a, others, label(others, a))
       and network.group_strength(labels, label(labels, a))
         == network.group_strength(others, label(others, a))
-  } by {
-    prove every b in 0..labels.size { is_in(labels, b, labels[a]) == is_in(others, b, others[a]) }
   }
 
   prove weight_inside(network, labels) == weight_inside(network, others)
-  prove strength_products(network, labels) == strength_products(network, others)
 }
 
 // Whether two nodes come together (1) or part (-1), less what each one's move would do alone.

@@ -49,8 +49,6 @@ proof fn groups_weigh_the_same_both_ways(
     } else {
       0
     }) == if is_in(group_of, b, other) { network.weight_to_group(b, group_of, group) } else { 0 }
-  } by {
-    weights_go_both_ways(network, b)
   }
 
   sum_by_rows_or_columns(
@@ -115,8 +113,6 @@ proof fn collapsed_blocks_fit_together(
   prove every n in 0..blocks.size + 1 {
     blocks[..n].sum(block => block.strength_inside)
       == inside_groups(whole, group_of, 0, min(n << bits, count))
-  } by {
-    if n > 0 { range_list_join(0, (n - 1) << bits, min(n << bits, count)) }
   }
 
   prove every a in 0..count {

@@ -96,9 +96,6 @@ proof fn one_more_destination(
     first,
     end,
   )
-
-  only_movers_move(before, done, first, end)
-  prove moved(before, done + [move]) == moved(before, done).with_item_at(move.node, move.to)
 }
 
 proof fn strengths_follow_the_movers(
@@ -119,7 +116,6 @@ proof fn strengths_follow_the_movers(
     earlier = moves[..moves.size - 1]
     strengths_follow_the_movers(network, before, earlier, first, end, group)
     only_movers_move(before, earlier, first, end)
-    prove moved(before, earlier)[last.node] == last.from
     sum_differs_at(
       range_list(0, before.size),
       last.node,
@@ -238,9 +234,6 @@ proof fn a_batch_adds(
   modularity.products_are_squares(network, before, strengths)
   modularity.products_are_squares(network, after, shifted)
   a_batch_adds_inside(network, before, moves, first, end)
-  prove weight_inside(network, after) == weight_inside(network, before) + 2 * added_inside
-  unfold score_of(network, after)
-  unfold score_of(network, before)
 }
 
 // The used groups before `end` have just the places in `kept`, in order, with their strengths.
@@ -280,9 +273,5 @@ proof fn renumbering_keeps_strengths(
 
   prove every node, group in after {
     network.group_strength(after, group) == network.group_strength(before, before[node])
-  } by {
-    prove every other in 0..after.size {
-      is_in(after, other, group) == is_in(before, other, before[node])
-    }
   }
 }

@@ -56,7 +56,6 @@ proof fn the_next_slot(slots: [Int], base: u32, key: Int, at: Int) {
   require key_of(slots[at]) >= base, key_of(slots[at]) != key
   claim is_searching(slots, base, key, (at + 1) & (slots.size - 1))
 
-  prove is_power_of_two(slots.size)
   prove (at + 1) & (slots.size - 1) == if at + 1 < slots.size { at + 1 } else { 0 }
 }
 
@@ -81,12 +80,6 @@ proof fn writing_a_slot(slots: [Int], base: u32, group: u32, at: Int, word: Int)
 
   // No other slot has this key.
   prove every other, slot in slots { other == at or key_of(slot) != key }
-  sum_differs_at(
-    slots,
-    at,
-    slot => if key_of(slot) == Int(base) + group { slot >> 32 } else { 0 },
-    _ => 0,
-  )
 }
 
 spec fn readings_of(words: [Int], base: u32) -> List<(u32, Int)> {
@@ -135,8 +128,6 @@ proof fn the_last_reading(
   if end > at + 1 {
     the_last_reading(readings, edges, group_of, own, at, end - 1)
   }
-
-  prove is_reading(readings[end - 1], edges, group_of, own, end - 1)
 }
 
 pub spec fn at_least(readings: [(u32, Int)], least: Int) -> List<(u32, Int)> {
@@ -152,6 +143,4 @@ pub proof fn the_heaviest_are_rivals(
 ) {
   require are_rivals(readings, edges, group_of, own)
   claim are_rivals(at_least(readings, least), edges, group_of, own)
-
-  filter_is(readings, reading => reading.1 >= least)
 }
