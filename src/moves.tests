@@ -71,3 +71,26 @@ test "leads, hubs and the number of shares never change the moves" (
     expect ranks(run_sweeps(network_of(size, links), 5 * batch_size, tuning)) == expected
   }
 }
+
+// A slip in the leads seldom changes where a search ends, so this looks between batches.
+test "before each batch, leads and hubs give every node the move that weighing it would" (
+  seed: u32,
+) {
+  size = 40
+  network = network_of(size, made_up_links(seed, size))
+  partition = Partition.new(network)
+  leads = Leads.new(network, partition, each(1, 8, size))
+  var search = Search { network, tuning: Tuning { threads: 1 }, partition, due: :all, leads }
+  nodes = List.filled_by(size, node => u32(node))
+  for batch in 0..15 {
+    known = search.leads else panic("only a new sweep drops the leads")
+    expect known.slack.of(network.total_strength) >= search.partition.strongest
+
+    asked = nodes.filter(node => not known.is_sure_to_stay(node))
+    expect propose(network, search.partition, search.leads, :all, 0, asked).moves
+      == propose(network, search.partition, none, :all, 0, nodes).moves
+
+    first = 8 * batch % size
+    search.run_batch(first, first + 8)
+  }
+}
