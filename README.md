@@ -45,24 +45,32 @@ An export of 1 GB, with 14 million rows and 500,000 titles, takes about 0.7 s on
 
 ## How it works
 
-1. Threads read the rows (src/input.stet, src/pieces.stet) into a network whose edges mostly take four bytes (src/network.stet). Titles are numbered by their hashes, which fixes the batches (src/loading.stet).
+1. Threads read the rows (src/input.stet, src/pieces.stet) into a network whose edges mostly take four bytes (src/grid.stet, src/network.stet). Titles are numbered by their hashes, which fixes the batches (src/loading.stet).
 2. Threads propose the best group for each title in a batch, while nothing changes (src/moves.stet, src/choices.stet). They skip the titles that can't want to move (src/leads.stet).
 3. The batch's effect on modularity is worked out in 128-bit integers, and it's kept only if that's a gain (src/partition.stet). Otherwise each half gets its own turn.
 4. Groups are split into their connected pieces and collapsed into single nodes. That makes a level, and it repeats until nothing merges (src/families.stet).
 
 ## What's proved, and what's tested
 
-Proved, for calls that return:
-- A kept batch raises the running score, and a refused one leaves the score and every title's group as they were. That holds because the gain is checked for every batch. That a refused batch's changes to the groups' strengths are undone is only tested. So is that the score is exactly modularity, scaled to a whole number.
-- The clustering returns at least one level, and each level gives every title in the network exactly one of its family numbers. Reading the titles and printing them are only tested.
-- Turning group labels into consecutive numbers neither joins nor splits a group.
+These are proved for calls that return. Nothing proves that a run ends, or that it doesn't panic. The lemmas are in src/proofs/, and `stet doc FILE --code` prints a file without its proofs.
 
-Only tested:
-- The scores, the choice of moves and the bridges match slow, plain versions, on generated networks.
+- **A batch is kept just if it raises modularity,** and a refused one leaves the whole partition as it was (`Partition.commit`). src/modularity.stet defines modularity, in exact integers. `commit` requires each move's numbers to be right, and the proposer's are (`propose`). That it proposes the best move, or any, is only tested.
+- **Every title is in exactly one family at each level,** and there's at least one level (`discover`). No family is empty, and its list of members has each of its titles once, and no others (`Grouping`).
+- **Families nest, and each is connected** by links between its own titles (`discover`). A group is split only where no link joins the pieces (`split_into_pieces`).
+- **A level's score is its families' modularity** among the titles, times the square of the total strength (`discover`). Collapsing a level changes no grouping's modularity. Rounding the score for the report is only tested.
+- **Packing keeps every link and its weight,** for any number of titles. The network's weight between two titles is the sum of the links that were added for them, in either direction, and a title's strength is the sum of its weights (`Links.add`, `Network.of_links`). That a repeated pair counts as one link is only tested.
+
+The proofs start at the links that the reader hands over, and stop at the levels. So reading the file, telling titles apart and all printing are only tested, as are these:
+- Reading loses no link, however the file is cut into pieces or spans.
+- The choice of moves and the bridges match slow, plain versions, on generated networks.
 - The report and both tables match those of a plain version of the whole program (src/reference.tests), on the demo and on generated exports.
 - Skipping the titles that can't want to move never changes the moves.
-- Families are connected, nested and numbered in order.
-- Reading loses no link, however the file is cut into pieces.
-- 1, 2, 3 and 7 threads give the same families, and reversed rows the same report. test/large.py checks that on up to two million links, where it also works out modularity and connectedness for itself.
+- Families are numbered in order, and each level has higher modularity than the one below it.
+- 1, 2, 3 and 7 threads give the same families, and reversed rows the same report. test/large.py checks that on up to two million links or 530,000 titles, where it also works out modularity and connectedness for itself. test/huge.py checks every count of a file with over 2^23 titles.
 
-Indexes and overflow are checked at run time. Like any Louvain clustering, this finds good families, which may not be the best possible.
+These are checked at run time, and only a bug could fail them:
+- Indexes and overflow.
+- Each link that the reader hands over has a weight above 0, and joins two different titles.
+- No title moves twice in one batch, and a batch of one title's move is never refused.
+
+Like any Louvain clustering, this finds good families, which may not be the best possible.
