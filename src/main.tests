@@ -1,7 +1,8 @@
 // These tests run the real main on a simulated machine.
 import random
+import sim
 import tasks
-import server/scenarios { CommandResult, run_command, start_command }
+import server/scenarios { CommandResult, run_command, start_command, write_file }
 import ./loading { Loader }
 import ./reference
 
@@ -121,6 +122,23 @@ test "each failure has its message and exit code" with scenarios {
     expect run_command("x")
       == CommandResult { exit_code: 2, stderr: "job-families: \"x\": no such file or folder\n" }
     expect run_command("demo --threads 0").exit_code == 2
+  })
+}
+
+test "a file that's rewritten while it's read is refused" with scenarios {
+  before = "Cook,Chef,1\n".repeat(30_000)
+  scenarios.run(main, autostart: false, files: [("in", before)], () => {
+    (outcome, _) = sim.pause_at_file_operation(
+      6,
+      1m,
+      () => run_command("in --csv families"),
+      _ => write_file("in", before.replace("Cook,Chef", "Vet,Nurse")),
+    )
+
+    expect outcome == CommandResult {
+      exit_code: 2,
+      stderr: "job-families: \"in\": it has changed since it was read\n",
+    }
   })
 }
 
