@@ -39,7 +39,7 @@ The report shows 3 levels, the 10 largest families in each list, and 3 titles an
 
 Level 1 is the broadest, and L2-1 is family 1 of level 2. A family is named after its title with the most shared applicants. "90 of its 800" means that the title's links add up to 800, of which 90 lead to that other family. These are sums of links, so one person can count in several.
 
-It exits with 1 for invalid data, 2 for a wrong option or a file that can't be read, and 3 if output was lost.
+It exits with 1 for invalid data, 2 for a wrong option or a file that can't be read or that changes while it's read, and 3 if output was lost.
 
 An export of 1 GB, with 14 million rows and 500,000 titles, takes about 0.7 s on four cores or 2 s on one, and 220 MB of memory, once the system has the file cached. The table of bridges takes 0.1 s longer, and reading from a pipe 0.3 s. `python3 bench/make_export.py` prints such a file.
 

@@ -8,6 +8,7 @@
 // is read in order, which also reports what's wrong.
 import cores
 import io
+import system
 import ./loading { Loader, Market }
 import ./pieces { Piece, PieceReader }
 
@@ -29,6 +30,30 @@ const search_bytes = 4096
 // Reads standard input if there's no path.
 pub fn load(path: Path?, sizes: Sizes = Sizes {}) -> Market {
   file = if path is some(given) { some(io.open(given)) } else { io.open_stdin() }
+  opened_as = version_of(file)
+  loader = read_rows(file, sizes) catch e {
+    // A row that's half from each version isn't the fault of either.
+    refuse_if_changed(file, opened_as)
+    fail e
+  }
+
+  refuse_if_changed(file, opened_as)
+  loader.finish()
+}
+
+data Version { size: Int, modified: system.FileTime }
+
+// A pipe has none, since its time changes with each write.
+fn version_of(file: io.File?) -> Version? {
+  stat = try file?.stat()
+  if stat.kind == :file { Version { size: stat.size, modified: stat.modified } } else { none }
+}
+
+fn refuse_if_changed(file: io.File?, opened_as: Version?) {
+  if file is some(open) and version_of(file) != opened_as { fail open.error(:changed) }
+}
+
+fn read_rows(file: io.File?, sizes: Sizes) -> Loader {
   var reader = if file is some(open) { open.reader() } else { io.stdin() }
   var loader = Loader.new(), has_tried_spans = false, least = sizes.first_read
   loop {
@@ -36,7 +61,7 @@ pub fn load(path: Path?, sizes: Sizes = Sizes {}) -> Market {
     wanted = max(least, 2 * reader.buffered().size)
     is_last = reader.fill(wanted) < wanted
     reader.skip(loader.feed(reader.buffered(), is_last))
-    if is_last { return loader.finish() }
+    if is_last { return loader }
     least = sizes.read
 
     if loader.has_seen_row
