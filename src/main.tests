@@ -110,6 +110,13 @@ test "a title without links is a family by itself" with scenarios {
   })
 }
 
+test "two exports that are joined, each with a byte-order mark, share their titles" with scenarios {
+  with_tool(() => {
+    expect run_command("--csv families", input: "\u{feff}Cook,Chef,5\n\u{feff}Cook,Baker,3\n")
+      == CommandResult { stdout: "title,level_1\nBaker,1\nChef,1\nCook,1\n" }
+  })
+}
+
 test "each failure has its message and exit code" with scenarios {
   with_tool(() => {
     expect run_command("", input: "a,b,1\n,b,1\n")
