@@ -64,6 +64,31 @@ test "however the file is cut up, no link is lost, and a bad row's line is right
   panic("the bad row was accepted")
 }
 
+// Joining or sorting files puts a mark in front of a row. Passing that through another program can
+// then move it inside quotes, or to the second cell.
+test "a byte-order mark in front of a row or a title never changes the links" (
+  drawn: List<(Title, Title, u8)>,
+  step: Step,
+) {
+  starts: List<Text> = ["", "\u{feff}", "\u{feff}\u{feff}", "\u{feff}\r\n"]
+  fronts: List<Text> = ["", "\u{feff}", " \u{feff}", "\u{feff} \u{feff}"]
+  var clean = "", marked = ""
+  for (a, b, choice) in drawn {
+    clean.add("{a.cell},{b.cell},1\n")
+    marked.add(starts[choice % 4])
+    marked.add("{a.cell_with(fronts[choice / 4 % 4])},{b.cell_with(fronts[choice / 16 % 4])},1\n")
+  }
+
+  // The second time, the titles are known, and are read quickly.
+  expected = load(clean.repeat(2))
+  market = load(marked.repeat(2), each(step, max(marked.size, 1)), step)
+  expect market.title_list() == expected.title_list() and market.weights() == expected.weights()
+}
+
+fn Title.cell_with(self, front: Str) -> Text {
+  if @cell.strip_prefix("\"") is some(rest) { "\"{front}{rest}" } else { "{front}{@cell}" }
+}
+
 test "the order of the rows doesn't change the titles' numbers" {
   expect load("a,b,1\nc,d,2\ne,a,3").title_list() == load("a,e,3\nd,c,2\nb,a,1").title_list()
 }
@@ -85,6 +110,10 @@ const odd_cells: List<Text> = [
   " Cook\t",
   "\" Cook \"",
   "\u{c}Cook",
+  "\u{feff}Cook",
+  "\u{feff}\"Cook\"",
+  "\"\u{feff}Cook\"",
+  "\u{feff}",
   "\rCook",
   "Cook\r",
   "Cook\u{0}",
