@@ -16,6 +16,7 @@ SPEC.md is silent on these. Each says what the program does today.
 
 ## Other rules
 - Titles are compared byte for byte, without the ASCII whitespace around them. So "Cook" and "cook" are two titles.
+- A byte-order mark in front of any row or title is skipped, so exports without headers can be joined or sorted.
 - The first row is a header if its third cell starts with a letter, or with any character outside ASCII. Blank lines are skipped.
 - A file whose size or time changes while it's read is refused, with exit code 2. Renaming another file over it is harmless. A pipe can't be checked, nor can standard input that's partly read already.
 - The first bad row stops the run, with its line number and no output.

@@ -15,7 +15,6 @@ import ./rows { Rows }
 import ./titles { Titles }
 
 const piece_bytes = 256 * 1024
-pub const byte_order_mark = "\u{feff}"
 
 pub type Market {
   pub readonly titles: Names,            // The title of each node.
@@ -118,20 +117,14 @@ fn in_order_of_hash(known: Titles) -> List<u32> {
   sorted
 }
 
-// Returns how many bytes come before the first link: a byte-order mark, blank lines and a header.
+// Returns how many bytes to skip for a header, or for text that has no row.
 fn Loader.skip_preamble(edit self, text: [u8]) -> Int {
-  mark_size = if @lines_read == 0 and text.starts_with(byte_order_mark) {
-    byte_order_mark.size
-  } else {
-    0
-  }
-
-  var reader = Rows.new(text[mark_size..])
+  var reader = Rows.new(text)
   @has_seen_row = reader.has_more()
 
   // A malformed row is left where it is, to be reported like any other.
   is_header = @has_seen_row and (reader.read_header() catch _ { false })
-  size = if is_header or not @has_seen_row { mark_size + reader.at } else { mark_size }
+  size = if is_header or not @has_seen_row { reader.at } else { 0 }
   @lines_read += line_count(text[..size])
   size
 }

@@ -12,12 +12,22 @@ pub table Problem | message: LogLine {
 
 const cell_end = ascii_set(",\n\r\"")
 
+// A file may start with one, so joining or sorting files can put it in front of any row.
+pub const byte_order_mark = "\u{feff}"
+
 // A title's own quotes are still doubled here. That gives each title one spelling, whether or not
 // its cell was quoted, so `title_text` is only needed once for each title.
 pub data Row { a: [u8], b: [u8], shared_applicants: Int }
 
 pub fn title_text(title: [u8]) -> Text {
   (title.utf8() else panic("a row's titles are UTF-8")).replace("\"\"", "\"")
+}
+
+// Leaves out the whitespace around a cell's text, and any byte-order marks in front of it.
+pub inline fn trimmed(cell: [u8]) -> [u8] {
+  var rest = cell.trim()
+  while rest.strip_prefix(byte_order_mark) is some(after) { rest = after.trim() }
+  rest
 }
 
 pub type Rows {
@@ -28,10 +38,13 @@ pub type Rows {
 
 pub fn Rows.new(bytes: [u8]) -> Rows { Rows { bytes } }
 
-// Skips blank lines, and returns whether there's another row.
+// Skips empty lines and byte-order marks, and returns whether there's another row.
 pub inline fn Rows.has_more(edit self) -> Bool {
-  while @bytes.get(@at) is some('\n' | '\r') { @at += 1 }
-  @at < @bytes.size
+  loop {
+    while @bytes.get(@at) is some('\n' | '\r') { @at += 1 }
+    if not @bytes[@at..].starts_with(byte_order_mark) { return @at < @bytes.size }
+    @at += byte_order_mark.size
+  }
 }
 
 pub inline fn Rows.read_row(edit self) -> Row {
@@ -66,7 +79,7 @@ inline fn Rows.read_cell(edit self) -> [u8] {
   start = @at
   @at += @bytes[start..].find_in(cell_end) else (@bytes.size - start)
   if @accept('"') { fail Problem.stray_quote }
-  @bytes[start..@at].trim()
+  trimmed(@bytes[start..@at])
 }
 
 fn Rows.read_quoted_cell(edit self) -> [u8] {
@@ -78,7 +91,7 @@ fn Rows.read_quoted_cell(edit self) -> [u8] {
   }
 
   if @bytes.get(@at) is some(next) and not cell_end.has(next) { fail Problem.stray_quote }
-  @bytes[start..@at - 1].trim()
+  trimmed(@bytes[start..@at - 1])
 }
 
 inline fn Rows.accept(edit self, byte: u8) -> Bool {

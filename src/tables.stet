@@ -3,7 +3,8 @@
 // A table is made in parts, so that threads can work on the next ones while one is being written.
 import ./bridges { Bridges }
 import ./families { Level }
-import ./loading { Market, byte_order_mark }
+import ./loading { Market }
+import ./rows { byte_order_mark }
 
 pub const titles_per_part = 4096
 const needs_quotes = ascii_set(",\"\r\n")

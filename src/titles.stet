@@ -1,7 +1,7 @@
 // Gives each title a number.
 //
 // Nearly every title is *simple*: it has 1 to 63 bytes of UTF-8, with no quote or carriage return
-// in it and no whitespace around it. It's kept as a Key, which is one cache line, so it's hashed
+// in it and nothing to trim off it. It's kept as a Key, which is one cache line, so it's hashed
 // and compared by a few vector instructions, and found with two cache misses. The others share
 // the table, but their bytes are kept apart, which costs a third.
 import xxh
@@ -76,7 +76,7 @@ pub inline fn hash_of(key: Key) -> u64 {
 inline fn is_simple(title: [u8]) -> Bool {
   0 < title.size <= max_simple_size
     and title.find_in(never_simple) is none
-    and title.trim().size == title.size
+    and rows.trimmed(title).size == title.size
     and title.utf8() is not none
 }
 
