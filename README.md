@@ -46,7 +46,7 @@ An export of 1 GB, with 14 million rows and 500,000 titles, takes about 0.7 s on
 ## How it works
 
 1. Threads read the rows (src/input.stet, src/pieces.stet) into a network whose edges mostly take four bytes (src/grid.stet, src/network.stet). Titles are numbered by their hashes, which fixes the batches (src/loading.stet).
-2. Threads propose the best group for each title in a batch, while nothing changes (src/moves.stet, src/choices.stet). They skip the titles that can't want to move (src/leads.stet).
+2. Threads propose the best group for each title in a batch, while nothing changes (src/moves.stet, src/choices.stet). After the first pass, they only look at titles whose neighbors have moved (src/due.stet), and of those they skip the ones that can't want to move (src/leads.stet).
 3. The batch's effect on modularity is worked out in 128-bit integers, and it's kept only if that's a gain (src/partition.stet). Otherwise each half gets its own turn.
 4. Groups are split into their connected pieces and collapsed into single nodes. That makes a level, and it repeats until nothing merges (src/families.stet).
 
@@ -60,11 +60,11 @@ These are proved for calls that return. Nothing proves that a run ends, or that 
 - **A level's score is its families' modularity** among the titles, times the square of the total strength (`discover`). Collapsing a level changes no grouping's modularity. Rounding the score for the report is only tested.
 - **Packing keeps every link and its weight,** for any number of titles. The network's weight between two titles is the sum of the links that were added for them, in either direction, and a title's strength is the sum of its weights (`Links.add`, `Network.of_links`). That a repeated pair counts as one link is only tested.
 
-The proofs start at the links that the reader hands over, and stop at the levels. So reading the file, telling titles apart and all printing are only tested, as are these:
-- Reading loses no link, however the file is cut into pieces or spans.
+The proofs start at the links that the reader hands over, and stop at the levels. So reading the file, telling titles apart, keeping each title with its number and all printing are only tested, as are these:
+- Reading loses no link, however the file is cut into pieces or spans. A file that changes meanwhile is refused, if its size or time shows that.
 - The choice of moves and the bridges match slow, plain versions, on generated networks.
 - The report and both tables match those of a plain version of the whole program (src/reference.tests), on the demo and on generated exports.
-- Skipping the titles that can't want to move never changes the moves.
+- Skipping a title that can't want to move (src/leads.stet) never changes the moves.
 - Families are numbered in order, and each level has higher modularity than the one below it.
 - 1, 2, 3 and 7 threads give the same families, and reversed rows the same report. test/large.py checks that on up to two million links or 530,000 titles, where it also works out modularity and connectedness for itself. test/huge.py checks every count of a file with over 2^23 titles.
 
@@ -73,4 +73,4 @@ These are checked at run time, and only a bug could fail them:
 - Each link that the reader hands over has a weight above 0, and joins two different titles.
 - No title moves twice in one batch, and a batch of one title's move is never refused.
 
-Like any Louvain clustering, this finds good families, which may not be the best possible.
+Like any Louvain clustering, this finds good families, which may not be the best possible. It also stops moving titles a little sooner than the textbook's method does, so a few may fit better in a neighboring family, even at the narrowest level (NOTES.md).

@@ -1,4 +1,4 @@
-// Louvain's first phase, which moves nodes between groups for as long as that raises modularity.
+// Louvain's first phase, which moves the nodes that are due (due.stet) to raise modularity.
 //
 // A *sweep* goes through the nodes in batches whose bounds depend only on the number of nodes.
 // Threads propose a batch's moves while nothing changes, and then it's kept or refused as a whole.
