@@ -2,12 +2,8 @@
 
 ## Open questions
 SPEC.md is silent on these. Each says what the program does today.
-- **Must the moves go on until no title can gain?** They stop sooner. After the first pass, a title is only looked at again if a neighbor has moved and is now in another group, and there are at most 32 passes. So `a,c,8` `e,d,5` `b,a,5` `d,b,4` leaves b with a, at a modularity of 0.2521, where b with d has 0.2717. Going on would change some families of most large exports.
 - **Should a header have to be declared?** It's guessed: the first row is a header if its third cell starts with a letter, or with any byte outside ASCII. So a first row such as `Cook,Chef,N/A` is dropped without a word, though any later one is refused. `a,b,# shared` is refused, and `0,1,2` is a link.
-- **Can outsiders choose the titles?** They're trusted. The CSV tables leave a title as it is, even one that a spreadsheet would run as a formula. And titles that are made up to have the same hash take quadratic time to read, such as 10 s for 80,000.
-- **Is a pair that's listed twice a repeat, or more applicants?** Its rows add up, in either direction. A file that lists every pair both ways gets the same families, with doubled counts.
-- **What does a title share with itself?** Nothing. Such a row, like one whose count is 0, only says that its titles exist.
-- **What makes a title a bridge?** Sharing applicants with another family of the same level. It bridges to the one that it shares most with, and bridges are ranked by that count.
+- **Can outsiders choose the titles?** They're trusted. The CSV tables leave a title as it is, even one that a spreadsheet would run as a formula.
 
 ## Rules that must always hold
 1. A batch of moves is kept only if it raises modularity, compared exactly in integers.
@@ -21,11 +17,16 @@ SPEC.md is silent on these. Each says what the program does today.
 - Titles are compared byte for byte, without the ASCII whitespace around them. So "Cook" and "cook" are two titles.
 - A byte-order mark in front of any row or title is skipped, so exports without headers can be joined or sorted.
 - Empty lines are skipped. A line of only spaces or commas is a bad row.
+- The rows of a repeated pair add up, in either direction. A file that lists every pair both ways gets the same families, with doubled counts.
+- A title shares nothing with itself. Such a row, like one whose count is 0, only says that its titles exist.
 - A file whose size or time changes while it's read is refused, with exit code 2. Renaming another file over it is harmless. A pipe can't be checked, nor can standard input that's partly read already.
 - The first bad row stops the run, with its line number and no output. After a stray quote, it may first read the rest of the file into memory.
 - The links may add up to at most 2^62 - 1, so that modularity stays exact, and there may be at most 2^32 - 1 titles.
+- Titles that are crafted to share a hash may be slow to read. README.md gives that limit.
+- The moves may stop while a title could still gain. After the first pass, a title is only looked at again if a neighbor has moved and is now in another group, and there are at most 32 passes. So `a,c,8` `e,d,5` `b,a,5` `d,b,4` leaves b with a, at a modularity of 0.2521, where b with d has 0.2717.
 - A title without links is a family by itself at every level. With no links at all there's one level, whose modularity is shown as "-".
 - Each level has higher modularity than the narrower one below it.
 - A level's families are numbered from 1: by parent, then largest first, then by first title in byte order.
+- A bridge is a title that shares applicants with another family of the same level. It bridges to the one that it shares most with, and bridges are ranked by that count.
 - Titles that tie in a list go in byte order. A title that shares equally with several other families bridges to the lowest-numbered.
 - The report replaces a title's control characters with U+FFFD.

@@ -43,6 +43,8 @@ It exits with 1 for invalid data, 2 for a wrong option or a file that can't be r
 
 An export of 1 GB, with 14 million rows and 500,000 titles, takes about 0.7 s on four cores or 2 s on one, and 220 MB of memory, once the system has the file cached. The table of bridges takes 0.1 s longer, and reading from a pipe 0.3 s. `python3 bench/make_export.py` prints such a file.
 
+Titles that are crafted to share a hash are slow to read. The time grows with the square of their number, and is about 10 s for 80,000.
+
 ## How it works
 
 1. Threads read the rows (src/input.stet, src/pieces.stet) into a network whose edges mostly take four bytes (src/grid.stet, src/network.stet). Titles are numbered by their hashes, which fixes the batches (src/loading.stet).
