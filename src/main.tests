@@ -117,6 +117,17 @@ test "two exports that are joined, each with a byte-order mark, share their titl
   })
 }
 
+fn header_notice(line: Int) -> Text {
+  "job-families: line {line} was skipped as a header (see --header)\n"
+}
+
+test "a first row that's taken for a header isn't skipped in silence" with scenarios {
+  with_tool(() => {
+    expect run_command("--csv families", input: "\nCook,Chef,N/A\nVet,Nurse,3\n")
+      == CommandResult { stdout: "title,level_1\nNurse,1\nVet,1\n", stderr: header_notice(2) }
+  })
+}
+
 test "each failure has its message and exit code" with scenarios {
   with_tool(() => {
     expect run_command("", input: "a,b,1\n,b,1\n")
