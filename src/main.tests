@@ -5,6 +5,7 @@ import tasks
 import server/scenarios { CommandResult, run_command, start_command, write_file }
 import ./loading { Loader }
 import ./reference
+import ./rows { Problem }
 
 const demo: Str = embed "../demo/applications.csv"
 
@@ -126,6 +127,50 @@ test "a first row that's taken for a header isn't skipped in silence" with scena
     expect run_command("--csv families", input: "\nCook,Chef,N/A\nVet,Nurse,3\n")
       == CommandResult { stdout: "title,level_1\nNurse,1\nVet,1\n", stderr: header_notice(2) }
   })
+}
+
+// `problem` is what's wrong with it as a link.
+table FirstRow | text: Str               | has_three_cells: Bool | has_word: Bool | problem: Problem? {
+  link         | "Cook,Chef,4"           | true                  | false          | none
+  numbers      | "0,1,2"                 | true                  | false          | none
+  words        | "from,to,shared"        | true                  | true           | :bad_count
+  no_figure    | "Cook,Chef,N/A"         | true                  | true           | :bad_count
+  two_lines    | "\"a\nb\",c,\" écart\"" | true                  | true           | :bad_count
+  unnamed      | ",to,n"                 | true                  | true           | :blank_title
+  symbol       | "a,b,# shared"          | true                  | false          | :bad_count
+  commas       | ",,"                    | true                  | false          | :blank_title
+  spaces       | "  "                    | false                 | false          | :not_three_cells
+  four_cells   | "a,b,n,m"               | false                 | false          | :not_three_cells
+  stray        | "a\"b,c,n"              | false                 | false          | :stray_quote
+}
+
+test "a first row is used or refused, unless the user asks or is told" with scenarios {
+  set_time_limit(120s)
+  option: Str = each("", "--header yes", "--header no")
+  front: Str = each("", "\u{feff}", "\n\u{feff}\r\n")
+  line = front.count("\n") + 1
+  rest = "Vet,Nurse,3\n"
+  with_tool(() => {
+    for row in FirstRow.all {
+      input = "{front}{row.text}\n{rest}"
+      expected = if option == "--header yes" and row.has_three_cells {
+        CommandResult { stdout: plain_family_table(rest) }
+      } else if option == "" and row.has_word {
+        CommandResult { stdout: plain_family_table(rest), stderr: header_notice(line) }
+      } else if row.problem is some(problem) {
+        CommandResult { exit_code: 1, stderr: "job-families: line {line}: {problem.message}\n" }
+      } else {
+        CommandResult { stdout: plain_family_table(input) }
+      }
+
+      expect run_command("--csv families {option}", input: input) == expected
+    }
+  })
+}
+
+fn plain_family_table(text: Str) -> Text {
+  market = reference.load(text)
+  reference.family_table(market, reference.discover(market))
 }
 
 test "each failure has its message and exit code" with scenarios {
