@@ -2,7 +2,6 @@
 
 ## Open questions
 SPEC.md is silent on these. Each says what the program does today.
-- **Should a header have to be declared?** It's guessed: the first row is a header if its third cell starts with a letter, or with any byte outside ASCII. So a first row such as `Cook,Chef,N/A` is dropped without a word, though any later one is refused. `a,b,# shared` is refused, and `0,1,2` is a link.
 - **Can outsiders choose the titles?** They're trusted. The CSV tables leave a title as it is, even one that a spreadsheet would run as a formula.
 
 ## Rules that must always hold
@@ -12,11 +11,12 @@ SPEC.md is silent on these. Each says what the program does today.
 4. Every family is connected: its titles reach each other by links that stay inside it.
 5. The number of threads never changes the families or their numbering. Nor does the order of the rows.
 6. No link is lost or miscounted. A file that can't be read exactly is refused.
+7. A row is left out only if the user asked for that, or is told of it.
 
 ## Other rules
 - Titles are compared byte for byte, without the ASCII whitespace around them. So "Cook" and "cook" are two titles.
 - A byte-order mark in front of any row or title is skipped, so exports without headers can be joined or sorted.
-- Empty lines are skipped. A line of only spaces or commas is a bad row.
+- Empty lines are skipped. A line of only spaces or commas is a bad row, though `--header yes` skips a first row of `,,` as it does any three cells.
 - The rows of a repeated pair add up, in either direction. A file that lists every pair both ways gets the same families, with doubled counts.
 - A title shares nothing with itself. Such a row, like one whose count is 0, only says that its titles exist.
 - A file whose size or time changes while it's read is refused, with exit code 2. Renaming another file over it is harmless. A pipe can't be checked, nor can standard input that's partly read already.

@@ -15,9 +15,15 @@ The input is CSV in UTF-8, with or without a header. Each row has two titles and
     Registered Nurse,ICU Nurse,420
     "Cook, Line",Sous Chef,410
 
+`--header yes` skips the first row, whatever its three cells say, and `--header no` treats it like every other. Without the option, the first row is taken for a header if its third cell starts with a letter, or with any character outside ASCII. Unless the input is refused, standard error then says so:
+
+    job-families: line 1 was skipped as a header (see --header)
+
+That guess goes wrong both ways. A bad first row such as `Cook,Chef,N/A` is skipped, though any later one is refused. A real header such as `0,1,2` becomes a link without a word, and one such as `a,b,# shared` is refused.
+
 The report shows 3 levels, the 10 largest families in each list, and 3 titles and bridges for each. `--levels`, `--families` and `--titles` change that:
 
-    $ tmp/main demo/applications.csv --families 1 --titles 2
+    $ tmp/main demo/applications.csv --header yes --families 1 --titles 2
     18 titles, 31 links
 
     Level  Families  Modularity
@@ -64,6 +70,7 @@ These are proved for calls that return. Nothing proves that a run ends, or that 
 
 The proofs start at the links that the reader hands over, and stop at the levels. So reading the file, telling titles apart, keeping each title with its number and all printing are only tested, as are these:
 - Reading loses no link, however the file is cut into pieces or spans. A file that changes meanwhile is refused, if its size or time shows that.
+- A first row is a link or is refused, unless `--header yes` skips it or the notice names its line.
 - The choice of moves and the bridges match slow, plain versions, on generated networks.
 - The report and both tables match those of a plain version of the whole program (src/reference.tests), on the demo and on generated exports.
 - Skipping a title that can't want to move (src/leads.stet) never changes the moves.

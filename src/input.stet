@@ -9,7 +9,7 @@
 import cores
 import io
 import system
-import ./loading { Loader, Market }
+import ./loading { HasHeader, Loader, Market }
 import ./pieces { Piece, PieceReader }
 
 // None of these can change the result.
@@ -28,10 +28,10 @@ const rounds_to_double = 4
 const search_bytes = 4096
 
 // Reads standard input if there's no path.
-pub fn load(path: Path?, sizes: Sizes = Sizes {}) -> Market {
+pub fn load(path: Path?, has_header: HasHeader?, sizes: Sizes = Sizes {}) -> Market {
   file = if path is some(given) { some(io.open(given)) } else { io.open_stdin() }
   opened_as = version_of(file)
-  loader = read_rows(file, sizes) catch e {
+  loader = read_rows(file, has_header, sizes) catch e {
     // A row that's half from each version isn't the fault of either.
     refuse_if_changed(file, opened_as)
     fail e
@@ -53,9 +53,9 @@ fn refuse_if_changed(file: io.File?, opened_as: Version?) {
   if file is some(open) and version_of(file) != opened_as { fail open.error(:changed) }
 }
 
-fn read_rows(file: io.File?, sizes: Sizes) -> Loader {
+fn read_rows(file: io.File?, has_header: HasHeader?, sizes: Sizes) -> Loader {
   var reader = if file is some(open) { open.reader() } else { io.stdin() }
-  var loader = Loader.new(), has_tried_spans = false, least = sizes.first_read
+  var loader = Loader.new(has_header), has_tried_spans = false, least = sizes.first_read
   loop {
     // What's left over is part of a row. Doubling it keeps a huge row from taking quadratic time.
     wanted = max(least, 2 * reader.buffered().size)

@@ -20,6 +20,7 @@ pub type Market {
   pub readonly titles: Names,            // The title of each node.
   pub readonly alphabetical: List<u32>,  // The nodes, in the byte order of their titles.
   pub readonly network: Network,
+  pub readonly header_line: Int?,  // Where the row that was skipped as a header starts.
 }
   claim @network.node_count() == @titles.count and lists_each_once(@alphabetical, @titles.count)
 
@@ -35,15 +36,22 @@ pub Invalid is Shown {
   }
 }
 
+// Whether the first row is a header. If the user doesn't say, it's guessed.
+pub type HasHeader = yes | no
+
 pub type Loader {
+  has_header: HasHeader?,
   pub readonly known: Titles,
   links: List<Links> = [],
   total_weight: i128 = 0,
   lines_read: Int = 0,
   pub readonly has_seen_row: Bool = false,
+  header_line: Int? = none,
 }
 
-pub fn Loader.new() -> Loader { Loader { known: Titles.new() } }
+pub fn Loader.new(has_header: HasHeader? = none) -> Loader {
+  Loader { has_header, known: Titles.new() }
+}
 
 // Reads rows from the front of `bytes`, and returns how many bytes it used. Pass the rest again,
 // with more after them. If `is_last`, it uses them all.
@@ -73,10 +81,10 @@ pub fn Loader.feed(edit self, bytes: [u8], is_last: Bool, piece_size: Size = pie
 pub fn Loader.finish(take self) -> Market {
   if @total_weight > max_total_weight { fail Invalid.too_many_applicants }
 
-  Loader { known, links: pieces, .. } = take self
+  Loader { known, links: pieces, header_line, .. } = take self
   (titles, node_of) = name_nodes(known)
   alphabetical = titles.alphabetical()
-  Market { titles, alphabetical, network: Network.of_links(pieces, node_of) }
+  Market { titles, alphabetical, network: Network.of_links(pieces, node_of), header_line }
 }
 
 // Returns each node's title, and each title's node. It frees the table, before the network is
@@ -123,10 +131,24 @@ fn Loader.skip_preamble(edit self, text: [u8]) -> Int {
   @has_seen_row = reader.has_more()
 
   // A malformed row is left where it is, to be reported like any other.
-  is_header = @has_seen_row and (reader.read_header() catch _ { false })
+  is_header = @has_seen_row and (@read_header(edit reader) catch _ { false })
+  if is_header {
+    @header_line = @lines_read + line_count(text[..reader.row_start]) + 1
+  }
+
   size = if is_header or not @has_seen_row { reader.at } else { 0 }
   @lines_read += line_count(text[..size])
   size
+}
+
+// Reads the first row, and returns whether it's a header.
+fn Loader.read_header(self, edit reader: Rows) -> Bool {
+  (_, _, count) = reader.read_cells()
+  match @has_header {
+    some(answer) => answer == :yes
+    // The guess is that a header has a word in place of the count.
+    none => count.first() is some(byte) and (byte.is_letter() or byte >= 128)
+  }
 }
 
 // The pieces have to come in order.

@@ -1,8 +1,13 @@
 import ./reference
 
 // Feeds a loader `step` more bytes each time.
-fn load(text: [u8], step: Size = 1 << 20, piece_size: Size = piece_bytes) -> Market {
-  var loader = Loader.new(), used = 0
+fn load(
+  text: [u8],
+  step: Size = 1 << 20,
+  piece_size: Size = piece_bytes,
+  has_header: HasHeader? = none,
+) -> Market {
+  var loader = Loader.new(has_header), used = 0
   for end in step..text.size by step { used += loader.feed(text[used..end], false, piece_size) }
   used += loader.feed(text[used..], true, piece_size)
   expect used == text.size
@@ -96,6 +101,21 @@ test "the order of the rows doesn't change the titles' numbers" {
 test "only the first row can be a header" {
   expect load("a,b,n\na,b,n\n", piece_size: each(1, 99)) fails :bad_row(2, :bad_count)
   expect load("a;b;n\n") fails :bad_row(1, :not_three_cells)
+}
+
+test "however the file is cut up, a header is one row, and its line is right" (
+  empty_lines: u8,
+  step: Step,
+  piece_size: Step,
+) {
+  front = "\u{feff}\r\n".repeat(empty_lines)
+  rest = "0,1,2\nCook,Chef,4\n"
+  guessed = load("{front}\"a\nb\",c,n\n{rest}", step, piece_size)
+  declared = load("{front}\"a\nb\",c,3\n{rest}", step, piece_size, :yes)
+  without = load("{front}{rest}", step, piece_size, :no)
+  expect without.header_line is none and without.titles.count == 4
+  expect guessed.header_line == Int(empty_lines) + 1 and guessed.weights() == without.weights()
+  expect declared.header_line == guessed.header_line and declared.weights() == without.weights()
 }
 
 test "a total that's too large to score exactly is refused" {

@@ -5,7 +5,7 @@ import io
 import ./bridges { Bridges }
 import ./families { Level }
 import ./input
-import ./loading { Market }
+import ./loading { HasHeader, Market }
 import ./report
 import ./tables
 
@@ -16,6 +16,7 @@ type Table = families | bridges
 // titles and the number of applicants that they share.
 data Options {
   file: cli.FileOrDash?,
+  header: HasHeader?,       // whether to skip the first row, which is otherwise guessed
   csv: Table?,              // print this whole table in place of the report
   levels: Positive = 3,     // outline the N broadest levels
   families: Positive = 10,  // show the N largest families in each list
@@ -25,6 +26,7 @@ data Options {
 
 Options is cli.Cli {
   file as "FILE",
+  header as "--header ANSWER",
   csv as "--csv",
   levels as "--levels N",
   families as "--families N",
@@ -74,11 +76,15 @@ fn main() -> u8 {
   options = cli.read<Options>("job-families") catch e { return cli.report(e) }
   if options.threads is some(count) { cores.at_most(count) }
 
-  market = input.load(options.file?.path()) catch e {
+  market = input.load(options.file?.path(), options.header) catch e {
     return match e {
       loading.Invalid(reason) => io.report(1, "job-families: {reason}")
       io.Error(reason) => io.report(2, "job-families: {reason}")
     }
+  }
+
+  if options.header is none and market.header_line is some(line) {
+    Log.line("job-families: line {line} was skipped as a header (see --header)")
   }
 
   levels = families.discover(market.network, market.alphabetical, cores.count())

@@ -38,7 +38,8 @@ test "the demo has three labor markets, with two trades in each" with scenarios 
     """
   backward = demo.lines()[1..].reversed().join("\n")
   with_tool(() => {
-    expect run_command("demo --csv families") == CommandResult { stdout: expected }
+    expect run_command("demo --csv families")
+      == CommandResult { stdout: expected, stderr: header_notice(1) }
     expect run_command("-j 1 --csv families -", input: backward)
       == CommandResult { stdout: expected }
   })
@@ -66,7 +67,8 @@ test "the report nests families, and says what it leaves out" with scenarios {
 
     """
   with_tool(() => {
-    expect run_command("demo --families 1 --titles 1") == CommandResult { stdout: expected }
+    expect run_command("demo --families 1 --titles 1")
+      == CommandResult { stdout: expected, stderr: header_notice(1) }
   })
 }
 
@@ -171,6 +173,35 @@ test "a first row is used or refused, unless the user asks or is told" with scen
 fn plain_family_table(text: Str) -> Text {
   market = reference.load(text)
   reference.family_table(market, reference.discover(market))
+}
+
+test "--header takes yes or no, and needs no row" with scenarios {
+  with_tool(() => {
+    write_file("links.csv", "0,1,2\nCook,Chef,4\n")
+    expect run_command("links.csv --header yes --csv families")
+      == CommandResult { stdout: "title,level_1\nChef,1\nCook,1\n" }
+
+    no_titles = CommandResult { stdout: "title,level_1\n" }
+    expect run_command("--csv families --header yes", input: [255, ',', ',']) == no_titles
+    for input in ["", "\u{feff}\n\r\n"] {
+      expect run_command("--csv families --header yes", input: input) == no_titles
+      expect run_command("--csv families --header no", input: input) == no_titles
+    }
+
+    for answer in ["maybe", "guess", "y", "YES", "true", "''", ""] {
+      outcome = run_command("--header {answer}", input: "Cook,Chef,4\n")
+      expect outcome.exit_code == 2 and outcome.stdout == "" and outcome.stderr.contains("--header")
+    }
+  })
+}
+
+test "a refusal comes without the notice of a header" with scenarios {
+  with_tool(() => {
+    expect run_command("", input: "a,b,n\n,b,1\n")
+      == CommandResult { exit_code: 1, stderr: "job-families: line 2: a title is blank\n" }
+    expect run_command("", input: "a,b,n\na,b,4611686018427387903\nc,d,1\n").stderr
+      == "job-families: the shared applicants add up to more than 2^62 - 1\n"
+  })
 }
 
 test "each failure has its message and exit code" with scenarios {

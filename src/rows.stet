@@ -56,13 +56,8 @@ pub inline fn Rows.read_row(edit self) -> Row {
   Row { a, b, shared_applicants }
 }
 
-// Reads a row, and returns whether it's a header, which has a word in place of the count.
-pub fn Rows.read_header(edit self) -> Bool {
-  (_, _, count) = @read_cells()
-  count.first() is some(byte) and (byte.is_letter() or byte >= 128)
-}
-
-inline fn Rows.read_cells(edit self) -> ([u8], [u8], [u8]) {
+// Reads a row of three well-formed cells, whatever they say.
+pub inline fn Rows.read_cells(edit self) -> ([u8], [u8], [u8]) {
   @row_start = @at
   a = @read_cell()
   if not @accept(',') { fail Problem.not_three_cells }
