@@ -204,6 +204,35 @@ test "a refusal comes without the notice of a header" with scenarios {
   })
 }
 
+test "a title that looks like a formula gets an apostrophe, in the tables only" with scenarios {
+  family_table = """
+    title,level_1
+    ''=1+1,1
+    "'+Tips, Server",2
+    '-Cook,2
+    '=1+1,3
+    '@Home Aide,1
+    Nurse,3
+    X-Ray Tech,4
+
+    """
+  bridge_table = """
+    level,title,family,other_family,shared_with_other,shared_in_all
+    1,2nd Cook,1,2,1,11
+    1,'=Chef,1,2,1,11
+    1,'@Home Aide,2,1,1,11
+    1,Nurse,2,1,1,11
+
+    """
+  pairs = "=1+1,Nurse,3\n\"+Tips, Server\",-Cook,2\n@Home Aide,'=1+1,4\nX-Ray Tech,Nurse,0\n"
+  ring = "2nd Cook,=Chef,10\n@Home Aide,Nurse,10\n=Chef,@Home Aide,1\n2nd Cook,Nurse,1\n"
+  with_tool(() => {
+    expect run_command("--csv families", input: pairs) == CommandResult { stdout: family_table }
+    expect run_command("--csv bridges", input: ring) == CommandResult { stdout: bridge_table }
+    expect run_command("", input: pairs).stdout.contains("titles: =1+1; Nurse\n")
+  })
+}
+
 test "each failure has its message and exit code" with scenarios {
   with_tool(() => {
     expect run_command("", input: "a,b,1\n,b,1\n")
