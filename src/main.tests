@@ -1,4 +1,5 @@
 // These tests run the real main on a simulated machine.
+import csv
 import random
 import sim
 import tasks
@@ -230,6 +231,39 @@ test "a title that looks like a formula gets an apostrophe, in the tables only" 
     expect run_command("--csv families", input: pairs) == CommandResult { stdout: family_table }
     expect run_command("--csv bridges", input: ring) == CommandResult { stdout: bridge_table }
     expect run_command("", input: pairs).stdout.contains("titles: =1+1; Nurse\n")
+  })
+}
+
+const title_parts: List<Text> = [
+  "=", "+", "-", "@", "'", "\"", ",", " ", "\t", "\r", "\n", "1", "é",
+]
+
+// Reads a table back as README.md says to.
+fn titles_in(table: Str, column: Int) -> List<Text> {
+  found = csv.rows(table, ',')
+  expect found.all(row => row.all(cell => cell.trim().get(0) is not some('=' | '+' | '-' | '@')))
+  found[1..].map(row => "{row[column].trim_prefix("'")}")
+}
+
+test "no cell of a table is a formula, and every title can be got back" (drawn: List<[u8; 3]>)
+    with scenarios {
+  // Each drawn title is in a family with its own partner, and bridges to the hub's.
+  var input = "Hub,Spoke,9999\n", titles = List<Text>(), others: List<Text> = ["Hub", "Spoke"]
+  for choices in drawn {
+    title = choices.map(choice => title_parts[choice % title_parts.size]).join("")
+    if title.is_blank() or titles.has(title.trim()) { continue }
+    cell = "\"{title.replace("\"", "\"\"")}\""
+    partner = "Partner {titles.size}"
+    input.add("{cell},{partner},99\n{cell},Hub,1\n")
+    titles.push(title.trim())
+    others.push(partner)
+  }
+
+  with_tool(() => {
+    expect titles_in(run_command("--csv families", input: input).stdout, 0)
+      == (titles + others).sorted()
+    bridging = titles_in(run_command("--csv bridges", input: input).stdout, 1)
+    expect bridging.filter(title => title != "Hub").sorted() == titles.sorted()
   })
 }
 

@@ -93,6 +93,11 @@ inline fn add_number(edit out: List<u8>, number: Int) {
 }
 
 inline fn add_title(edit out: List<u8>, title: [u8]) {
+  // Whether or not the cell is quoted, a spreadsheet doesn't take its text for a formula.
+  spec start = (old out).size
+  claim out.get(if out.get(start) == '"' { start + 1 } else { start })
+    is not some('=' | '+' | '-' | '@')
+
   if title.find_in(needs_quotes) is none and not title.starts_with(byte_order_mark) {
     return out.extend(title)
   }
