@@ -1,8 +1,7 @@
 # Notes
 
 ## Open questions
-SPEC.md is silent on these. Each says what the program does today.
-- **Can outsiders choose the titles?** They're trusted. The CSV tables leave a title as it is, even one that a spreadsheet would run as a formula.
+None.
 
 ## Rules that must always hold
 1. A batch of moves is kept only if it raises modularity, compared exactly in integers.
@@ -12,6 +11,7 @@ SPEC.md is silent on these. Each says what the program does today.
 5. The number of threads never changes the families or their numbering. Nor does the order of the rows.
 6. No link is lost or miscounted. A file that can't be read exactly is refused.
 7. A row is left out only if the user asked for that, or is told of it.
+8. No cell in either table starts with `=`, `+`, `-` or `@`, and every title can be got back exactly from its cell.
 
 ## Other rules
 - Titles are compared byte for byte, without the ASCII whitespace around them. So "Cook" and "cook" are two titles.

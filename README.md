@@ -45,6 +45,8 @@ The report shows 3 levels, the 10 largest families in each list, and 3 titles an
 
 Level 1 is the broadest, and L2-1 is family 1 of level 2. A family is named after its title with the most shared applicants. "90 of its 800" means that the title's links add up to 800, of which 90 lead to that other family. These are sums of links, so one person can count in several.
 
+In both tables, a title that starts with `=`, `+`, `-`, `@` or an apostrophe gets one apostrophe before it, inside any quotes, so that a spreadsheet doesn't run it: `=1+1` becomes `'=1+1`. To get a title back, drop the first apostrophe of a cell that starts with one. The order of the rows goes by the titles as they were read.
+
 It exits with 1 for invalid data, 2 for a wrong option or a file that can't be read or that changes while it's read, and 3 if output was lost.
 
 An export of 1 GB, with 14 million rows and 500,000 titles, takes about 0.7 s on four cores or 2 s on one, and 220 MB of memory, once the system has the file cached. The table of bridges takes 0.1 s longer, and reading from a pipe 0.3 s. `python3 bench/make_export.py` prints such a file.
@@ -67,8 +69,9 @@ These are proved for calls that return. Nothing proves that a run ends, or that 
 - **Families nest, and each is connected** by links between its own titles (`discover`). A group is split only where no link joins the pieces (`split_into_pieces`).
 - **A level's score is its families' modularity** among the titles, times the square of the total strength (`discover`). Collapsing a level changes no grouping's modularity. Rounding the score for the report is only tested.
 - **Packing keeps every link and its weight,** for any number of titles. The network's weight between two titles is the sum of the links that were added for them, in either direction, and a title's strength is the sum of its weights (`Links.add`, `Network.of_links`). That a repeated pair counts as one link is only tested.
+- **The cell that's written for a title never starts with `=`, `+`, `-` or `@`,** whether or not it's quoted (`add_title`). That both tables write every title this way, that no other cell starts so, and that every title can be got back are only tested.
 
-The proofs start at the links that the reader hands over, and stop at the levels. So reading the file, telling titles apart, keeping each title with its number and all printing are only tested, as are these:
+Apart from that last one, the proofs start at the links that the reader hands over, and stop at the levels. So reading the file, telling titles apart, keeping each title with its number and all other printing are only tested, as are these:
 - Reading loses no link, however the file is cut into pieces or spans. A file that changes meanwhile is refused, if its size or time shows that.
 - A first row is a link or is refused, unless `--header yes` skips it or the notice names its line.
 - The choice of moves and the bridges match slow, plain versions, on generated networks.

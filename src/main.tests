@@ -356,7 +356,7 @@ test "damaged input doesn't hang or crash the program" (position: u16, new_byte:
 }
 
 // Links in trades of ten, a few hubs, repeated pairs, counts of every size, and titles that are
-// quoted, long, or alike for most of their bytes.
+// quoted, long, like formulas, or alike for most of their bytes.
 fn made_up_export(seed: Int, title_count: Size) -> Text {
   var rng = random.new(seed)
   cells = List.filled_by(title_count, n => match rng.below(12) {
@@ -365,6 +365,7 @@ fn made_up_export(seed: Int, title_count: Size) -> Text {
     2 => "{"Very ".repeat(rng.below(30))}Senior {n}"
     3 => "\"Maître\r\n{n}\""
     4 => " Nurse\u{0}{n}\t"
+    5 => "{Char("=+-@'"[n % 5])}{n}"
     else => "Registered Nurse {n}"
   })
 

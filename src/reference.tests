@@ -187,6 +187,10 @@ fn bridges_of(market: Market, level: Level) -> List<Bridge> {
   found.sorted_by(bridge => (bridge.family, -bridge.weight))
 }
 
+pub fn cell_text(title: Str) -> Text {
+  if ["=", "+", "-", "@", "'"].any(start => title.starts_with(start)) { "'{title}" } else { title }
+}
+
 pub fn family_table(market: Market, levels: [Level]) -> Text {
   var out = csv.Writer.for_programs(',', line_ending: :lf)
   out.write_cell("title")
@@ -194,7 +198,7 @@ pub fn family_table(market: Market, levels: [Level]) -> Text {
   out.end_row()
 
   for title in market.alphabetical() {
-    out.write_cell(market.titles[title])
+    out.write_cell(cell_text(market.titles[title]))
     for level in levels { out.write_cell("{level.family_of[title] + 1}") }
     out.end_row()
   }
@@ -209,7 +213,7 @@ pub fn bridge_table(market: Market, levels: [Level]) -> Text {
     for bridge in bridges_of(market, level) {
       out.write_row([
         "{depth + 1}",
-        market.titles[bridge.title],
+        cell_text(market.titles[bridge.title]),
         "{bridge.family + 1}",
         "{bridge.other_family + 1}",
         "{bridge.weight}",

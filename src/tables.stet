@@ -1,4 +1,4 @@
-// The complete results as CSV, for other programs to read.
+// The complete results as CSV, for spreadsheets and other programs to read.
 //
 // A table is made in parts, so that threads can work on the next ones while one is being written.
 import ./bridges { Bridges }
@@ -8,6 +8,9 @@ import ./rows { byte_order_mark }
 
 pub const titles_per_part = 4096
 const needs_quotes = ascii_set(",\"\r\n")
+
+// What can start a formula, and the apostrophe itself, so that dropping one gives any title back.
+const needs_apostrophe = ascii_set("=+-@'")
 
 pub fn family_header(levels: [Level]) -> Text {
   "title{List.filled_by(levels.size, depth => ",level_{depth + 1}").join("")}\n"
@@ -98,11 +101,11 @@ inline fn add_title(edit out: List<u8>, title: [u8]) {
   claim out.get(if out.get(start) == '"' { start + 1 } else { start })
     is not some('=' | '+' | '-' | '@')
 
-  if title.find_in(needs_quotes) is none and not title.starts_with(byte_order_mark) {
-    return out.extend(title)
-  }
+  is_quoted = title.find_in(needs_quotes) is not none or title.starts_with(byte_order_mark)
+  if is_quoted { out.push('"') }
+  if title.first() is some(byte) and needs_apostrophe.has(byte) { out.push('\'') }
+  if not is_quoted { return out.extend(title) }
 
-  out.push('"')
   if title.has('"') { out.extend(title.replace("\"", "\"\"")) } else { out.extend(title) }
   out.push('"')
 }
