@@ -106,3 +106,15 @@ test "a span that can't be read is left to be read in order" {
   known = Titles.new()
   expect read_span(io.open("in"), 0, 1200, PieceReader.new(known, 0), 999) is none
 }
+
+// What hasn't been read can't take memory.
+fn bytes_read() -> Int {
+  Disk.read_at_yielding.calls.sum(call => if call.result is :ok(size) { size } else { 0 })
+}
+
+test "a stray quote is refused without reading the rest of the file" {
+  good = "Cook,Chef,1\n"
+  Fs.files["in"] = concat([good, good, "Welder 6\" Pipe,Fitter,3\n", good.repeat(1_000_000)])
+  expect load("in", none) fails Invalid.bad_row(3, :stray_quote)
+  expect 0 < bytes_read() < Sizes {}.read
+}
