@@ -118,3 +118,12 @@ test "a stray quote is refused without reading the rest of the file" {
   expect load("in", none) fails Invalid.bad_row(3, :stray_quote)
   expect 0 < bytes_read() < Sizes {}.read
 }
+
+test "so is one in a header, or where spans are being read" {
+  good = "{"Cook".repeat(10)},{"Chef".repeat(10)},1\n"
+  rows_before = each(0, 5000)
+  Fs.files["in"] = concat([good.repeat(rows_before), "a,6\" b,n\n", good.repeat(50_000)])
+  expect outcome(Sizes { read: 9999, span: 2000 }).3
+    == Invalid.bad_row(rows_before + 1, :stray_quote)
+  expect bytes_read() < 2_000_000
+}

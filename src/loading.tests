@@ -242,6 +242,43 @@ test "so are several together" (drawn: [(u8, u8, u8); 3]) {
   expect_the_plain_reading(lines.join(""))
 }
 
+// Feeds all of the text, as if more might follow.
+fn refusal_before_the_end(text: [u8], step: Size, piece_size: Size) -> Invalid? {
+  var loader = Loader.new(:no), used = 0
+  for end in step..text.size + step by step {
+    used += loader.feed(text[used..min(end, text.size)], false, piece_size) catch failure {
+      return failure
+    }
+  }
+
+  none
+}
+
+test "wherever a quote is put, only an unclosed cell has to wait for the end of the input" (
+  rows_before: Step,
+  step: Step,
+  piece_size: Step,
+) {
+  good = "Cook,Chef,1\n"
+  for row in ["ab,c,1", "\u{feff}\"a\"\"\n\",\"b\",\"1\"\r", "a,b,1,cd", "a\rb,c,1", ",b,1\nab"] {
+    for at in 0..=row.size {
+      quoted = concat([row.bytes[..at], "\"", row.bytes[at..], "\n"])
+      text = concat([good.repeat(rows_before - 1), quoted, good.repeat(20)])
+      problem = first_problem(text)
+      expect refusal_before_the_end(text, step, piece_size)
+        == if problem is some(:bad_row(_, :unclosed_quote)) { none } else { problem }
+    }
+  }
+
+  expect refusal_before_the_end("6\"{"x".repeat(240)}", step, piece_size)
+    == Invalid.bad_row(1, :stray_quote)
+}
+
+test "a good row isn't refused for being cut short" {
+  text = "\u{feff}\"a\"\"\r\n\",\"é\",\"12\"\r\n\r\né, b ,12\r\n"
+  expect refusal_before_the_end(text.repeat(2), 1, 1) is none
+}
+
 test "titles whose hashes start alike are put in order by the rest" {
   // Each of these pairs agrees in its top 32 bits.
   pairs = [("Cook 64413", "Cook 108052"), ("Cook 2106", "Cook 124642")]

@@ -48,6 +48,14 @@ sed '150000s/,/;/' in > bad
 expect_exit 1 "$PROGRAM" bad
 expect_text err 'line 150000: expected three cells'
 
+# A stray quote is refused while most of a pipe's 48 MB is still unread.
+{ echo 'Welder 6" Pipe,Fitter,3'; yes Cook,Chef,1 | head -n 4000000; } | {
+  expect_exit 1 "$PROGRAM"
+  unread=$(wc -c)
+  [ "$unread" -gt 40000000 ] || { echo "only $unread bytes were left unread"; exit 1; }
+}
+expect_text err 'line 1: a quote is in the middle of a cell'
+
 # A table is written in parts, by several threads, and losing any of it is still reported.
 if [ -w /dev/full ]; then
   expect_exit 3 sh -c '"$PROGRAM" in --csv bridges > /dev/full'
