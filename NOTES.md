@@ -20,7 +20,7 @@ None.
 - The rows of a repeated pair add up, in either direction. A file that lists every pair both ways gets the same families, with doubled counts.
 - A title shares nothing with itself. Such a row, like one whose count is 0, only says that its titles exist.
 - A file whose size or time changes while it's read is refused, with exit code 2. Renaming another file over it is harmless. A pipe can't be checked, nor can standard input that's partly read already.
-- The first bad row stops the run, with its line number and no output. After a stray quote, it may first read the rest of the file into memory.
+- The first bad row stops the run, with its line number and no output. A quote in the middle of a cell is refused without reading the rest of the file. A cell that opens with a quote and never closes may be read into memory to the end.
 - The links may add up to at most 2^62 - 1, so that modularity stays exact, and there may be at most 2^32 - 1 titles.
 - Titles that are crafted to share a hash may be slow to read. README.md gives that limit.
 - The moves may stop while a title could still gain. After the first pass, a title is only looked at again if a neighbor has moved and is now in another group, and there are at most 32 passes. So `a,c,8` `e,d,5` `b,a,5` `d,b,4` leaves b with a, at a modularity of 0.2521, where b with d has 0.2717.

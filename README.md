@@ -73,6 +73,7 @@ These are proved for calls that return. Nothing proves that a run ends, or that 
 
 Apart from that last one, the proofs start at the links that the reader hands over, and stop at the levels. So reading the file, telling titles apart, keeping each title with its number and all other printing are only tested, as are these:
 - Reading loses no link, however the file is cut into pieces or spans. A file that changes meanwhile is refused, if its size or time shows that.
+- A quote in the middle of a cell is refused without reading the rest of the input.
 - A first row is a link or is refused, unless `--header yes` skips it or the notice names its line.
 - The choice of moves and the bridges match slow, plain versions, on generated networks.
 - The report and both tables match those of a plain version of the whole program (src/reference.tests), on the demo and on generated exports.

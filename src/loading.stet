@@ -57,7 +57,13 @@ pub fn Loader.new(has_header: HasHeader? = none) -> Loader {
 // with more after them. If `is_last`, it uses them all.
 pub fn Loader.feed(edit self, bytes: [u8], is_last: Bool, piece_size: Size = piece_bytes) -> Int {
   var ends = split.split_offsets(bytes, piece_size)
-  if is_last { ends.push(bytes.size) }
+
+  // After a stray quote, every line feed seems to be quoted, so its row might never end. If most of
+  // the bytes would be left over, and they're malformed already, they're read now, to be refused.
+  rest = bytes[(ends.last() else 0)..]
+  if is_last or (rest.size > bytes.size / 2 and rows.has_malformed_row(rest)) {
+    ends.push(bytes.size)
+  }
 
   var spans = List<(Int, Int)>(), used = 0
   for end in ends {

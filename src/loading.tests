@@ -260,7 +260,7 @@ test "wherever a quote is put, only an unclosed cell has to wait for the end of 
   piece_size: Step,
 ) {
   good = "Cook,Chef,1\n"
-  for row in ["ab,c,1", "\u{feff}\"a\"\"\n\",\"b\",\"1\"\r", "a,b,1,cd", "a\rb,c,1", ",b,1\nab"] {
+  for row in ["ab,c,1", "\u{feff}\"a\"\"\n\",\"b\",\"1\"\r", "a,b,1,cd", "a\rb,c,1", ",b,1"] {
     for at in 0..=row.size {
       quoted = concat([row.bytes[..at], "\"", row.bytes[at..], "\n"])
       text = concat([good.repeat(rows_before - 1), quoted, good.repeat(20)])
@@ -268,6 +268,12 @@ test "wherever a quote is put, only an unclosed cell has to wait for the end of 
       expect refusal_before_the_end(text, step, piece_size)
         == if problem is some(:bad_row(_, :unclosed_quote)) { none } else { problem }
     }
+  }
+
+  // An earlier bad row still comes first, and the quote's own line doesn't have to end.
+  for row in ["a\"b", "ab\""] {
+    expect refusal_before_the_end(",b,1\n{row}\n{good.repeat(20)}", step, piece_size)
+      == Invalid.bad_row(1, :blank_title)
   }
 
   expect refusal_before_the_end("6\"{"x".repeat(240)}", step, piece_size)

@@ -30,6 +30,18 @@ pub inline fn trimmed(cell: [u8]) -> [u8] {
   rest
 }
 
+// Whether a row is malformed whatever comes after these bytes, which may stop in the middle of one.
+pub fn has_malformed_row(bytes: [u8]) -> Bool {
+  var reader = Rows.new(bytes)
+  while reader.has_more() {
+    _ = reader.read_cells() catch problem {
+      return problem != :unclosed_quote and reader.at < bytes.size
+    }
+  }
+
+  false
+}
+
 pub type Rows {
   bytes: [u8],
   pub readonly at: Size = 0,
