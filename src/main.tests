@@ -94,6 +94,24 @@ test "a report can be empty, and a title in it can't control the terminal" with 
   })
 }
 
+test "a modularity just below zero prints as 0.0000" with scenarios {
+  expected = """
+    4 titles, 4 links
+
+    Level  Families  Modularity
+        1         1      0.0000
+        2         2      0.0000
+
+    L1-1 Baker family (4 titles)
+        titles: Baker; Cook; Host; and 1 more
+
+    """
+  ring = "Host,Baker,1002\nBaker,Cook,1002\nCook,Chef,999\nChef,Host,999\n"
+  with_tool(() => {
+    expect run_command("--levels 1", input: ring) == CommandResult { stdout: expected }
+  })
+}
+
 test "both ends of a link between families are bridges" with scenarios {
   expected = """
     level,title,family,other_family,shared_with_other,shared_in_all
