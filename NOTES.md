@@ -25,6 +25,7 @@ None.
 - Titles that are crafted to share a hash may be slow to read. README.md gives that limit.
 - The moves may stop while a title could still gain. After the first pass, a title is only looked at again if a neighbor has moved and is now in another group, and there are at most 32 passes. So `a,c,8` `e,d,5` `b,a,5` `d,b,4` leaves b with a, at a modularity of 0.2521, where b with d has 0.2717.
 - A title without links is a family by itself at every level. With no links at all there's one level, whose modularity is shown as "-".
+- A modularity that rounds to zero is shown as 0.0000. Other negative ones keep their sign.
 - Each level has higher modularity than the narrower one below it.
 - A level's families are numbered from 1: by parent, then largest first, then by first title in byte order.
 - A bridge is a title that shares applicants with another family of the same level. It bridges to the one that it shares most with, and bridges are ranked by that count.

@@ -232,6 +232,8 @@ pub fn report(market: Market, levels: [Level], depth: Int, most: Int) -> Text {
   for i, level in levels {
     modularity: Text = if total == 0 {
       "-"
+    } else if (F64(level.score) / F64(total) / F64(total)).abs() < 0.00005 {
+      "0.0000"
     } else {
       (F64(level.score) / F64(total) / F64(total)).to_fixed(4)
     }

@@ -36,7 +36,8 @@ fn summary(market: Market, levels: [Level]) -> Text {
 // Without links, modularity isn't defined.
 fn modularity_text(score: i128, total_strength: Int) -> Text {
   if total_strength == 0 { return "-" }
-  (F64(score) / F64(total_strength) / F64(total_strength)).to_fixed(4)
+  text = (F64(score) / F64(total_strength) / F64(total_strength)).to_fixed(4)
+  if text == "-0.0000" { "0.0000" } else { text }
 }
 
 // The outline lists families, and says how many it leaves out of each list.
