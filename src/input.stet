@@ -1,4 +1,4 @@
-// Reads the input into a Loader.
+// Reads the links into a Loader, and any earlier table.
 //
 // Any input can be read in order, a few megabytes at a time. Most of a large file is instead read
 // in *spans*, each by the thread that parses it, through a buffer that stays in its cache.
@@ -9,6 +9,7 @@
 import cores
 import io
 import system
+import ./earlier { Earlier }
 import ./loading { HasHeader, Loader, Market }
 import ./pieces { Piece, PieceReader }
 
@@ -41,6 +42,18 @@ pub fn load(path: Path?, has_header: HasHeader?, sizes: Sizes = Sizes {}) -> Mar
   loader.finish()
 }
 
+pub fn load_earlier(path: Path) -> Earlier {
+  file = some(io.open(path))
+  opened_as = version_of(file)
+  bytes = reader_of(file).read_all()
+  refuse_if_changed(file, opened_as)
+  Earlier.parse(bytes)
+}
+
+fn reader_of(file: io.File?) -> io.Reader {
+  if file is some(open) { open.reader() } else { io.stdin() }
+}
+
 data Version { size: Int, modified: system.FileTime }
 
 // A pipe has none, since its time changes with each write.
@@ -54,7 +67,7 @@ fn refuse_if_changed(file: io.File?, opened_as: Version?) {
 }
 
 fn read_rows(file: io.File?, has_header: HasHeader?, sizes: Sizes) -> Loader {
-  var reader = if file is some(open) { open.reader() } else { io.stdin() }
+  var reader = reader_of(file)
   var loader = Loader.new(has_header), has_tried_spans = false, least = sizes.first_read
   loop {
     // What's left over is part of a row. Doubling it keeps a huge row from taking quadratic time.

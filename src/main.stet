@@ -3,6 +3,7 @@ import cli
 import cores
 import io
 import ./bridges { Bridges }
+import ./earlier
 import ./families { Level }
 import ./input
 import ./loading { HasHeader, Market }
@@ -17,6 +18,7 @@ type Table = families | bridges
 data Options {
   file: cli.FileOrDash?,
   header: HasHeader?,       // whether to skip the first row, which is otherwise guessed
+  since: cli.File?,         // compare with this table, which --csv families wrote earlier
   csv: Table?,              // print this whole table in place of the report
   levels: Positive = 3,     // outline the N broadest levels
   families: Positive = 10,  // show the N largest families in each list
@@ -27,6 +29,7 @@ data Options {
 Options is cli.Cli {
   file as "FILE",
   header as "--header ANSWER",
+  since as "--since FILE",
   csv as "--csv",
   levels as "--levels N",
   families as "--families N",
@@ -75,6 +78,15 @@ fn print(bytes: [u8]) { io.with_stdout(add => add(bytes)) }
 fn main() -> u8 {
   options = cli.read<Options>("job-families") catch e { return cli.report(e) }
   if options.threads is some(count) { cores.at_most(count) }
+
+  if options.since is some(file) {
+    _ = input.load_earlier(file.path()) catch e {
+      return match e {
+        earlier.Invalid(reason) => io.report(1, "job-families: {file}: {reason}")
+        io.Error(reason) => io.report(2, "job-families: {reason}")
+      }
+    }
+  }
 
   market = input.load(options.file?.path(), options.header) catch e {
     return match e {

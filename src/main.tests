@@ -425,3 +425,54 @@ test "a made-up export's output is the plain version's" (seed: u32, size: u8) wi
   set_time_limit(120s)
   expect_the_plain_output(made_up_export(seed, Int(size) + 1))
 }
+
+test "a bad earlier table is refused by name and line, with nothing else" with scenarios {
+  option: Str = each("", "--csv families", "--csv bridges")
+  links = "a,b,n\nCook,Chef,4\n"
+  with_tool(() => {
+    expect run_command("--since last.csv {option}", input: links) == CommandResult {
+      exit_code: 2,
+      stderr: "job-families: \"last.csv\": no such file or folder\n",
+    }
+
+    write_file("last.csv", "title,level_1\nCook,1\nChef,1\n'Cook,1\nVet,0\n")
+    refusal = CommandResult {
+      exit_code: 1,
+      stderr: "job-families: last.csv: line 4: a title is repeated\n",
+    }
+
+    expect run_command("--since last.csv {option}", input: links) == refusal
+    expect run_command("--since last.csv {option}", input: ",b,1\n") == refusal
+  })
+}
+
+test "an earlier table doesn't change the tables of families and bridges" with scenarios {
+  with_tool(() => {
+    write_file("last.csv", "title,level_1\nServer,9\nICU Nurse,9\nTypist,1\n")
+    for table in ["families", "bridges"] {
+      expect run_command("demo --since last.csv --csv {table}") == run_command("demo --csv {table}")
+    }
+  })
+}
+
+test "an earlier table that changes while it's read is refused" with scenarios {
+  with_tool(() => {
+    var outcomes = List<CommandResult>()
+    for operation in 1..99 {
+      write_file("in", "title,level_1\nServer,")
+      (outcome, change) = sim.pause_at_file_operation(
+        operation,
+        1m,
+        () => run_command("demo --since in"),
+        _ => write_file("in", "title,level_1\nServer,12\n"),
+      )
+
+      if change is none { break }
+      outcomes.push(outcome)
+    }
+
+    write_file("in", "title,level_1\nServer,12\n")
+    outcomes.dedup()
+    expect outcomes == [run_command("demo --since in"), has_changed]
+  })
+}

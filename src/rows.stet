@@ -1,13 +1,20 @@
-// Reads CSV rows of three cells (RFC 4180), without copying any of their bytes.
+// Reads CSV rows (RFC 4180), without copying any of their bytes.
 import ./network { max_total_weight }
 
-pub table Problem | message: LogLine {
-  not_three_cells | "expected three cells: a title, another title, and the applicants they share"
-  stray_quote     | "a quote is in the middle of a cell"
-  unclosed_quote  | "a quote isn't closed"
-  blank_title     | "a title is blank"
-  not_utf8        | "a title isn't UTF-8"
-  bad_count       | "the shared applicants must be a whole number from 0 to 2^62 - 1"
+pub table Problem  | message: LogLine {
+  not_three_cells  | "expected three cells: a title, another title, and the applicants they share"
+  stray_quote      | "a quote is in the middle of a cell"
+  unclosed_quote   | "a quote isn't closed"
+  blank_title      | "a title is blank"
+  not_utf8         | "a title isn't UTF-8"
+  bad_count        | "the shared applicants must be a whole number from 0 to 2^62 - 1"
+
+  // Only an earlier table has these.
+  bad_header       | "expected the header title,level_1,...,level_N"
+  wrong_cell_count | "expected a title, and a family for each level in the header"
+  stray_return     | "a carriage return is in the middle of a line"
+  repeated_title   | "a title is repeated"
+  bad_family       | "a family must be a whole number from 1 to 4,294,967,295"
 }
 
 const cell_end = ascii_set(",\n\r\"")
@@ -76,9 +83,22 @@ pub inline fn Rows.read_cells(edit self) -> ([u8], [u8], [u8]) {
   b = @read_cell()
   if not @accept(',') { fail Problem.not_three_cells }
   count = @read_cell()
-  _ = @accept('\r')
-  if not @accept('\n') and @at < @bytes.size { fail Problem.not_three_cells }
+  if not @accept_row_end() { fail Problem.not_three_cells }
   (a, b, count)
+}
+
+// The same, for a row with any number of cells.
+pub fn Rows.read_all_cells(edit self) -> List<[u8]> {
+  @row_start = @at
+  var cells: List<[u8]> = [@read_cell()]
+  while @accept(',') { cells.push(@read_cell()) }
+  if not @accept_row_end() { fail Problem.stray_return }
+  cells
+}
+
+inline fn Rows.accept_row_end(edit self) -> Bool {
+  _ = @accept('\r')
+  @accept('\n') or @at >= @bytes.size
 }
 
 inline fn Rows.read_cell(edit self) -> [u8] {
