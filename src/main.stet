@@ -3,7 +3,8 @@ import cli
 import cores
 import io
 import ./bridges { Bridges }
-import ./earlier
+import ./comparison { Comparison }
+import ./earlier { Earlier }
 import ./families { Level }
 import ./input
 import ./loading { HasHeader, Market }
@@ -11,7 +12,7 @@ import ./report
 import ./tables
 
 type Positive = Int where it >= 1, "must be at least 1"
-type Table = families | bridges
+type Table = families | bridges | flows
 
 // Finds families of related job titles. Each row of the CSV file, or of standard input, has two
 // titles and the number of applicants that they share.
@@ -24,7 +25,7 @@ data Options {
   families: Positive = 10,  // show the N largest families in each list
   titles: Positive = 3,     // show N titles and N bridges for each family
   threads: Positive?,       // use at most N threads, which never changes the result
-}
+} where since is not none or csv is not some(:flows), "--csv flows needs --since"
 
 Options is cli.Cli {
   file as "FILE",
@@ -37,7 +38,7 @@ Options is cli.Cli {
   threads as "-j --threads N"
 }
 
-fn print_results(market: Market, levels: [Level], options: Options) {
+fn print_results(market: Market, levels: [Level], before: Earlier?, options: Options) {
   match options.csv {
     none => {
       limits = report.Limits {
@@ -61,7 +62,16 @@ fn print_results(market: Market, levels: [Level], options: Options) {
       parts = tables.bridge_parts(levels)
       print_parts(market, parts, part => tables.bridge_rows(market, levels, found, part))
     }
+
+    some(:flows) => print_flows(market, levels, before else panic("it needs --since"))
   }
+}
+
+fn print_flows(market: Market, levels: [Level], before: Earlier) {
+  compared = Comparison.of(market.titles, levels, before)
+  print(tables.flow_header)
+  depths = List.filled_by(levels.size, depth => depth)
+  print_parts(market, depths, depth => tables.flow_rows(depth, compared.levels[depth]))
 }
 
 // A small table is done sooner than threads would start.
@@ -79,8 +89,9 @@ fn main() -> u8 {
   options = cli.read<Options>("job-families") catch e { return cli.report(e) }
   if options.threads is some(count) { cores.at_most(count) }
 
+  var before: Earlier? = none
   if options.since is some(file) {
-    _ = input.load_earlier(file.path()) catch e {
+    before = input.load_earlier(file.path()) catch e {
       return match e {
         earlier.Invalid(reason) => io.report(1, "job-families: {file}: {reason}")
         io.Error(reason) => io.report(2, "job-families: {reason}")
@@ -100,7 +111,7 @@ fn main() -> u8 {
   }
 
   levels = families.discover(market.network, market.alphabetical, cores.count())
-  print_results(market, levels, options) catch e {
+  print_results(market, levels, before, options) catch e {
     return io.report(3, "job-families: the output is incomplete: {e}")
   }
 

@@ -427,7 +427,7 @@ test "a made-up export's output is the plain version's" (seed: u32, size: u8) wi
 }
 
 test "a bad earlier table is refused by name and line, with nothing else" with scenarios {
-  option: Str = each("", "--csv families", "--csv bridges")
+  option: Str = each("", "--csv families", "--csv bridges", "--csv flows")
   links = "a,b,n\nCook,Chef,4\n"
   with_tool(() => {
     expect run_command("--since last.csv {option}", input: links) == CommandResult {
@@ -474,5 +474,73 @@ test "an earlier table that changes while it's read is refused" with scenarios {
     write_file("in", "title,level_1\nServer,12\n")
     outcomes.dedup()
     expect outcomes == [run_command("demo --since in"), has_changed]
+  })
+}
+
+// Links every two titles of each trade.
+fn links_within(trades: [Str]) -> Text {
+  var links = ""
+  for trade in trades {
+    titles = trade.words().list()
+    for i, a in titles {
+      for b in titles[i + 1..] { links.add("{a},{b},5\n") }
+    }
+  }
+
+  links
+}
+
+// Between them, these two have every kind of change.
+const four_trades = links_within([
+  "Baker Chef Cook Host Porter",
+  "Doctor Medic Nurse Orderly",
+  "Groomer Vet",
+  "Pilot Steward",
+])
+
+const earlier_trades = "title,level_1\nBaker,10\nChef,10\nCook,10\nHost,2\nDoctor,1\nMedic,1\n"
+  + "Nurse,1\nOrderly,1\nPorter,1\nGroomer,1\nVet,1\nMatron,1\nTypist,7\n"
+
+fn run_since(table: Str, links: Str, options: Str) -> CommandResult {
+  write_file("last.csv", table)
+  run_command("--since last.csv {options}", input: links)
+}
+
+test "flows are in order of their numbers, with empty cells last" with scenarios {
+  expected = """
+    level,family,earlier_level,earlier_family,change,titles
+    1,1,1,1,moved,1
+    1,1,1,2,merged,1
+    1,1,1,10,stayed,3
+    1,2,1,1,stayed,4
+    1,3,1,1,split,2
+    1,4,1,,new,2
+    1,,1,1,gone,1
+    1,,1,7,gone,1
+
+    """
+  with_tool(() => {
+    expect run_since(earlier_trades, four_trades, "--csv flows")
+      == CommandResult { stdout: expected }
+    expect run_since("title,level_1\nCook,4294967295\n", "Cook,Chef,4\n", "--csv flows").stdout
+      == "{tables.flow_header}1,1,1,4294967295,stayed,1\n1,1,1,,new,1\n"
+  })
+}
+
+test "either period may have no titles" with scenarios {
+  with_tool(() => {
+    expect run_since("title,level_1,level_2\n", "Cook,Chef,4\nVet,Nurse,3\n", "--csv flows")
+      == CommandResult { stdout: "{tables.flow_header}1,1,1,,new,2\n1,2,1,,new,2\n" }
+    expect run_since("title,level_1\nCook,5\n", "", "--csv flows")
+      == CommandResult { stdout: "{tables.flow_header}1,,1,5,gone,1\n" }
+  })
+}
+
+test "a table that compares needs --since" with scenarios {
+  with_tool(() => {
+    expect run_command("--csv flows", input: "Cook,Chef,4\n") == CommandResult {
+      exit_code: 2,
+      stderr: "job-families: --csv flows needs --since (see --help)\n",
+    }
   })
 }

@@ -2,6 +2,8 @@
 //
 // A table is made in parts, so that threads can work on the next ones while one is being written.
 import ./bridges { Bridges }
+import ./comparison { ComparedLevel, Fate }
+import ./earlier { Number }
 import ./families { Level }
 import ./loading { Market }
 import ./rows { byte_order_mark }
@@ -88,6 +90,32 @@ pub simd fn bridge_rows(
   }
 
   out
+}
+
+pub const flow_header = "level,family,earlier_level,earlier_family,change,titles\n"
+
+pub fn flow_rows(depth: Int, level: ComparedLevel) -> List<u8> {
+  var out = List<u8>()
+  for flow in level.flows() {
+    out.extend_number(depth + 1, 10)
+    add_fate(edit out, flow.fate, level.earlier_depth)
+    add_number(edit out, flow.titles)
+    out.push('\n')
+  }
+
+  out
+}
+
+fn add_fate(edit out: List<u8>, fate: Fate, earlier_depth: Int) {
+  add_family(edit out, fate.family)
+  add_number(edit out, earlier_depth + 1)
+  add_family(edit out, fate.earlier_family)
+  out.push(',')
+  out.extend(fate.change.name)
+}
+
+fn add_family(edit out: List<u8>, family: Number?) {
+  if family is some(number) { add_number(edit out, number) } else { out.push(',') }
 }
 
 inline fn add_number(edit out: List<u8>, number: Int) {
