@@ -12,7 +12,7 @@ import ./report
 import ./tables
 
 type Positive = Int where it >= 1, "must be at least 1"
-type Table = families | bridges | flows
+type Table = families | bridges | flows | changes
 
 // Finds families of related job titles. Each row of the CSV file, or of standard input, has two
 // titles and the number of applicants that they share.
@@ -25,7 +25,9 @@ data Options {
   families: Positive = 10,  // show the N largest families in each list
   titles: Positive = 3,     // show N titles and N bridges for each family
   threads: Positive?,       // use at most N threads, which never changes the result
-} where since is not none or csv is not some(:flows), "--csv flows needs --since"
+}
+  where since is not none or csv is not some(:flows | :changes),
+    "--csv flows and --csv changes need --since"
 
 Options is cli.Cli {
   file as "FILE",
@@ -64,6 +66,7 @@ fn print_results(market: Market, levels: [Level], before: Earlier?, options: Opt
     }
 
     some(:flows) => print_flows(market, levels, before else panic("it needs --since"))
+    some(:changes) => print_changes(market, levels, before else panic("it needs --since"))
   }
 }
 
@@ -72,6 +75,15 @@ fn print_flows(market: Market, levels: [Level], before: Earlier) {
   print(tables.flow_header)
   depths = List.filled_by(levels.size, depth => depth)
   print_parts(market, depths, depth => tables.flow_rows(depth, compared.levels[depth]))
+}
+
+fn print_changes(market: Market, levels: [Level], before: Earlier) {
+  compared = Comparison.of(market.titles, levels, before)
+  titles = compared.roster.names(market.titles, before.titles)
+  alphabetical = titles.alphabetical()
+  print(tables.change_header)
+  parts = tables.change_parts(levels.size, alphabetical)
+  print_parts(market, parts, part => tables.change_rows(compared, titles, part))
 }
 
 // A small table is done sooner than threads would start.

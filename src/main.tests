@@ -282,6 +282,14 @@ test "no cell of a table is a formula, and every title can be got back" (drawn: 
       == (titles + others).sorted()
     bridging = titles_in(run_command("--csv bridges", input: input).stdout, 1)
     expect bridging.filter(title => title != "Hub").sorted() == titles.sorted()
+
+    // All of them are new, then all are gone, and then all have stayed.
+    table = run_command("--csv families", input: input).stdout
+    expect titles_in(run_since("title,level_1", input, "--csv changes").stdout, 1)
+      == (titles + others).sorted()
+    expect titles_in(run_since(table, "", "--csv changes").stdout, 1) == (titles + others).sorted()
+    expect run_since(table, input, "--csv changes")
+      == CommandResult { stdout: tables.change_header }
   })
 }
 
@@ -427,7 +435,7 @@ test "a made-up export's output is the plain version's" (seed: u32, size: u8) wi
 }
 
 test "a bad earlier table is refused by name and line, with nothing else" with scenarios {
-  option: Str = each("", "--csv families", "--csv bridges", "--csv flows")
+  option: Str = each("", "--csv families", "--csv bridges", "--csv flows", "--csv changes")
   links = "a,b,n\nCook,Chef,4\n"
   with_tool(() => {
     expect run_command("--since last.csv {option}", input: links) == CommandResult {
@@ -533,14 +541,59 @@ test "either period may have no titles" with scenarios {
       == CommandResult { stdout: "{tables.flow_header}1,1,1,,new,2\n1,2,1,,new,2\n" }
     expect run_since("title,level_1\nCook,5\n", "", "--csv flows")
       == CommandResult { stdout: "{tables.flow_header}1,,1,5,gone,1\n" }
+    expect run_since("title,level_1\nCook,5\n", "", "--csv changes")
+      == CommandResult { stdout: "{tables.change_header}1,Cook,,1,5,gone\n" }
+    expect run_since("title,level_1\n", "", "--csv changes")
+      == CommandResult { stdout: tables.change_header }
   })
 }
 
 test "a table that compares needs --since" with scenarios {
+  table: Str = each("flows", "changes")
   with_tool(() => {
-    expect run_command("--csv flows", input: "Cook,Chef,4\n") == CommandResult {
+    expect run_command("--csv {table}", input: "Cook,Chef,4\n") == CommandResult {
       exit_code: 2,
-      stderr: "job-families: --csv flows needs --since (see --help)\n",
+      stderr: "job-families: --csv flows and --csv changes need --since (see --help)\n",
     }
+  })
+}
+
+test "changes are in order of title, and written as in the table of families" with scenarios {
+  table = "\u{feff}title,level_1\r\n Nurse ,4294967295\r\n\r\n\"Cook, Line\",4294967295\r\n"
+    + "'=1+1,3\r\n''Tis Baker,3\r\n'-Temp,3\r\n"
+  links = "=1+1,\"Cook, Line\",4\n'Tis Baker,Nurse,4\n@Home,@Home,1\n"
+  expected = """
+    level,title,family,earlier_level,earlier_family,change
+    1,''Tis Baker,1,1,3,moved
+    1,'-Temp,,1,3,gone
+    1,'=1+1,2,1,3,moved
+    1,'@Home,3,1,,new
+    1,"Cook, Line",2,1,4294967295,moved
+    1,Nurse,1,1,4294967295,moved
+
+    """
+  with_tool(() => {
+    expect run_since(table, links, "--csv changes") == CommandResult { stdout: expected }
+  })
+}
+
+test "links that are compared with their own table have all stayed, whatever their titles"
+    with scenarios {
+  parts =
+    title_parts + ["", "\u{0}", "\u{b}", "\u{c}", "\u{a0}", "\u{feff}", "title", "x".repeat(62)]
+  var links = ""
+  for a in parts {
+    for b in parts {
+      for c in parts {
+        title = "{a}{b}{c}".replace("\"", "\"\"")
+        if not rows.trimmed(title).is_empty() { links.add("\"{title}\",Hub {title.size},1\n") }
+      }
+    }
+  }
+
+  with_tool(() => {
+    table = run_command("--csv families", input: links).stdout
+    expect run_since(table, links, "--csv changes")
+      == CommandResult { stdout: tables.change_header }
   })
 }

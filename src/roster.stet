@@ -27,3 +27,15 @@ fn Roster.of_rows(row_of: [Int?], row_count: Size) -> Roster {
   gone_rows = List.filled_by(row_count, row => row).filter(row => is_gone[row])
   Roster { common, new_nodes, gone_rows }
 }
+
+// The text of each title, from the two that the roster was made of.
+pub fn Roster.names(self, today: Names, earlier: Set<Text>) -> Names {
+  nodes = @common.map(title => title.node) + @new_nodes
+  Names.of(nodes.size + @gone_rows.size, (title, edit bytes) => {
+    if title < nodes.size {
+      bytes.extend(today.bytes(nodes[title]))
+    } else {
+      bytes.extend(earlier.key_at(@gone_rows[title - nodes.size]))
+    }
+  })
+}

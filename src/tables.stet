@@ -2,10 +2,11 @@
 //
 // A table is made in parts, so that threads can work on the next ones while one is being written.
 import ./bridges { Bridges }
-import ./comparison { ComparedLevel, Fate }
+import ./comparison { ComparedLevel, Comparison, Fate }
 import ./earlier { Number }
 import ./families { Level }
 import ./loading { Market }
+import ./names { Names }
 import ./rows { byte_order_mark }
 
 pub const titles_per_part = 4096
@@ -100,6 +101,36 @@ pub fn flow_rows(depth: Int, level: ComparedLevel) -> List<u8> {
     out.extend_number(depth + 1, 10)
     add_fate(edit out, flow.fate, level.earlier_depth)
     add_number(edit out, flow.titles)
+    out.push('\n')
+  }
+
+  out
+}
+
+pub const change_header = "level,title,family,earlier_level,earlier_family,change\n"
+
+// Some of the roster's titles, at one level.
+pub data ChangePart { depth: Int, titles: [u32] }
+
+pub fn change_parts(level_count: Size, alphabetical: [u32]) -> List<ChangePart> {
+  var parts = List<ChangePart>()
+  for depth in 0..level_count {
+    for titles in alphabetical.chunks(titles_per_part) { parts.push(ChangePart { depth, titles }) }
+  }
+
+  parts
+}
+
+// One row for each title that didn't stay.
+pub fn change_rows(compared: Comparison, titles: Names, part: ChangePart) -> List<u8> {
+  level = compared.levels[part.depth]
+  var out = List<u8>()
+  for title in part.titles {
+    if level.fates[title].change == :stayed { continue }
+    out.extend_number(part.depth + 1, 10)
+    out.push(',')
+    add_title(edit out, titles.bytes(title))
+    add_fate(edit out, level.fates[title], level.earlier_depth)
     out.push('\n')
   }
 
