@@ -2,6 +2,7 @@
 import parallel
 import ./grouping { Grouping }
 
+// These are in the order of the report's columns.
 pub type Change = stayed | split | merged | moved | new | gone
 
 // For two families with `shared` titles in common.

@@ -72,3 +72,17 @@ pub fn ComparedLevel.flows(self) -> List<Flow> {
 fn rank(family: Number?) -> Int {
   if family is some(number) { number } else { 1 << 32 }
 }
+
+pub type Origin = was(Number) | split_from(Number) | newly_formed
+
+// Where each of today's families came from.
+pub fn ComparedLevel.origins(self, family_count: Size) -> List<Origin> {
+  var origins = List.filled(family_count, Origin.newly_formed)
+  for fate in @fates {
+    (some(family), some(source)) = (fate.family, fate.earlier_family) else continue
+    if fate.change == :stayed { origins[family - 1] = :was(source) }
+    if fate.change == :split { origins[family - 1] = :split_from(source) }
+  }
+
+  origins
+}

@@ -49,7 +49,8 @@ fn print_results(market: Market, levels: [Level], before: Earlier?, options: Opt
         titles: options.titles,
       }
 
-      print(report.render(market, levels, limits))
+      compared = before.map(table => Comparison.of(market.titles, levels, table))
+      print(report.render(market, levels, compared, limits))
     }
 
     some(:families) => {

@@ -597,3 +597,85 @@ test "links that are compared with their own table have all stayed, whatever the
       == CommandResult { stdout: tables.change_header }
   })
 }
+
+test "the report counts the changes, and says where each family came from" with scenarios {
+  expected = """
+    13 titles, 18 links
+
+    Level  Families  Modularity
+        1         4      0.5741
+
+    Level  Earlier  Stayed  Split  Merged  Moved  New  Gone
+        1        1       7      2       1      1    2     2
+
+    L1-1 Baker family (5 titles, was L1-10)
+        titles: Baker; and 4 more
+
+    L1-2 Doctor family (4 titles, was L1-1)
+        titles: Doctor; and 3 more
+
+    L1-3 Groomer family (2 titles, split from L1-1)
+        titles: Groomer; and 1 more
+
+    L1-4 Pilot family (2 titles, newly formed)
+        titles: Pilot; and 1 more
+
+    """
+  with_tool(() => {
+    expect run_since(earlier_trades, four_trades, "--titles 1")
+      == CommandResult { stdout: expected }
+  })
+}
+
+test "a level can be compared with an earlier one of another number" with scenarios {
+  table = """
+    title,level_1,level_2,level_3
+    Backend Developer,1,3,6
+    Barista,1,2,4
+    Bartender,1,2,4
+    "Cook, Line",1,2,3
+    Data Analyst,1,1,1
+    Data Engineer,1,3,5
+    Data Scientist,1,3,5
+    DevOps Engineer,1,3,6
+    Dishwasher,1,2,3
+    Frontend Developer,1,3,6
+    ICU Nurse,1,1,2
+    Medical Biller,1,1,1
+    Medical Coder,1,1,1
+    Medical Receptionist,1,1,1
+    Nursing Assistant,1,1,2
+    Registered Nurse,1,1,2
+    Server,1,2,4
+    Sous Chef,1,2,3
+
+    """
+  expected = """
+    18 titles, 31 links
+
+    Level  Families  Modularity
+        1         3      0.6391
+        2         6      0.5899
+
+    Level  Earlier  Stayed  Split  Merged  Moved  New  Gone
+        1        2      17      0       0      1    0     0
+        2        3      17      0       0      1    0     0
+
+    L1-1 Backend Developer family (6 titles, was L2-3)
+        titles: Backend Developer; and 5 more
+        bridge: Data Analyst -> L1-3 Nursing Assistant family (90 of its 800)
+        and 1 more bridge
+        L2-1 Backend Developer family (3 titles, was L3-6)
+            titles: Backend Developer; and 2 more
+            bridge: Backend Developer -> L2-2 Data Engineer family (440 of its 1,290)
+            and 2 more bridges
+        and 1 more family
+
+    and 2 more families
+
+    """
+  with_tool(() => {
+    expect run_since(table, demo, "--header yes --families 1 --titles 1")
+      == CommandResult { stdout: expected }
+  })
+}

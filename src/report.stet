@@ -2,6 +2,8 @@
 import parallel
 import printf
 import unicode
+import ./changes { Change }
+import ./comparison { ComparedLevel, Comparison, Origin }
 import ./families { Level }
 import ./grouping { Grouping }
 import ./highlights { Highlights }
@@ -11,14 +13,23 @@ import ./loading { Market }
 // bridges in each family.
 pub data Limits { levels: Int, families: Int, titles: Int }
 
-pub fn render(market: Market, levels: [Level], limits: Limits) -> Text {
+pub fn render(market: Market, levels: [Level], compared: Comparison?, limits: Limits) -> Text {
   shown = levels.first_items(limits.levels)
   var entries = List<Entry>()
   add_entries(edit entries, shown, limits.families, 0, 0, levels[0].families.count)
 
   namesakes = parallel.map(shown, level => busiest_titles(market, level.families))
-  outline = Outline { market, levels: shown, namesakes, most_titles: limits.titles }
-  summary(market, levels) + parallel.map(entries, entry => outline.text(entry)).join("")
+  var summaries = summary(market, levels), histories = List<History>()
+  if compared is some(found) {
+    summaries.add("\n{change_summary(found.levels)}")
+    histories = parallel.filled_by(shown.size, depth => History {
+      earlier_depth: found.levels[depth].earlier_depth,
+      origins: found.levels[depth].origins(shown[depth].families.count),
+    })
+  }
+
+  outline = Outline { market, levels: shown, namesakes, histories, most_titles: limits.titles }
+  summaries + parallel.map(entries, entry => outline.text(entry)).join("")
 }
 
 fn summary(market: Market, levels: [Level]) -> Text {
@@ -31,6 +42,22 @@ fn summary(market: Market, levels: [Level]) -> Text {
   titles = market.titles.count.with_noun("title")
   links = (market.network.edge_count() / 2).with_noun("link")
   "{titles}, {links}\n\n" + unicode.format_table(rows, [:right, :right, :right])
+}
+
+fn change_summary(levels: [ComparedLevel]) -> Text {
+  var rows: List<List<Text>> = [
+    ["Level", "Earlier", "Stayed", "Split", "Merged", "Moved", "New", "Gone"],
+  ]
+  for depth, level in levels {
+    var row: List<Text> = ["{depth + 1}", "{level.earlier_depth + 1}"]
+    for change in Change.all {
+      row.push(level.fates.count(fate => fate.change == change).with_commas())
+    }
+
+    rows.push(row)
+  }
+
+  unicode.format_table(rows, [:right; 8])
 }
 
 // Without links, modularity isn't defined.
@@ -80,14 +107,33 @@ fn busiest_titles(market: Market, families: Grouping) -> List<u32> {
   })
 }
 
-type Outline { market: read Market, levels: [Level], namesakes: List<List<u32>>, most_titles: Int }
+// Where one level's families came from.
+type History { earlier_depth: Int, origins: List<Origin> }
+
+fn History.text(self, family: u32) -> Text {
+  match @origins[family] {
+    :was(source) => "was L{@earlier_depth + 1}-{source}"
+    :split_from(source) => "split from L{@earlier_depth + 1}-{source}"
+    :newly_formed => "newly formed"
+  }
+}
+
+type Outline {
+  market: read Market,
+  levels: [Level],
+  namesakes: List<List<u32>>,
+  histories: List<History>,  // There are none without an earlier table.
+  most_titles: Int,
+}
 
 fn Outline.text(self, entry: Entry) -> Text {
   match entry {
     :more(depth, count) => "{margin(depth)}and {count.with_noun("more family", "more families")}\n"
     :family(depth, family) => {
       size = @levels[depth].families.members(family).size
-      var out = "{margin(depth)}{@heading(depth, family)} ({size.with_noun("title")})\n"
+      var note = size.with_noun("title")
+      if @histories.get(depth) is some(history) { note.add(", {history.text(family)}") }
+      var out = "{margin(depth)}{@heading(depth, family)} ({note})\n"
       for line in @details(depth, family, size) { out.add("{"    ".repeat(depth + 1)}{line}\n") }
       out
     }
