@@ -6,6 +6,7 @@ import tasks
 import server/scenarios { CommandResult, run_command, start_command, write_file }
 import ./loading { Loader }
 import ./reference
+import ./reference_periods { Period }
 import ./rows { Problem }
 
 const demo: Str = embed "../demo/applications.csv"
@@ -677,5 +678,61 @@ test "a level can be compared with an earlier one of another number" with scenar
   with_tool(() => {
     expect run_since(table, demo, "--header yes --families 1 --titles 1")
       == CommandResult { stdout: expected }
+  })
+}
+
+// Drops some titles, picks levels in any order, renumbers their families and moves some titles.
+fn edited(period: Period, edit rng: random.Rng) -> Period {
+  var titles = period[0].keys()
+  rng.shuffle(edit titles)
+  if rng.below(2) == 0 { titles.truncate(rng.below(titles.size + 1)) }
+
+  List.filled_by(1 + rng.below(4), _ => {
+    level = period[rng.below(period.size)]
+    moves_in_ten = [0, 1, 7][rng.below(3)]
+    Map.of(titles, title => {
+      family = if rng.below(10) < moves_in_ten { 1 + rng.below(12) } else { level[title] }
+      (title, if family % 3 == 1 { (1 << 32) - family } else { family })
+    })
+  })
+}
+
+fn table_of(period: Period) -> Text {
+  var out = csv.Writer.for_programs(',')
+  out.write_row(["title"] + List.filled_by(period.size, depth => "level_{depth + 1}"))
+  for title, _ in period[0] {
+    out.write_row([reference.cell_text(title)] + period.map(level => "{level[title]}"))
+  }
+
+  out.take_text()
+}
+
+test "two made-up periods compare as in the plain version" (seed: u32, size: u8) with scenarios {
+  set_time_limit(120s)
+
+  // Each period has most of one export's rows.
+  var rng = random.new(seed)
+  export = csv.rows(made_up_export(seed, Int(size) / 2 + 3), ',')
+  exports = List.filled_by(2, _ => {
+    var out = csv.Writer.for_programs(',')
+    for row in export {
+      if rng.below(4) > 0 { out.write_row(row) }
+    }
+
+    out.take_text()
+  })
+
+  (earlier_market, market) = (reference.load(exports[0]), reference.load(exports[1]))
+  before = edited(reference.period(earlier_market, reference.discover(earlier_market)), edit rng)
+  levels = reference.discover(market)
+  compared = reference_periods.compare(reference.period(market, levels), before)
+  (table, links) = (table_of(before), exports[1])
+  with_tool(() => {
+    expect run_since(table, links, "--levels 2 --families 9 --titles 9").stdout
+      == reference.report(market, levels, 2, 9, compared)
+    expect run_since(table, links, "--csv flows").stdout == reference_periods.flow_table(compared)
+    expect run_since(table, links, "--csv changes").stdout == reference.change_table(compared)
+    expect run_since(table, links, "--csv families").stdout
+      == reference.family_table(market, levels)
   })
 }

@@ -4,6 +4,7 @@ import csv
 import printf
 import unicode
 import xxh
+import ./reference_periods { Compared, Period }
 import ./rows { Rows }
 
 // Each node's weight to each of its neighbors.
@@ -225,8 +226,29 @@ pub fn bridge_table(market: Market, levels: [Level]) -> Text {
   out.take_text()
 }
 
+pub fn period(market: Market, levels: [Level]) -> Period {
+  levels.map(level => {
+    Map.of(market.alphabetical(), title => (market.titles[title], level.family_of[title] + 1))
+  })
+}
+
+pub fn change_table(compared: [Compared]) -> Text {
+  var out = csv.Writer.for_programs(',', line_ending: :lf)
+  for row in reference_periods.change_cells(compared) {
+    out.write_row(row.map(cell => cell_text(cell)))
+  }
+
+  out.take_text()
+}
+
 // It shows `depth` levels, and `most` items in each list.
-pub fn report(market: Market, levels: [Level], depth: Int, most: Int) -> Text {
+pub fn report(
+  market: Market,
+  levels: [Level],
+  depth: Int,
+  most: Int,
+  compared: [Compared] = [],
+) -> Text {
   total = market.graph.sum(edges => edges.values().sum())
   var table: List<List<Text>> = [["Level", "Families", "Modularity"]]
   for i, level in levels {
@@ -245,6 +267,7 @@ pub fn report(market: Market, levels: [Level], depth: Int, most: Int) -> Text {
   outline = Outline {
     market,
     levels: shown,
+    compared,
     bridges: shown.map(level => bridges_of(market, level)),
     busiest_first: market.alphabetical().sorted_by(title => -strength(market.graph, title)),
     most,
@@ -253,12 +276,14 @@ pub fn report(market: Market, levels: [Level], depth: Int, most: Int) -> Text {
   links = market.graph.sum(edges => edges.size) / 2
   "{market.titles.size.with_noun("title")}, {links.with_noun("link")}\n\n"
     + unicode.format_table(table, [:right, :right, :right])
+    + (if compared.is_empty() { "" } else { "\n{reference_periods.summary(compared)}" })
     + outline.text(0, outline.busiest_first)
 }
 
 type Outline {
   market: read Market,
   levels: [Level],
+  compared: [Compared],
   bridges: List<List<Bridge>>,
   busiest_first: List<Int>,
   most: Int,
@@ -273,7 +298,9 @@ fn Outline.text(self, depth: Int, titles: [Int]) -> Text {
   var out = ""
   for family in families.first_items(@most) {
     members = titles.filter(title => @levels[depth].family_of[title] == family)
-    out.add("{margin}{@heading(depth, family)} ({members.size.with_noun("title")})\n")
+    out.add("{margin}{@heading(depth, family)} ({members.size.with_noun("title")}")
+    if not @compared.is_empty() { out.add(", {@compared[depth].origin(family + 1)}") }
+    out.add(")\n")
     out.add("{indent}titles: {members.first_items(@most).map(title => @name(title)).join("; ")}")
     if members.size > @most { out.add("; and {(members.size - @most).with_commas()} more") }
     out.add("\n")
