@@ -122,11 +122,15 @@ pub fn change_parts(level_count: Size, alphabetical: [u32]) -> List<ChangePart> 
 }
 
 // One row for each title that didn't stay.
-pub fn change_rows(compared: Comparison, titles: Names, part: ChangePart) -> List<u8> {
+pub simd fn change_rows(compared: Comparison, titles: Names, part: ChangePart) -> List<u8> {
   level = compared.levels[part.depth]
+  changed = part.titles.filter(title => level.fates[title].change != :stayed)
   var out = List<u8>()
-  for title in part.titles {
-    if level.fates[title].change == :stayed { continue }
+  out.reserve(64 * changed.size)
+  last = changed.size - 1
+  for i, title in changed {
+    titles.prefetch(changed[min(i + 8, last)], changed[min(i + 16, last)])
+
     out.extend_number(part.depth + 1, 10)
     out.push(',')
     add_title(edit out, titles.bytes(title))
