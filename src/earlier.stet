@@ -9,6 +9,7 @@ pub type Earlier {
   pub readonly titles: Set<Text>,           // A title's position is its row.
   pub readonly levels: List<List<Number>>,  // Each level has a family for each row.
 }
+  claim @levels.size > 0 and every level in @levels { level.size == @titles.size }
 
 pub data Invalid { line: Int, problem: Problem }
 
