@@ -61,7 +61,6 @@ fn ComparedLevel.of(
   claim result.is_right(roster, family_of, depth, before)
 
   today = changes.grouped(roster.common.map(title => family_of[title.node]))
-  prove have_same_groups(today.group_of, common_today(roster, family_of))
   earlier_depth = changes.best_match(today, depth, candidates)
   prove every i in 0..before.size {
     stayed_count(today.group_of, candidates[i].group_of)
@@ -141,8 +140,6 @@ pub fn ComparedLevel.flows(self) -> List<Flow> {
     invariant every key: Fate {
       (counts.get(key) else 0) == @fates[..at].count(each => each == key)
     }
-
-    invariant every _, titles in counts { titles > 0 }
 
     counts.increment(fate)
   }

@@ -58,7 +58,6 @@ pub proof fn renaming_changes_nothing(today: [u32], earlier: [u32], now: [u32], 
   } by {
     prove family_size(now, title) == family_size(today, title)
     prove family_size(before, title) == family_size(earlier, title)
-    prove shared_size(now, before, title) == shared_size(today, earlier, title)
   }
 
   claim stayed_count(now, before) == stayed_count(today, earlier)
@@ -94,12 +93,5 @@ pub proof fn the_same_families_stay(today: [u32], same: [u32], best: [u32]) {
   require have_same_groups(today, same), stayed_count(today, best) >= stayed_count(today, same)
   claim every title in 0..today.size { plain_change(today, best, title) == :stayed }
 
-  prove every title in 0..today.size { plain_change(today, same, title) == :stayed } by {
-    prove range_list(0, today.size)[title] == title
-    prove family_size(today, title) > 0
-    prove family_size(same, title) == family_size(today, title)
-    prove shared_size(today, same, title) == family_size(today, title)
-  }
-
-  prove stayed_count(today, same) == today.size
+  prove every title in 0..today.size { plain_change(today, same, title) == :stayed }
 }

@@ -143,7 +143,6 @@ proof fn counted_once(picked: [Bool], places: [Int], marks: [Bool]) {
 
   permutation_sum(places, range_list(0, marks.size), place => Int(marks.get(place) == true))
   prove picked == places.map(place => marks.get(place) == true)
-  prove marks == range_list(0, marks.size).map(place => marks.get(place) == true)
 }
 
 proof fn flows_add_up(flows: [Flow], fates: [Fate], is_wanted: fn(Fate) -> Bool) {
@@ -177,8 +176,6 @@ pub proof fn unchanged_families_stay(
 
   claim every i in 0..roster.common.size { level.fates[i].change == :stayed }
 
-  prove stayed_counts(roster, family_of, before)[same]
-    <= stayed_counts(roster, family_of, before)[level.earlier_depth]
   best = common_earlier(roster, before[level.earlier_depth])
   changes.the_same_families_stay(today, common_earlier(roster, before[same]), best)
 }
