@@ -44,6 +44,14 @@ cat in > pipe &
 expect_exit 0 "$PROGRAM" pipe
 diff expected out
 
+# An earlier table can come through a pipe too.
+"$PROGRAM" in --csv families > pipe &
+expect_exit 0 "$PROGRAM" in --since pipe --csv changes
+echo level,title,family,earlier_level,earlier_family,change | diff - out
+
+expect_exit 2 "$PROGRAM" in --since .
+expect_text err 'folder'
+
 sed '150000s/,/;/' in > bad
 expect_exit 1 "$PROGRAM" bad
 expect_text err 'line 150000: expected three cells'
