@@ -45,7 +45,7 @@ The report shows 3 levels, the 10 largest families in each list, and 3 titles an
 
 Level 1 is the broadest, and L2-1 is family 1 of level 2. A family is named after its title with the most shared applicants. "90 of its 800" means that the title's links add up to 800, of which 90 lead to that other family. These are sums of links, so one person can count in several.
 
-In both tables, a title that starts with `=`, `+`, `-`, `@` or an apostrophe gets one apostrophe before it, inside any quotes, so that a spreadsheet doesn't run it: `=1+1` becomes `'=1+1`. To get a title back, drop the first apostrophe of a cell that starts with one. The order of the rows goes by the titles as they were read.
+In the tables, a title that starts with `=`, `+`, `-`, `@` or an apostrophe gets one apostrophe before it, inside any quotes, so that a spreadsheet doesn't run it: `=1+1` becomes `'=1+1`. To get a title back, drop the first apostrophe of a cell that starts with one. The order of the rows goes by the titles as they were read.
 
 It exits with 1 for invalid data, 2 for a wrong option or a file that can't be read or that changes while it's read, and 3 if output was lost.
 
@@ -53,12 +53,69 @@ An export of 1 GB, with 14 million rows and 500,000 titles, takes about 0.7 s on
 
 Titles that are crafted to share a hash are slow to read. The time grows with the square of their number, and is about 10 s for 80,000.
 
+## Comparing two periods
+
+Families are numbered afresh in each run, so their numbers don't show what changed. Keep each period's table of families, and pass it to a later run with `--since`:
+
+    $ tmp/main demo/earlier_applications.csv --header yes --csv families > tmp/last.csv
+    $ tmp/main demo/applications.csv --header yes --since tmp/last.csv --levels 1 --families 1
+    18 titles, 31 links
+
+    Level  Families  Modularity
+        1         3      0.6391
+        2         6      0.5899
+
+    Level  Earlier  Stayed  Split  Merged  Moved  New  Gone
+        1        1      16      0       0      1    1     1
+        2        2      16      0       0      1    1     1
+
+    L1-1 Backend Developer family (6 titles, was L1-3)
+        titles: Backend Developer; Data Engineer; Data Scientist; and 3 more
+        bridge: Data Analyst -> L1-3 Nursing Assistant family (90 of its 800)
+        bridge: Frontend Developer -> L1-2 Server family (15 of its 665)
+
+    and 2 more families
+
+A title that only today's links have is `new`, and one that only the earlier table has is `gone`. With those set aside, the titles that an earlier family and one of today's have in common are:
+- `stayed`, if they're more than half of each family
+- `split`, if they're more than half of today's only
+- `merged`, if they're more than half of the earlier one only
+- `moved`, otherwise.
+
+Each of today's levels is compared with the earlier level where the most titles stayed. In a tie, that's the one nearest its own number, and then the lower. In the outline, a family "was" an earlier one if some of its titles stayed, or "split from" one if some split, and is otherwise "newly formed". In "was L1-3", the level and number are the earlier table's.
+
+`--csv changes` lists the titles that didn't stay:
+
+    $ tmp/main demo/applications.csv --header yes --since tmp/last.csv --csv changes
+    level,title,family,earlier_level,earlier_family,change
+    1,Data Analyst,1,1,1,moved
+    1,DevOps Engineer,1,1,,new
+    1,Webmaster,,1,3,gone
+    2,Data Analyst,2,2,1,moved
+    2,DevOps Engineer,1,2,,new
+    2,Webmaster,,2,5,gone
+
+`--csv flows` counts the titles of each pair of families, and each family's new or gone ones. Here it begins:
+
+    level,family,earlier_level,earlier_family,change,titles
+    1,1,1,1,moved,1
+    1,1,1,3,stayed,4
+    1,1,1,,new,1
+    1,2,1,2,stayed,6
+    1,3,1,1,stayed,6
+    1,,1,3,gone,1
+
+The earlier table may be sorted, filtered or edited, and its levels needn't nest. It has to keep its header, list no title twice, and have a number from 1 to 4,294,967,295 for each level. Otherwise it's refused, with its name and first bad line. `--header` only concerns the links. With `--csv families` or `--csv bridges`, the table is just checked.
+
+For the 1 GB export above, an earlier table of 500,000 titles adds about 0.3 s and 70 MB. The work grows with the product of the two periods' numbers of levels. With nine each, it adds up to 0.9 s on four cores, or 1.5 s on one.
+
 ## How it works
 
 1. Threads read the rows (src/input.stet, src/pieces.stet) into a network whose edges mostly take four bytes (src/grid.stet, src/network.stet). Titles are numbered by their hashes, which fixes the batches (src/loading.stet).
 2. Threads propose the best group for each title in a batch, while nothing changes (src/moves.stet, src/choices.stet). After the first pass, they only look at titles whose neighbors have moved (src/due.stet), and of those they skip the ones that can't want to move (src/leads.stet).
 3. The batch's effect on modularity is worked out in 128-bit integers, and it's kept only if that's a gain (src/partition.stet). Otherwise each half gets its own turn.
 4. Groups are split into their connected pieces and collapsed into single nodes. That makes a level, and it repeats until nothing merges (src/families.stet).
+5. With `--since`, the earlier table's titles (src/earlier.stet) are paired with today's (src/roster.stet). Each level is tried against every earlier one (src/changes.stet), and the best gives each title's change (src/comparison.stet).
 
 ## What's proved, and what's tested
 
@@ -69,14 +126,19 @@ These are proved for calls that return. Nothing proves that a run ends, or that 
 - **Families nest, and each is connected** by links between its own titles (`discover`). A group is split only where no link joins the pieces (`split_into_pieces`).
 - **A level's score is its families' modularity** among the titles, times the square of the total strength (`discover`). Collapsing a level changes no grouping's modularity. Rounding the score for the report is only tested.
 - **Packing keeps every link and its weight,** for any number of titles. The network's weight between two titles is the sum of the links that were added for them, in either direction, and a title's strength is the sum of its weights (`Links.add`, `Network.of_links`). That a repeated pair counts as one link is only tested.
-- **The cell that's written for a title never starts with `=`, `+`, `-` or `@`,** whether or not it's quoted (`add_title`). That both tables write every title this way, that no other cell starts so, and that every title can be got back are only tested.
+- **Each title's change is the one defined above, and so is the choice of the earlier level,** ties included (`Comparison.of`). src/proofs/changes.stet defines both by plain counting.
+- **At each level, every title of either period is counted in exactly one flow.** No flow is empty, and they add up to every family's size, earlier and today (`Comparison.of`, `ComparedLevel.flows`).
+- **No earlier family lives on in two families of one level, and none of today's was two earlier ones** (`ComparedLevel`). A family "was" or "split from" another just if some of their titles stayed or split (`ComparedLevel.origins`).
+- **If an earlier level groups the common titles as today's does, all of them have stayed** (`unchanged_families_stay`). That the links' own table reads back as such a level, with no title new or gone, is only tested.
+- **The cell that's written for a title never starts with `=`, `+`, `-` or `@`,** whether or not it's quoted (`add_title`). That the tables write every title this way, that no other cell starts so, and that every title can be got back are only tested.
 
-Apart from that last one, the proofs start at the links that the reader hands over, and stop at the levels. So reading the file, telling titles apart, keeping each title with its number and all other printing are only tested, as are these:
+Apart from that last one, the proofs start at the links that the reader hands over, and at the earlier table's rows once they're paired with today's titles. They stop at the levels and their comparison. So reading both files, telling titles apart, pairing them by their text, keeping each title with its number and all other printing are only tested, as are these:
 - Reading loses no link, however the file is cut into pieces or spans. A file that changes meanwhile is refused, if its size or time shows that.
-- A quote in the middle of a cell is refused without reading the rest of the input.
+- A quote in the middle of a cell is refused without reading the rest of the links.
 - A first row is a link or is refused, unless `--header yes` skips it or the notice names its line.
 - The choice of moves and the bridges match slow, plain versions, on generated networks.
-- The report and both tables match those of a plain version of the whole program (src/reference.tests), on the demo and on generated exports.
+- The report and the tables of families and bridges match those of a plain version of the whole program (src/reference.tests), on the demo and on generated exports.
+- With `--since`, the report, the flows and the changes match a plain version's (src/reference_periods.tests) on generated periods, and the table of families is as without it. test/periods.py works out the counts and both tables for 500,000 titles, and checks them on 1 and 4 threads.
 - Skipping a title that can't want to move (src/leads.stet) never changes the moves.
 - Families are numbered in order, and each level has higher modularity than the one below it.
 - 1, 2, 3 and 7 threads give the same families, and reversed rows the same report. test/large.py checks that on up to two million links or 530,000 titles, where it also works out modularity and connectedness for itself. test/huge.py checks every count of a file with over 2^23 titles.
@@ -85,5 +147,6 @@ These are checked at run time, and only a bug could fail them:
 - Indexes and overflow.
 - Each link that the reader hands over has a weight above 0, and joins two different titles.
 - No title moves twice in one batch, and a batch of one title's move is never refused.
+- No row of the earlier table is paired with two of today's titles.
 
 Like any Louvain clustering, this finds good families, which may not be the best possible. It also stops moving titles a little sooner than the textbook's method does, so a few may fit better in a neighboring family, even at the narrowest level (NOTES.md).

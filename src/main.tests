@@ -10,6 +10,7 @@ import ./reference_periods { Period }
 import ./rows { Problem }
 
 const demo: Str = embed "../demo/applications.csv"
+const earlier_demo: Str = embed "../demo/earlier_applications.csv"
 
 fn with_tool(scene: fn()) {
   scenarios.run(main, autostart: false, files: [("demo", demo)], scene)
@@ -734,5 +735,23 @@ test "two made-up periods compare as in the plain version" (seed: u32, size: u8)
     expect run_since(table, links, "--csv changes").stdout == reference.change_table(compared)
     expect run_since(table, links, "--csv families").stdout
       == reference.family_table(market, levels)
+  })
+}
+
+test "between the demo's two periods, one title moved, one is new and one is gone" with scenarios {
+  expected = """
+    level,title,family,earlier_level,earlier_family,change
+    1,Data Analyst,1,1,1,moved
+    1,DevOps Engineer,1,1,,new
+    1,Webmaster,,1,3,gone
+    2,Data Analyst,2,2,1,moved
+    2,DevOps Engineer,1,2,,new
+    2,Webmaster,,2,5,gone
+
+    """
+  with_tool(() => {
+    table = run_command("--csv families", input: earlier_demo).stdout
+    expect run_since(table, demo, "--csv changes")
+      == CommandResult { stdout: expected, stderr: header_notice(1) }
   })
 }
