@@ -1,34 +1,38 @@
 # Notes
 
 ## Open questions
-- Should an earlier title be trimmed again once it has lost its apostrophe? The ticket trims first, so for now the hand-edited cell `' Cook` is the title " Cook", with its space. No link can name that title, so it's always gone, and `--csv changes` writes it with the space in front. `' =1+1` thus comes out as ` =1+1`, which a spreadsheet that trims cells might run.
+None.
 
 ## Rules that must always hold
 1. A batch of moves is kept only if it raises modularity, compared exactly in integers.
 2. Every title belongs to exactly one family at each level.
 3. Families nest: titles that share a family also share every broader one.
-4. Every family is connected: its titles reach each other by links that stay inside it.
+4. Every family is connected: its titles reach each other by kept links that stay inside it.
 5. The number of threads never changes the families or their numbering. Nor does the order of the rows.
-6. No link is lost or miscounted. A file that can't be read exactly is refused.
+6. No link is lost or miscounted: each is kept with its full count, or ignored for being below `--min-shared`. A file that can't be read exactly is refused.
 7. A row is left out only if the user asked for that, or is told of it.
 8. No cell in any table starts with `=`, `+`, `-` or `@`, and every title can be got back exactly from its cell.
 9. At each level, every title of either period is counted in exactly one flow, so the flows add up to every family's size, earlier and today.
 10. No earlier family lives on ("was") in two families of one level, and none of today's was two earlier ones.
 11. Comparing never changes the families or their numbering.
-12. Links that are compared with their own table show every title as stayed, whatever it contains.
+12. Links that are compared with their own table, at the same `--min-shared`, show every title as stayed, whatever it contains.
+13. An ignored link never shapes a family or counts toward a bridge.
+14. `--min-shared 1` gives the same answers as leaving the option out.
 
 ## Other rules
 - Titles are compared byte for byte, without the ASCII whitespace around them. So "Cook" and "cook" are two titles.
 - A byte-order mark in front of any row or title is skipped, so exports without headers can be joined or sorted.
 - Empty lines are skipped. A line of only spaces or commas is a bad row, though `--header yes` skips a first row of `,,` as it does any three cells.
 - The rows of a repeated pair add up, in either direction. A file that lists every pair both ways gets the same families, with doubled counts.
-- A title shares nothing with itself. Such a row, like one whose count is 0, only says that its titles exist.
+- A title shares nothing with itself. Such a row, like one whose count is 0, only says that its titles exist. It's no link, so it's never counted as an ignored one.
+- `--min-shared` judges a pair by the sum of its rows, and counts an ignored pair once. So a file that lists every pair both ways needs twice the N.
+- Like the other options' numbers, N may be at most 2^63 - 1, which is above any link.
 - A file whose size or time changes while it's read is refused, with exit code 2. Renaming another file over it is harmless. A pipe can't be checked, nor can standard input that's partly read already.
 - The first bad row stops the run, with its line number and no output. In the links, a quote in the middle of a cell is refused without reading the rest of the file. A cell that opens with a quote and never closes may be read into memory to the end.
-- The links may add up to at most 2^62 - 1, so that modularity stays exact, and there may be at most 2^32 - 1 titles.
+- The links, ignored ones included, may add up to at most 2^62 - 1, so that modularity stays exact, and there may be at most 2^32 - 1 titles.
 - Titles that are crafted to share a hash may be slow to read. README.md gives that limit.
 - The moves may stop while a title could still gain. After the first pass, a title is only looked at again if a neighbor has moved and is now in another group, and there are at most 32 passes. So `a,c,8` `e,d,5` `b,a,5` `d,b,4` leaves b with a, at a modularity of 0.2521, where b with d has 0.2717.
-- A title without links is a family by itself at every level. With no links at all there's one level, whose modularity is shown as "-".
+- A title without links, or with only ignored ones, is a family by itself at every level, so `--since` doesn't call it gone. With no kept links at all there's one level, whose modularity is shown as "-".
 - A modularity that rounds to zero is shown as 0.0000. Other negative ones keep their sign.
 - Each level has higher modularity than the narrower one below it.
 - A level's families are numbered from 1: by parent, then largest first, then by first title in byte order.
@@ -38,5 +42,6 @@
 - The earlier table is read whole, and checked before the links are read. So if both are bad, only the table's fault is reported.
 - The earlier table may be a named pipe, but not `-`. One that changes while it's read is refused, as the links are.
 - An earlier table's header is in lower case, with its levels in order. A file that's empty, or has only empty lines, lacks its header at line 1.
-- An earlier title has to be UTF-8, and a cell of just an apostrophe is an empty title. A repeated title is reported where its second row starts.
+- An earlier title is trimmed as the links' titles are, loses one apostrophe, and is trimmed again. So `' Cook` is Cook. Only then is it judged empty or repeated.
+- An earlier title has to be UTF-8. A repeated title is reported where its second row starts.
 - An earlier family's number is written in digits alone. Zeros in front don't count, so `007` is family 7.
