@@ -49,7 +49,7 @@ fn read_header(edit reader: Rows) -> Size {
 }
 
 fn title_in(cell: [u8]) -> Text {
-  title = cell.strip_prefix("'") else cell
+  title = rows.trimmed(cell.strip_prefix("'") else cell)
   if title.is_empty() { fail Problem.blank_title }
   if title.utf8() is none { fail Problem.not_utf8 }
   rows.title_text(title)

@@ -21,8 +21,13 @@ test "quotes, line ends, byte-order marks and spaces are read as in the links" {
 }
 
 test "a title loses one apostrophe, after it's trimmed" {
-  expect contents("title,level_1\n '=a,1\n\"''b\",1\n'',1\nc',1\n' d,1\nd,1\ntitle,1").0
-    == ["=a", "'b", "'", "c'", " d", "d", "title"]
+  expect contents("title,level_1\n '=a,1\n\"''b\",1\n'',1\nc',1\nd,1\ntitle,1").0
+    == ["=a", "'b", "'", "c'", "d", "title"]
+}
+
+test "a title is trimmed again once it has lost its apostrophe, and loses no other" {
+  expect contents("title,level_1\n' a,1\n'\t\u{feff} =b,1\n\"'\r\nc\",1\n' 'd,1\n'' e,1").0
+    == ["a", "=b", "c", "'d", "' e"]
 }
 
 test "a missing or wrong header is refused" {
@@ -45,7 +50,9 @@ const bad_rows: List<(Text, Problem)> = [
   ("Vet,1,1\rNurse,1,1", :stray_return),
   (",1,1", :blank_title),
   ("\" ' \",1,1", :blank_title),
+  ("' \u{feff},1,1", :blank_title),
   ("Cook,2,2", :repeated_title),
+  ("' Cook,1,1", :repeated_title),
   ("\" 'Cook\",1,1", :repeated_title),
   ("title,level_1,level_2", :bad_family),
 ]

@@ -579,6 +579,14 @@ test "changes are in order of title, and written as in the table of families" wi
   })
 }
 
+test "a space after an earlier title's apostrophe hides neither it nor a formula" with scenarios {
+  table = "title,level_1\n' Cook,1\nChef,1\n' =1+1,2\n"
+  with_tool(() => {
+    expect run_since(table, "Cook,Chef,20\n", "--csv changes")
+      == CommandResult { stdout: "{tables.change_header}1,'=1+1,,1,2,gone\n" }
+  })
+}
+
 test "links that are compared with their own table have all stayed, whatever their titles"
     with scenarios {
   parts =
