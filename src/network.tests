@@ -47,6 +47,28 @@ test "a weight is kept whether it packs or not, and so is a sum that outgrows it
   expect_same(network_of(small_size, links), matrix_of(small_size, links))
 }
 
+fn expect_dropped_below(least: Int, size: Size, links: [Link]) {
+  kept =
+    matrix_of(size, links).map(row => row.map(weight => if weight < least { 0 } else { weight }))
+  expect_same(network_of(size, links).without_links_below(least), kept)
+}
+
+test "a pair is dropped just if its links add up to too little, whether or not it packs" (
+  drawn: List<SmallLink>,
+  least: u8,
+) {
+  // With 12 nodes, a weight packs if it's below 4 << 26.
+  shift = each(0, 26, 40)
+  links = links_of(drawn).map(link => Link { ..link, weight: link.weight << shift })
+  expect_dropped_below(Int(least % 16 + 1) << shift, small_size, links)
+}
+
+test "weak links are dropped from every block, and may be all of the links" {
+  size = each(0, 3, 512, 513)
+  links = List.filled_by(size, i => Link { a: u32(i), b: u32((i + 1) % size), weight: i % 3 + 1 })
+  expect_dropped_below(each(2, Int.max_value()), size, links)
+}
+
 test "with many nodes, the weights on both sides of each limit are kept" {
   size = 1 << 16
   weights = List.filled_by(60, i => (1 << (i / 3 + 1)) + i % 3 - 1)
