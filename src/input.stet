@@ -29,7 +29,12 @@ const rounds_to_double = 4
 const search_bytes = 4096
 
 // Reads standard input if there's no path.
-pub fn load(path: Path?, has_header: HasHeader?, sizes: Sizes = Sizes {}) -> Market {
+pub fn load(
+  path: Path?,
+  has_header: HasHeader?,
+  min_shared: Int = 1,
+  sizes: Sizes = Sizes {},
+) -> Market {
   file = if path is some(given) { some(io.open(given)) } else { io.open_stdin() }
   opened_as = version_of(file)
   loader = read_rows(file, has_header, sizes) catch e {
@@ -39,7 +44,7 @@ pub fn load(path: Path?, has_header: HasHeader?, sizes: Sizes = Sizes {}) -> Mar
   }
 
   refuse_if_changed(file, opened_as)
-  loader.finish()
+  loader.finish(min_shared)
 }
 
 pub fn load_earlier(path: Path) -> Earlier {

@@ -10,7 +10,7 @@ const in_order = Sizes { first_read: 1 << 30 }
 type Outcome = (List<Text>, List<Int>, Int, Invalid?)
 
 fn outcome(sizes: Sizes) -> Outcome {
-  summary(load("in", none, sizes)) catch Invalid(reason) { ([], [], 0, reason) }
+  summary(load("in", none, sizes: sizes)) catch Invalid(reason) { ([], [], 0, reason) }
 }
 
 // A reader's first fill takes in all of a small file, which leaves `load` nothing for spans. So

@@ -19,7 +19,8 @@ const piece_bytes = 256 * 1024
 pub type Market {
   pub readonly titles: Names,            // The title of each node.
   pub readonly alphabetical: List<u32>,  // The nodes, in the byte order of their titles.
-  pub readonly network: Network,
+  pub readonly network: Network,         // It has only the kept links.
+  pub readonly ignored_links: Int,
   pub readonly header_line: Int?,  // Where the row that was skipped as a header starts.
 }
   claim @network.node_count() == @titles.count and lists_each_once(@alphabetical, @titles.count)
@@ -84,13 +85,17 @@ pub fn Loader.feed(edit self, bytes: [u8], is_last: Bool, piece_size: Size = pie
 
 // Numbers the titles in order of their hashes. So the order of the rows can't matter, and similar
 // titles, which are likely to be linked, seldom have to move in the same batch.
-pub fn Loader.finish(take self) -> Market {
+pub fn Loader.finish(take self, min_shared: Int = 1) -> Market {
   if @total_weight > max_total_weight { fail Invalid.too_many_applicants }
 
   Loader { known, links: pieces, header_line, .. } = take self
   (titles, node_of) = name_nodes(known)
   alphabetical = titles.alphabetical()
-  Market { titles, alphabetical, network: Network.of_links(pieces, node_of), header_line }
+  var kept = Network.of_links(pieces, node_of)
+  all_links = kept.link_count()
+  if min_shared > 1 { kept = kept.without_links_below(min_shared) }
+  ignored_links = all_links - kept.link_count()
+  Market { titles, alphabetical, network: kept, ignored_links, header_line }
 }
 
 // Returns each node's title, and each title's node. It frees the table, before the network is

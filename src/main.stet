@@ -18,13 +18,14 @@ type Table = families | bridges | flows | changes
 // titles and the number of applicants that they share.
 data Options {
   file: cli.FileOrDash?,
-  header: HasHeader?,       // whether to skip the first row, which is otherwise guessed
-  since: cli.File?,         // compare with this table, which --csv families wrote earlier
-  csv: Table?,              // print this whole table in place of the report
-  levels: Positive = 3,     // outline the N broadest levels
-  families: Positive = 10,  // show the N largest families in each list
-  titles: Positive = 3,     // show N titles and N bridges for each family
-  threads: Positive?,       // use at most N threads, which never changes the result
+  header: HasHeader?,        // whether to skip the first row, which is otherwise guessed
+  min_shared: Positive = 1,  // ignore links of fewer than N shared applicants
+  since: cli.File?,          // compare with this table, which --csv families wrote earlier
+  csv: Table?,               // print this whole table in place of the report
+  levels: Positive = 3,      // outline the N broadest levels
+  families: Positive = 10,   // show the N largest families in each list
+  titles: Positive = 3,      // show N titles and N bridges for each family
+  threads: Positive?,        // use at most N threads, which never changes the result
 }
   where since is not none or csv is not some(:flows | :changes),
     "--csv flows and --csv changes need --since"
@@ -32,6 +33,7 @@ data Options {
 Options is cli.Cli {
   file as "FILE",
   header as "--header ANSWER",
+  min_shared as "--min-shared N",
   since as "--since FILE",
   csv as "--csv",
   levels as "--levels N",
@@ -112,7 +114,7 @@ fn main() -> u8 {
     }
   }
 
-  market = input.load(options.file?.path(), options.header) catch e {
+  market = input.load(options.file?.path(), options.header, options.min_shared) catch e {
     return match e {
       loading.Invalid(reason) => io.report(1, "job-families: {reason}")
       io.Error(reason) => io.report(2, "job-families: {reason}")

@@ -280,6 +280,8 @@ pub inline fn Network.node_count(self) -> Size { @strengths.size }
 // A link is an edge at each of its ends.
 pub fn Network.edge_count(self) -> Int { @block_starts[@blocks.size] }
 
+pub fn Network.link_count(self) -> Int { @edge_count() / 2 }
+
 // How many edges the earlier nodes have. It may leave out some wide ones.
 pub inline fn Network.edges_before(self, node: Int) -> Int {
   block = node >> @block_bits

@@ -40,7 +40,11 @@ fn summary(market: Market, levels: [Level]) -> Text {
   }
 
   titles = market.titles.count.with_noun("title")
-  links = (market.network.edge_count() / 2).with_noun("link")
+  var links = market.network.link_count().with_noun("link")
+  if market.ignored_links > 0 {
+    links.add(" ({market.ignored_links.with_noun("weaker link")} ignored)")
+  }
+
   "{titles}, {links}\n\n" + unicode.format_table(rows, [:right, :right, :right])
 }
 
