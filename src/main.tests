@@ -414,16 +414,22 @@ fn made_up_export(seed: Int, title_count: Size) -> Text {
   text
 }
 
-fn expect_the_plain_output(text: Str) {
-  market = reference.load(text)
+fn option_for(min_shared: Int?) -> Text {
+  if min_shared is some(least) { "--min-shared {least}" } else { "" }
+}
+
+fn expect_the_plain_output(text: Str, min_shared: Int? = none) {
+  option = option_for(min_shared)
+  market = reference.load(text, min_shared else 1)
   levels = reference.discover(market)
   scenarios.run(main, autostart: false, files: [("in", text)], () => {
-    expect run_command("in --levels 9 --families 2 --titles 2").stdout
+    expect run_command("in {option} --levels 9 --families 2 --titles 2").stdout
       == reference.report(market, levels, 9, 2)
-    expect run_command("--levels 2 --families 7 --titles 7", input: text).stdout
+    expect run_command("{option} --levels 2 --families 7 --titles 7", input: text).stdout
       == reference.report(market, levels, 2, 7)
-    expect run_command("in --csv families").stdout == reference.family_table(market, levels)
-    expect run_command("in --csv bridges").stdout == reference.bridge_table(market, levels)
+    expect run_command("in {option} --csv families").stdout
+      == reference.family_table(market, levels)
+    expect run_command("in {option} --csv bridges").stdout == reference.bridge_table(market, levels)
   })
 }
 
@@ -434,6 +440,13 @@ test "the demo's output is the plain version's" with scenarios {
 test "a made-up export's output is the plain version's" (seed: u32, size: u8) with scenarios {
   set_time_limit(120s)
   expect_the_plain_output(made_up_export(seed, Int(size) + 1))
+}
+
+test "without its weak links, an export's output is the plain version's" (seed: u32, size: u8)
+    with scenarios {
+  set_time_limit(120s)
+  min_shared = [2, 2, 2, 3, 4, 20, 1 << 26][seed % 7]
+  expect_the_plain_output(made_up_export(seed, Int(size) / 2 + 1), min_shared)
 }
 
 test "a bad earlier table is refused by name and line, with nothing else" with scenarios {
@@ -716,9 +729,8 @@ fn table_of(period: Period) -> Text {
   out.take_text()
 }
 
-test "two made-up periods compare as in the plain version" (seed: u32, size: u8) with scenarios {
-  set_time_limit(120s)
-
+// `min_shared` is only for the later period.
+fn expect_the_plain_comparison(seed: u32, size: u8, min_shared: Int? = none) {
   // Each period has most of one export's rows.
   var rng = random.new(seed)
   export = csv.rows(made_up_export(seed, Int(size) / 2 + 3), ',')
@@ -731,19 +743,33 @@ test "two made-up periods compare as in the plain version" (seed: u32, size: u8)
     out.take_text()
   })
 
-  (earlier_market, market) = (reference.load(exports[0]), reference.load(exports[1]))
+  earlier_market = reference.load(exports[0])
+  market = reference.load(exports[1], min_shared else 1)
   before = edited(reference.period(earlier_market, reference.discover(earlier_market)), edit rng)
   levels = reference.discover(market)
   compared = reference_periods.compare(reference.period(market, levels), before)
-  (table, links) = (table_of(before), exports[1])
+  (table, links, option) = (table_of(before), exports[1], option_for(min_shared))
   with_tool(() => {
-    expect run_since(table, links, "--levels 2 --families 9 --titles 9").stdout
+    expect run_since(table, links, "{option} --levels 2 --families 9 --titles 9").stdout
       == reference.report(market, levels, 2, 9, compared)
-    expect run_since(table, links, "--csv flows").stdout == reference_periods.flow_table(compared)
-    expect run_since(table, links, "--csv changes").stdout == reference.change_table(compared)
-    expect run_since(table, links, "--csv families").stdout
+    expect run_since(table, links, "{option} --csv flows").stdout
+      == reference_periods.flow_table(compared)
+    expect run_since(table, links, "{option} --csv changes").stdout
+      == reference.change_table(compared)
+    expect run_since(table, links, "{option} --csv families").stdout
       == reference.family_table(market, levels)
   })
+}
+
+test "two made-up periods compare as in the plain version" (seed: u32, size: u8) with scenarios {
+  set_time_limit(120s)
+  expect_the_plain_comparison(seed, size)
+}
+
+test "a period without its weak links compares as in the plain version" (seed: u32, size: u8)
+    with scenarios {
+  set_time_limit(120s)
+  expect_the_plain_comparison(seed, size, 2)
 }
 
 test "between the demo's two periods, one title moved, one is new and one is gone" with scenarios {

@@ -10,12 +10,12 @@ import ./rows { Rows }
 // Each node's weight to each of its neighbors.
 pub type Graph = List<Map<Int, Int>>
 
-pub data Market { titles: List<Text>, graph: Graph }
+pub data Market { titles: List<Text>, graph: Graph, ignored_links: Int }
 pub data Level { family_of: List<Int>, count: Int, score: i128 }
 pub data Bridge { title: Int, family: Int, other_family: Int, weight: Int }
 
 // The text has no header.
-pub fn load(text: [u8]) -> Market {
+pub fn load(text: [u8], min_shared: Int = 1) -> Market {
   var reader = Rows.new(text), found = List<rows.Row>(), seen = Set<List<u8>>()
   while reader.has_more() { found.push(reader.read_row()) }
   for row in found { seen.extend([row.a.list(), row.b.list()]) }
@@ -31,7 +31,9 @@ pub fn load(text: [u8]) -> Market {
     graph[b].get_or_insert(a, 0) += row.shared_applicants
   }
 
-  Market { titles: titles.map(title => rows.title_text(title)), graph }
+  ignored_links = graph.sum(edges => edges.count((_, shared) => shared < min_shared)) / 2
+  for edit edges in graph { edges.retain((_, shared) => shared >= min_shared) }
+  Market { titles: titles.map(title => rows.title_text(title)), graph, ignored_links }
 }
 
 fn numbers_below(count: Int) -> List<Int> { List.filled_by(count, i => i) }
@@ -274,7 +276,13 @@ pub fn report(
   }
 
   links = market.graph.sum(edges => edges.size) / 2
-  "{market.titles.size.with_noun("title")}, {links.with_noun("link")}\n\n"
+  ignored: Text = match market.ignored_links {
+    0 => ""
+    1 => " (1 weaker link ignored)"
+    else => " ({market.ignored_links.with_commas()} weaker links ignored)"
+  }
+
+  "{market.titles.size.with_noun("title")}, {links.with_noun("link")}{ignored}\n\n"
     + unicode.format_table(table, [:right, :right, :right])
     + (if compared.is_empty() { "" } else { "\n{reference_periods.summary(compared)}" })
     + outline.text(0, outline.busiest_first)

@@ -1,0 +1,51 @@
+#!/usr/bin/env python3
+"""Checks that $PROGRAM prints the same with --min-shared as for an export without the weak links.
+
+There, their rows have a count of 0, so that their titles still exist.
+"""
+import os
+import random
+import subprocess
+from collections import Counter
+
+SIZE = 530_000  # From 2^19 titles, a count above 64 is packed in another way, as is one above 4,095.
+COUNTS = [1, 2, 63, 64, 65, 4095, 4096, 4097]
+rng = random.Random(1)
+
+
+def run(*arguments, threads=4):
+    return subprocess.run(
+        [os.environ["PROGRAM"], "--threads", str(threads), *arguments],
+        env={**os.environ, "STET_CORES": "7"},  # Allow that many threads on any machine.
+        stdout=subprocess.PIPE, text=True, check=True, timeout=60,
+    ).stdout
+
+
+def write(name, rows):
+    with open(name, "w") as file:
+        file.writelines(f"Job {a},Job {b},{count}\n" for a, b, count in rows)
+
+
+# Most links are inside trades of ten, so many pairs have two rows, which end up far apart.
+rows, shared = [], Counter()
+for a in range(SIZE):
+    for span in [10] + [SIZE] * (a % 2):
+        b = a - a % span + (a + rng.randrange(1, span)) % span
+        count = rng.choice(COUNTS)
+        rows.append((a, b, count))
+        shared[min(a, b), max(a, b)] += count
+rng.shuffle(rows)
+write("all.csv", rows)
+
+for least, threads in ((65, 7), (4097, 1)):
+    write("kept.csv", ((a, b, n if shared[min(a, b), max(a, b)] >= least else 0) for a, b, n in rows))
+    kept = sum(count >= least for count in shared.values())
+    counts = f"{SIZE:,} titles, {kept:,} links"
+    arguments = ["all.csv", "--min-shared", str(least)]
+
+    first_line, rest = run(*arguments, threads=threads).split("\n", 1)
+    assert first_line == f"{counts} ({len(shared) - kept:,} weaker links ignored)", first_line
+    assert f"{counts}\n{rest}" == run("kept.csv"), least
+    for table in ("families", "bridges"):
+        printed = run(*arguments, "--csv", table, threads=threads)
+        assert printed == run("kept.csv", "--csv", table), (least, table)
