@@ -77,6 +77,7 @@ inline fn Block.add_node(edit self, edit tally: Tally, strength: Int) {
   claim @strengths == old @strengths + [strength] and @strength_inside == old @strength_inside
   claim every i in 0..node { @list(i) == (old self).list(i) }
   claim every b: u32 { weight_to(@list(node), b) == (old tally).sum_of(b) }
+  claim have_no_repeats(@list(node))
 
   bits = @weight_bits
   spec start = @packed.size
@@ -86,6 +87,7 @@ inline fn Block.add_node(edit self, edit tally: Tally, strength: Int) {
     invariant (old @packed).is_prefix_of(@packed) and @wide.starts.size <= node + 2
     invariant every i in 0..node { @wide.list(i) == (old @wide).list(i) }
     invariant every edge in added { edge.weight > 0 }
+    invariant every b: u32 { count_to(added, b) <= Int(tally.sum_of(b) == 0) }
     invariant every b: u32 {
       weight_to(added, b) + tally.sum_of(b) == (old tally).sum_of(b)
     }
@@ -267,6 +269,7 @@ simd fn Block.with_repeats_added(take self, node_count: Size) -> Block {
   claim result.strength_inside == 0
   claim result.size() == @size() and result.has_weights() and result.strengths.size == @size()
   claim every i in 0..@size() { result.strengths[i] == weight_of(result.list(i)) }
+  claim every i in 0..@size() { have_no_repeats(result.list(i)) }
   claim every i in 0..@size() {
     every b: u32 { weight_to(result.list(i), b) == weight_to(@list(i), b) }
   }
@@ -280,6 +283,7 @@ simd fn Block.with_repeats_added(take self, node_count: Size) -> Block {
   var block = Block { weight_bits: @weight_bits }, tally = Tally.new(node_count)
   for i in 0..@size() {
     invariant block.can_grow() and block.strengths == strengths[..i] and tally.count == 0
+    invariant every done in 0..i { have_no_repeats(block.list(done)) }
     invariant every done in 0..i {
       every b: u32 { weight_to(block.list(done), b) == weight_to(@list(done), b) }
     }
@@ -301,16 +305,21 @@ inline fn Block.measure(self, node_count: Size) -> (List<Int>, Bool) {
   require @size() >= 0
   claim result.0.size == @size()
     and every i, strength in result.0 { strength == weight_of(@list(i)) }
+  claim result.1 or every i in 0..@size() { have_no_repeats(@list(i)) }
 
   var strengths = List<Int>(), seen = List<u64>.filled(node_count.ceil_div(64), 0), repeats: u64 = 0
   for i in 0..@size() {
     invariant strengths.size == i
       and every done in 0..i { strengths[done] == weight_of(@list(done)) }
+    invariant repeats != 0 or every done in 0..i { have_no_repeats(@list(done)) }
 
     edges = @edges(i)
     var strength = 0
     edges.each_numbered((at, target, weight) => {
       invariant strength == weight_of(edges.list()[..at])
+      invariant repeats != 0 or every done in 0..i { have_no_repeats(@list(done)) }
+      invariant repeats != 0
+        or every b: u32 { count_to(edges.list()[..at], b) <= Int(has_bit(seen, b)) }
 
       bit = u64(1) << Int(target & 63)
       edit word = seen[target >> 6]
@@ -319,6 +328,7 @@ inline fn Block.measure(self, node_count: Size) -> (List<Int>, Bool) {
       strength += weight
     })
 
+    prove repeats != 0 or have_no_repeats(edges.list())
     edges.each((target, _) => { seen[target >> 6] = 0 })
     strengths.push(strength)
   }

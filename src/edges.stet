@@ -12,6 +12,13 @@ pub spec fn weight_to(edges: [Edge], target: Int) -> Int {
   edges.sum(edge => if edge.target == target { edge.weight } else { 0 })
 }
 
+spec fn count_to(edges: [Edge], target: Int) -> Int { edges.count(edge => edge.target == target) }
+
+spec fn have_no_repeats(edges: [Edge]) -> Bool {
+  opaque
+  every target: u32 { count_to(edges, target) <= 1 }
+}
+
 pub spec fn weight_into(edges: [Edge], group_of: [u32], group: Int) -> Int {
   edges.sum(edge => if is_in(group_of, edge.target, group) { edge.weight } else { 0 })
 }

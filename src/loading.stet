@@ -86,14 +86,17 @@ pub fn Loader.feed(edit self, bytes: [u8], is_last: Bool, piece_size: Size = pie
 // Numbers the titles in order of their hashes. So the order of the rows can't matter, and similar
 // titles, which are likely to be linked, seldom have to move in the same batch.
 pub fn Loader.finish(take self, min_shared: Int = 1) -> Market {
+  // Families and bridges are found from this network alone, so no weak link can shape them.
+  claim if succeeds { result.network.has_nothing_below(min_shared) }
+
   if @total_weight > max_total_weight { fail Invalid.too_many_applicants }
 
   Loader { known, links: pieces, header_line, .. } = take self
   (titles, node_of) = name_nodes(known)
   alphabetical = titles.alphabetical()
-  var kept = Network.of_links(pieces, node_of)
-  all_links = kept.link_count()
-  if min_shared > 1 { kept = kept.without_links_below(min_shared) }
+  whole = Network.of_links(pieces, node_of)
+  all_links = whole.link_count()
+  kept = whole.without_links_below(min_shared)
   ignored_links = all_links - kept.link_count()
   Market { titles, alphabetical, network: kept, ignored_links, header_line }
 }

@@ -2,7 +2,7 @@
 //
 // The nodes are divided into blocks, each of which packs its edges into one list. So threads build
 // the blocks side by side, and nothing has to be joined afterward.
-part blocks, edges, weak_links, proofs/blocks, proofs/network
+part blocks, edges, weak_links, proofs/blocks, proofs/network, proofs/weak_links
 
 import parallel
 import ./counting { Runs, are_starts, run_of }
@@ -50,6 +50,14 @@ pub spec fn Network.weight_between(self, group_of: [u32], group: Int, other: Int
   sum_in(group_of, group, a => @weight_to_group(a, group_of, other))
 }
 
+// It's as `of_links` leaves it, with one edge for each neighbor and nothing inside a node.
+pub spec fn Network.is_of_links(self) -> Bool {
+  @block_bits == block_bits_for(@node_count())
+    and have_nodes(@blocks, @block_bits, @node_count())
+    and @has_nothing_below(1)
+    and every node in 0..@node_count() { have_no_repeats(@list(node)) }
+}
+
 // Each end n of a link stands for the node node_of[n].
 pub fn Network.of_links(take pieces: List<Links>, node_of: [u32]) -> Network {
   require node_of.size < 1 << 32
@@ -62,6 +70,7 @@ pub fn Network.of_links(take pieces: List<Links>, node_of: [u32]) -> Network {
   }
 
   claim every node, strength in result.strengths { strength == weight_of(result.list(node)) }
+  claim result.is_of_links()
 
   // A thread can't write to another's block. So the links are first sorted into grids, and each
   // block then collects its own from every grid.
@@ -81,6 +90,8 @@ pub fn Network.of_links(take pieces: List<Links>, node_of: [u32]) -> Network {
     prove every piece in old pieces { piece.between(node_of, a, b) == piece.between(node_of, b, a) }
   }
 
+  prove have_nodes(blocks, layout.bits, node_of.size)
+  prove every a in 0..node_of.size { have_no_repeats(list_in(blocks, layout.bits, a)) }
   Network.of_blocks(blocks, node_of.size, 0)
 }
 
@@ -339,6 +350,8 @@ fn Network.of_blocks(take blocks: List<Block>, node_count: Size, inside_before: 
   }
 
   claim result.strength_inside == inside_before + blocks.sum(block => block.strength_inside)
+  claim result.block_bits == bits
+  claim if have_nodes(blocks, bits, node_count) { have_nodes(result.blocks, bits, node_count) }
 
   block_bits = block_bits_for(node_count)
   strengths = List.filled_by(

@@ -18,6 +18,10 @@ spec fn are_packed(runs: [List<u32>], ends: [Link], bits: WeightBits) -> Bool {
   }
 }
 
+spec fn has_bit(words: [u64], at: u32) -> Bool {
+  ((words.get(at >> 6) else 0) & (u64(1) << Int(at & 63))) != 0
+}
+
 // A grid's packed weights have at most 8 bits, and it has none from 2^23 nodes on.
 proof fn packed_weights_fit(node_count: Size) {
   claim if node_count < 1 << 32 {
@@ -47,6 +51,7 @@ spec fn Block.is_built(self, grids: [Grid], node_count: Size, number: Int) -> Bo
     and @strength_inside == 0
     and @strengths.size == @size()
     and (every i, strength in @strengths { strength == weight_of(@list(i)) })
+    and (every i in 0..@size() { have_no_repeats(@list(i)) })
     and every a: u32 {
       every b: u32 {
         if block_of(a, bits) == number and place_of(a, bits) < @size() {
