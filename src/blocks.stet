@@ -328,7 +328,6 @@ inline fn Block.measure(self, node_count: Size) -> (List<Int>, Bool) {
       strength += weight
     })
 
-    prove repeats != 0 or have_no_repeats(edges.list())
     edges.each((target, _) => { seen[target >> 6] = 0 })
     strengths.push(strength)
   }

@@ -47,6 +47,8 @@ fn Block.without_edges_below(self, least: Int) -> Block {
   block.packed.reserve_exact(@packed.size)
   for i in 0..@size() {
     invariant block.can_grow() and block.size() == i and block.strength_inside == 0
+
+    // Each node so far has just its kept edges, and their sum for its strength.
     invariant every done in 0..i {
       block.list(done) == kept_edges(@list(done), least)
         and block.strengths[done] == weight_of(block.list(done))
