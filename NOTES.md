@@ -42,6 +42,5 @@ None.
 - The earlier table is read whole, and checked before the links are read. So if both are bad, only the table's fault is reported.
 - The earlier table may be a named pipe, but not `-`. One that changes while it's read is refused, as the links are.
 - An earlier table's header is in lower case, with its levels in order. A file that's empty, or has only empty lines, lacks its header at line 1.
-- An earlier title is trimmed as the links' titles are, loses one apostrophe, and is trimmed again. So `' Cook` is Cook. Only then is it judged empty or repeated.
-- An earlier title has to be UTF-8. A repeated title is reported where its second row starts.
+- An earlier title has to be UTF-8. It's judged empty or repeated once it has lost one apostrophe and been trimmed again, as the links' titles are. A repeated title is reported where its second row starts.
 - An earlier family's number is written in digits alone. Zeros in front don't count, so `007` is family 7.

@@ -53,6 +53,29 @@ An export of 1 GB, with 14 million rows and 500,000 titles, takes about 0.7 s on
 
 Titles that are crafted to share a hash are slow to read. The time grows with the square of their number, and is about 10 s for 80,000.
 
+## Ignoring weak links
+
+Most links are chance: one person who applied for two unrelated jobs. `--min-shared N` ignores the links of fewer than N shared applicants, and keeps the others with their full counts. N is 1 by default, which keeps them all.
+
+    $ tmp/main demo/applications.csv --header yes --min-shared 50 --levels 1 --families 1
+    18 titles, 29 links (2 weaker links ignored)
+
+    Level  Families  Modularity
+        1         3      0.6464
+        2         6      0.5956
+
+    L1-1 Backend Developer family (6 titles)
+        titles: Backend Developer; Data Engineer; Data Scientist; and 3 more
+        bridge: Data Analyst -> L1-3 Registered Nurse family (90 of its 800)
+
+    and 2 more families
+
+The families, their modularity, their names, the order of their titles and the bridges all come from the kept links alone. The rows of a repeated pair are added up before it's judged. A title that loses all of its links is still listed, as a family by itself. A bad row is refused whatever its count.
+
+**Use the same N for periods that you'll compare.** A table of families doesn't record its N, and `--since` takes it as it stands. So with another N, titles can seem to have moved though the market hasn't changed.
+
+The 1 GB export above takes about a quarter less time with `--min-shared 2`, which ignores 88% of its links. But titles that are left alone cost time at every level: 500,000 of them over seven levels add about 0.5 s on four cores, or 1 s on one.
+
 ## Comparing two periods
 
 Families are numbered afresh in each run, so their numbers don't show what changed. Keep each period's table of families, and pass it to a later run with `--since`:
@@ -105,13 +128,13 @@ Each of today's levels is compared with the earlier level where the most titles 
     1,3,1,1,stayed,6
     1,,1,3,gone,1
 
-The earlier table may be sorted, filtered or edited, and its levels needn't nest. It has to keep its header, list no title twice, and have a number from 1 to 4,294,967,295 for each level. Otherwise it's refused, with its name and first bad line. `--header` only concerns the links. With `--csv families` or `--csv bridges`, the table is just checked.
+The earlier table may be sorted, filtered or edited, and its levels needn't nest. It has to keep its header, list no title twice, and have a number from 1 to 4,294,967,295 for each level. Otherwise it's refused, with its name and first bad line. A title is trimmed both before and after it loses its apostrophe, so `' Cook` is Cook. `--header` only concerns the links. With `--csv families` or `--csv bridges`, the table is just checked.
 
 For the 1 GB export above, an earlier table of 500,000 titles adds about 0.3 s and 70 MB. The work grows with the product of the two periods' numbers of levels. With nine each, it adds up to 0.9 s on four cores, or 1.5 s on one.
 
 ## How it works
 
-1. Threads read the rows (src/input.stet, src/pieces.stet) into a network whose edges mostly take four bytes (src/grid.stet, src/network.stet). Titles are numbered by their hashes, which fixes the batches (src/loading.stet).
+1. Threads read the rows (src/input.stet, src/pieces.stet) into a network whose edges mostly take four bytes (src/grid.stet, src/network.stet). Titles are numbered by their hashes, which fixes the batches (src/loading.stet). Any links below `--min-shared` are then dropped (src/weak_links.stet).
 2. Threads propose the best group for each title in a batch, while nothing changes (src/moves.stet, src/choices.stet). After the first pass, they only look at titles whose neighbors have moved (src/due.stet), and of those they skip the ones that can't want to move (src/leads.stet).
 3. The batch's effect on modularity is worked out in 128-bit integers, and it's kept only if that's a gain (src/partition.stet). Otherwise each half gets its own turn.
 4. Groups are split into their connected pieces and collapsed into single nodes. That makes a level, and it repeats until nothing merges (src/families.stet).
@@ -125,7 +148,8 @@ These are proved for calls that return. Nothing proves that a run ends, or that 
 - **Every title is in exactly one family at each level,** and there's at least one level (`discover`). No family is empty, and its list of members has each of its titles once, and no others (`Grouping`).
 - **Families nest, and each is connected** by links between its own titles (`discover`). A group is split only where no link joins the pieces (`split_into_pieces`).
 - **A level's score is its families' modularity** among the titles, times the square of the total strength (`discover`). Collapsing a level changes no grouping's modularity. Rounding the score for the report is only tested.
-- **Packing keeps every link and its weight,** for any number of titles. The network's weight between two titles is the sum of the links that were added for them, in either direction, and a title's strength is the sum of its weights (`Links.add`, `Network.of_links`). That a repeated pair counts as one link is only tested.
+- **Packing keeps every link and its weight,** for any number of titles. The network's weight between two titles is the sum of the links that were added for them, in either direction, and a title's strength is the sum of its weights (`Links.add`, `Network.of_links`). A repeated pair becomes one link.
+- **A pair is kept, with the full sum of its rows, just if that sum reaches `--min-shared`.** No title is dropped, and a limit of 1 leaves the network as it was (`Network.without_links_below`). The network that loading hands on has no weaker link, and a title's strength counts only the kept ones (`Loader.finish`). That the option's value gets there, and the report's counts of kept and ignored links, are only tested.
 - **Each title's change is the one defined above, and so is the choice of the earlier level,** ties included (`Comparison.of`). src/proofs/changes.stet defines both by plain counting.
 - **At each level, every title of either period is counted in exactly one flow.** No flow is empty, and they add up to every family's size, earlier and today (`Comparison.of`, `ComparedLevel.flows`).
 - **No earlier family lives on in two families of one level, and none of today's was two earlier ones** (`ComparedLevel`). A family "was" or "split from" another just if some of their titles stayed or split (`ComparedLevel.origins`).
@@ -139,6 +163,7 @@ Apart from that last one, the proofs start at the links that the reader hands ov
 - The choice of moves and the bridges match slow, plain versions, on generated networks.
 - The report and the tables of families and bridges match those of a plain version of the whole program (src/reference.tests), on the demo and on generated exports.
 - With `--since`, the report, the flows and the changes match a plain version's (src/reference_periods.tests) on generated periods, and the table of families is as without it. test/periods.py works out the counts and both tables for 500,000 titles, and checks them on 1 and 4 threads.
+- With `--min-shared`, the report and every table match those plain versions too. On 530,000 titles, test/weak_links.py checks that the families, the bridges and the rest of the report are those of an export without the weak links.
 - Skipping a title that can't want to move (src/leads.stet) never changes the moves.
 - Families are numbered in order, and each level has higher modularity than the one below it.
 - 1, 2, 3 and 7 threads give the same families, and reversed rows the same report. test/large.py checks that on up to two million links or 530,000 titles, where it also works out modularity and connectedness for itself. test/huge.py checks every count of a file with over 2^23 titles.
