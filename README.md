@@ -72,6 +72,8 @@ Most links are chance: one person who applied for two unrelated jobs. `--min-sha
 
 The families, their modularity, their names, the order of their titles and the bridges all come from the kept links alone. The rows of a repeated pair are added up before it's judged. A title that loses all of its links is still listed, as a family by itself. A bad row is refused whatever its count.
 
+**A known bug breaks the first of those rules.** A title whose links are all ignored can still change the other titles' families and bridges (REVIEWS.md).
+
 **Use the same N for periods that you'll compare.** A table of families doesn't record its N, and `--since` takes it as it stands. So with another N, titles can seem to have moved though the market hasn't changed.
 
 The 1 GB export above takes about a quarter less time with `--min-shared 2`, which ignores 88% of its links. But titles that are left alone cost time at every level: 500,000 of them over seven levels add about 0.5 s on four cores, or 1 s on one.
@@ -142,31 +144,33 @@ For the 1 GB export above, an earlier table of 500,000 titles adds about 0.3 s a
 
 ## What's proved, and what's tested
 
-These are proved for calls that return. Nothing proves that a run ends, or that it doesn't panic. The lemmas are in src/proofs/, and `stet doc FILE --code` prints a file without its proofs.
+The proofs cover the middle of a run: from links that have been read, to the families and their comparison. Reading both files, telling titles apart, pairing the two periods' titles, keeping each title's name with its links, and printing are only tested, apart from the last rule here. Nothing proves that a run ends, or that it doesn't panic.
 
-- **A batch is kept just if it raises modularity,** and a refused one leaves the whole partition as it was (`Partition.commit`). src/modularity.stet defines modularity, in exact integers. `commit` requires each move's numbers to be right, and the proposer's are (`propose`). That it proposes the best move, or any, is only tested.
+Each rule names the code that has its claims. The lemmas are in src/proofs/, and `stet doc FILE --code` prints a file without its proofs.
+
+- **A batch of moves is kept if it raises modularity, and otherwise changes nothing** (`Partition.commit`, `propose`). src/modularity.stet defines modularity, in exact integers. That the best moves are proposed, or any at all, is only tested.
 - **Every title is in exactly one family at each level,** and there's at least one level (`discover`). No family is empty, and its list of members has each of its titles once, and no others (`Grouping`).
 - **Families nest, and each is connected** by links between its own titles (`discover`). A group is split only where no link joins the pieces (`split_into_pieces`).
-- **A level's score is its families' modularity** among the titles, times the square of the total strength (`discover`). Collapsing a level changes no grouping's modularity. Rounding the score for the report is only tested.
-- **Packing keeps every link and its weight,** for any number of titles. The network's weight between two titles is the sum of the links that were added for them, in either direction, and a title's strength is the sum of its weights (`Links.add`, `Network.of_links`). A repeated pair becomes one link.
-- **A pair is kept, with the full sum of its rows, just if that sum reaches `--min-shared`.** No title is dropped, and a limit of 1 leaves the network as it was (`Network.without_links_below`). The network that loading hands on has no weaker link, and a title's strength counts only the kept ones (`Loader.finish`). That the option's value gets there, and the report's counts of kept and ignored links, are only tested.
+- **Each level's modularity is worked out exactly,** as a whole-number score (`discover`). Turning that into the report's four decimals is only tested.
+- **No link is lost or miscounted once it's been read.** A pair's rows add up to one link, in either direction, and a title's total is the sum of its links (`Links.add`, `Network.of_links`).
+- **A link that reaches `--min-shared` keeps its full count, and any other is dropped** before the families are found. A title's total counts only its kept links, no title is dropped, and an N of 1 changes nothing (`Network.without_links_below`, `Loader.finish`). That the N used is the one you gave, and the report's counts of kept and ignored links, are only tested. That the families depend on the kept links alone isn't proved, and today isn't always true (REVIEWS.md).
 - **Each title's change is the one defined above, and so is the choice of the earlier level,** ties included (`Comparison.of`). src/proofs/changes.stet defines both by plain counting.
 - **At each level, every title of either period is counted in exactly one flow.** No flow is empty, and they add up to every family's size, earlier and today (`Comparison.of`, `ComparedLevel.flows`).
 - **No earlier family lives on in two families of one level, and none of today's was two earlier ones** (`ComparedLevel`). A family "was" or "split from" another just if some of their titles stayed or split (`ComparedLevel.origins`).
 - **If an earlier level groups the common titles as today's does, all of them have stayed** (`unchanged_families_stay`). That the links' own table reads back as such a level, with no title new or gone, is only tested.
 - **The cell that's written for a title never starts with `=`, `+`, `-` or `@`,** whether or not it's quoted (`add_title`). That the tables write every title this way, that no other cell starts so, and that every title can be got back are only tested.
 
-Apart from that last one, the proofs start at the links that the reader hands over, and at the earlier table's rows once they're paired with today's titles. They stop at the levels and their comparison. So reading both files, telling titles apart, pairing them by their text, keeping each title with its number and all other printing are only tested, as are these:
+These rules are only tested:
+- Neither the number of threads nor the order of the rows changes the output. In the tests, 1, 2, 3 and 7 threads give the same families, and reversed rows the same report. test/large.py checks that on up to two million links or 530,000 titles, where it also works out modularity and connectedness for itself. test/huge.py checks every count of a file with over 2^23 titles.
 - Reading loses no link, however the file is cut into pieces or spans. A file that changes meanwhile is refused, if its size or time shows that.
 - A quote in the middle of a cell is refused without reading the rest of the links.
 - A first row is a link or is refused, unless `--header yes` skips it or the notice names its line.
 - The choice of moves and the bridges match slow, plain versions, on generated networks.
 - The report and the tables of families and bridges match those of a plain version of the whole program (src/reference.tests), on the demo and on generated exports.
 - With `--since`, the report, the flows and the changes match a plain version's (src/reference_periods.tests) on generated periods, and the table of families is as without it. test/periods.py works out the counts and both tables for 500,000 titles, and checks them on 1 and 4 threads.
-- With `--min-shared`, the report and every table match those plain versions too. On 530,000 titles, test/weak_links.py checks that the families, the bridges and the rest of the report are those of an export without the weak links.
+- With `--min-shared`, the report and every table match those plain versions too. On 530,000 titles, test/weak_links.py checks that the families, the bridges and the rest of the report are those of the same export with the weak links' counts set to 0. It doesn't try deleting their rows.
 - Skipping a title that can't want to move (src/leads.stet) never changes the moves.
 - Families are numbered in order, and each level has higher modularity than the one below it.
-- 1, 2, 3 and 7 threads give the same families, and reversed rows the same report. test/large.py checks that on up to two million links or 530,000 titles, where it also works out modularity and connectedness for itself. test/huge.py checks every count of a file with over 2^23 titles.
 
 These are checked at run time, and only a bug could fail them:
 - Indexes and overflow.
