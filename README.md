@@ -152,7 +152,7 @@ Each rule names the code that has its claims. The lemmas are in src/proofs/, and
 - **Every title is in exactly one family at each level,** and there's at least one level (`discover`). No family is empty, and its list of members has each of its titles once, and no others (`Grouping`).
 - **Families nest, and each is connected** by links between its own titles (`discover`). A group is split only where no link joins the pieces (`split_into_pieces`).
 - **Each level's modularity is worked out exactly,** as a whole-number score (`discover`). Turning that into the report's four decimals is only tested.
-- **No link is lost or miscounted once it's been read.** A pair's rows add up to one link, in either direction, and a title's total is the sum of its links (`Links.add`, `Network.of_links`).
+- **The network keeps every link that it's given, with its count.** A pair's rows add up to one link, in either direction, and a title's total is the sum of its links (`Links.add`, `Network.of_links`). That it's given all of the file's links is only tested.
 - **A link that reaches `--min-shared` keeps its full count, and any other is dropped** before the families are found. A title's total counts only its kept links, no title is dropped, and an N of 1 changes nothing (`Network.without_links_below`, `Loader.finish`). That the N used is the one you gave, and the report's counts of kept and ignored links, are only tested. That the families depend on the kept links alone isn't proved, and today isn't always true (REVIEWS.md).
 - **Each title's change is the one defined above, and so is the choice of the earlier level,** ties included (`Comparison.of`). src/proofs/changes.stet defines both by plain counting.
 - **At each level, every title of either period is counted in exactly one flow.** No flow is empty, and they add up to every family's size, earlier and today (`Comparison.of`, `ComparedLevel.flows`).
