@@ -53,3 +53,39 @@ I saw each of these. None breaks a rule, but each could mislead a user.
 - The 23 given cases, the options' limits, a file joined to itself, symbolic links, UTF-16, closed streams and a full disk.
 
 I didn't try titles that are crafted to share a hash.
+
+## 2027-01-08, a second review, at d6ea0d1
+
+I looked where the review above didn't, and **found no new bug**. Its bug is still there.
+
+### More gaps, for the owner to decide
+
+I saw each of these, and none breaks a rule. "The 8,000 titles" are what `python3 bench/make_export.py 8000 200000` prints.
+
+8. **Two stray quotes can swallow the rows between them.** An export that doesn't quote its titles could have these rows:
+
+       "Rockstar Cook,Chef,5
+       Vet,Nurse,3
+       Welder 6",Fitter,4
+
+   They give "2 titles, 1 link", with no warning. Chef, Vet and Nurse have become part of one title. That's valid CSV, but a real title is unlikely to hold a line break.
+9. **Crafted titles can cost far more than README.md's "about 10 s for 80,000".** The time also grows with the rows that name them. With 80,000 such titles, 40,000 rows took 15 s, and a million took 81 s, against 0.1 s for ordinary titles. They need only letters, digits and spaces, as in `Cook no abaaabae at Restaurant  qRAqh8Oz`. These use control characters instead, and took 64 s:
+
+       awk 'BEGIN { for (i = 0; i < 400000; i++) print t(2*i) "," t(2*i + 1) ",1" }
+         function t(n) { n %= 80000; return sprintf("\025|J\177%c%03x", 65 + int(n / 4096), n % 4096) }' > tmp/slow.csv
+       tmp/main tmp/slow.csv
+
+10. **One huge count merges unrelated families.** Add a placeholder row, `Unknown,Other,9999999`, to the 8,000 titles. Their 29 families at level 1 become one, and their 183 at level 2 become three. That's how modularity works, but the only sign is that it falls from 0.7797 to 0.0536.
+11. **Respelling some titles regroups others,** which adds to gap 1. Change `Part-Time` to `Part Time` in the 8,000 titles, which leaves the network as it was. Of the 6,976 that kept their names, `--since` calls 1,335 split, merged or moved at level 2.
+12. **The tables pass on control characters,** which the report replaces. With `printf 'Cook\033[2J,Chef,5\n' | tmp/main --csv families`, a title sends the code that clears a terminal.
+
+### What else I tried, and found no fault in
+
+- **How good the families are.** I compared 240 networks of six kinds, of up to about 5,000 titles, with a textbook Louvain in Python that isn't committed. For each kind, level 1's modularity was within 0.001 of the textbook's on average, and it was never more than 0.014 lower. The narrowest level's was at most 0.033 lower. Of the 8,000 titles, 11 would fit better in another family at level 1, and none at level 2.
+- **Scaling the counts.** 150 networks of up to about 50,000 titles kept their families with every pair listed both ways, and with the counts multiplied by 255, 32,767, 2^28 and the most that's allowed.
+- **More threads than there are cores,** by `STET_CORES`. Up to 256 gave the same families and bridges. With both `--since` and `--min-shared`, 200 runs on up to 64 threads gave the same report, bridges, flows and changes.
+- **Other forms of the 1 GB export:** sorted, repeated five times, with CRLF and empty lines, and with its counts multiplied by a thousand or a million. Each gave the same families in under 3 s, though the last two took 700 MB and 960 MB, not 220. It was also quick with N up to 1,000, with the whole outline printed, and against a table with 500,000 widely spaced family numbers.
+- **Nine million titles,** in groups of eight that only weak links join, with `--min-shared`, the bridges and `--since`.
+- **Awkward streams:** pipes that stall for two minutes or don't block, a named pipe whose writer comes late, a terminal, partly read standard input, signals while reading and writing, a limit on the output's size, an earlier table that grows while it's read, and a file name that isn't UTF-8.
+
+I had no spreadsheet to try the tables in either.
