@@ -937,3 +937,46 @@ test "a fault is refused in the same way, though its link would be ignored" with
     expect run_command("--min-shared 5", input: input) == refusal
   })
 }
+
+// With one more title, a batch of moves would have two titles in place of one.
+const chain_of_jobs = List.filled_by(63, n => "Job {n + 1},Job {n + 2},5\n").join("")
+
+test "a title with no kept link is alone, and every other stays" with scenarios {
+  (row, option) = each(
+    ("Porter,Job 1,1\n", "--min-shared 2"),
+    ("Porter,Job 1,0\n", ""),
+    ("Porter,Porter,9\n", ""),
+  )
+  links = each(chain_of_jobs + row, row + chain_of_jobs)
+  changes = "1,Porter,9,1,,new\n2,Porter,14,2,,new\n3,Porter,30,3,,new\n"
+  with_tool(() => {
+    table = run_command("--csv families", input: chain_of_jobs).stdout
+    expect run_since(table, links, "{option} --csv changes")
+      == CommandResult { stdout: tables.change_header + changes }
+    expect run_command("{option} --csv bridges", input: links)
+      == run_command("--csv bridges", input: chain_of_jobs)
+  })
+}
+
+test "a title with no kept link adds a family to each level, and nothing to its modularity"
+    with scenarios {
+  expected = """
+    65 titles, 63 links
+
+    Level  Families  Modularity
+        1         9      0.7557
+        2        14      0.7310
+        3        30      0.5197
+
+    L1-1 Job 54 family (11 titles)
+        titles: Job 54; Job 55; Job 56; and 8 more
+        bridge: Job 54 -> L1-4 Job 45 family (5 of its 10)
+
+    and 8 more families
+
+    """
+  with_tool(() => {
+    expect run_command("--levels 1 --families 1", input: chain_of_jobs + "Porter,Job 1,0\n")
+      == CommandResult { stdout: expected }
+  })
+}
