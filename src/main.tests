@@ -980,3 +980,54 @@ test "a title with no kept link adds a family to each level, and nothing to its 
       == CommandResult { stdout: expected }
   })
 }
+
+// One row for each link of at least `min_shared`, and no others.
+fn kept_links_of(text: Str, min_shared: Int) -> Text {
+  market = reference.load(text, min_shared)
+  var out = csv.Writer.for_programs(',')
+  for a, edges in market.graph {
+    for b, shared in edges {
+      if a < b {
+        out.write_row([market.titles[a], market.titles[b], "{shared}"])
+      }
+    }
+  }
+
+  out.take_text()
+}
+
+fn modularities_in(report: Str) -> List<Text> {
+  summary = report.split_text("\n\n").get(1) else panic("a report has a summary")
+  summary.lines().map(line => "{line.cut_last(' ').1 else panic("it has three columns")}")
+}
+
+test "exports with the same kept links have the same levels, families and bridges" (
+  seed: u32,
+  size: u8,
+) with scenarios {
+  set_time_limit(120s)
+  var rng = random.new(seed)
+  min_shared = [1, 1, 2, 2, 3][rng.below(5)]
+
+  // A chain is full of ties, so it shows any change in how the moves are made.
+  var export = made_up_export(seed, Int(size) + 1) + chain_of_jobs.repeat(rng.below(3))
+  for n in 0..rng.below(200) {
+    other = rng.below(n + 1)
+    export.add("Lone {n},Lone {other},{rng.below(if other == n { 99 } else { min_shared })}\n")
+  }
+
+  kept = kept_links_of(export, min_shared)
+  all = "all --min-shared {min_shared}"
+  scenarios.run(main, autostart: false, files: [("all", export), ("kept", kept)], () => {
+    expect modularities_in(run_command(all).stdout) == modularities_in(run_command("kept").stdout)
+    expect run_command("{all} --csv bridges").stdout == run_command("kept --csv bridges").stdout
+
+    table = csv.rows(run_command("{all} --csv families").stdout, ',')
+    linked = csv.rows(run_command("kept --csv families").stdout, ',')
+    expect table.filter(row => linked.has(row)) == linked
+    expect table.size == 1 + reference.load(export).titles.size
+    for lone in table.filter(row => not linked.has(row)) {
+      for level in 1..lone.size { expect table.count(row => row[level] == lone[level]) == 1 }
+    }
+  })
+}

@@ -1,7 +1,8 @@
 #!/usr/bin/env python3
 """Checks that $PROGRAM prints the same with --min-shared as for an export without the weak links.
 
-There, their rows have a count of 0, so that their titles still exist.
+In one such export, their rows have a count of 0, so that their titles still exist. In another the
+rows are deleted, which may only take the lone titles out of the tables.
 """
 import os
 import random
@@ -46,6 +47,15 @@ for least, threads in ((65, 7), (4097, 1)):
     first_line, rest = run(*arguments, threads=threads).split("\n", 1)
     assert first_line == f"{counts} ({len(shared) - kept:,} weaker links ignored)", first_line
     assert f"{counts}\n{rest}" == run("kept.csv"), least
+    printed = {}
     for table in ("families", "bridges"):
-        printed = run(*arguments, "--csv", table, threads=threads)
-        assert printed == run("kept.csv", "--csv", table), (least, table)
+        printed[table] = run(*arguments, "--csv", table, threads=threads)
+        assert printed[table] == run("kept.csv", "--csv", table), (least, table)
+
+    linked_rows = [(a, b, n) for a, b, n in rows if shared[min(a, b), max(a, b)] >= least]
+    write("linked.csv", linked_rows)
+    assert run("linked.csv", "--csv", "bridges") == printed["bridges"], least
+    linked = {f"Job {title}" for a, b, _ in linked_rows for title in (a, b)}
+    header, *families = printed["families"].splitlines()
+    expected = [header, *(row for row in families if row.split(",")[0] in linked)]
+    assert run("linked.csv", "--csv", "families").splitlines() == expected, least
