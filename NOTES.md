@@ -18,6 +18,7 @@ None.
 12. Links that are compared with their own table, at the same `--min-shared`, show every title as stayed, whatever it contains.
 13. An ignored link never shapes a family or counts toward a bridge.
 14. `--min-shared 1` gives the same answers as leaving the option out.
+15. Inputs with the same kept links have the same number of levels, the same modularities and bridges, and the same families for the linked titles, whatever their other rows.
 
 ## Other rules
 - Titles are compared byte for byte, without the ASCII whitespace around them. So "Cook" and "cook" are two titles.

@@ -70,9 +70,7 @@ Most links are chance: one person who applied for two unrelated jobs. `--min-sha
 
     and 2 more families
 
-The families, their modularity, their names, the order of their titles and the bridges all come from the kept links alone. The rows of a repeated pair are added up before it's judged. A title that loses all of its links is still listed, as a family by itself. A bad row is refused whatever its count.
-
-**A known bug breaks the first of those rules.** A title whose links are all ignored can still change the other titles' families and bridges (REVIEWS.md).
+The families, their modularity, their names, the order of their titles and the bridges all come from the kept links alone. The rows of a repeated pair are added up before it's judged. A title that loses all of its links is still listed, as a family by itself, and has no effect on the others. The same goes for one whose rows all have a count of 0 or pair it with itself. A bad row is refused whatever its count.
 
 **Use the same N for periods that you'll compare.** A table of families doesn't record its N, and `--since` takes it as it stands. So with another N, titles can seem to have moved though the market hasn't changed.
 
@@ -153,7 +151,7 @@ Each rule names the code that has its claims. The lemmas are in src/proofs/, and
 - **Families nest, and each is connected** by links between its own titles (`discover`). A group is split only where no link joins the pieces (`split_into_pieces`).
 - **Each level's modularity is worked out exactly,** as a whole-number score (`discover`). Turning that into the report's four decimals is only tested.
 - **The network keeps every link that it's given, with its count.** A pair's rows add up to one link, in either direction, and a title's total is the sum of its links (`Links.add`, `Network.of_links`). That it's given all of the file's links is only tested.
-- **A link that reaches `--min-shared` keeps its full count, and any other is dropped** before the families are found. A title's total counts only its kept links, no title is dropped, and an N of 1 changes nothing (`Network.without_links_below`, `Loader.finish`). That the N used is the one you gave, and the report's counts of kept and ignored links, are only tested. That the families depend on the kept links alone isn't proved, and today isn't always true (REVIEWS.md).
+- **A link that reaches `--min-shared` keeps its full count, and any other is dropped** before the families are found. A title's total counts only its kept links, no title is dropped, and an N of 1 changes nothing (`Network.without_links_below`, `Loader.finish`). That the N used is the one you gave, the report's counts of kept and ignored links, and that the families depend on the kept links alone, are only tested.
 - **Each title's change is the one defined above, and so is the choice of the earlier level,** ties included (`Comparison.of`). src/proofs/changes.stet defines both by plain counting.
 - **At each level, every title of either period is counted in exactly one flow.** No flow is empty, and they add up to every family's size, earlier and today (`Comparison.of`, `ComparedLevel.flows`).
 - **No earlier family lives on in two families of one level, and none of today's was two earlier ones** (`ComparedLevel`). A family "was" or "split from" another just if some of their titles stayed or split (`ComparedLevel.origins`).
@@ -168,7 +166,8 @@ These rules are only tested:
 - The choice of moves and the bridges match slow, plain versions, on generated networks.
 - The report and the tables of families and bridges match those of a plain version of the whole program (src/reference.tests), on the demo and on generated exports.
 - With `--since`, the report, the flows and the changes match a plain version's (src/reference_periods.tests) on generated periods, and the table of families is as without it. test/periods.py works out the counts and both tables for 500,000 titles, and checks them on 1 and 4 threads.
-- With `--min-shared`, the report and every table match those plain versions too. On 530,000 titles, test/weak_links.py checks that the families, the bridges and the rest of the report are those of the same export with the weak links' counts set to 0. It doesn't try deleting their rows.
+- With `--min-shared`, the report and every table match those plain versions too. On 530,000 titles, test/weak_links.py checks that the families, the bridges and the rest of the report are those of the same export with the weak links' counts set to 0.
+- Exports with the same kept links have the same levels, modularities and bridges, and the same families for the linked titles. That's tried on generated exports, and for the two tables by test/weak_links.py.
 - Skipping a title that can't want to move (src/leads.stet) never changes the moves.
 - Families are numbered in order, and each level has higher modularity than the one below it.
 

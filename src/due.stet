@@ -26,11 +26,11 @@ pub fn Due.listed_after(network: Network, group_of: [u32], moved: [u32], threads
   :listed(nodes)
 }
 
-// Visits the nodes in first..end that may be due.
-pub inline fn Due.each_candidate(self, first: Size, end: Size, visit: fn(Int)) {
+// Visits the batch's nodes that may be due. It has every linked node from its first to its last.
+pub inline fn Due.each_candidate(self, batch: [u32], visit: fn(Int)) {
   match self {
-    :listed(nodes) => nodes.each_in(first, end, visit)
-    :all | :implied(_) => for node in first..end { visit(node) }
+    :listed(nodes) => nodes.each_in(batch[0], Int(batch[batch.size - 1]) + 1, visit)
+    :all | :implied(_) => for node in batch { visit(node) }
   }
 }
 

@@ -1,11 +1,12 @@
 // Louvain's first phase, which moves the nodes that are due (due.stet) to raise modularity.
 //
-// A *sweep* goes through the nodes in batches whose bounds depend only on the number of nodes.
+// A *sweep* goes through the linked nodes, in batches whose bounds depend only on their number.
 // Threads propose a batch's moves while nothing changes, and then it's kept or refused as a whole.
 // So it can't matter which thread proposed what, or when.
 import parallel
 import ./choices { propose }
 import ./due { Due }
+import ./grouping { nodes_below }
 import ./leads { Leads }
 import ./network { Network }
 import ./partition { Partition, Proposal }
@@ -33,8 +34,14 @@ const edges_per_node = 16  // A node takes about as long as this many edges.
 
 // Returns a group for each node. Some groups may not be connected.
 pub fn find_groups(network: Network, threads: Int) -> List<u32> {
-  batch_size = network.node_count().ceil_div(min_batches_per_sweep).clamp(1, max_batch_size)
+  batch_size = linked_nodes(network).size.ceil_div(min_batches_per_sweep).clamp(1, max_batch_size)
   run_sweeps(network, batch_size, Tuning { threads })
+}
+
+// Leaves out the titles that have no link. They can't move, and a place in a batch would let them
+// change which of the others move together. A family whose links are all inside it does count.
+fn linked_nodes(network: Network) -> List<u32> {
+  nodes_below(network.node_count()).filter(node => network.strengths[node] > 0)
 }
 
 type Search {
@@ -51,13 +58,10 @@ type Search {
 fn run_sweeps(network: Network, batch_size: Int, tuning: Tuning) -> List<u32> {
   require batch_size > 0
 
-  node_count = network.node_count()
+  linked = linked_nodes(network)
   var search = Search { network, tuning, partition: Partition.new(network), due: :all }
   for _ in 0..max_sweeps {
-    for first in 0..node_count by batch_size {
-      search.run_batch(first, min(first + batch_size, node_count))
-    }
-
+    for batch in linked.chunks(batch_size) { search.run_batch(batch) }
     if search.moved.is_empty() { break }
     search.prepare_next_sweep()
   }
@@ -86,10 +90,10 @@ fn Search.prepare_next_sweep(edit self) {
   @moved_edges = 0
 }
 
-// Moves the nodes in first..end that are due. If their moves spoil each other, each half gets a
-// turn of its own. A batch of one move is always kept, so a conflict can't stop the search early.
-fn Search.run_batch(edit self, first: Size, end: Size) {
-  proposals = @propose_all(first, end)
+// Moves the batch's nodes that are due. If their moves spoil each other, each half gets a turn of
+// its own. A batch of one move is always kept, so a conflict can't stop the search early.
+fn Search.run_batch(edit self, batch: [u32]) {
+  proposals = @propose_all(batch)
   if edit @leads is some(leads) {
     for proposal in proposals {
       for (node, lead) in proposal.leads { leads.record(node, lead) }
@@ -97,7 +101,7 @@ fn Search.run_batch(edit self, first: Size, end: Size) {
   }
 
   if proposals.all(proposal => proposal.moves.is_empty()) { return }
-  if @partition.commit(@network, first, end, proposals) {
+  if @partition.commit(@network, batch[0], Int(batch[batch.size - 1]) + 1, proposals) {
     for proposal in proposals {
       for move in proposal.moves { @moved.push(move.node) }
       @moved_edges += proposal.edge_count
@@ -108,20 +112,20 @@ fn Search.run_batch(edit self, first: Size, end: Size) {
     return
   }
 
-  if end - first == 1 {
+  if batch.size == 1 {
     panic("a move is only proposed if it raises modularity by itself")
   }
 
-  middle = (first + end) / 2
-  @run_batch(first, middle)
-  @run_batch(middle, end)
+  @run_batch(batch[..batch.size / 2])
+  @run_batch(batch[batch.size / 2..])
 }
 
-fn Search.propose_all(self, first: Size, end: Size) -> List<Proposal> {
-  claim every proposal in result { proposal.is_right(@network, @partition.group_of, first) }
+fn Search.propose_all(self, batch: [u32]) -> List<Proposal> {
+  require batch.size > 0
+  claim every proposal in result { proposal.is_right(@network, @partition.group_of, batch[0]) }
 
-  var nodes = List<u32>.filled(end - first, 0), count = 0
-  @due.each_candidate(first, end, node => {
+  var nodes = List<u32>.filled(batch.size, 0), count = 0
+  @due.each_candidate(batch, node => {
     nodes[count] = u32(node)
     count += Int(not (@leads is some(leads) and leads.is_sure_to_stay(node)))
   })
@@ -133,7 +137,7 @@ fn Search.propose_all(self, first: Size, end: Size) -> List<Proposal> {
   parallel.filled_by(shares, share => {
     from = share_start(@network, asked, share, shares)
     to = share_start(@network, asked, share + 1, shares)
-    propose(@network, @partition, @leads, @due, first, asked[from..to])
+    propose(@network, @partition, @leads, @due, batch[0], asked[from..to])
   })
 }
 

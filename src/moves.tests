@@ -91,6 +91,6 @@ test "before each batch, leads and hubs give every node the move that weighing i
       == propose(network, search.partition, none, :all, 0, nodes).moves
 
     first = 8 * batch % size
-    search.run_batch(first, first + 8)
+    search.run_batch(nodes[first..first + 8])
   }
 }

@@ -73,10 +73,11 @@ pub fn find_groups(matrix: [List<Int>], batch_size: Int) -> List<u32> {
   var labels = List.filled_by(matrix.size, node => u32(node))
   var is_due = List.filled(matrix.size, true)
   nodes = List.filled_by(matrix.size, node => node)
+  linked = nodes.filter(node => matrix[node].any(weight => weight > 0))
   for _ in 0..32 {
     if not is_due.has(true) { break }
     before = copy labels
-    for batch in nodes.chunks(batch_size) { labels = after_batch(matrix, labels, is_due, batch) }
+    for batch in linked.chunks(batch_size) { labels = after_batch(matrix, labels, is_due, batch) }
     is_due = nodes.map(node => nodes.any(other => {
       matrix[node][other] > 0 and labels[other] != before[other] and labels[other] != labels[node]
     }))

@@ -92,6 +92,10 @@ fn Search.run_batch(edit self, batch: [Int]) {
   }
 }
 
+fn linked_nodes(graph: Graph) -> List<Int> {
+  numbers_below(graph.size).filter(node => not graph[node].is_empty())
+}
+
 // Louvain's first phase.
 pub fn find_groups(graph: Graph, batch_size: Int) -> List<Int> {
   nodes = numbers_below(graph.size)
@@ -99,7 +103,7 @@ pub fn find_groups(graph: Graph, batch_size: Int) -> List<Int> {
   var search = Search { graph, strengths, labels: nodes, is_due: List.filled(graph.size, true) }
   for _ in 0..32 {
     before = copy search.labels
-    for batch in nodes.chunks(batch_size) { search.run_batch(batch) }
+    for batch in linked_nodes(graph).chunks(batch_size) { search.run_batch(batch) }
     after = copy search.labels
     search.is_due = nodes.map(node => {
       graph[node].any((other, _) => after[other] != before[other] and after[other] != after[node])
@@ -143,7 +147,8 @@ pub fn discover(market: Market) -> List<Level> {
   nodes = numbers_below(market.graph.size)
   var graph = copy market.graph, family_of = copy nodes, found = List<List<Int>>()
   loop {
-    pieces = pieces_of(graph, find_groups(graph, graph.size.ceil_div(64).clamp(1, 4096)))
+    batch_size = linked_nodes(graph).size.ceil_div(64).clamp(1, 4096)
+    pieces = pieces_of(graph, find_groups(graph, batch_size))
     if not found.is_empty() and Set.of(pieces).size == graph.size { break }
     family_of = family_of.map(family => pieces[family])
     found.push(family_of)
