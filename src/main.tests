@@ -1031,3 +1031,42 @@ test "exports with the same kept links have the same levels, families and bridge
     }
   })
 }
+
+fn multiline_notice(line: Int, count: Int) -> Text {
+  "job-families: line {line} starts a row that spans lines ({count} in all; check the quotes)\n"
+}
+
+test "two stray quotes don't swallow the lines between them in silence" with scenarios {
+  links = "\"Rockstar Cook,Chef,5\nVet,Nurse,3\nWelder 6\",Fitter,4\n"
+  with_tool(() => {
+    expect run_command("--csv families", input: links) == CommandResult {
+      stdout: "title,level_1\nFitter,1\n\"Rockstar Cook,Chef,5\nVet,Nurse,3\nWelder 6\",1\n",
+      stderr: multiline_notice(1, 1),
+    }
+  })
+}
+
+test "a row that spans lines counts, though it's a header or makes no link" with scenarios {
+  links = "\r\n\"first\r\ntitle\",other,shared\r\n\"Cook, Line\",Chef,5\r\n"
+    + "\"Vet\r\n\",\"\r\nNurse\",0\r\nVet,Nurse,3\r\n"
+  expected = "title,level_1\nChef,1\n\"Cook, Line\",1\nNurse,2\nVet,2\n"
+  with_tool(() => {
+    write_file("links.csv", links)
+    expect run_command("links.csv --header yes --csv families")
+      == CommandResult { stdout: expected, stderr: multiline_notice(2, 2) }
+    expect run_command("links.csv --csv families")
+      == CommandResult { stdout: expected, stderr: header_notice(2) + multiline_notice(2, 2) }
+  })
+}
+
+test "neither a refusal nor an earlier table gets the notice of a row that spans lines"
+    with scenarios {
+  with_tool(() => {
+    expect run_command("", input: "\"a\nb\",c,1\n,b,1\n")
+      == CommandResult { exit_code: 1, stderr: "job-families: line 3: a title is blank\n" }
+    expect run_command("", input: "\"a\nb\",c,4611686018427387903\nc,d,1\n").stderr
+      == "job-families: the shared applicants add up to more than 2^62 - 1\n"
+    expect run_since("title,level_1\n\"a\nb\",1\n", "Cook,Chef,4\n", "--csv families")
+      == CommandResult { stdout: "title,level_1\nChef,1\nCook,1\n" }
+  })
+}
