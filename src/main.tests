@@ -1070,3 +1070,45 @@ test "neither a refusal nor an earlier table gets the notice of a row that spans
       == CommandResult { stdout: "title,level_1\nChef,1\nCook,1\n" }
   })
 }
+
+// Each is valid in any column. The first four take one line.
+const line_cells: List<Text> = [
+  "1",
+  "\"2\"",
+  "0",
+  "\"3\r\"",
+  "\"1\n\"",
+  "\"\r\n0\"",
+  "\"\n\n2\n\"",
+  "\"{"\n".repeat(9000)}4\"",
+]
+
+test "every line is a row of its own, or the notice counts the row that it's in" (seed: u32)
+    with scenarios {
+  set_time_limit(120s)
+  var rng = random.new(seed), links = "", starts = List<Int>()
+  titles = line_cells + ["\"Night\nNurse\"", "\"a,b,1\nc,d,2\ne\"", "\"6\"\"\r\nPipe\""]
+  rarity = [2, 20, 300][rng.below(3)]
+  for _ in 0..rng.below(60) {
+    links.add(["", "", "\n", "\u{feff}\r\n", "Cook,Chef,1\n".repeat(99)][rng.below(5)])
+    cells = [titles, titles, line_cells].map(choices => {
+      choices[rng.below(if rng.below(rarity) == 0 { choices.size } else { 4 })]
+    })
+
+    if cells.any(cell => cell.has('\n')) { starts.push(links.count("\n") + 1) }
+    links.add(cells.join(",") + ["\n", "\r\n"][rng.below(2)])
+  }
+
+  option = ["", "--header yes", "--min-shared 3"][rng.below(3)]
+  input = if rng.below(2) == 0 { links.trim_end() } else { links[..] }
+  expected: Text = if starts.first() is some(line) {
+    multiline_notice(line, starts.size)
+  } else {
+    ""
+  }
+
+  with_tool(() => {
+    outcome = run_command(option, input: input)
+    expect outcome.exit_code == 0 and outcome.stderr == expected
+  })
+}
