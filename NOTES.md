@@ -19,6 +19,7 @@ None.
 13. An ignored link never shapes a family or counts toward a bridge.
 14. `--min-shared 1` gives the same answers as leaving the option out.
 15. Inputs with the same kept links have the same number of levels, the same modularities and bridges, and the same families for the linked titles, whatever their other rows.
+16. A line of the links never becomes part of another row without the user being told.
 
 ## Other rules
 - Titles are compared byte for byte, without the ASCII whitespace around them. So "Cook" and "cook" are two titles.

@@ -21,6 +21,12 @@ The input is CSV in UTF-8, with or without a header. Each row has two titles and
 
 That guess goes wrong both ways. A bad first row such as `Cook,Chef,N/A` is skipped, though any later one is refused. A real header such as `0,1,2` becomes a link without a word, and one such as `a,b,# shared` is refused.
 
+A cell in quotes may have line feeds in it. So two stray quotes, as in `"Rockstar Cook` and a later `Welder 6"`, turn all the lines between them into one title. That's valid CSV, and is read as such. But unless the input is refused, standard error then says where the first such row of the links starts, and how many there are:
+
+    job-families: line 1 starts a row that spans lines (1 in all; check the quotes)
+
+That follows any notice of a header. It counts a skipped header too, and a row that makes no kept link.
+
 The report shows 3 levels, the 10 largest families in each list, and 3 titles and bridges for each. `--levels`, `--families` and `--titles` change that:
 
     $ tmp/main demo/applications.csv --header yes --families 1 --titles 2
@@ -128,7 +134,7 @@ Each of today's levels is compared with the earlier level where the most titles 
     1,3,1,1,stayed,6
     1,,1,3,gone,1
 
-The earlier table may be sorted, filtered or edited, and its levels needn't nest. It has to keep its header, list no title twice, and have a number from 1 to 4,294,967,295 for each level. Otherwise it's refused, with its name and first bad line. A title is trimmed both before and after it loses its apostrophe, so `' Cook` is Cook. `--header` only concerns the links. With `--csv families` or `--csv bridges`, the table is just checked.
+The earlier table may be sorted, filtered or edited, and its levels needn't nest. It has to keep its header, list no title twice, and have a number from 1 to 4,294,967,295 for each level. Otherwise it's refused, with its name and first bad line. A title is trimmed both before and after it loses its apostrophe, so `' Cook` is Cook. `--header` and the notice of rows that span lines only concern the links. With `--csv families` or `--csv bridges`, the table is just checked.
 
 For the 1 GB export above, an earlier table of 500,000 titles adds about 0.3 s and 70 MB. The work grows with the product of the two periods' numbers of levels. With nine each, it adds up to 0.9 s on four cores, or 1.5 s on one.
 
@@ -163,6 +169,7 @@ These rules are only tested:
 - Reading loses no link, however the file is cut into pieces or spans. A file that changes meanwhile is refused, if its size or time shows that.
 - A quote in the middle of a cell is refused without reading the rest of the links.
 - A first row is a link or is refused, unless `--header yes` skips it or the notice names its line.
+- If any row of the links spans lines, the notice gives the first one's line and their number, however the file is cut into pieces or spans.
 - The choice of moves and the bridges match slow, plain versions, on generated networks.
 - The report and the tables of families and bridges match those of a plain version of the whole program (src/reference.tests), on the demo and on generated exports.
 - With `--since`, the report, the flows and the changes match a plain version's (src/reference_periods.tests) on generated periods, and the table of families is as without it. test/periods.py works out the counts and both tables for 500,000 titles, and checks them on 1 and 4 threads.

@@ -1,5 +1,5 @@
 // Reads the table that `--csv families` wrote in an earlier period, and that may have been edited.
-import ./pieces { line_count }
+import ./lines { line_count }
 import ./rows { Problem, Rows }
 
 // A family's number, as the tables show it.

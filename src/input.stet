@@ -117,7 +117,7 @@ fn read_spans(file: io.File, start: Int, file_size: Int, edit loader: Loader, si
     for i, found in take spans {
       span = take found else return at
       if span.start != at { return at }
-      rows_per_span = span.piece.lines
+      rows_per_span = span.piece.lines.count
       at = span.stop
       loader.add_piece(take span.piece)
       if at <= bounds[i + 1] { return at }

@@ -1,5 +1,6 @@
 import random
 import system { FakeDisk }
+import ./lines { MultilineRows }
 import ./loading { Invalid }
 import ./titles { Titles }
 
@@ -7,10 +8,10 @@ with Fs, Disk, FileInfo, FileControl = FakeDisk.new()
 
 const in_order = Sizes { first_read: 1 << 30 }
 
-type Outcome = (List<Text>, List<Int>, Int, Invalid?)
+type Outcome = (List<Text>, List<Int>, Int, Invalid?, MultilineRows?)
 
 fn outcome(sizes: Sizes) -> Outcome {
-  summary(load("in", none, sizes: sizes)) catch Invalid(reason) { ([], [], 0, reason) }
+  summary(load("in", none, sizes: sizes)) catch Invalid(reason) { ([], [], 0, reason, none) }
 }
 
 // A reader's first fill takes in all of a small file, which leaves `load` nothing for spans. So
@@ -23,19 +24,20 @@ fn outcome_of_spans(text: [u8], sizes: Sizes) -> Outcome {
     _ = loader.feed(text[stop..], true)
     summary(loader.finish())
   } catch Invalid(reason) {
-    ([], [], 0, reason)
+    ([], [], 0, reason, none)
   }
 }
 
 fn summary(market: Market) -> Outcome {
   titles = List.filled_by(market.titles.count, node => "{market.titles.text(node)}")
-  (titles, market.network.strengths, market.network.edge_count(), none)
+  (titles, market.network.strengths, market.network.edge_count(), none, market.multiline_rows)
 }
 
 // What can stop a span, or make its guess wrong.
 const odd_rows: List<Text> = [
   "Cook,Chef,1",
   "\n\r\n",
+  "\"Night\nNurse\",Cook,1",
   "\"{"Cook,Chef,1\n".repeat(40)}\",Cook,1",
   "{"x".repeat(5000)},Cook,1",
   "Cook,Chef",

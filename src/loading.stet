@@ -7,10 +7,11 @@ import xxh
 import csv/split
 import sorted/numbers
 import ./grouping { lists_each_once }
+import ./lines { Lines, MultilineRows, line_count }
 import ./links { Links }
 import ./names { Names }
 import ./network { Network, max_total_weight }
-import ./pieces { Piece, PieceReader, line_count }
+import ./pieces { Piece, PieceReader }
 import ./rows { Rows }
 import ./titles { Titles }
 
@@ -22,6 +23,7 @@ pub type Market {
   pub readonly network: Network,         // It has only the kept links.
   pub readonly ignored_links: Int,
   pub readonly header_line: Int?,  // Where the row that was skipped as a header starts.
+  pub readonly multiline_rows: MultilineRows?,
 }
   claim @network.node_count() == @titles.count and lists_each_once(@alphabetical, @titles.count)
 
@@ -45,7 +47,7 @@ pub type Loader {
   pub readonly known: Titles,
   links: List<Links> = [],
   total_weight: i128 = 0,
-  lines_read: Int = 0,
+  lines_read: Lines = Lines.new(),
   pub readonly has_seen_row: Bool = false,
   header_line: Int? = none,
 }
@@ -91,14 +93,15 @@ pub fn Loader.finish(take self, min_shared: Int = 1) -> Market {
 
   if @total_weight > max_total_weight { fail Invalid.too_many_applicants }
 
-  Loader { known, links: pieces, header_line, .. } = take self
+  Loader { known, links: pieces, header_line, lines_read, .. } = take self
   (titles, node_of) = name_nodes(known)
   alphabetical = titles.alphabetical()
   whole = Network.of_links(pieces, node_of)
   all_links = whole.link_count()
   kept = whole.without_links_below(min_shared)
   ignored_links = all_links - kept.link_count()
-  Market { titles, alphabetical, network: kept, ignored_links, header_line }
+  multiline_rows = lines_read.multiline_rows
+  Market { titles, alphabetical, network: kept, ignored_links, header_line, multiline_rows }
 }
 
 // Returns each node's title, and each title's node. It frees the table, before the network is
@@ -139,20 +142,20 @@ fn in_order_of_hash(known: Titles) -> List<u32> {
   sorted
 }
 
-// Returns how many bytes to skip for a header, or for text that has no row.
+// Returns how many bytes to skip for any empty lines and header.
 fn Loader.skip_preamble(edit self, text: [u8]) -> Int {
   var reader = Rows.new(text)
   @has_seen_row = reader.has_more()
+  start = reader.at
+  @lines_read.add_single(line_count(text[..start]))
 
   // A malformed row is left where it is, to be reported like any other.
   is_header = @has_seen_row and (@read_header(edit reader) catch _ { false })
-  if is_header {
-    @header_line = @lines_read + line_count(text[..reader.row_start]) + 1
-  }
+  if not is_header { return start }
 
-  size = if is_header or not @has_seen_row { reader.at } else { 0 }
-  @lines_read += line_count(text[..size])
-  size
+  @header_line = @lines_read.count + 1
+  @lines_read.add_row(text[start..reader.at])
+  reader.at
 }
 
 // Reads the first row, and returns whether it's a header.
@@ -167,8 +170,8 @@ fn Loader.read_header(self, edit reader: Rows) -> Bool {
 
 // The pieces have to come in order.
 pub fn Loader.add_piece(edit self, take piece: Piece) {
-  @lines_read += piece.lines
-  if piece.problem is some(problem) { fail Invalid.bad_row(@lines_read + 1, problem) }
+  @lines_read.append(piece.lines)
+  if piece.problem is some(problem) { fail Invalid.bad_row(@lines_read.count + 1, problem) }
   if piece.has_too_many_titles { fail Invalid.too_many_titles }
 
   new_numbers = @known.add_all(piece.new_titles) else fail Invalid.too_many_titles

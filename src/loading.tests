@@ -39,14 +39,15 @@ table Title | cell: Str           | text: Str {
 
 type Step = Int where 1 <= it <= 60
 
-test "however the file is cut up, no link is lost, and a bad row's line is right" (
+test "however the file is cut up, no link is lost, and the lines that are reported are right" (
   drawn: List<(Title, Title, u8)>,
   step: Step,
   piece_size: Step,
 ) {
   var text: Text = each("", "\u{feff}", "\u{feff}\"a\",b,shared\r\n", "\n\n\nfrom,to,n\n")
-  var titles = Set<Text>(), weights = Map<(Text, Text), Int>()
+  var titles = Set<Text>(), weights = Map<(Text, Text), Int>(), starts = List<Int>()
   for (a, b, count) in drawn {
+    if a == :two_lines or b == :two_lines { starts.push(text.count("\n") + 1) }
     text.add("{a.cell},{b.cell},{count}\n")
     titles.add(a.text)
     titles.add(b.text)
@@ -59,6 +60,8 @@ test "however the file is cut up, no link is lost, and a bad row's line is right
   market = load(text, step, piece_size)
   expect market.weights() == weights
   expect market.alphabetical.map(node => market.title_list()[node]) == titles.keys().sorted()
+  expect market.multiline_rows
+    == starts.first().map(first_line => MultilineRows { first_line, count: starts.size })
 
   bad_line = text.count("\n") + 1
   _ = load(text + "a,b,-1\n\"", step, piece_size) catch failure {
@@ -116,6 +119,8 @@ test "however the file is cut up, a header is one row, and its line is right" (
   expect without.header_line is none and without.titles.count == 4
   expect guessed.header_line == Int(empty_lines) + 1 and guessed.weights() == without.weights()
   expect declared.header_line == guessed.header_line and declared.weights() == without.weights()
+  expect guessed.multiline_rows == MultilineRows { first_line: Int(empty_lines) + 1, count: 1 }
+  expect declared.multiline_rows == guessed.multiline_rows and without.multiline_rows is none
 }
 
 test "a total that's too large to score exactly is refused" {

@@ -125,6 +125,11 @@ fn main() -> u8 {
     Log.line("job-families: line {line} was skipped as a header (see --header)")
   }
 
+  if market.multiline_rows is some(found) {
+    advice: LogLine = "{found.count} in all; check the quotes"
+    Log.line("job-families: line {found.first_line} starts a row that spans lines ({advice})")
+  }
+
   levels = families.discover(market.network, market.alphabetical, cores.count())
   print_results(market, levels, before, options) catch e {
     return io.report(3, "job-families: the output is incomplete: {e}")

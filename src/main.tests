@@ -176,10 +176,11 @@ test "a first row is used or refused, unless the user asks or is told" with scen
   with_tool(() => {
     for row in FirstRow.all {
       input = "{front}{row.text}\n{rest}"
+      notice: Text = if row == :two_lines { multiline_notice(line, 1) } else { "" }
       expected = if option == "--header yes" and row.has_three_cells {
-        CommandResult { stdout: plain_family_table(rest) }
+        CommandResult { stdout: plain_family_table(rest), stderr: notice }
       } else if option == "" and row.has_word {
-        CommandResult { stdout: plain_family_table(rest), stderr: header_notice(line) }
+        CommandResult { stdout: plain_family_table(rest), stderr: header_notice(line) + notice }
       } else if row.problem is some(problem) {
         CommandResult { exit_code: 1, stderr: "job-families: line {line}: {problem.message}\n" }
       } else {
@@ -291,7 +292,7 @@ test "no cell of a table is a formula, and every title can be got back" (drawn: 
       == (titles + others).sorted()
     expect titles_in(run_since(table, "", "--csv changes").stdout, 1) == (titles + others).sorted()
     expect run_since(table, input, "--csv changes")
-      == CommandResult { stdout: tables.change_header }
+      == CommandResult { stdout: tables.change_header, stderr: multiline_notice_for(input) }
   })
 }
 
@@ -617,7 +618,7 @@ test "links that are compared with their own table have all stayed, whatever the
   with_tool(() => {
     table = run_command("--csv families", input: links).stdout
     expect run_since(table, links, "--csv changes")
-      == CommandResult { stdout: tables.change_header }
+      == CommandResult { stdout: tables.change_header, stderr: multiline_notice_for(links) }
   })
 }
 
@@ -1036,6 +1037,18 @@ fn multiline_notice(line: Int, count: Int) -> Text {
   "job-families: line {line} starts a row that spans lines ({count} in all; check the quotes)\n"
 }
 
+// In valid CSV, a row goes on for as long as it has an odd number of quotes.
+fn multiline_notice_for(links: Str) -> Text {
+  var starts = List<Int>(), is_open = false
+  for index, line in links.lines() {
+    if line.count("\"") % 2 == 0 { continue }
+    is_open = not is_open
+    if is_open { starts.push(index + 1) }
+  }
+
+  if starts.first() is some(line) { multiline_notice(line, starts.size) } else { "" }
+}
+
 test "two stray quotes don't swallow the lines between them in silence" with scenarios {
   links = "\"Rockstar Cook,Chef,5\nVet,Nurse,3\nWelder 6\",Fitter,4\n"
   with_tool(() => {
@@ -1086,7 +1099,7 @@ const line_cells: List<Text> = [
 test "every line is a row of its own, or the notice counts the row that it's in" (seed: u32)
     with scenarios {
   set_time_limit(120s)
-  var rng = random.new(seed), links = "", starts = List<Int>()
+  var rng = random.new(seed), links = ""
   titles = line_cells + ["\"Night\nNurse\"", "\"a,b,1\nc,d,2\ne\"", "\"6\"\"\r\nPipe\""]
   rarity = [2, 20, 300][rng.below(3)]
   for _ in 0..rng.below(60) {
@@ -1095,20 +1108,13 @@ test "every line is a row of its own, or the notice counts the row that it's in"
       choices[rng.below(if rng.below(rarity) == 0 { choices.size } else { 4 })]
     })
 
-    if cells.any(cell => cell.has('\n')) { starts.push(links.count("\n") + 1) }
     links.add(cells.join(",") + ["\n", "\r\n"][rng.below(2)])
   }
 
   option = ["", "--header yes", "--min-shared 3"][rng.below(3)]
   input = if rng.below(2) == 0 { links.trim_end() } else { links[..] }
-  expected: Text = if starts.first() is some(line) {
-    multiline_notice(line, starts.size)
-  } else {
-    ""
-  }
-
   with_tool(() => {
     outcome = run_command(option, input: input)
-    expect outcome.exit_code == 0 and outcome.stderr == expected
+    expect outcome.exit_code == 0 and outcome.stderr == multiline_notice_for(input)
   })
 }

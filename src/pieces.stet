@@ -4,8 +4,10 @@
 // find the separators, make each title's key, guess its number, and check the guess.
 //
 // That checks little of a row's form, and doesn't have to. A cell that's the same as a known simple
-// title has to be a valid one. Any row that's in doubt goes to rows.stet, which has the rules.
+// title has to be a valid one, on one line. Any row that's in doubt goes to rows.stet, which has
+// the rules.
 import masks
+import ./lines { Lines, line_count }
 import ./links { Link, Links }
 import ./network { max_total_weight }
 import ./rows { Rows }
@@ -29,7 +31,7 @@ pub data Piece {
   known_count: Size,
   has_too_many_titles: Bool = false,
 
-  lines: Int = 0,  // If there's a problem, these are the lines before it.
+  lines: Lines = Lines.new(),  // If there's a problem, these are the lines before it.
   problem: rows.Problem? = none,
 }
 
@@ -86,19 +88,21 @@ pub fn PieceReader.read_quickly(edit self, text: [u8], end: Size) -> Size {
 // Reads up to `most` rows by the rules, and returns how many bytes it used.
 fn PieceReader.read_plainly(edit self, text: [u8], most: Int) -> Size {
   if @piece.problem is not none { return 0 }
-  var reader = Rows.new(text), count = 0
+  var reader = Rows.new(text), count = 0, row_end: Size = 0
   while count < most and reader.has_more() {
+    @piece.lines.add_single(line_count(text[row_end..reader.at]))
     row = reader.read_row() catch problem {
       @piece.problem = problem
-      @piece.lines += line_count(text[..reader.row_start])
       return 0
     }
 
     @add_row(@number_of(row.a), @number_of(row.b), row.shared_applicants)
+    row_end = reader.at
+    @piece.lines.add_row(text[reader.row_start..row_end])
     count += 1
   }
 
-  @piece.lines += line_count(text[..reader.at])
+  @piece.lines.add_single(line_count(text[row_end..reader.at]))
   reader.at
 }
 
@@ -147,29 +151,26 @@ simd fn PieceReader.read_window(edit self, text: [u8], size: Size) -> Size {
   if row_count == 0 { return 0 }
   guess_all(@known, @hashes[..2 * row_count], edit @guesses[..2 * row_count])
 
-  lines_before = @piece.lines
   var row = 0
   loop {
-    row = add_known_rows(@known, @keys, @guesses, @weights[..row_count], row, edit @piece)
+    first = row
+    row = add_known_rows(@known, @keys, @guesses, @weights[..row_count], first, edit @piece)
+    @piece.lines.add_single(row - first)
     if row == row_count { break }
     start = if row == 0 { 0 } else { Int(@row_ends[row - 1]) }
-    if not @add_unknown_row(row) {
+    if @add_unknown_row(row) {
+      @piece.lines.add_single(1)
+    } else {
       soon = min(row + 4, row_count - 1)
       for guess in @guesses[2 * soon..2 * soon + 2] { @known.prefetch_other_bytes(guess) }
-      @piece.lines = 0
       _ = @read_plainly(text[start..@row_ends[row]], Int.max_value())
-      if @piece.problem is not none {
-        @piece.lines += lines_before + line_count(text[..start])
-        return start
-      }
+      if @piece.problem is not none { return start }
     }
 
     row += 1
   }
 
-  used = Int(@row_ends[row_count - 1])
-  @piece.lines = lines_before + line_feeds - line_count(text[used..size])
-  used
+  Int(@row_ends[row_count - 1])
 }
 
 // Returns how many separators there are in text[..size], and how many line feeds of any kind.
@@ -321,5 +322,3 @@ inline fn PieceReader.number_of_key(edit self, i: Int) -> Int? {
   if not is_simple_key(key) { return none }
   @after_known(@piece.new_titles.add_key(key, hash))
 }
-
-pub simd fn line_count(text: [u8]) -> Int { text.count(byte => byte == '\n') }

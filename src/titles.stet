@@ -1,6 +1,6 @@
 // Gives each title a number.
 //
-// Nearly every title is *simple*: it has 1 to 63 bytes of UTF-8, with no quote or carriage return
+// Nearly every title is *simple*: it has 1 to 63 bytes of UTF-8, with no quote or line break
 // in it and nothing to trim off it. It's kept as a Key, which is one cache line, so it's hashed
 // and compared by a few vector instructions, and found with two cache misses. The others share
 // the table, but their bytes are kept apart, which costs a third.
@@ -11,7 +11,7 @@ const max_titles = Int(u32.max_value())
 const max_simple_size = 63
 const initial_slots = 16
 const bucket_size = 8
-const never_simple = ascii_set("\"\r")
+const never_simple = ascii_set("\"\r\n")
 
 // A title's bytes, then zeros, and its size in the last byte.
 pub type Key = [u64; 8]

@@ -56,6 +56,11 @@ sed '150000s/,/;/' in > bad
 expect_exit 1 "$PROGRAM" bad
 expect_text err 'line 150000: expected three cells'
 
+# Each two stray quotes make one row of the lines between them, however many those are.
+sed -e '100000s/^/"/' -e '150000s/,/",/' -e '190000s/^/"/' -e '190001s/,/",/' in > quoted
+expect_exit 0 "$PROGRAM" quoted
+echo 'job-families: line 100000 starts a row that spans lines (2 in all; check the quotes)' | diff - err
+
 # A stray quote is refused while most of a pipe's 48 MB is still unread.
 { echo 'Welder 6" Pipe,Fitter,3'; yes Cook,Chef,1 | head -n 4000000; } | {
   expect_exit 1 "$PROGRAM"
