@@ -1118,3 +1118,28 @@ test "every line is a row of its own, or the notice counts the row that it's in"
     expect outcome.exit_code == 0 and outcome.stderr == multiline_notice_for(input)
   })
 }
+
+test "an invisible space around a title doesn't make it another" with scenarios {
+  links = "Cook\u{a0},Chef,\u{a0}1\n\u{3000}Cook,Chef\u{b},1\n"
+    + "\"Chef \u{202f}\",Cook\u{2003} \u{85},1\n\u{a0}=Vet,Voilà,4\nSous\u{a0}Chef,Sous Chef,3\n"
+  expected = "title,level_1\n'=Vet,1\nChef,2\nCook,2\nSous Chef,3\nSous\u{a0}Chef,3\nVoilà,1\n"
+  table = "title,level_1\nCook\u{a0},1\n'\u{2002}Chef,1\n\u{a0}-Temp,2\n"
+  with_tool(() => {
+    expect run_command("--min-shared 3 --csv families", input: links)
+      == CommandResult { stdout: expected }
+    expect run_since(table, "Cook,Chef\u{3000},4\n", "--csv changes")
+      == CommandResult { stdout: "{tables.change_header}1,'-Temp,,1,2,gone\n" }
+  })
+}
+
+test "an invisible space hides neither a blank title nor a repeated one" with scenarios {
+  with_tool(() => {
+    expect run_command("", input: "Cook,Chef,4\nVet,\u{a0} \u{2009},3\n")
+      == CommandResult { exit_code: 1, stderr: "job-families: line 2: a title is blank\n" }
+    for (title, fault) in [("\u{a0}", "blank"), ("Cook\u{a0}", "repeated")] {
+      refusal = "job-families: last.csv: line 3: a title is {fault}\n"
+      expect run_since("title,level_1\nCook,1\n{title},1\n", "", "")
+        == CommandResult { exit_code: 1, stderr: refusal }
+    }
+  })
+}
