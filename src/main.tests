@@ -1143,3 +1143,38 @@ test "an invisible space hides neither a blank title nor a repeated one" with sc
     }
   })
 }
+
+// Puts white space around the text of some of the cells.
+fn padded(table: Str, edit rng: random.Rng) -> Text {
+  spaces = reference.white_space.char_list()
+  var out = csv.Writer.for_programs(',')
+  for row in csv.rows(table, ',') {
+    for cell in row {
+      pads = List.filled_by(2, _ => {
+        List.filled_by(rng.below(3), _ => "{spaces[rng.below(spaces.size)]}").join("")
+      })
+
+      out.write_cell("{pads[0]}{cell}{pads[1]}")
+    }
+
+    out.end_row()
+  }
+
+  out.take_text()
+}
+
+test "white space around either file's cells never changes the output" (seed: u32, size: u8)
+    with scenarios {
+  set_time_limit(120s)
+  var rng = random.new(seed)
+  links = ["", "from,to,shared\n"][rng.below(2)] + made_up_export(seed, Int(size) / 4 + 1)
+  padded_links = padded(links, edit rng)
+  table = plain_family_table(made_up_export(seed, 30))
+  padded_table = padded(table, edit rng)
+  with_tool(() => {
+    for option in ["", "--csv families", "--csv changes"] {
+      outcome = run_since(padded_table, padded_links, option)
+      expect outcome.exit_code == 0 and outcome.stdout == run_since(table, links, option).stdout
+    }
+  })
+}

@@ -7,6 +7,10 @@ import xxh
 import ./reference_periods { Compared, Period }
 import ./rows { Rows }
 
+// What's trimmed from a cell.
+pub const white_space = "\t\n\u{b}\u{c}\r \u{85}\u{a0}\u{1680}\u{2000}\u{2001}\u{2002}\u{2003}"
+  + "\u{2004}\u{2005}\u{2006}\u{2007}\u{2008}\u{2009}\u{200a}\u{2028}\u{2029}\u{202f}\u{205f}\u{3000}"
+
 // Each node's weight to each of its neighbors.
 pub type Graph = List<Map<Int, Int>>
 

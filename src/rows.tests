@@ -1,4 +1,5 @@
 import csv
+import ./reference { white_space }
 
 fn rows_of(bytes: [u8]) -> List<(Text, Text, Int)> {
   var rows = Rows.new(bytes), found = List<(Text, Text, Int)>()
@@ -51,4 +52,28 @@ test "a count is a whole number that a network can hold" {
   count = each("", "-1", "1.5", "1e3", "4611686018427387904", "99999999999999999999")
   expect rows_of("a,b,{count}") fails :bad_count
   expect rows_of("a,b,4611686018427387903") succeeds
+}
+
+test "of all characters, only white space is trimmed, and a byte-order mark in front" {
+  set_time_limit(120s)
+  spaces = Set.of(white_space.char_list())
+  for code in 0..=0x10ffff {
+    char = Char.of(u32(code)) else continue
+    text = "{char}"
+    cell = "{text}a{text}b{text}"
+    start = if spaces.has(char) or text == byte_order_mark { text.size } else { 0 }
+    end = if spaces.has(char) { cell.size - text.size } else { cell.size }
+    expect trimmed(cell) == cell.bytes[start..end]
+  }
+}
+
+test "bytes that aren't UTF-8 stay, even if they're part of a space" {
+  for space in white_space.chars {
+    text = "{space}"
+    for cut in 1..text.size {
+      for part in [text.bytes[..cut], text.bytes[cut..]] {
+        expect trimmed(part) == part and trimmed(concat([text, part, text])) == part
+      }
+    }
+  }
 }
