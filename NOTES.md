@@ -22,7 +22,7 @@ None.
 16. A line of the links never becomes part of another row without the user being told.
 
 ## Other rules
-- Titles are compared byte for byte, without the ASCII whitespace around them. So "Cook" and "cook" are two titles.
+- Titles are compared byte for byte, once they're trimmed. Every cell of either file is trimmed of U+0009 to U+000D, U+0020, U+0085, U+00A0, U+1680, U+2000 to U+200A, U+2028, U+2029, U+202F, U+205F and U+3000. Every other rule sees the trimmed cell, even the guess at a header. A space outside a cell's quotes is refused.
 - A byte-order mark in front of any row or title is skipped, so exports without headers can be joined or sorted.
 - Empty lines are skipped. A line of only spaces or commas is a bad row, though `--header yes` skips a first row of `,,` as it does any three cells.
 - The rows of a repeated pair add up, in either direction. A file that lists every pair both ways gets the same families, with doubled counts.

@@ -15,6 +15,8 @@ The input is CSV in UTF-8, with or without a header. Each row has two titles and
     Registered Nurse,ICU Nurse,420
     "Cook, Line",Sous Chef,410
 
+Each cell is trimmed of all of Unicode's white space, such as a no-break space, so a title of only spaces is refused as blank. Other titles that look alike stay apart, since they're compared byte for byte. Those include "Cook" and "cook", and titles that differ in the spaces inside them, in how an accent is encoded, or by a zero-width space (U+200B).
+
 `--header yes` skips the first row, whatever its three cells say, and `--header no` treats it like every other. Without the option, the first row is taken for a header if its third cell starts with a letter, or with any character outside ASCII. Unless the input is refused, standard error then says so:
 
     job-families: line 1 was skipped as a header (see --header)
@@ -134,7 +136,7 @@ Each of today's levels is compared with the earlier level where the most titles 
     1,3,1,1,stayed,6
     1,,1,3,gone,1
 
-The earlier table may be sorted, filtered or edited, and its levels needn't nest. It has to keep its header, list no title twice, and have a number from 1 to 4,294,967,295 for each level. Otherwise it's refused, with its name and first bad line. A title is trimmed both before and after it loses its apostrophe, so `' Cook` is Cook. `--header` and the notice of rows that span lines only concern the links. With `--csv families` or `--csv bridges`, the table is just checked.
+The earlier table may be sorted, filtered or edited, and its levels needn't nest. It has to keep its header, list no title twice, and have a number from 1 to 4,294,967,295 for each level. Otherwise it's refused, with its name and first bad line. A title is trimmed both before and after it loses its apostrophe, so `' Cook` is Cook. If that leaves a title blank or repeated, the table is refused, even one that an older version of this program wrote. `--header` and the notice of rows that span lines only concern the links. With `--csv families` or `--csv bridges`, the table is just checked.
 
 For the 1 GB export above, an earlier table of 500,000 titles adds about 0.3 s and 70 MB. The work grows with the product of the two periods' numbers of levels. With nine each, it adds up to 0.9 s on four cores, or 1.5 s on one.
 
@@ -170,6 +172,7 @@ These rules are only tested:
 - A quote in the middle of a cell is refused without reading the rest of the links.
 - A first row is a link or is refused, unless `--header yes` skips it or the notice names its line.
 - If any row of the links spans lines, the notice gives the first one's line and their number, however the file is cut into pieces or spans.
+- Of all characters, only white space is trimmed from a cell, and byte-order marks from its front. Padding either file's cells with white space doesn't change standard output.
 - The choice of moves and the bridges match slow, plain versions, on generated networks.
 - The report and the tables of families and bridges match those of a plain version of the whole program (src/reference.tests), on the demo and on generated exports.
 - With `--since`, the report, the flows and the changes match a plain version's (src/reference_periods.tests) on generated periods, and the table of families is as without it. test/periods.py works out the counts and both tables for 500,000 titles, and checks them on 1 and 4 threads.

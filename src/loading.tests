@@ -135,6 +135,9 @@ const odd_cells: List<Text> = [
   " Cook\t",
   "\" Cook \"",
   "\u{c}Cook",
+  "Cook\u{a0}",
+  "\"\u{3000}Cook\u{b}\"",
+  "\u{2009}",
   "\u{feff}Cook",
   "\u{feff}\"Cook\"",
   "\"\u{feff}Cook\"",
@@ -177,6 +180,7 @@ const odd_counts: List<Text> = [
   "7\r ",
   "\"7\r\"",
   "7\u{c}",
+  "\u{a0}7",
   "",
   "x",
   "-1",

@@ -30,11 +30,28 @@ pub fn title_text(title: [u8]) -> Text {
   (title.utf8() else panic("a row's titles are UTF-8")).replace("\"\"", "\"")
 }
 
-// Leaves out the whitespace around a cell's text, and any byte-order marks in front of it.
+// Leaves out Unicode's white space around a cell's text, and any byte-order marks in front of it.
+// The cell needn't be UTF-8, since a header's is never checked.
 pub inline fn trimmed(cell: [u8]) -> [u8] {
-  var rest = cell.trim()
-  while rest.strip_prefix(byte_order_mark) is some(after) { rest = after.trim() }
+  if cell.first() is some('!'..='~') and cell.last() is some('!'..='~') { return cell }
+
+  var rest = cell
+  while rest.decode_char(0) is some((char, size)) and (char.is_space() or char == '\u{feff}') {
+    rest = rest[size..]
+  }
+
+  while last_char(rest) is some((char, size)) and char.is_space() {
+    rest = rest[..rest.size - size]
+  }
+
   rest
+}
+
+// The character that the bytes end with and its size, if they end with a whole one.
+inline fn last_char(bytes: [u8]) -> (Char, Size)? {
+  start = try bytes.find_last_where(byte => byte is not 0x80..=0xbf)
+  (char, size) = try bytes.decode_char(start)
+  if start + size == bytes.size { (char, size) } else { none }
 }
 
 // Whether a row is malformed whatever comes after these bytes, which may stop in the middle of one.
