@@ -138,6 +138,10 @@ const odd_cells: List<Text> = [
   "Cook\u{a0}",
   "\"\u{3000}Cook\u{b}\"",
   "\u{2009}",
+  "\u{a0}",
+  "Cook \u{a0}",
+  "\"Cook\"\u{a0}",
+  "Voilà",
   "\u{feff}Cook",
   "\u{feff}\"Cook\"",
   "\"\u{feff}Cook\"",
@@ -181,6 +185,7 @@ const odd_counts: List<Text> = [
   "\"7\r\"",
   "7\u{c}",
   "\u{a0}7",
+  "7\u{a0}",
   "",
   "x",
   "-1",

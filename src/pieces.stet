@@ -19,7 +19,10 @@ const window_bytes = 8192
 pub const margin = 64
 
 const in_doubt = -1
+
+// A cell with any other white space to trim is in doubt.
 const blank = ascii_set(" \t")
+const no_break_space = "\u{a0}"
 
 pub data Piece {
   links: Links,
@@ -251,7 +254,7 @@ simd fn make_keys(
 }
 
 inline fn cell_key(text: [u8], start: Size, end: Size) -> Key {
-  if start < end and min(text[start], text[end - 1]) > '"' {
+  if start < end and min(text[start], text[end - 1]) > '"' and text[end - 1] != no_break_space[1] {
     return key_at(text, start, end - start)
   }
 
@@ -265,7 +268,7 @@ inline fn count_in(text: [u8], start: Size, end: Size) -> Int {
   text[from..to].parse_digits_max(10, max_total_weight) else in_doubt
 }
 
-// Leaves out a cell's quotes, and then the blanks around what's left.
+// Leaves out a cell's quotes, then the blanks around what's left, and a no-break space at its end.
 inline fn inside_cell(text: [u8], start: Size, end: Size) -> (Size, Size) {
   var from = start, to = end
   if to - from >= 2 and text[from] == '"' and text[to - 1] == '"' {
@@ -274,6 +277,7 @@ inline fn inside_cell(text: [u8], start: Size, end: Size) -> (Size, Size) {
 
   while from < to and blank.has(text[from]) { from += 1 }
   while from < to and blank.has(text[to - 1]) { to -= 1 }
+  if text[from..to].ends_with(no_break_space) { to -= no_break_space.size }
   (from, to)
 }
 
