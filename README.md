@@ -115,6 +115,10 @@ A title that only today's links have is `new`, and one that only the earlier tab
 
 Each of today's levels is compared with the earlier level where the most titles stayed. In a tie, that's the one nearest its own number, and then the lower. In the outline, a family "was" an earlier one if some of its titles stayed, or "split from" one if some split, and is otherwise "newly formed". In "was L1-3", the level and number are the earlier table's.
 
+**Some of the changes are chance.** Many groupings are nearly tied, and a small difference anywhere in the kept links, or in how a title is spelled, can tip them. So titles can split, merge or move though none of their own links changed, and `--since` can't tell that from a real change. For the 8,000 titles that `python3 bench/make_export.py 8000 200000` prints:
+- Adding the unrelated link `Cook,Chef,5` shows 281 of them as merged or moved at level 2, and 2 at level 1.
+- Respelling `Part-Time` as `Part Time`, in 1,024 titles, shows 1,335 of the others as split, merged or moved at level 2, and 8 at level 1.
+
 `--csv changes` lists the titles that didn't stay:
 
     $ tmp/main demo/applications.csv --header yes --since tmp/last.csv --csv changes
