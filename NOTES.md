@@ -30,17 +30,20 @@ None.
 - `--min-shared` judges a pair by the sum of its rows, and counts an ignored pair once. So a file that lists every pair both ways needs twice the N.
 - Like the other options' numbers, N may be at most 2^63 - 1, which is above any link.
 - A file whose size or time changes while it's read is refused, with exit code 2. Renaming another file over it is harmless. A pipe can't be checked, nor can standard input that's partly read already.
+- Input that was cut short isn't noticed if what's left is valid. With `--since`, empty links make every title gone.
+- Any three columns that make valid rows are taken for links, even a table of families with two levels.
 - The first bad row stops the run, with its line number and no output. In the links, a quote in the middle of a cell is refused without reading the rest of the file. A cell that opens with a quote and never closes may be read into memory to the end.
 - The links, ignored ones included, may add up to at most 2^62 - 1, so that modularity stays exact, and there may be at most 2^32 - 1 titles.
 - Titles that are crafted to share a hash may be slow to read. README.md gives that limit.
 - The moves may stop while a title could still gain. After the first pass, a title is only looked at again if a neighbor has moved and is now in another group, and there are at most 32 passes. So `a,c,8` `e,d,5` `b,a,5` `d,b,4` leaves b with a, at a modularity of 0.2521, where b with d has 0.2717.
 - A title without links, or with only ignored ones, is a family by itself at every level, so `--since` doesn't call it gone. With no kept links at all there's one level, whose modularity is shown as "-".
+- No count is treated as an outlier. A huge one, such as a placeholder, can merge unrelated families without a warning.
 - A modularity that rounds to zero is shown as 0.0000. Other negative ones keep their sign.
 - Each level has higher modularity than the narrower one below it.
 - A level's families are numbered from 1: by parent, then largest first, then by first title in byte order.
 - A bridge is a title that shares applicants with another family of the same level. It bridges to the one that it shares most with, and bridges are ranked by that count.
 - Titles that tie in a list go in byte order. A title that shares equally with several other families bridges to the lowest-numbered.
-- The report replaces a title's control characters with U+FFFD.
+- The report replaces a title's control characters with U+FFFD. The tables pass them on, and only guard against a formula at a title's start, so `Cook;=1+1` is written as it is.
 - The earlier table is read whole, and checked before the links are read. So if both are bad, only the table's fault is reported.
 - The earlier table may be a named pipe, but not `-`. One that changes while it's read is refused, as the links are.
 - An earlier table's header is in lower case, with its levels in order. A file that's empty, or has only empty lines, lacks its header at line 1.

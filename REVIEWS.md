@@ -1,5 +1,7 @@
 # Reviews
 
+Each review describes the program at its commit. Since then, the bug and gaps 7 and 8 have been mended, README.md gives gaps 1, 9 and 11 as limits, and the owner has settled the rest as the program behaves.
+
 ## 2027-01-08, at 0f24fd6
 
 ### Bug: an ignored link changes other titles' families and bridges
