@@ -147,7 +147,7 @@ For the 1 GB export above, an earlier table of 500,000 titles adds about 0.3 s a
 ## How it works
 
 1. Threads read the rows (src/input.stet, src/pieces.stet) into a network whose edges mostly take four bytes (src/grid.stet, src/network.stet). Titles are numbered by their hashes, which fixes the batches (src/loading.stet). Any links below `--min-shared` are then dropped (src/weak_links.stet).
-2. Threads propose the best group for each title in a batch, while nothing changes (src/moves.stet, src/choices.stet). After the first pass, they only look at titles whose neighbors have moved (src/due.stet), and of those they skip the ones that can't want to move (src/leads.stet).
+2. Threads propose the best group for each title in a batch, while nothing changes (src/moves.stet, src/choices.stet). A title with no kept link is in no batch. After the first pass, threads only look at titles whose neighbors have moved (src/due.stet), and of those they skip the ones that can't want to move (src/leads.stet).
 3. The batch's effect on modularity is worked out in 128-bit integers, and it's kept only if that's a gain (src/partition.stet). Otherwise each half gets its own turn.
 4. Groups are split into their connected pieces and collapsed into single nodes. That makes a level, and it repeats until nothing merges (src/families.stet).
 5. With `--since`, the earlier table's titles (src/earlier.stet) are paired with today's (src/roster.stet). Each level is tried against every earlier one (src/changes.stet), and the best gives each title's change (src/comparison.stet).

@@ -254,6 +254,7 @@ simd fn make_keys(
 }
 
 inline fn cell_key(text: [u8], start: Size, end: Size) -> Key {
+  // Most cells' first and last bytes show that `inside_cell` would leave nothing out.
   if start < end and min(text[start], text[end - 1]) > '"' and text[end - 1] != no_break_space[1] {
     return key_at(text, start, end - start)
   }
