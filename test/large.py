@@ -1,13 +1,14 @@
 #!/usr/bin/env python3
 """Runs the built program, $PROGRAM, on large inputs with real threads, and checks its answers."""
 import csv
+import gc
 import hashlib
 import os
 import random
 import subprocess
-from collections import Counter
 from fractions import Fraction
 
+gc.disable()  # Searching millions of links for cycles is slow, and they have none.
 rng = random.Random(1)
 
 
@@ -20,14 +21,14 @@ def run(*arguments, threads=4, text=None):
 
 
 def modularity(links, family_of):
-    strengths, inside = Counter(), 0
+    strengths, inside = [0] * (max(family_of) + 1), 0
     for a, b, weight in links:
         strengths[family_of[a]] += weight
         strengths[family_of[b]] += weight
         if family_of[a] == family_of[b]:
             inside += 2 * weight
-    total = sum(strengths.values())
-    return Fraction(inside * total - sum(s * s for s in strengths.values()), total * total)
+    total = sum(strengths)
+    return Fraction(inside * total - sum(s * s for s in strengths), total * total)
 
 
 def count_connected_pieces(links, family_of):
@@ -64,6 +65,7 @@ def check(size, links, digest):
     assert hashlib.sha256(printed.encode()).hexdigest()[:16] == digest, "the output has changed"
 
     titles, *levels = zip(*csv.reader(table.splitlines()[1:]))
+    levels = [list(map(int, level)) for level in levels]
     assert list(titles) == names, "each title should be listed once"
     scores = [modularity(links, level) for level in levels]
     assert scores == sorted(set(scores), reverse=True), "broader levels should score higher"
