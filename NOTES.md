@@ -8,26 +8,21 @@ None.
 2. Every title belongs to exactly one family at each level.
 3. Families nest: titles that share a family also share every broader one.
 4. Every family is connected: its titles reach each other by kept links that stay inside it.
-5. The number of threads never changes the families or their numbering. Nor does the order of the rows.
+5. The families and their numbering never depend on the number of threads, the order of the rows or `--since`.
 6. No link is lost or miscounted: each is kept with its full count, or ignored for being below `--min-shared`. A file that can't be read exactly is refused.
-7. A row is left out only if the user asked for that, or is told of it.
-8. No cell in any table starts with `=`, `+`, `-` or `@`, and every title can be got back exactly from its cell.
-9. At each level, every title of either period is counted in exactly one flow, so the flows add up to every family's size, earlier and today.
-10. No earlier family lives on ("was") in two families of one level, and none of today's was two earlier ones.
-11. Comparing never changes the families or their numbering.
+7. A row is left out only if the user asked for that or is told of it, and a line of the links becomes part of another row only if the user is told.
+8. Only kept links shape a family or count toward a bridge. So inputs with the same kept links have the same number of levels, the same modularities and bridges, and the same families for the linked titles, whatever their other rows.
+9. No cell in any table starts with `=`, `+`, `-` or `@`, and every title can be got back exactly from its cell.
+10. At each level, every title of either period is counted in exactly one flow, so the flows add up to every family's size, earlier and today.
+11. No earlier family lives on ("was") in two families of one level, and none of today's was two earlier ones.
 12. Links that are compared with their own table, at the same `--min-shared`, show every title as stayed, whatever it contains.
-13. An ignored link never shapes a family or counts toward a bridge.
-14. `--min-shared 1` gives the same answers as leaving the option out.
-15. Inputs with the same kept links have the same number of levels, the same modularities and bridges, and the same families for the linked titles, whatever their other rows.
-16. A line of the links never becomes part of another row without the user being told.
 
 ## Other rules
 - Titles are compared byte for byte, once they're trimmed. Every cell of either file is trimmed of U+0009 to U+000D, U+0020, U+0085, U+00A0, U+1680, U+2000 to U+200A, U+2028, U+2029, U+202F, U+205F and U+3000. Every other rule sees the trimmed cell, even the guess at a header. A space outside a cell's quotes is refused.
 - A byte-order mark in front of any row or title is skipped, so exports without headers can be joined or sorted.
 - Empty lines are skipped. A line of only spaces or commas is a bad row, though `--header yes` skips a first row of `,,` as it does any three cells.
-- The rows of a repeated pair add up, in either direction. A file that lists every pair both ways gets the same families, with doubled counts.
+- The rows of a repeated pair add up to one link, in either direction, which `--min-shared` judges and counts once. So a file that lists every pair both ways gets the same families with doubled counts, and needs twice the N.
 - A title shares nothing with itself. Such a row, like one whose count is 0, only says that its titles exist. It's no link, so it's never counted as an ignored one.
-- `--min-shared` judges a pair by the sum of its rows, and counts an ignored pair once. So a file that lists every pair both ways needs twice the N.
 - Like the other options' numbers, N may be at most 2^63 - 1, which is above any link.
 - A file whose size or time changes while it's read is refused, with exit code 2. Renaming another file over it is harmless. A pipe can't be checked, nor can standard input that's partly read already.
 - Input that was cut short isn't noticed if what's left is valid. With `--since`, empty links make every title gone.
