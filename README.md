@@ -59,7 +59,7 @@ It exits with 1 for invalid data, 2 for a wrong option or a file that can't be r
 
 An export of 1 GB, with 14 million rows and 500,000 titles, takes about 0.7 s on four cores or 2 s on one, and 220 MB of memory, once the system has the file cached. The table of bridges takes 0.1 s longer, and reading from a pipe 0.3 s. `python3 bench/make_export.py` prints such a file.
 
-Titles that are crafted to share a hash are slow to read. Letters, digits and spaces are enough to craft them, so filtering out other characters doesn't prevent it. The time grows with their number times the number of rows that name them. An 8 MB file with 80,000 of them in 400,000 rows takes 80 to 90 s, against 0.1 s with ordinary titles, and a larger one takes longer still. Gap 9 in REVIEWS.md shows how to make that file.
+Titles that are crafted to share a hash are slow to read. Letters, digits and spaces are enough to craft them, so filtering out other characters doesn't prevent it. The time grows with their number times the number of rows that name them. An 8 MB file with 80,000 of them in 400,000 rows takes 80 to 90 s, against 0.1 s with ordinary titles, and a larger one takes longer still.
 
 ## Ignoring weak links
 
