@@ -178,8 +178,8 @@ These rules are only tested:
 - If any row of the links spans lines, the notice gives the first one's line and their number, however the file is cut into pieces or spans.
 - Of all characters, only white space is trimmed from a cell, and byte-order marks from its front. Padding either file's cells with white space doesn't change standard output.
 - The choice of moves and the bridges match slow, plain versions, on generated networks.
-- The report and the tables of families and bridges match those of a plain version of the whole program (src/reference.tests), on the demo and on generated exports.
-- With `--since`, the report, the flows and the changes match a plain version's (src/reference_periods.tests) on generated periods, and the table of families is as without it. test/periods.py works out the counts and both tables for 500,000 titles, and checks them on 1 and 4 threads.
+- The report and the tables of families and bridges match those of a plain version of the whole program (src/program_model.tests), on the demo and on generated exports.
+- With `--since`, the report, the flows and the changes match a plain version's (src/comparison_model.tests) on generated periods, and the table of families is as without it. test/periods.py works out the counts and both tables for 500,000 titles, and checks them on 1 and 4 threads.
 - With `--min-shared`, the report and every table match those plain versions too. On 530,000 titles, test/weak_links.py checks that the families, the bridges and the rest of the report are those of the same export with the weak links' counts set to 0.
 - Exports with the same kept links have the same levels, modularities and bridges, and the same families for the linked titles. That's tried on generated exports, and for the two tables by test/weak_links.py.
 - Skipping a title that can't want to move (src/leads.stet) never changes the moves.

@@ -1,4 +1,4 @@
-import ./plain { SmallLink, SmallNode, links_of, matrix_of, network_of, small_size }
+import ./matrix_model { SmallLink, SmallNode, links_of, matrix_of, network_of, small_size }
 
 fn plain_bridges(matrix: [List<Int>], families: Grouping) -> List<(Int, Bridge)> {
   found = families.nodes.filter_map(title => {

@@ -1,6 +1,6 @@
 import random
 import ./links { Link }
-import ./plain { SmallLink, SmallNode, links_of, matrix_of, network_of, small_size }
+import ./matrix_model { SmallLink, SmallNode, links_of, matrix_of, network_of, small_size }
 
 test "nodes stay together just if a path inside their group joins them" (
   drawn: List<SmallLink>,
@@ -11,10 +11,11 @@ test "nodes stay together just if a path inside their group joins them" (
   matrix = matrix_of(small_size, links)
   pieces = split_into_pieces(network_of(small_size, links), Grouping.of_labels(labels)).group_of
   for node in 0..small_size {
-    expect pieces.map(piece => piece == pieces[node]) == plain.reached_within(matrix, labels, node)
+    expect pieces.map(piece => piece == pieces[node])
+      == matrix_model.reached_within(matrix, labels, node)
   }
 
-  expect plain.score(matrix, pieces) >= plain.score(matrix, labels)
+  expect matrix_model.score(matrix, pieces) >= matrix_model.score(matrix, labels)
 }
 
 test "a long path is joined up, in whatever order its nodes come" (seed: u32) {

@@ -1,6 +1,6 @@
 import random
 import ./links { Link }
-import ./plain { SmallLink, links_of, matrix_of, network_of, small_size }
+import ./matrix_model { SmallLink, links_of, matrix_of, network_of, small_size }
 
 fn levels_of(size: Size, links: [Link]) -> List<Level> {
   discover(network_of(size, links), List.filled_by(size, title => u32(title)), 2)
@@ -14,13 +14,13 @@ fn expect_the_rules(size: Size, links: [Link]) {
   var parent_of = List<u32>.filled(size, 0)
   for level in levels {
     family_of = level.families.group_of
-    expect level.score == plain.score(matrix, family_of)
+    expect level.score == matrix_model.score(matrix, family_of)
 
     var order = List<(u32, Int, Int)>()
     for family in 0..level.families.count {
       first = family_of.find(u32(family)) else panic("a family is empty")
       is_member = family_of.map(other => other == family)
-      expect plain.reached_within(matrix, family_of, first) == is_member
+      expect matrix_model.reached_within(matrix, family_of, first) == is_member
       expect size.all_below(title => not is_member[title] or parent_of[title] == parent_of[first])
       order.push((parent_of[first], -is_member.count(member => member), first))
     }

@@ -1,6 +1,6 @@
 import ./bridges { Bridges }
 import ./families { Level }
-import ./plain { SmallLink, SmallNode, links_of, network_of, small_size }
+import ./matrix_model { SmallLink, SmallNode, links_of, network_of, small_size }
 
 test "the highlights are the start of the full lists" (
   drawn: List<SmallLink>,

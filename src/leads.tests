@@ -1,6 +1,6 @@
 import ./links { Link }
 import ./partition { Proposal }
-import ./plain { network_of }
+import ./matrix_model { network_of }
 
 test "the slack is never less than what a group's strength can be worth" (
   strength: u64,

@@ -1,4 +1,4 @@
-import ./reference
+import ./program_model
 
 // Feeds a loader `step` more bytes each time.
 fn load(
@@ -225,7 +225,7 @@ fn expect_the_plain_reading(rows_between: [u8]) {
     return
   }
 
-  expected = reference.load(text)
+  expected = program_model.load(text)
   var weights = Map<(Text, Text), Int>()
   for node, edges in expected.graph {
     for other, weight in edges {
@@ -304,5 +304,5 @@ test "titles whose hashes start alike are put in order by the rest" {
   pairs = [("Cook 64413", "Cook 108052"), ("Cook 2106", "Cook 124642")]
   text = pairs.map(((a, b)) => "{a},{b},1\n").join("")
   expect pairs.all(((a, b)) => xxh.xxh64(a) >> 32 == xxh.xxh64(b) >> 32)
-  expect load(text).title_list() == reference.load(text).titles
+  expect load(text).title_list() == program_model.load(text).titles
 }

@@ -5,8 +5,8 @@ import sim
 import tasks
 import server/scenarios { CommandResult, run_command, start_command, write_file }
 import ./loading { Loader }
-import ./reference
-import ./reference_periods { Period }
+import ./program_model
+import ./comparison_model { Period }
 import ./rows { Problem }
 
 const demo: Str = embed "../demo/applications.csv"
@@ -178,13 +178,13 @@ test "a first row is used or refused, unless the user asks or is told" with scen
       input = "{front}{row.text}\n{rest}"
       notice: Text = if row == :two_lines { multiline_notice(line, 1) } else { "" }
       expected = if option == "--header yes" and row.has_three_cells {
-        CommandResult { stdout: plain_family_table(rest), stderr: notice }
+        CommandResult { stdout: model_family_table(rest), stderr: notice }
       } else if option == "" and row.has_word {
-        CommandResult { stdout: plain_family_table(rest), stderr: header_notice(line) + notice }
+        CommandResult { stdout: model_family_table(rest), stderr: header_notice(line) + notice }
       } else if row.problem is some(problem) {
         CommandResult { exit_code: 1, stderr: "job-families: line {line}: {problem.message}\n" }
       } else {
-        CommandResult { stdout: plain_family_table(input) }
+        CommandResult { stdout: model_family_table(input) }
       }
 
       expect run_command("--csv families {option}", input: input) == expected
@@ -192,9 +192,9 @@ test "a first row is used or refused, unless the user asks or is told" with scen
   })
 }
 
-fn plain_family_table(text: Str) -> Text {
-  market = reference.load(text)
-  reference.family_table(market, reference.discover(market))
+fn model_family_table(text: Str) -> Text {
+  market = program_model.load(text)
+  program_model.family_table(market, program_model.discover(market))
 }
 
 test "--header takes yes or no, and needs no row" with scenarios {
@@ -419,35 +419,36 @@ fn option_for(min_shared: Int?) -> Text {
   if min_shared is some(least) { "--min-shared {least}" } else { "" }
 }
 
-fn expect_the_plain_output(text: Str, min_shared: Int? = none) {
+fn expect_the_model_output(text: Str, min_shared: Int? = none) {
   option = option_for(min_shared)
-  market = reference.load(text, min_shared else 1)
-  levels = reference.discover(market)
+  market = program_model.load(text, min_shared else 1)
+  levels = program_model.discover(market)
   scenarios.run(main, autostart: false, files: [("in", text)], () => {
     expect run_command("in {option} --levels 9 --families 2 --titles 2").stdout
-      == reference.report(market, levels, 9, 2)
+      == program_model.report(market, levels, 9, 2)
     expect run_command("{option} --levels 2 --families 7 --titles 7", input: text).stdout
-      == reference.report(market, levels, 2, 7)
+      == program_model.report(market, levels, 2, 7)
     expect run_command("in {option} --csv families").stdout
-      == reference.family_table(market, levels)
-    expect run_command("in {option} --csv bridges").stdout == reference.bridge_table(market, levels)
+      == program_model.family_table(market, levels)
+    expect run_command("in {option} --csv bridges").stdout
+      == program_model.bridge_table(market, levels)
   })
 }
 
-test "the demo's output is the plain version's" with scenarios {
-  expect_the_plain_output(demo.lines()[1..].join("\n"))
+test "the demo's output is the program model's" with scenarios {
+  expect_the_model_output(demo.lines()[1..].join("\n"))
 }
 
-test "a made-up export's output is the plain version's" (seed: u32, size: u8) with scenarios {
+test "a made-up export's output is the program model's" (seed: u32, size: u8) with scenarios {
   set_time_limit(120s)
-  expect_the_plain_output(made_up_export(seed, Int(size) + 1))
+  expect_the_model_output(made_up_export(seed, Int(size) + 1))
 }
 
-test "without its weak links, an export's output is the plain version's" (seed: u32, size: u8)
+test "without its weak links, an export's output is the program model's" (seed: u32, size: u8)
     with scenarios {
   set_time_limit(120s)
   min_shared = [2, 2, 2, 3, 4, 20, 1 << 26][seed % 7]
-  expect_the_plain_output(made_up_export(seed, Int(size) / 2 + 1), min_shared)
+  expect_the_model_output(made_up_export(seed, Int(size) / 2 + 1), min_shared)
 }
 
 test "a bad earlier table is refused by name and line, with nothing else" with scenarios {
@@ -724,14 +725,14 @@ fn table_of(period: Period) -> Text {
   var out = csv.Writer.for_programs(',')
   out.write_row(["title"] + List.filled_by(period.size, depth => "level_{depth + 1}"))
   for title, _ in period[0] {
-    out.write_row([reference.cell_text(title)] + period.map(level => "{level[title]}"))
+    out.write_row([program_model.cell_text(title)] + period.map(level => "{level[title]}"))
   }
 
   out.take_text()
 }
 
 // `min_shared` is only for the later period.
-fn expect_the_plain_comparison(seed: u32, size: u8, min_shared: Int? = none) {
+fn expect_the_model_comparison(seed: u32, size: u8, min_shared: Int? = none) {
   // Each period has most of one export's rows.
   var rng = random.new(seed)
   export = csv.rows(made_up_export(seed, Int(size) / 2 + 3), ',')
@@ -744,33 +745,34 @@ fn expect_the_plain_comparison(seed: u32, size: u8, min_shared: Int? = none) {
     out.take_text()
   })
 
-  earlier_market = reference.load(exports[0])
-  market = reference.load(exports[1], min_shared else 1)
-  before = edited(reference.period(earlier_market, reference.discover(earlier_market)), edit rng)
-  levels = reference.discover(market)
-  compared = reference_periods.compare(reference.period(market, levels), before)
+  earlier_market = program_model.load(exports[0])
+  market = program_model.load(exports[1], min_shared else 1)
+  before =
+    edited(program_model.period(earlier_market, program_model.discover(earlier_market)), edit rng)
+  levels = program_model.discover(market)
+  compared = comparison_model.compare(program_model.period(market, levels), before)
   (table, links, option) = (table_of(before), exports[1], option_for(min_shared))
   with_tool(() => {
     expect run_since(table, links, "{option} --levels 2 --families 9 --titles 9").stdout
-      == reference.report(market, levels, 2, 9, compared)
+      == program_model.report(market, levels, 2, 9, compared)
     expect run_since(table, links, "{option} --csv flows").stdout
-      == reference_periods.flow_table(compared)
+      == comparison_model.flow_table(compared)
     expect run_since(table, links, "{option} --csv changes").stdout
-      == reference.change_table(compared)
+      == program_model.change_table(compared)
     expect run_since(table, links, "{option} --csv families").stdout
-      == reference.family_table(market, levels)
+      == program_model.family_table(market, levels)
   })
 }
 
-test "two made-up periods compare as in the plain version" (seed: u32, size: u8) with scenarios {
+test "two made-up periods compare as in the comparison model" (seed: u32, size: u8) with scenarios {
   set_time_limit(120s)
-  expect_the_plain_comparison(seed, size)
+  expect_the_model_comparison(seed, size)
 }
 
-test "a period without its weak links compares as in the plain version" (seed: u32, size: u8)
+test "a period without its weak links compares as in the comparison model" (seed: u32, size: u8)
     with scenarios {
   set_time_limit(120s)
-  expect_the_plain_comparison(seed, size, 2)
+  expect_the_model_comparison(seed, size, 2)
 }
 
 test "between the demo's two periods, one title moved, one is new and one is gone" with scenarios {
@@ -984,7 +986,7 @@ test "a title with no kept link adds a family to each level, and nothing to its 
 
 // One row for each link of at least `min_shared`, and no others.
 fn kept_links_of(text: Str, min_shared: Int) -> Text {
-  market = reference.load(text, min_shared)
+  market = program_model.load(text, min_shared)
   var out = csv.Writer.for_programs(',')
   for a, edges in market.graph {
     for b, shared in edges {
@@ -1026,7 +1028,7 @@ test "exports with the same kept links have the same levels, families and bridge
     table = csv.rows(run_command("{all} --csv families").stdout, ',')
     linked = csv.rows(run_command("kept --csv families").stdout, ',')
     expect table.filter(row => linked.has(row)) == linked
-    expect table.size == 1 + reference.load(export).titles.size
+    expect table.size == 1 + program_model.load(export).titles.size
     for lone in table.filter(row => not linked.has(row)) {
       for level in 1..lone.size { expect table.count(row => row[level] == lone[level]) == 1 }
     }
@@ -1146,7 +1148,7 @@ test "an invisible space hides neither a blank title nor a repeated one" with sc
 
 // Puts white space around the text of some of the cells.
 fn padded(table: Str, edit rng: random.Rng) -> Text {
-  spaces = reference.white_space.char_list()
+  spaces = program_model.white_space.char_list()
   var out = csv.Writer.for_programs(',')
   for row in csv.rows(table, ',') {
     for cell in row {
@@ -1169,7 +1171,7 @@ test "white space around either file's cells never changes the output" (seed: u3
   var rng = random.new(seed)
   links = ["", "from,to,shared\n"][rng.below(2)] + made_up_export(seed, Int(size) / 4 + 1)
   padded_links = padded(links, edit rng)
-  table = plain_family_table(made_up_export(seed, 30))
+  table = model_family_table(made_up_export(seed, 30))
   padded_table = padded(table, edit rng)
   with_tool(() => {
     for option in ["", "--csv families", "--csv changes"] {

@@ -1,8 +1,8 @@
 import random
 import ./links { Link }
 import ./network { max_total_weight }
-import ./reference
-import ./plain { SmallLink, links_of, matrix_of, network_of, small_size }
+import ./program_model
+import ./matrix_model { SmallLink, links_of, matrix_of, network_of, small_size }
 
 type BatchSize = Int where 1 <= it <= 12
 
@@ -12,13 +12,13 @@ fn ranks(labels: [u32]) -> List<Int> {
   labels.map(label => used.count(other => other < label))
 }
 
-test "the moves are the plain version's, at any batch size" (
+test "the moves are the matrix model's, at any batch size" (
   drawn: List<SmallLink>,
   batch_size: BatchSize,
 ) {
   links = links_of(drawn)
   expect ranks(run_sweeps(network_of(small_size, links), batch_size, Tuning { threads: 1 }))
-    == ranks(plain.find_groups(matrix_of(small_size, links), batch_size))
+    == ranks(matrix_model.find_groups(matrix_of(small_size, links), batch_size))
 }
 
 test "a refused batch is split, so two nodes that would trade places end up together" {
@@ -61,7 +61,7 @@ test "leads, hubs and the number of shares never change the moves" (
     graph[link.b].get_or_insert(link.a, 0) += link.weight
   }
 
-  expected = ranks(reference.find_groups(graph, 5 * batch_size).map(group => u32(group)))
+  expected = ranks(program_model.find_groups(graph, 5 * batch_size).map(group => u32(group)))
   for tuning in [
     Tuning { threads: 1, most_moved_percent: 0 },
     Tuning { threads: 2, work_per_share: 1, most_moved_percent: 100 },

@@ -1,5 +1,5 @@
 import ./links { Link }
-import ./plain { SmallLink, SmallNode, links_of, matrix_of, network_of, small_size }
+import ./matrix_model { SmallLink, SmallNode, links_of, matrix_of, network_of, small_size }
 
 fn expect_same(network: Network, matrix: [List<Int>]) {
   expect network.strengths == matrix.map(row => row.sum())

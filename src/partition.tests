@@ -1,7 +1,7 @@
 import ./grouping { Grouping }
 import ./links { Link }
 import ./network { max_total_weight }
-import ./plain { SmallLink, SmallNode, links_of, matrix_of, network_of, small_size }
+import ./matrix_model { SmallLink, SmallNode, links_of, matrix_of, network_of, small_size }
 
 data Batch { first: SmallNode, destinations: List<SmallNode> }
 
@@ -34,12 +34,12 @@ fn expect_exact(network: Network, matrix: [List<Int>], batches: [Batch]) {
     first = batch.first % size
     destinations = batch.destinations.first_items(size - first).map(group => u32(group % size))
     proposed = labels[..first].list() + destinations + labels[first + destinations.size..].list()
-    is_better = plain.score(matrix, proposed) > plain.score(matrix, labels)
+    is_better = matrix_model.score(matrix, proposed) > matrix_model.score(matrix, labels)
     expect partition.try_moves(network, first, destinations) == is_better
     if is_better { labels = proposed }
     expect partition.group_of == labels
     expect partition.group_strengths.all(strength => strength <= partition.strongest)
-    expect partition.score == plain.score(matrix, labels)
+    expect partition.score == matrix_model.score(matrix, labels)
   }
 }
 

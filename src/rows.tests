@@ -1,5 +1,5 @@
 import csv
-import ./reference { white_space }
+import ./program_model { white_space }
 
 fn rows_of(bytes: [u8]) -> List<(Text, Text, Int)> {
   var rows = Rows.new(bytes), found = List<(Text, Text, Int)>()

@@ -1,6 +1,6 @@
 import ./links { Link }
 import ./network { Network }
-import ./plain { SmallLink, SmallNode, links_of, network_of, small_size }
+import ./matrix_model { SmallLink, SmallNode, links_of, network_of, small_size }
 
 fn expect_a_maps_sums(network: Network, group_of: [u32], group_count: Size, nodes: [Int]) {
   var scales = Scales.new(group_count)

@@ -1,4 +1,4 @@
-import ./plain { SmallLink, SmallNode, links_of, network_of, small_size }
+import ./matrix_model { SmallLink, SmallNode, links_of, network_of, small_size }
 
 test "a tally that's used again and again agrees with a Map" (
   drawn: List<SmallLink>,

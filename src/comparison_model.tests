@@ -1,4 +1,4 @@
-// Comparing two periods, written plainly. It shares no code with the real comparison.
+// The comparison model: two periods, compared by counting. It shares no code with the real one.
 import unicode
 
 // Each level has every title's family number.

@@ -1,10 +1,10 @@
-// The whole program, written plainly: Maps, one thread and no shortcuts. The real one has to print
-// exactly what this does. They share only the reader of a single row.
+// The program model: the whole program, with Maps, one thread and no shortcuts. The real one has to
+// print exactly what this does. They share only the reader of a single row.
 import csv
 import printf
 import unicode
 import xxh
-import ./reference_periods { Compared, Period }
+import ./comparison_model { Compared, Period }
 import ./rows { Rows }
 
 // What's trimmed from a cell.
@@ -245,7 +245,7 @@ pub fn period(market: Market, levels: [Level]) -> Period {
 
 pub fn change_table(compared: [Compared]) -> Text {
   var out = csv.Writer.for_programs(',', line_ending: :lf)
-  for row in reference_periods.change_cells(compared) {
+  for row in comparison_model.change_cells(compared) {
     out.write_row(row.map(cell => cell_text(cell)))
   }
 
@@ -293,7 +293,7 @@ pub fn report(
 
   "{market.titles.size.with_noun("title")}, {links.with_noun("link")}{ignored}\n\n"
     + unicode.format_table(table, [:right, :right, :right])
-    + (if compared.is_empty() { "" } else { "\n{reference_periods.summary(compared)}" })
+    + (if compared.is_empty() { "" } else { "\n{comparison_model.summary(compared)}" })
     + outline.text(0, outline.busiest_first)
 }
 

@@ -1,4 +1,5 @@
-// Slow, obvious versions for the tests to compare with. They work on a full matrix of weights.
+// The matrix model: modularity, connectedness and moves, from their definitions on a full matrix of
+// weights. That's only quick enough for small networks, which this file also makes.
 import ./links { Link, Links }
 import ./network { Network }
 
