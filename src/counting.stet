@@ -114,7 +114,7 @@ pub inline fn counting_sort<T: Plain>(
   runs.finish()
 }
 
-test "it agrees with a stable sort" (numbers: List<u8>) {
+test "a counting sort agrees with a stable sort" (numbers: List<u8>) {
   (items, starts) = counting_sort(numbers, 5, n => n % 5)
   expect items == numbers.sorted_by(n => n % 5)
   expect starts == List.filled_by(6, k => numbers.count(n => n % 5 < k))

@@ -44,7 +44,7 @@ test "families are connected, nested and in order, and broader levels score high
   expect_the_rules(small_size, links_of(drawn))
 }
 
-test "the same holds with several levels, and several titles in a batch" (seed: u32) {
+test "families keep their rules with several levels, and several titles in a batch" (seed: u32) {
   expect_the_rules(140, sparse_links(seed, 140))
 }
 

@@ -8,10 +8,18 @@ with Fs, Disk, FileInfo, FileControl = FakeDisk.new()
 
 const in_order = Sizes { first_read: 1 << 30 }
 
-type Outcome = (List<Text>, List<Int>, Int, Invalid?, MultilineRows?)
+type Outcome = loaded(Summary) | refused(Invalid)
+
+data Summary {
+  titles: List<Text>,
+  strengths: List<Int>,
+  edge_count: Int,
+  multiline_rows: MultilineRows?,
+}
 
 fn outcome(sizes: Sizes) -> Outcome {
-  summary(load("in", none, sizes: sizes)) catch Invalid(reason) { ([], [], 0, reason, none) }
+  market = load("in", none, sizes: sizes) catch Invalid(reason) { return :refused(reason) }
+  :loaded(summary(market))
 }
 
 // A reader's first fill takes in all of a small file, which leaves `load` nothing for spans. So
@@ -22,15 +30,19 @@ fn outcome_of_spans(text: [u8], sizes: Sizes) -> Outcome {
     first = loader.feed(text[..text.find_or_end('\n') + 1], true)
     stop = read_spans(io.open("in"), first, text.size, edit loader, sizes)
     _ = loader.feed(text[stop..], true)
-    summary(loader.finish())
+    :loaded(summary(loader.finish()))
   } catch Invalid(reason) {
-    ([], [], 0, reason, none)
+    :refused(reason)
   }
 }
 
-fn summary(market: Market) -> Outcome {
-  titles = List.filled_by(market.titles.count, node => "{market.titles.text(node)}")
-  (titles, market.network.strengths, market.network.edge_count(), none, market.multiline_rows)
+fn summary(market: Market) -> Summary {
+  Summary {
+    titles: List.filled_by(market.titles.count, node => "{market.titles.text(node)}"),
+    strengths: market.network.strengths,
+    edge_count: market.network.edge_count(),
+    multiline_rows: market.multiline_rows,
+  }
 }
 
 // What can stop a span, or make its guess wrong.
@@ -121,11 +133,11 @@ test "a stray quote is refused without reading the rest of the file" {
   expect 0 < bytes_read() < Sizes {}.read
 }
 
-test "so is one in a header, or where spans are being read" {
+test "a stray quote in a header or a span is refused without reading the rest of the file" {
   good = "{"Cook".repeat(10)},{"Chef".repeat(10)},1\n"
   rows_before = each(0, 5000)
   Fs.files["in"] = concat([good.repeat(rows_before), "a,6\" b,n\n", good.repeat(50_000)])
-  expect outcome(Sizes { read: 9999, span: 2000 }).3
-    == Invalid.bad_row(rows_before + 1, :stray_quote)
+  expect outcome(Sizes { read: 9999, span: 2000 })
+    == :refused(Invalid.bad_row(rows_before + 1, :stray_quote))
   expect bytes_read() < 2_000_000
 }

@@ -218,7 +218,7 @@ fn load_in_two(text: [u8], cut: Size) -> Market {
 }
 
 // The rows come after titles that are known by then, and before enough others to be read quickly.
-fn expect_the_plain_reading(rows_between: [u8]) {
+fn expect_the_model_reading(rows_between: [u8]) {
   text = concat([known_rows, rows_between, known_rows])
   market = load_in_two(text, known_rows.size) catch failure {
     expect failure == first_problem(text)
@@ -236,24 +236,26 @@ fn expect_the_plain_reading(rows_between: [u8]) {
   expect market.title_list() == expected.titles and market.weights() == weights
 }
 
-test "an odd cell is read or refused just as the plain reader would" {
+test "an odd cell is read or refused just as `Rows` alone would" {
   for cell in odd_cells {
-    expect_the_plain_reading("{cell},Cook,1\n")
-    expect_the_plain_reading("Chef,{cell},2\n\n{cell},{cell},3\n")
+    expect_the_model_reading("{cell},Cook,1\n")
+    expect_the_model_reading("Chef,{cell},2\n\n{cell},{cell},3\n")
   }
 
-  for count in odd_counts { expect_the_plain_reading("Cook,\"a,b\",{count}\n") }
-  expect_the_plain_reading(concat(["Cook,", [u8(255)], ",1\n"]))
-  expect_the_plain_reading("{"Cook,\"a\nb\",1\n".repeat(2000)}Cook,1\n")
+  for count in odd_counts { expect_the_model_reading("Cook,\"a,b\",{count}\n") }
+  expect_the_model_reading(concat(["Cook,", [u8(255)], ",1\n"]))
+  expect_the_model_reading("{"Cook,\"a\nb\",1\n".repeat(2000)}Cook,1\n")
 }
 
-test "so are several together" (drawn: [(u8, u8, u8); 3]) {
+test "rows of several odd cells are read or refused just as `Rows` alone would" (
+  drawn: [(u8, u8, u8); 3],
+) {
   lines = drawn.map(((a, b, count)) => {
     cells = [a, b].map(n => odd_cells.get(n % 64) else odd_cells[n % 4])
     "{cells[0]},{cells[1]},{odd_counts.get(count % 64) else odd_counts[count % 6]}\n"
   })
 
-  expect_the_plain_reading(lines.join(""))
+  expect_the_model_reading(lines.join(""))
 }
 
 // Feeds all of the text, as if more might follow.

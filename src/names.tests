@@ -14,6 +14,6 @@ test "titles are in byte order, even with zeros, long shared starts or early end
   }))
 }
 
-test "the same holds for enough titles to fill pages and share out runs" {
+test "titles are in byte order when there are enough to fill pages and share out runs" {
   expect_in_order(List.filled_by(long_run + 99, n => "Cook {n * 7919 % 100_003}"))
 }

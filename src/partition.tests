@@ -54,7 +54,7 @@ test "any batch is kept just if the textbook's modularity rises, even with the l
   expect_exact(network_of(small_size, links), matrix_of(small_size, links), batches)
 }
 
-test "the same holds once nodes have edges to themselves" (
+test "a batch of collapsed nodes is kept just if the textbook's modularity rises" (
   drawn: List<SmallLink>,
   batches: List<Batch>,
 ) {

@@ -20,7 +20,7 @@ table Piece       | text: Str {
   carriage_return | "\r"
 }
 
-test "it reads what the csv library writes" (
+test "`Rows` reads what the csv library writes" (
   drawn: List<(List<Piece>, u32)>,
   ending: csv.LineEnding,
 ) {
