@@ -1,3 +1,5 @@
+import tasks
+import ./families
 import ./program_model
 
 // Feeds a loader `step` more bytes each time.
@@ -307,4 +309,16 @@ test "titles whose hashes start alike are put in order by the rest" {
   text = pairs.map(((a, b)) => "{a},{b},1\n").join("")
   expect pairs.all(((a, b)) => xxh.xxh64(a) >> 32 == xxh.xxh64(b) >> 32)
   expect load(text).title_list() == program_model.load(text).titles
+}
+
+test "damaged input doesn't hang or crash the loader or the search" (position: u16, new_byte: u8?) {
+  var input = copy "\u{feff}a,b,n\r\n\"c \"\"d\"\"\",é,12\n\né,f,3".bytes
+  index = Int(position) % input.size
+  if new_byte is some(byte) { input[index] = byte } else { input.truncate(index) }
+  _ = tasks.isolated(limits: tasks.Limits { cpu: :total(1s), memory: 1 << 28 }, () => {
+    var loader = Loader.new()
+    _ = loader.feed(input, true) catch _ { return 0 }
+    market = loader.finish()
+    families.discover(market.network, market.alphabetical, 1).size
+  })
 }

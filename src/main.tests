@@ -2,9 +2,7 @@
 import csv
 import random
 import sim
-import tasks
 import server/scenarios { CommandResult, run_command, start_command, write_file }
-import ./loading { Loader }
 import ./program_model
 import ./comparison_model { Period }
 import ./rows { Problem }
@@ -12,8 +10,42 @@ import ./rows { Problem }
 const demo: Str = embed "../demo/applications.csv"
 const earlier_demo: Str = embed "../demo/earlier_applications.csv"
 
-fn with_tool(scene: fn()) {
-  scenarios.run(main, autostart: false, files: [("demo", demo)], scene)
+fn with_files(files: [(Str, [u8])], scene: fn()) {
+  scenarios.run(main, autostart: false, files: files, scene)
+}
+
+fn with_tool(scene: fn()) { with_files([("demo", demo)], scene) }
+
+fn run_since(earlier: Str, links: Str, options: Str) -> CommandResult {
+  write_file("last.csv", earlier)
+  run_command("--since last.csv {options}", input: links)
+}
+
+// A refusal prints its one line, and nothing else.
+fn refusal(exit_code: u8, message: Str) -> CommandResult {
+  CommandResult { exit_code, stderr: "job-families: {message}\n" }
+}
+
+const too_many_applicants = refusal(1, "the shared applicants add up to more than 2^62 - 1")
+
+fn header_notice(line: Int) -> Text {
+  "job-families: line {line} was skipped as a header (see --header)\n"
+}
+
+fn multiline_notice(line: Int, count: Int) -> Text {
+  "job-families: line {line} starts a row that spans lines ({count} in all; check the quotes)\n"
+}
+
+// In valid CSV, a row goes on for as long as it has an odd number of quotes.
+fn multiline_notice_for(links: Str) -> Text {
+  var starts = List<Int>(), is_open = false
+  for index, line in links.lines() {
+    if line.count("\"") % 2 == 0 { continue }
+    is_open = not is_open
+    if is_open { starts.push(index + 1) }
+  }
+
+  if starts.first() is some(line) { multiline_notice(line, starts.size) } else { "" }
 }
 
 test "the demo has three labor markets, with two trades in each" with scenarios {
@@ -141,10 +173,6 @@ test "two exports that are joined, each with a byte-order mark, share their titl
   })
 }
 
-fn header_notice(line: Int) -> Text {
-  "job-families: line {line} was skipped as a header (see --header)\n"
-}
-
 test "a first row that's taken for a header isn't skipped in silence" with scenarios {
   with_tool(() => {
     expect run_command("--csv families", input: "\nCook,Chef,N/A\nVet,Nurse,3\n")
@@ -182,7 +210,7 @@ test "a first row is used or refused, unless the user asks or is told" with scen
       } else if option == "" and row.has_word {
         CommandResult { stdout: model_family_table(rest), stderr: header_notice(line) + notice }
       } else if row.problem is some(problem) {
-        CommandResult { exit_code: 1, stderr: "job-families: line {line}: {problem.message}\n" }
+        refusal(1, "line {line}: {problem.message}")
       } else {
         CommandResult { stdout: model_family_table(input) }
       }
@@ -219,10 +247,8 @@ test "--header takes yes or no, and needs no row" with scenarios {
 
 test "a refusal comes without the notice of a header" with scenarios {
   with_tool(() => {
-    expect run_command("", input: "a,b,n\n,b,1\n")
-      == CommandResult { exit_code: 1, stderr: "job-families: line 2: a title is blank\n" }
-    expect run_command("", input: "a,b,n\na,b,4611686018427387903\nc,d,1\n").stderr
-      == "job-families: the shared applicants add up to more than 2^62 - 1\n"
+    expect run_command("", input: "a,b,n\n,b,1\n") == refusal(1, "line 2: a title is blank")
+    expect run_command("", input: "a,b,n\na,b,4611686018427387903\nc,d,1\n") == too_many_applicants
   })
 }
 
@@ -298,27 +324,19 @@ test "no cell of a table is a formula, and every title can be got back" (drawn: 
 
 test "each failure has its message and exit code" with scenarios {
   with_tool(() => {
-    expect run_command("", input: "a,b,1\n,b,1\n")
-      == CommandResult { exit_code: 1, stderr: "job-families: line 2: a title is blank\n" }
-    expect run_command("", input: "a,b,4611686018427387903\nc,d,1\n") == CommandResult {
-      exit_code: 1,
-      stderr: "job-families: the shared applicants add up to more than 2^62 - 1\n",
-    }
+    expect run_command("", input: "a,b,1\n,b,1\n") == refusal(1, "line 2: a title is blank")
+    expect run_command("", input: "a,b,4611686018427387903\nc,d,1\n") == too_many_applicants
 
-    expect run_command("x")
-      == CommandResult { exit_code: 2, stderr: "job-families: \"x\": no such file or folder\n" }
+    expect run_command("x") == refusal(2, "\"x\": no such file or folder")
     expect run_command("demo --threads 0").exit_code == 2
   })
 }
 
-const has_changed = CommandResult {
-  exit_code: 2,
-  stderr: "job-families: \"in\": it has changed since it was read\n",
-}
+const has_changed = refusal(2, "\"in\": it has changed since it was read")
 
 test "a file that's rewritten while it's read is refused" with scenarios {
   before = "Cook,Chef,1\n".repeat(30_000)
-  scenarios.run(main, autostart: false, files: [("in", before)], () => {
+  with_files([("in", before)], () => {
     (outcome, _) = sim.pause_at_file_operation(
       6,
       1m,
@@ -343,7 +361,7 @@ test "whenever and however a file changes, no answer comes from a part of it" wi
     "Vet,Nurse,1\n".repeat(25_000),
   )
 
-  scenarios.run(main, autostart: false, files: [("after", after)], () => {
+  with_files([("after", after)], () => {
     var outcomes = List<CommandResult>()
     for operation in 1..99 {
       write_file("in", before)
@@ -369,18 +387,6 @@ test "a reader that goes away ends the tool with 141" with scenarios {
     process = start_command("demo")
     process.close_output()
     expect process.wait_for_exit(1m) == 141
-  })
-}
-
-test "damaged input doesn't hang or crash the program" (position: u16, new_byte: u8?) {
-  var input = copy "\u{feff}a,b,n\r\n\"c \"\"d\"\"\",é,12\n\né,f,3".bytes
-  index = Int(position) % input.size
-  if new_byte is some(byte) { input[index] = byte } else { input.truncate(index) }
-  _ = tasks.isolated(limits: tasks.Limits { cpu: :total(1s), memory: 1 << 28 }, () => {
-    var loader = Loader.new()
-    _ = loader.feed(input, true) catch _ { return 0 }
-    market = loader.finish()
-    families.discover(market.network, market.alphabetical, 1).size
   })
 }
 
@@ -423,7 +429,7 @@ fn expect_the_model_output(text: Str, min_shared: Int? = none) {
   option = option_for(min_shared)
   market = program_model.load(text, min_shared else 1)
   levels = program_model.discover(market)
-  scenarios.run(main, autostart: false, files: [("in", text)], () => {
+  with_files([("in", text)], () => {
     expect run_command("in {option} --levels 9 --families 2 --titles 2").stdout
       == program_model.report(market, levels, 9, 2)
     expect run_command("{option} --levels 2 --families 7 --titles 7", input: text).stdout
@@ -455,19 +461,13 @@ test "a bad earlier table is refused by name and line, with nothing else" with s
   option: Str = each("", "--csv families", "--csv bridges", "--csv flows", "--csv changes")
   links = "a,b,n\nCook,Chef,4\n"
   with_tool(() => {
-    expect run_command("--since last.csv {option}", input: links) == CommandResult {
-      exit_code: 2,
-      stderr: "job-families: \"last.csv\": no such file or folder\n",
-    }
+    expect run_command("--since last.csv {option}", input: links)
+      == refusal(2, "\"last.csv\": no such file or folder")
 
     write_file("last.csv", "title,level_1\nCook,1\nChef,1\n'Cook,1\nVet,0\n")
-    refusal = CommandResult {
-      exit_code: 1,
-      stderr: "job-families: last.csv: line 4: a title is repeated\n",
-    }
-
-    expect run_command("--since last.csv {option}", input: links) == refusal
-    expect run_command("--since last.csv {option}", input: ",b,1\n") == refusal
+    repeated = refusal(1, "last.csv: line 4: a title is repeated")
+    expect run_command("--since last.csv {option}", input: links) == repeated
+    expect run_command("--since last.csv {option}", input: ",b,1\n") == repeated
   })
 }
 
@@ -526,11 +526,6 @@ const four_trades = links_within([
 const earlier_trades = "title,level_1\nBaker,10\nChef,10\nCook,10\nHost,2\nDoctor,1\nMedic,1\n"
   + "Nurse,1\nOrderly,1\nPorter,1\nGroomer,1\nVet,1\nMatron,1\nTypist,7\n"
 
-fn run_since(table: Str, links: Str, options: Str) -> CommandResult {
-  write_file("last.csv", table)
-  run_command("--since last.csv {options}", input: links)
-}
-
 test "flows are in order of their numbers, with empty cells last" with scenarios {
   expected = """
     level,family,earlier_level,earlier_family,change,titles
@@ -568,10 +563,8 @@ test "either period may have no titles" with scenarios {
 test "a table that compares needs --since" with scenarios {
   table: Str = each("flows", "changes")
   with_tool(() => {
-    expect run_command("--csv {table}", input: "Cook,Chef,4\n") == CommandResult {
-      exit_code: 2,
-      stderr: "job-families: --csv flows and --csv changes need --since (see --help)\n",
-    }
+    expect run_command("--csv {table}", input: "Cook,Chef,4\n")
+      == refusal(2, "--csv flows and --csv changes need --since (see --help)")
   })
 }
 
@@ -935,9 +928,9 @@ test "a fault is refused in the same way, though its link would be ignored" with
   )
 
   with_tool(() => {
-    refusal = run_command("", input: input)
-    expect refusal.exit_code == 1 and refusal.stdout == ""
-    expect run_command("--min-shared 5", input: input) == refusal
+    refused = run_command("", input: input)
+    expect refused.exit_code == 1 and refused.stdout == ""
+    expect run_command("--min-shared 5", input: input) == refused
   })
 }
 
@@ -1021,7 +1014,7 @@ test "exports with the same kept links have the same levels, families and bridge
 
   kept = kept_links_of(export, min_shared)
   all = "all --min-shared {min_shared}"
-  scenarios.run(main, autostart: false, files: [("all", export), ("kept", kept)], () => {
+  with_files([("all", export), ("kept", kept)], () => {
     expect modularities_in(run_command(all).stdout) == modularities_in(run_command("kept").stdout)
     expect run_command("{all} --csv bridges").stdout == run_command("kept --csv bridges").stdout
 
@@ -1033,22 +1026,6 @@ test "exports with the same kept links have the same levels, families and bridge
       for level in 1..lone.size { expect table.count(row => row[level] == lone[level]) == 1 }
     }
   })
-}
-
-fn multiline_notice(line: Int, count: Int) -> Text {
-  "job-families: line {line} starts a row that spans lines ({count} in all; check the quotes)\n"
-}
-
-// In valid CSV, a row goes on for as long as it has an odd number of quotes.
-fn multiline_notice_for(links: Str) -> Text {
-  var starts = List<Int>(), is_open = false
-  for index, line in links.lines() {
-    if line.count("\"") % 2 == 0 { continue }
-    is_open = not is_open
-    if is_open { starts.push(index + 1) }
-  }
-
-  if starts.first() is some(line) { multiline_notice(line, starts.size) } else { "" }
 }
 
 test "two stray quotes don't swallow the lines between them in silence" with scenarios {
@@ -1077,10 +1054,8 @@ test "a row that spans lines counts, though it's a header or makes no link" with
 test "neither a refusal nor an earlier table gets the notice of a row that spans lines"
     with scenarios {
   with_tool(() => {
-    expect run_command("", input: "\"a\nb\",c,1\n,b,1\n")
-      == CommandResult { exit_code: 1, stderr: "job-families: line 3: a title is blank\n" }
-    expect run_command("", input: "\"a\nb\",c,4611686018427387903\nc,d,1\n").stderr
-      == "job-families: the shared applicants add up to more than 2^62 - 1\n"
+    expect run_command("", input: "\"a\nb\",c,1\n,b,1\n") == refusal(1, "line 3: a title is blank")
+    expect run_command("", input: "\"a\nb\",c,4611686018427387903\nc,d,1\n") == too_many_applicants
     expect run_since("title,level_1\n\"a\nb\",1\n", "Cook,Chef,4\n", "--csv families")
       == CommandResult { stdout: "title,level_1\nChef,1\nCook,1\n" }
   })
@@ -1137,11 +1112,10 @@ test "an invisible space around a title doesn't make it another" with scenarios 
 test "an invisible space hides neither a blank title nor a repeated one" with scenarios {
   with_tool(() => {
     expect run_command("", input: "Cook,Chef,4\nVet,\u{a0} \u{2009},3\n")
-      == CommandResult { exit_code: 1, stderr: "job-families: line 2: a title is blank\n" }
+      == refusal(1, "line 2: a title is blank")
     for (title, fault) in [("\u{a0}", "blank"), ("Cook\u{a0}", "repeated")] {
-      refusal = "job-families: last.csv: line 3: a title is {fault}\n"
       expect run_since("title,level_1\nCook,1\n{title},1\n", "", "")
-        == CommandResult { exit_code: 1, stderr: refusal }
+        == refusal(1, "last.csv: line 3: a title is {fault}")
     }
   })
 }
