@@ -7,37 +7,37 @@ import ./program_model
 import ./comparison_model { Period }
 import ./rows { Problem }
 
-const demo: Str = embed "../demo/applications.csv"
+pub const demo: Str = embed "../demo/applications.csv"
 const earlier_demo: Str = embed "../demo/earlier_applications.csv"
 
-fn with_files(files: [(Str, [u8])], scene: fn()) {
+pub fn with_files(files: [(Str, [u8])], scene: fn()) {
   scenarios.run(main, autostart: false, files: files, scene)
 }
 
-fn with_tool(scene: fn()) { with_files([("demo", demo)], scene) }
+pub fn with_tool(scene: fn()) { with_files([("demo", demo)], scene) }
 
-fn run_since(earlier: Str, links: Str, options: Str) -> CommandResult {
+pub fn run_since(earlier: Str, links: Str, options: Str) -> CommandResult {
   write_file("last.csv", earlier)
   run_command("--since last.csv {options}", input: links)
 }
 
 // A refusal prints its one line, and nothing else.
-fn refusal(exit_code: u8, message: Str) -> CommandResult {
+pub fn refusal(exit_code: u8, message: Str) -> CommandResult {
   CommandResult { exit_code, stderr: "job-families: {message}\n" }
 }
 
-const too_many_applicants = refusal(1, "the shared applicants add up to more than 2^62 - 1")
+pub const too_many_applicants = refusal(1, "the shared applicants add up to more than 2^62 - 1")
 
-fn header_notice(line: Int) -> Text {
+pub fn header_notice(line: Int) -> Text {
   "job-families: line {line} was skipped as a header (see --header)\n"
 }
 
-fn multiline_notice(line: Int, count: Int) -> Text {
+pub fn multiline_notice(line: Int, count: Int) -> Text {
   "job-families: line {line} starts a row that spans lines ({count} in all; check the quotes)\n"
 }
 
 // In valid CSV, a row goes on for as long as it has an odd number of quotes.
-fn multiline_notice_for(links: Str) -> Text {
+pub fn multiline_notice_for(links: Str) -> Text {
   var starts = List<Int>(), is_open = false
   for index, line in links.lines() {
     if line.count("\"") % 2 == 0 { continue }
@@ -245,13 +245,6 @@ test "--header takes yes or no, and needs no row" with scenarios {
   })
 }
 
-test "a refusal comes without the notice of a header" with scenarios {
-  with_tool(() => {
-    expect run_command("", input: "a,b,n\n,b,1\n") == refusal(1, "line 2: a title is blank")
-    expect run_command("", input: "a,b,n\na,b,4611686018427387903\nc,d,1\n") == too_many_applicants
-  })
-}
-
 test "a title that looks like a formula gets an apostrophe, in the tables only" with scenarios {
   family_table = """
     title,level_1
@@ -322,74 +315,6 @@ test "no cell of a table is a formula, and every title can be got back" (drawn: 
   })
 }
 
-test "each failure has its message and exit code" with scenarios {
-  with_tool(() => {
-    expect run_command("", input: "a,b,1\n,b,1\n") == refusal(1, "line 2: a title is blank")
-    expect run_command("", input: "a,b,4611686018427387903\nc,d,1\n") == too_many_applicants
-
-    expect run_command("x") == refusal(2, "\"x\": no such file or folder")
-    expect run_command("demo --threads 0").exit_code == 2
-  })
-}
-
-const has_changed = refusal(2, "\"in\": it has changed since it was read")
-
-test "a file that's rewritten while it's read is refused" with scenarios {
-  before = "Cook,Chef,1\n".repeat(30_000)
-  with_files([("in", before)], () => {
-    (outcome, _) = sim.pause_at_file_operation(
-      6,
-      1m,
-      () => run_command("in --csv families"),
-      _ => write_file("in", before.replace("Cook,Chef", "Vet,Nurse")),
-    )
-
-    expect outcome == has_changed
-  })
-}
-
-test "whenever and however a file changes, no answer comes from a part of it" with scenarios {
-  set_time_limit(120s)
-
-  // It's large enough for spans, and its writer has stopped in the middle of a count.
-  before = "Cook,Chef,1\n".repeat(30_000) + "Chef,Baker,4"
-  after: Text = each(
-    before.replace("Cook,Chef", "Vet,Nurse"),
-    "Vet,Cat,1\n".repeat(36_000) + "Vet,Nurse,42",  // The same size, but its rows start elsewhere.
-    before + "20\n",
-    "Vet,Nurse,12\n".repeat(40_000),
-    "Vet,Nurse,1\n".repeat(25_000),
-  )
-
-  with_files([("after", after)], () => {
-    var outcomes = List<CommandResult>()
-    for operation in 1..99 {
-      write_file("in", before)
-      (outcome, change) = sim.pause_at_file_operation(
-        operation,
-        1m,
-        () => run_command("in"),
-        _ => write_file("in", after),
-      )
-
-      if change is none { break }
-      outcomes.push(outcome)
-    }
-
-    // Only a change that comes before the first read is harmless.
-    outcomes.dedup()
-    expect outcomes == [run_command("after"), has_changed]
-  })
-}
-
-test "a reader that goes away ends the tool with 141" with scenarios {
-  with_tool(() => {
-    process = start_command("demo")
-    process.close_output()
-    expect process.wait_for_exit(1m) == 141
-  })
-}
-
 // Links in trades of ten, a few hubs, repeated pairs, counts of every size, and titles that are
 // quoted, long, like formulas, or alike for most of their bytes.
 fn made_up_export(seed: Int, title_count: Size) -> Text {
@@ -457,48 +382,12 @@ test "without its weak links, an export's output is the program model's" (seed: 
   expect_the_model_output(made_up_export(seed, Int(size) / 2 + 1), min_shared)
 }
 
-test "a bad earlier table is refused by name and line, with nothing else" with scenarios {
-  option: Str = each("", "--csv families", "--csv bridges", "--csv flows", "--csv changes")
-  links = "a,b,n\nCook,Chef,4\n"
-  with_tool(() => {
-    expect run_command("--since last.csv {option}", input: links)
-      == refusal(2, "\"last.csv\": no such file or folder")
-
-    write_file("last.csv", "title,level_1\nCook,1\nChef,1\n'Cook,1\nVet,0\n")
-    repeated = refusal(1, "last.csv: line 4: a title is repeated")
-    expect run_command("--since last.csv {option}", input: links) == repeated
-    expect run_command("--since last.csv {option}", input: ",b,1\n") == repeated
-  })
-}
-
 test "an earlier table doesn't change the tables of families and bridges" with scenarios {
   with_tool(() => {
     write_file("last.csv", "title,level_1\nServer,9\nICU Nurse,9\nTypist,1\n")
     for table in ["families", "bridges"] {
       expect run_command("demo --since last.csv --csv {table}") == run_command("demo --csv {table}")
     }
-  })
-}
-
-test "an earlier table that changes while it's read is refused" with scenarios {
-  with_tool(() => {
-    var outcomes = List<CommandResult>()
-    for operation in 1..99 {
-      write_file("in", "title,level_1\nServer,")
-      (outcome, change) = sim.pause_at_file_operation(
-        operation,
-        1m,
-        () => run_command("demo --since in"),
-        _ => write_file("in", "title,level_1\nServer,12\n"),
-      )
-
-      if change is none { break }
-      outcomes.push(outcome)
-    }
-
-    write_file("in", "title,level_1\nServer,12\n")
-    outcomes.dedup()
-    expect outcomes == [run_command("demo --since in"), has_changed]
   })
 }
 
@@ -557,14 +446,6 @@ test "either period may have no titles" with scenarios {
       == CommandResult { stdout: "{tables.change_header}1,Cook,,1,5,gone\n" }
     expect run_since("title,level_1\n", "", "--csv changes")
       == CommandResult { stdout: tables.change_header }
-  })
-}
-
-test "a table that compares needs --since" with scenarios {
-  table: Str = each("flows", "changes")
-  with_tool(() => {
-    expect run_command("--csv {table}", input: "Cook,Chef,4\n")
-      == refusal(2, "--csv flows and --csv changes need --since (see --help)")
   })
 }
 
@@ -910,30 +791,6 @@ test "an earlier table is taken as it stands, whatever --min-shared is" with sce
   })
 }
 
-test "--min-shared takes a whole number of at least 1" with scenarios {
-  with_tool(() => {
-    for number in ["0", "-1", "1.5", "2.0", "1e3", "two", "''", ""] {
-      outcome = run_command("--min-shared {number}", input: "Cook,Chef,20\n")
-      expect outcome.exit_code == 2 and outcome.stdout == ""
-      expect outcome.stderr.contains("--min-shared")
-    }
-  })
-}
-
-test "a fault is refused in the same way, though its link would be ignored" with scenarios {
-  input: Str = each(
-    "Cook,Chef,20\n,Cook,1\n",
-    "Cook,Chef,20\nVet,Cook,-1\n",
-    "a,b,4611686018427387903\nc,d,1\n",
-  )
-
-  with_tool(() => {
-    refused = run_command("", input: input)
-    expect refused.exit_code == 1 and refused.stdout == ""
-    expect run_command("--min-shared 5", input: input) == refused
-  })
-}
-
 // With one more title, a batch of moves would have two titles in place of one.
 const chain_of_jobs = List.filled_by(63, n => "Job {n + 1},Job {n + 2},5\n").join("")
 
@@ -1048,16 +905,6 @@ test "a row that spans lines counts, though it's a header or makes no link" with
       == CommandResult { stdout: expected, stderr: multiline_notice(2, 2) }
     expect run_command("links.csv --csv families")
       == CommandResult { stdout: expected, stderr: header_notice(2) + multiline_notice(2, 2) }
-  })
-}
-
-test "neither a refusal nor an earlier table gets the notice of a row that spans lines"
-    with scenarios {
-  with_tool(() => {
-    expect run_command("", input: "\"a\nb\",c,1\n,b,1\n") == refusal(1, "line 3: a title is blank")
-    expect run_command("", input: "\"a\nb\",c,4611686018427387903\nc,d,1\n") == too_many_applicants
-    expect run_since("title,level_1\n\"a\nb\",1\n", "Cook,Chef,4\n", "--csv families")
-      == CommandResult { stdout: "title,level_1\nChef,1\nCook,1\n" }
   })
 }
 
