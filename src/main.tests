@@ -6,6 +6,7 @@ import server/scenarios { CommandResult, run_command, start_command, write_file 
 import ./program_model
 import ./comparison_model { Period }
 import ./rows { Problem }
+import ./end_to_end/samples { made_up_export, title_parts }
 
 pub const demo: Str = embed "../demo/applications.csv"
 const earlier_demo: Str = embed "../demo/earlier_applications.csv"
@@ -166,85 +167,6 @@ test "a title without links is a family by itself" with scenarios {
   })
 }
 
-test "two exports that are joined, each with a byte-order mark, share their titles" with scenarios {
-  with_tool(() => {
-    expect run_command("--csv families", input: "\u{feff}Cook,Chef,5\n\u{feff}Cook,Baker,3\n")
-      == CommandResult { stdout: "title,level_1\nBaker,1\nChef,1\nCook,1\n" }
-  })
-}
-
-test "a first row that's taken for a header isn't skipped in silence" with scenarios {
-  with_tool(() => {
-    expect run_command("--csv families", input: "\nCook,Chef,N/A\nVet,Nurse,3\n")
-      == CommandResult { stdout: "title,level_1\nNurse,1\nVet,1\n", stderr: header_notice(2) }
-  })
-}
-
-// `problem` is what's wrong with it as a link.
-table FirstRow | text: Str               | has_three_cells: Bool | has_word: Bool | problem: Problem? {
-  link         | "Cook,Chef,4"           | true                  | false          | none
-  numbers      | "0,1,2"                 | true                  | false          | none
-  words        | "from,to,shared"        | true                  | true           | :bad_count
-  no_figure    | "Cook,Chef,N/A"         | true                  | true           | :bad_count
-  two_lines    | "\"a\nb\",c,\" écart\"" | true                  | true           | :bad_count
-  unnamed      | ",to,n"                 | true                  | true           | :blank_title
-  symbol       | "a,b,# shared"          | true                  | false          | :bad_count
-  commas       | ",,"                    | true                  | false          | :blank_title
-  spaces       | "  "                    | false                 | false          | :not_three_cells
-  four_cells   | "a,b,n,m"               | false                 | false          | :not_three_cells
-  stray        | "a\"b,c,n"              | false                 | false          | :stray_quote
-}
-
-test "a first row is used or refused, unless the user asks or is told" with scenarios {
-  set_time_limit(120s)
-  option: Str = each("", "--header yes", "--header no")
-  front: Str = each("", "\u{feff}", "\n\u{feff}\r\n")
-  line = front.count("\n") + 1
-  rest = "Vet,Nurse,3\n"
-  with_tool(() => {
-    for row in FirstRow.all {
-      input = "{front}{row.text}\n{rest}"
-      notice: Text = if row == :two_lines { multiline_notice(line, 1) } else { "" }
-      expected = if option == "--header yes" and row.has_three_cells {
-        CommandResult { stdout: model_family_table(rest), stderr: notice }
-      } else if option == "" and row.has_word {
-        CommandResult { stdout: model_family_table(rest), stderr: header_notice(line) + notice }
-      } else if row.problem is some(problem) {
-        refusal(1, "line {line}: {problem.message}")
-      } else {
-        CommandResult { stdout: model_family_table(input) }
-      }
-
-      expect run_command("--csv families {option}", input: input) == expected
-    }
-  })
-}
-
-fn model_family_table(text: Str) -> Text {
-  market = program_model.load(text)
-  program_model.family_table(market, program_model.discover(market))
-}
-
-test "--header takes yes or no, and needs no row" with scenarios {
-  with_tool(() => {
-    write_file("links.csv", "0,1,2\nCook,Chef,4\n")
-    expect run_command("links.csv --header yes --csv families")
-      == CommandResult { stdout: "title,level_1\nChef,1\nCook,1\n" }
-
-    no_titles = CommandResult { stdout: "title,level_1\n" }
-    expect run_command("--csv families --header yes", input: [255, ',', ',']) == no_titles
-    for input in ["", "\u{feff}\n\r\n"] {
-      expect run_command("--csv families --header yes", input: input) == no_titles
-      expect run_command("--csv families --header no", input: input) == no_titles
-    }
-
-    for answer in ["maybe", "guess", "y", "YES", "true", "''", ""] {
-      outcome = run_command("--header {answer}", input: "Cook,Chef,4\n")
-      expect outcome.exit_code == 2 and outcome.stdout == "" and outcome.stderr.contains("--header")
-    }
-  })
-}
-
 test "a title that looks like a formula gets an apostrophe, in the tables only" with scenarios {
   family_table = """
     title,level_1
@@ -273,10 +195,6 @@ test "a title that looks like a formula gets an apostrophe, in the tables only" 
     expect run_command("", input: pairs).stdout.contains("titles: =1+1; Nurse\n")
   })
 }
-
-const title_parts: List<Text> = [
-  "=", "+", "-", "@", "'", "\"", ",", " ", "\t", "\r", "\n", "1", "é",
-]
 
 // Reads a table back as README.md says to.
 fn titles_in(table: Str, column: Int) -> List<Text> {
@@ -313,37 +231,6 @@ test "no cell of a table is a formula, and every title can be got back" (drawn: 
     expect run_since(table, input, "--csv changes")
       == CommandResult { stdout: tables.change_header, stderr: multiline_notice_for(input) }
   })
-}
-
-// Links in trades of ten, a few hubs, repeated pairs, counts of every size, and titles that are
-// quoted, long, like formulas, or alike for most of their bytes.
-fn made_up_export(seed: Int, title_count: Size) -> Text {
-  var rng = random.new(seed)
-  cells = List.filled_by(title_count, n => match rng.below(12) {
-    0 => "\"Cook, {n}\""
-    1 => "\"{n} \"\"Ninja\"\"\""
-    2 => "{"Very ".repeat(rng.below(30))}Senior {n}"
-    3 => "\"Maître\r\n{n}\""
-    4 => " Nurse\u{0}{n}\t"
-    5 => "{Char("=+-@'"[n % 5])}{n}"
-    else => "Registered Nurse {n}"
-  })
-
-  heaviest = [0, 6, 50][rng.below(3)]
-  var text = ""
-  for _ in 0..title_count * (1 + rng.below(5)) {
-    a = rng.below(title_count)
-    b = match rng.below(10) {
-      0 => rng.below(3)
-      1 | 2 => rng.below(title_count)
-      else => a / 10 * 10 + rng.below(10)
-    }
-
-    count = if rng.below(8) > 0 { 1 } else { rng.below(2 << rng.below(heaviest + 1)) }
-    text.add("{cells[a]},{cells[b % title_count]},{count}\n")
-  }
-
-  text
 }
 
 fn option_for(min_shared: Int?) -> Text {
@@ -465,14 +352,6 @@ test "changes are in order of title, and written as in the table of families" wi
     """
   with_tool(() => {
     expect run_since(table, links, "--csv changes") == CommandResult { stdout: expected }
-  })
-}
-
-test "a space after an earlier title's apostrophe hides neither it nor a formula" with scenarios {
-  table = "title,level_1\n' Cook,1\nChef,1\n' =1+1,2\n"
-  with_tool(() => {
-    expect run_since(table, "Cook,Chef,20\n", "--csv changes")
-      == CommandResult { stdout: "{tables.change_header}1,'=1+1,,1,2,gone\n" }
   })
 }
 
@@ -881,123 +760,6 @@ test "exports with the same kept links have the same levels, families and bridge
     expect table.size == 1 + program_model.load(export).titles.size
     for lone in table.filter(row => not linked.has(row)) {
       for level in 1..lone.size { expect table.count(row => row[level] == lone[level]) == 1 }
-    }
-  })
-}
-
-test "two stray quotes don't swallow the lines between them in silence" with scenarios {
-  links = "\"Rockstar Cook,Chef,5\nVet,Nurse,3\nWelder 6\",Fitter,4\n"
-  with_tool(() => {
-    expect run_command("--csv families", input: links) == CommandResult {
-      stdout: "title,level_1\nFitter,1\n\"Rockstar Cook,Chef,5\nVet,Nurse,3\nWelder 6\",1\n",
-      stderr: multiline_notice(1, 1),
-    }
-  })
-}
-
-test "a row that spans lines counts, though it's a header or makes no link" with scenarios {
-  links = "\r\n\"first\r\ntitle\",other,shared\r\n\"Cook, Line\",Chef,5\r\n"
-    + "\"Vet\r\n\",\"\r\nNurse\",0\r\nVet,Nurse,3\r\n"
-  expected = "title,level_1\nChef,1\n\"Cook, Line\",1\nNurse,2\nVet,2\n"
-  with_tool(() => {
-    write_file("links.csv", links)
-    expect run_command("links.csv --header yes --csv families")
-      == CommandResult { stdout: expected, stderr: multiline_notice(2, 2) }
-    expect run_command("links.csv --csv families")
-      == CommandResult { stdout: expected, stderr: header_notice(2) + multiline_notice(2, 2) }
-  })
-}
-
-// Each is valid in any column. The first four take one line.
-const line_cells: List<Text> = [
-  "1",
-  "\"2\"",
-  "0",
-  "\"3\r\"",
-  "\"1\n\"",
-  "\"\r\n0\"",
-  "\"\n\n2\n\"",
-  "\"{"\n".repeat(9000)}4\"",
-]
-
-test "every line is a row of its own, or the notice counts the row that it's in" (seed: u32)
-    with scenarios {
-  set_time_limit(120s)
-  var rng = random.new(seed), links = ""
-  titles = line_cells + ["\"Night\nNurse\"", "\"a,b,1\nc,d,2\ne\"", "\"6\"\"\r\nPipe\""]
-  rarity = [2, 20, 300][rng.below(3)]
-  for _ in 0..rng.below(60) {
-    links.add(["", "", "\n", "\u{feff}\r\n", "Cook,Chef,1\n".repeat(99)][rng.below(5)])
-    cells = [titles, titles, line_cells].map(choices => {
-      choices[rng.below(if rng.below(rarity) == 0 { choices.size } else { 4 })]
-    })
-
-    links.add(cells.join(",") + ["\n", "\r\n"][rng.below(2)])
-  }
-
-  option = ["", "--header yes", "--min-shared 3"][rng.below(3)]
-  input = if rng.below(2) == 0 { links.trim_end() } else { links[..] }
-  with_tool(() => {
-    outcome = run_command(option, input: input)
-    expect outcome.exit_code == 0 and outcome.stderr == multiline_notice_for(input)
-  })
-}
-
-test "an invisible space around a title doesn't make it another" with scenarios {
-  links = "Cook\u{a0},Chef,\u{a0}1\n\u{3000}Cook,Chef\u{b},1\n"
-    + "\"Chef \u{202f}\",Cook\u{2003} \u{85},1\n\u{a0}=Vet,Voilà,4\nSous\u{a0}Chef,Sous Chef,3\n"
-  expected = "title,level_1\n'=Vet,1\nChef,2\nCook,2\nSous Chef,3\nSous\u{a0}Chef,3\nVoilà,1\n"
-  table = "title,level_1\nCook\u{a0},1\n'\u{2002}Chef,1\n\u{a0}-Temp,2\n"
-  with_tool(() => {
-    expect run_command("--min-shared 3 --csv families", input: links)
-      == CommandResult { stdout: expected }
-    expect run_since(table, "Cook,Chef\u{3000},4\n", "--csv changes")
-      == CommandResult { stdout: "{tables.change_header}1,'-Temp,,1,2,gone\n" }
-  })
-}
-
-test "an invisible space hides neither a blank title nor a repeated one" with scenarios {
-  with_tool(() => {
-    expect run_command("", input: "Cook,Chef,4\nVet,\u{a0} \u{2009},3\n")
-      == refusal(1, "line 2: a title is blank")
-    for (title, fault) in [("\u{a0}", "blank"), ("Cook\u{a0}", "repeated")] {
-      expect run_since("title,level_1\nCook,1\n{title},1\n", "", "")
-        == refusal(1, "last.csv: line 3: a title is {fault}")
-    }
-  })
-}
-
-// Puts white space around the text of some of the cells.
-fn padded(table: Str, edit rng: random.Rng) -> Text {
-  spaces = program_model.white_space.char_list()
-  var out = csv.Writer.for_programs(',')
-  for row in csv.rows(table, ',') {
-    for cell in row {
-      pads = List.filled_by(2, _ => {
-        List.filled_by(rng.below(3), _ => "{spaces[rng.below(spaces.size)]}").join("")
-      })
-
-      out.write_cell("{pads[0]}{cell}{pads[1]}")
-    }
-
-    out.end_row()
-  }
-
-  out.take_text()
-}
-
-test "white space around either file's cells never changes the output" (seed: u32, size: u8)
-    with scenarios {
-  set_time_limit(120s)
-  var rng = random.new(seed)
-  links = ["", "from,to,shared\n"][rng.below(2)] + made_up_export(seed, Int(size) / 4 + 1)
-  padded_links = padded(links, edit rng)
-  table = model_family_table(made_up_export(seed, 30))
-  padded_table = padded(table, edit rng)
-  with_tool(() => {
-    for option in ["", "--csv families", "--csv changes"] {
-      outcome = run_since(padded_table, padded_links, option)
-      expect outcome.exit_code == 0 and outcome.stdout == run_since(table, links, option).stdout
     }
   })
 }
