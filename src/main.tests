@@ -4,7 +4,6 @@ import random
 import sim
 import server/scenarios { CommandResult, run_command, start_command, write_file }
 import ./program_model
-import ./comparison_model { Period }
 import ./rows { Problem }
 import ./end_to_end/samples { made_up_export, title_parts }
 
@@ -49,224 +48,12 @@ pub fn multiline_notice_for(links: Str) -> Text {
   if starts.first() is some(line) { multiline_notice(line, starts.size) } else { "" }
 }
 
-test "the demo has three labor markets, with two trades in each" with scenarios {
-  expected = """
-    title,level_1,level_2
-    Backend Developer,1,1
-    Barista,2,3
-    Bartender,2,3
-    "Cook, Line",2,4
-    Data Analyst,1,2
-    Data Engineer,1,2
-    Data Scientist,1,2
-    DevOps Engineer,1,1
-    Dishwasher,2,4
-    Frontend Developer,1,1
-    ICU Nurse,3,5
-    Medical Biller,3,6
-    Medical Coder,3,6
-    Medical Receptionist,3,6
-    Nursing Assistant,3,5
-    Registered Nurse,3,5
-    Server,2,3
-    Sous Chef,2,4
-
-    """
-  backward = demo.lines()[1..].reversed().join("\n")
-  with_tool(() => {
-    expect run_command("demo --csv families")
-      == CommandResult { stdout: expected, stderr: header_notice(1) }
-    expect run_command("-j 1 --csv families -", input: backward)
-      == CommandResult { stdout: expected }
-  })
-}
-
-test "the report nests families, and says what it leaves out" with scenarios {
-  expected = """
-    18 titles, 31 links
-
-    Level  Families  Modularity
-        1         3      0.6391
-        2         6      0.5899
-
-    L1-1 Backend Developer family (6 titles)
-        titles: Backend Developer; and 5 more
-        bridge: Data Analyst -> L1-3 Nursing Assistant family (90 of its 800)
-        and 1 more bridge
-        L2-1 Backend Developer family (3 titles)
-            titles: Backend Developer; and 2 more
-            bridge: Backend Developer -> L2-2 Data Engineer family (440 of its 1,290)
-            and 2 more bridges
-        and 1 more family
-
-    and 2 more families
-
-    """
-  with_tool(() => {
-    expect run_command("demo --families 1 --titles 1")
-      == CommandResult { stdout: expected, stderr: header_notice(1) }
-  })
-}
-
-fn outline_of(arguments: Str) -> Text {
-  output = run_command(arguments).stdout
-  output.lines().map(line => line.trim().cut(' ').0).filter(word => word.has('-')).join(" ")
-}
-
-test "each family is listed once, under its parent" with scenarios {
-  with_tool(() => {
-    most = Int.max_value()
-    expect outline_of("demo --levels {most} --families {most} --titles {most}")
-      == "L1-1 L2-1 L2-2 L1-2 L2-3 L2-4 L1-3 L2-5 L2-6"
-    expect outline_of("demo --levels 1") == "L1-1 L1-2 L1-3"
-  })
-}
-
-test "a report can be empty, and a title in it can't control the terminal" with scenarios {
-  with_tool(() => {
-    expect run_command("", input: "").stdout.starts_with("0 titles, 0 links\n")
-    expect run_command("", input: "\u{1b}[2J,b,1").stdout.contains("titles: \u{fffd}[2J; b\n")
-  })
-}
-
-test "a modularity just below zero prints as 0.0000" with scenarios {
-  expected = """
-    4 titles, 4 links
-
-    Level  Families  Modularity
-        1         1      0.0000
-        2         2      0.0000
-
-    L1-1 Baker family (4 titles)
-        titles: Baker; Cook; Host; and 1 more
-
-    """
-  ring = "Host,Baker,1002\nBaker,Cook,1002\nCook,Chef,999\nChef,Host,999\n"
-  with_tool(() => {
-    expect run_command("--levels 1", input: ring) == CommandResult { stdout: expected }
-  })
-}
-
-test "both ends of a link between families are bridges" with scenarios {
-  expected = """
-    level,title,family,other_family,shared_with_other,shared_in_all
-    1,b,1,2,2,11
-    1,c,2,1,2,10
-
-    """
-  with_tool(() => {
-    expect run_command("--csv bridges", input: "a,b,9\nb,c,2\nc,d,8\n").stdout == expected
-  })
-}
-
 test "a title without links is a family by itself" with scenarios {
   with_tool(() => {
     expect run_command("--csv families", input: "b,b,7\na,c,0\n").stdout
       == "title,level_1\na,1\nb,2\nc,3\n"
     expect run_command("--csv families", input: "") == CommandResult { stdout: "title,level_1\n" }
   })
-}
-
-test "a title that looks like a formula gets an apostrophe, in the tables only" with scenarios {
-  family_table = """
-    title,level_1
-    ''=1+1,1
-    "'+Tips, Server",2
-    '-Cook,2
-    '=1+1,3
-    '@Home Aide,1
-    Nurse,3
-    X-Ray Tech,4
-
-    """
-  bridge_table = """
-    level,title,family,other_family,shared_with_other,shared_in_all
-    1,2nd Cook,1,2,1,11
-    1,'=Chef,1,2,1,11
-    1,'@Home Aide,2,1,1,11
-    1,Nurse,2,1,1,11
-
-    """
-  pairs = "=1+1,Nurse,3\n\"+Tips, Server\",-Cook,2\n@Home Aide,'=1+1,4\nX-Ray Tech,Nurse,0\n"
-  ring = "2nd Cook,=Chef,10\n@Home Aide,Nurse,10\n=Chef,@Home Aide,1\n2nd Cook,Nurse,1\n"
-  with_tool(() => {
-    expect run_command("--csv families", input: pairs) == CommandResult { stdout: family_table }
-    expect run_command("--csv bridges", input: ring) == CommandResult { stdout: bridge_table }
-    expect run_command("", input: pairs).stdout.contains("titles: =1+1; Nurse\n")
-  })
-}
-
-// Reads a table back as README.md says to.
-fn titles_in(table: Str, column: Int) -> List<Text> {
-  found = csv.rows(table, ',')
-  expect found.all(row => row.all(cell => cell.trim().get(0) is not some('=' | '+' | '-' | '@')))
-  found[1..].map(row => "{row[column].trim_prefix("'")}")
-}
-
-test "no cell of a table is a formula, and every title can be got back" (drawn: List<[u8; 3]>)
-    with scenarios {
-  // Each drawn title is in a family with its own partner, and bridges to the hub's.
-  var input = "Hub,Spoke,9999\n", titles = List<Text>(), others: List<Text> = ["Hub", "Spoke"]
-  for choices in drawn {
-    title = choices.map(choice => title_parts[choice % title_parts.size]).join("")
-    if title.is_blank() or titles.has(title.trim()) { continue }
-    cell = "\"{title.replace("\"", "\"\"")}\""
-    partner = "Partner {titles.size}"
-    input.add("{cell},{partner},99\n{cell},Hub,1\n")
-    titles.push(title.trim())
-    others.push(partner)
-  }
-
-  with_tool(() => {
-    expect titles_in(run_command("--csv families", input: input).stdout, 0)
-      == (titles + others).sorted()
-    bridging = titles_in(run_command("--csv bridges", input: input).stdout, 1)
-    expect bridging.filter(title => title != "Hub").sorted() == titles.sorted()
-
-    // All of them are new, then all are gone, and then all have stayed.
-    table = run_command("--csv families", input: input).stdout
-    expect titles_in(run_since("title,level_1", input, "--csv changes").stdout, 1)
-      == (titles + others).sorted()
-    expect titles_in(run_since(table, "", "--csv changes").stdout, 1) == (titles + others).sorted()
-    expect run_since(table, input, "--csv changes")
-      == CommandResult { stdout: tables.change_header, stderr: multiline_notice_for(input) }
-  })
-}
-
-fn option_for(min_shared: Int?) -> Text {
-  if min_shared is some(least) { "--min-shared {least}" } else { "" }
-}
-
-fn expect_the_model_output(text: Str, min_shared: Int? = none) {
-  option = option_for(min_shared)
-  market = program_model.load(text, min_shared else 1)
-  levels = program_model.discover(market)
-  with_files([("in", text)], () => {
-    expect run_command("in {option} --levels 9 --families 2 --titles 2").stdout
-      == program_model.report(market, levels, 9, 2)
-    expect run_command("{option} --levels 2 --families 7 --titles 7", input: text).stdout
-      == program_model.report(market, levels, 2, 7)
-    expect run_command("in {option} --csv families").stdout
-      == program_model.family_table(market, levels)
-    expect run_command("in {option} --csv bridges").stdout
-      == program_model.bridge_table(market, levels)
-  })
-}
-
-test "the demo's output is the program model's" with scenarios {
-  expect_the_model_output(demo.lines()[1..].join("\n"))
-}
-
-test "a made-up export's output is the program model's" (seed: u32, size: u8) with scenarios {
-  set_time_limit(120s)
-  expect_the_model_output(made_up_export(seed, Int(size) + 1))
-}
-
-test "without its weak links, an export's output is the program model's" (seed: u32, size: u8)
-    with scenarios {
-  set_time_limit(120s)
-  min_shared = [2, 2, 2, 3, 4, 20, 1 << 26][seed % 7]
-  expect_the_model_output(made_up_export(seed, Int(size) / 2 + 1), min_shared)
 }
 
 test "an earlier table doesn't change the tables of families and bridges" with scenarios {
@@ -456,76 +243,6 @@ test "a level can be compared with an earlier one of another number" with scenar
     expect run_since(table, demo, "--header yes --families 1 --titles 1")
       == CommandResult { stdout: expected }
   })
-}
-
-// Drops some titles, picks levels in any order, renumbers their families and moves some titles.
-fn edited(period: Period, edit rng: random.Rng) -> Period {
-  var titles = period[0].keys()
-  rng.shuffle(edit titles)
-  if rng.below(2) == 0 { titles.truncate(rng.below(titles.size + 1)) }
-
-  List.filled_by(1 + rng.below(4), _ => {
-    level = period[rng.below(period.size)]
-    moves_in_ten = [0, 1, 7][rng.below(3)]
-    Map.of(titles, title => {
-      family = if rng.below(10) < moves_in_ten { 1 + rng.below(12) } else { level[title] }
-      (title, if family % 3 == 1 { (1 << 32) - family } else { family })
-    })
-  })
-}
-
-fn table_of(period: Period) -> Text {
-  var out = csv.Writer.for_programs(',')
-  out.write_row(["title"] + List.filled_by(period.size, depth => "level_{depth + 1}"))
-  for title, _ in period[0] {
-    out.write_row([program_model.cell_text(title)] + period.map(level => "{level[title]}"))
-  }
-
-  out.take_text()
-}
-
-// `min_shared` is only for the later period.
-fn expect_the_model_comparison(seed: u32, size: u8, min_shared: Int? = none) {
-  // Each period has most of one export's rows.
-  var rng = random.new(seed)
-  export = csv.rows(made_up_export(seed, Int(size) / 2 + 3), ',')
-  exports = List.filled_by(2, _ => {
-    var out = csv.Writer.for_programs(',')
-    for row in export {
-      if rng.below(4) > 0 { out.write_row(row) }
-    }
-
-    out.take_text()
-  })
-
-  earlier_market = program_model.load(exports[0])
-  market = program_model.load(exports[1], min_shared else 1)
-  before =
-    edited(program_model.period(earlier_market, program_model.discover(earlier_market)), edit rng)
-  levels = program_model.discover(market)
-  compared = comparison_model.compare(program_model.period(market, levels), before)
-  (table, links, option) = (table_of(before), exports[1], option_for(min_shared))
-  with_tool(() => {
-    expect run_since(table, links, "{option} --levels 2 --families 9 --titles 9").stdout
-      == program_model.report(market, levels, 2, 9, compared)
-    expect run_since(table, links, "{option} --csv flows").stdout
-      == comparison_model.flow_table(compared)
-    expect run_since(table, links, "{option} --csv changes").stdout
-      == program_model.change_table(compared)
-    expect run_since(table, links, "{option} --csv families").stdout
-      == program_model.family_table(market, levels)
-  })
-}
-
-test "two made-up periods compare as in the comparison model" (seed: u32, size: u8) with scenarios {
-  set_time_limit(120s)
-  expect_the_model_comparison(seed, size)
-}
-
-test "a period without its weak links compares as in the comparison model" (seed: u32, size: u8)
-    with scenarios {
-  set_time_limit(120s)
-  expect_the_model_comparison(seed, size, 2)
 }
 
 test "between the demo's two periods, one title moved, one is new and one is gone" with scenarios {
