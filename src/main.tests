@@ -1,7 +1,6 @@
 // Runs the real main on a simulated machine, for the tests in end_to_end/, which has a file for
 // each subject.
-import sim
-import server/scenarios { CommandResult, run_command, start_command, write_file }
+import server/scenarios { CommandResult, run_command, write_file }
 
 pub const demo: Str = embed "../demo/applications.csv"
 

@@ -96,6 +96,16 @@ test "a pair's rows add up before it's judged, and only links count as ignored" 
   })
 }
 
+test "--min-shared is exact for counts above 32 bits" with scenarios {
+  links = "Cook,Chef,3000000000000\nChef,Nurse,4294967295\nVet,Nurse,2000000000000\n"
+    + "Cook,Vet,4294967295\nNurse,Chef,1\n"
+  bridges = "1,Chef,1,2,4294967296,3004294967296\n1,Nurse,2,1,4294967296,2004294967296\n"
+  with_tool(() => {
+    expect run_command("--min-shared 4294967296 --csv bridges", input: links)
+      == CommandResult { stdout: tables.bridge_header + bridges }
+  })
+}
+
 test "an earlier table is taken as it stands, whatever --min-shared is" with scenarios {
   table = "title,level_1\nAide,2\nBaker,1\nChef,1\nCook,1\nMedic,2\nNurse,2\nPorter,1\nServer,1\n"
   with_tool(() => {

@@ -43,12 +43,20 @@ test "a fault is refused in the same way, though its link would be ignored" with
   })
 }
 
+test "ignored links count toward a total that's too large" with scenarios {
+  with_tool(() => {
+    expect run_command("--min-shared 2", input: "Cook,Chef,4611686018427387903\nVet,Nurse,1\n")
+      == too_many_applicants
+  })
+}
+
 test "a bad earlier table is refused by name and line, with nothing else" with scenarios {
   option: Str = each("", "--csv families", "--csv bridges", "--csv flows", "--csv changes")
   links = "a,b,n\nCook,Chef,4\n"
   with_tool(() => {
-    expect run_command("--since last.csv {option}", input: links)
-      == refusal(2, "\"last.csv\": no such file or folder")
+    missing = refusal(2, "\"last.csv\": no such file or folder")
+    expect run_command("--since last.csv {option}", input: links) == missing
+    expect run_command("--since last.csv {option}", input: ",Chef,4\n") == missing
 
     write_file("last.csv", "title,level_1\nCook,1\nChef,1\n'Cook,1\nVet,0\n")
     repeated = refusal(1, "last.csv: line 4: a title is repeated")

@@ -43,13 +43,6 @@ test "each family is listed once, under its parent" with scenarios {
   })
 }
 
-test "a report can be empty, and a title in it can't control the terminal" with scenarios {
-  with_tool(() => {
-    expect run_command("", input: "").stdout.starts_with("0 titles, 0 links\n")
-    expect run_command("", input: "\u{1b}[2J,b,1").stdout.contains("titles: \u{fffd}[2J; b\n")
-  })
-}
-
 test "a modularity just below zero prints as 0.0000" with scenarios {
   expected = """
     4 titles, 4 links
@@ -65,5 +58,58 @@ test "a modularity just below zero prints as 0.0000" with scenarios {
   ring = "Host,Baker,1002\nBaker,Cook,1002\nCook,Chef,999\nChef,Host,999\n"
   with_tool(() => {
     expect run_command("--levels 1", input: ring) == CommandResult { stdout: expected }
+  })
+}
+
+test "a report of no titles has one level, without a modularity" with scenarios {
+  expected = """
+    0 titles, 0 links
+
+    Level  Families  Modularity
+        1         0           -
+
+    """
+  with_tool(() => {
+    expect run_command("", input: "") == CommandResult { stdout: expected }
+  })
+}
+
+test "a title in the report can't control the terminal" with scenarios {
+  expected = """
+    2 titles, 1 link
+
+    Level  Families  Modularity
+        1         1      0.0000
+
+    L1-1 \u{fffd}[2JCook family (2 titles)
+        titles: \u{fffd}[2JCook; Chef
+
+    """
+  with_tool(() => {
+    expect run_command("", input: "Chef,\u{1b}[2JCook,5\n") == CommandResult { stdout: expected }
+    expect run_command("", input: "\u{1b}[2J,b,1").stdout.contains("titles: \u{fffd}[2J; b\n")
+  })
+}
+
+test "the report counts a pair that's listed both ways once, and a title with itself not at all"
+    with scenarios {
+  links = "Cook,Chef,6\nVet,Nurse,8\nChef,Cook,4\nChef,Nurse,1\nNurse,Chef,1\nCook,Cook,9\n"
+  expected = """
+    4 titles, 3 links
+
+    Level  Families  Modularity
+        1         2      0.3950
+
+    L1-1 Chef family (2 titles)
+        titles: Chef; Cook
+        bridge: Chef -> L1-2 Nurse family (2 of its 12)
+
+    L1-2 Nurse family (2 titles)
+        titles: Nurse; Vet
+        bridge: Nurse -> L1-1 Chef family (2 of its 10)
+
+    """
+  with_tool(() => {
+    expect run_command("", input: links) == CommandResult { stdout: expected }
   })
 }

@@ -134,6 +134,17 @@ test "flows are in order of their numbers, with empty cells last" with scenarios
   })
 }
 
+test "earlier families are matched by their numbers' values, and titles by their bytes"
+    with scenarios {
+  earlier = "title,level_1\nCook,007\nChef,7\nVet,02\n"
+  links = "\u{feff}Cook,Chef,4\n\u{feff}Cook,cook,3\n"
+  flows = "1,1,1,7,stayed,2\n1,1,1,,new,1\n1,,1,2,gone,1\n"
+  with_tool(() => {
+    expect run_since(earlier, links, "--csv flows")
+      == CommandResult { stdout: tables.flow_header + flows }
+  })
+}
+
 test "changes are in order of title, and written as in the table of families" with scenarios {
   table = "\u{feff}title,level_1\r\n Nurse ,4294967295\r\n\r\n\"Cook, Line\",4294967295\r\n"
     + "'=1+1,3\r\n''Tis Baker,3\r\n'-Temp,3\r\n"

@@ -46,6 +46,16 @@ test "an invisible space around a title doesn't make it another" with scenarios 
   })
 }
 
+test "a cell is trimmed alike at the start of the links, which is read quickly, and at their end"
+    with scenarios {
+  links = "Cook\u{a0},Chef,2\n\"Cook \u{a0}\",\tChef ,3\nCook\u{a0}\u{a0},\"Chef\u{a0} \",\"4\"\n"
+    + "Voilà,!Temp,5\nVoilà\u{a0}, !Temp,3\u{a0}\nCook,\"Voilà\",1\r\n"
+  with_tool(() => {
+    expect run_command("--csv bridges", input: links.repeat(5))
+      == CommandResult { stdout: "{tables.bridge_header}1,Voilà,1,2,5,45\n1,Cook,2,1,5,50\n" }
+  })
+}
+
 test "an invisible space hides neither a blank title nor a repeated one" with scenarios {
   with_tool(() => {
     expect run_command("", input: "Cook,Chef,4\nVet,\u{a0} \u{2009},3\n")
