@@ -11,6 +11,7 @@ import io
 import system
 import ./earlier { Earlier }
 import ./loading { HasHeader, Loader, Market }
+import ./notices { Notices }
 import ./pieces { Piece, PieceReader }
 
 // None of these can change the result.
@@ -34,7 +35,7 @@ pub fn load(
   has_header: HasHeader?,
   min_shared: Int = 1,
   sizes: Sizes = Sizes {},
-) -> Market {
+) -> (Market, Notices) {
   file = if path is some(given) { some(io.open(given)) } else { io.open_stdin() }
   opened_as = version_of(file)
   loader = read_rows(file, has_header, sizes) catch e {
@@ -44,7 +45,8 @@ pub fn load(
   }
 
   refuse_if_changed(file, opened_as)
-  loader.finish(min_shared)
+  notices = loader.notices()
+  (loader.finish(min_shared), notices)
 }
 
 pub fn load_earlier(path: Path) -> Earlier {

@@ -1,6 +1,5 @@
 import random
 import system { FakeDisk }
-import ./lines { MultilineRows }
 import ./loading { Invalid }
 import ./titles { Titles }
 
@@ -10,16 +9,14 @@ const in_order = Sizes { first_read: 1 << 30 }
 
 type Outcome = loaded(Summary) | refused(Invalid)
 
-data Summary {
-  titles: List<Text>,
-  strengths: List<Int>,
-  edge_count: Int,
-  multiline_rows: MultilineRows?,
-}
+data Summary { titles: List<Text>, strengths: List<Int>, edge_count: Int, notices: Notices }
 
 fn outcome(sizes: Sizes) -> Outcome {
-  market = load("in", none, sizes: sizes) catch Invalid(reason) { return :refused(reason) }
-  :loaded(summary(market))
+  (market, notices) = load("in", none, sizes: sizes) catch Invalid(reason) {
+    return :refused(reason)
+  }
+
+  :loaded(summary(market, notices))
 }
 
 // A reader's first fill takes in all of a small file, which leaves `load` nothing for spans. So
@@ -30,18 +27,19 @@ fn outcome_of_spans(text: [u8], sizes: Sizes) -> Outcome {
     first = loader.feed(text[..text.find_or_end('\n') + 1], true)
     stop = read_spans(io.open("in"), first, text.size, edit loader, sizes)
     _ = loader.feed(text[stop..], true)
-    :loaded(summary(loader.finish()))
+    notices = loader.notices()
+    :loaded(summary(loader.finish(), notices))
   } catch Invalid(reason) {
     :refused(reason)
   }
 }
 
-fn summary(market: Market) -> Summary {
+fn summary(market: Market, notices: Notices) -> Summary {
   Summary {
     titles: List.filled_by(market.titles.count, node => "{market.titles.text(node)}"),
     strengths: market.network.strengths,
     edge_count: market.network.edge_count(),
-    multiline_rows: market.multiline_rows,
+    notices,
   }
 }
 

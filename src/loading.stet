@@ -7,10 +7,11 @@ import xxh
 import csv/split
 import sorted/numbers
 import ./grouping { lists_each_once }
-import ./lines { Lines, MultilineRows, line_count }
+import ./lines { Lines, line_count }
 import ./links { Links }
 import ./names { Names }
 import ./network { Network, max_total_weight }
+import ./notices { Notices }
 import ./pieces { Piece, PieceReader }
 import ./rows { Rows }
 import ./titles { Titles }
@@ -22,8 +23,6 @@ pub type Market {
   pub readonly alphabetical: List<u32>,  // The nodes, in the byte order of their titles.
   pub readonly network: Network,         // It has only the kept links.
   pub readonly ignored_links: Int,
-  pub readonly header_line: Int?,  // Where the row that was skipped as a header starts.
-  pub readonly multiline_rows: MultilineRows?,
 }
   claim @network.node_count() == @titles.count and lists_each_once(@alphabetical, @titles.count)
 
@@ -85,6 +84,14 @@ pub fn Loader.feed(edit self, bytes: [u8], is_last: Bool, piece_size: Size = pie
   used
 }
 
+pub fn Loader.notices(self) -> Notices {
+  Notices {
+    header_line: @header_line,
+    is_header_guessed: @has_header is none,
+    multiline_rows: @lines_read.multiline_rows,
+  }
+}
+
 // Numbers the titles in order of their hashes. So the order of the rows can't matter, and similar
 // titles, which are likely to be linked, seldom have to move in the same batch.
 pub fn Loader.finish(take self, min_shared: Int = 1) -> Market {
@@ -93,15 +100,14 @@ pub fn Loader.finish(take self, min_shared: Int = 1) -> Market {
 
   if @total_weight > max_total_weight { fail Invalid.too_many_applicants }
 
-  Loader { known, links: pieces, header_line, lines_read, .. } = take self
+  Loader { known, links: pieces, .. } = take self
   (titles, node_of) = name_nodes(known)
   alphabetical = titles.alphabetical()
   whole = Network.of_links(pieces, node_of)
   all_links = whole.link_count()
   kept = whole.without_links_below(min_shared)
   ignored_links = all_links - kept.link_count()
-  multiline_rows = lines_read.multiline_rows
-  Market { titles, alphabetical, network: kept, ignored_links, header_line, multiline_rows }
+  Market { titles, alphabetical, network: kept, ignored_links }
 }
 
 // Returns each node's title, and each title's node. It frees the table, before the network is

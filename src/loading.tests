@@ -1,19 +1,19 @@
 import tasks
 import ./families
+import ./lines { MultilineRows }
 import ./program_model
 
 // Feeds a loader `step` more bytes each time.
-fn load(
-  text: [u8],
-  step: Size = 1 << 20,
-  piece_size: Size = piece_bytes,
-  has_header: HasHeader? = none,
-) -> Market {
+fn fed(text: [u8], step: Size, piece_size: Size, has_header: HasHeader? = none) -> Loader {
   var loader = Loader.new(has_header), used = 0
   for end in step..text.size by step { used += loader.feed(text[used..end], false, piece_size) }
   used += loader.feed(text[used..], true, piece_size)
   expect used == text.size
-  loader.finish()
+  loader
+}
+
+fn load(text: [u8], step: Size = 1 << 20, piece_size: Size = piece_bytes) -> Market {
+  fed(text, step, piece_size).finish()
 }
 
 fn Market.title_list(self) -> List<Text> {
@@ -59,10 +59,12 @@ test "however the file is cut up, no link is lost, and the lines that are report
     }
   }
 
-  market = load(text, step, piece_size)
+  loader = fed(text, step, piece_size)
+  notices = loader.notices()
+  market = loader.finish()
   expect market.weights() == weights
   expect market.alphabetical.map(node => market.title_list()[node]) == titles.keys().sorted()
-  expect market.multiline_rows
+  expect notices.multiline_rows
     == starts.first().map(first_line => MultilineRows { first_line, count: starts.size })
 
   bad_line = text.count("\n") + 1
@@ -115,14 +117,20 @@ test "however the file is cut up, a header is one row, and its line is right" (
 ) {
   front = "\u{feff}\r\n".repeat(empty_lines)
   rest = "0,1,2\nCook,Chef,4\n"
-  guessed = load("{front}\"a\nb\",c,n\n{rest}", step, piece_size)
-  declared = load("{front}\"a\nb\",c,3\n{rest}", step, piece_size, :yes)
-  without = load("{front}{rest}", step, piece_size, :no)
-  expect without.header_line is none and without.titles.count == 4
-  expect guessed.header_line == Int(empty_lines) + 1 and guessed.weights() == without.weights()
-  expect declared.header_line == guessed.header_line and declared.weights() == without.weights()
-  expect guessed.multiline_rows == MultilineRows { first_line: Int(empty_lines) + 1, count: 1 }
-  expect declared.multiline_rows == guessed.multiline_rows and without.multiline_rows is none
+  guessed = fed("{front}\"a\nb\",c,n\n{rest}", step, piece_size)
+  declared = fed("{front}\"a\nb\",c,3\n{rest}", step, piece_size, :yes)
+  without = fed("{front}{rest}", step, piece_size, :no)
+
+  line = Int(empty_lines) + 1
+  multiline_rows = MultilineRows { first_line: line, count: 1 }
+  expect guessed.notices() == Notices { header_line: line, is_header_guessed: true, multiline_rows }
+  expect declared.notices() == Notices { ..guessed.notices(), is_header_guessed: false }
+  expect without.notices().header_line is none and without.notices().multiline_rows is none
+
+  market = without.finish()
+  expect market.titles.count == 4
+  expect guessed.finish().weights() == market.weights()
+  expect declared.finish().weights() == market.weights()
 }
 
 test "a total that's too large to score exactly is refused" {

@@ -114,21 +114,14 @@ fn main() -> u8 {
     }
   }
 
-  market = input.load(options.file?.path(), options.header, options.min_shared) catch e {
+  (market, notices) = input.load(options.file?.path(), options.header, options.min_shared) catch e {
     return match e {
       loading.Invalid(reason) => io.report(1, "job-families: {reason}")
       io.Error(reason) => io.report(2, "job-families: {reason}")
     }
   }
 
-  if options.header is none and market.header_line is some(line) {
-    Log.line("job-families: line {line} was skipped as a header (see --header)")
-  }
-
-  if market.multiline_rows is some(found) {
-    advice: LogLine = "{found.count} in all; check the quotes"
-    Log.line("job-families: line {found.first_line} starts a row that spans lines ({advice})")
-  }
+  for message in notices.messages() { Log.line("job-families: {message}") }
 
   levels = families.discover(market.network, market.alphabetical, cores.count())
   print_results(market, levels, before, options) catch e {
