@@ -23,17 +23,17 @@ pub type ComparedLevel {
 
 pub data Comparison { roster: Roster, levels: List<ComparedLevel> }
 
-pub fn Comparison.of(titles: Names, levels: [Level], before: Earlier) -> Comparison {
+pub fn Comparison.of(titles: Names, levels: [Level], earlier: Earlier) -> Comparison {
   require every level in levels { level.families.group_of.size == titles.count }
-  claim result.roster.has_each_once(titles.count, before.titles.size)
+  claim result.roster.has_each_once(titles.count, earlier.titles.size)
   claim result.levels.size == levels.size and every depth, level in result.levels {
-    level.is_right(result.roster, levels[depth].families.group_of, depth, before.levels)
+    level.is_right(result.roster, levels[depth].families.group_of, depth, earlier.levels)
   }
 
-  roster = Roster.of(titles, before.titles)
-  candidates = parallel.map(before.levels, numbers => earlier_groups(roster, numbers))
+  roster = Roster.of(titles, earlier.titles)
+  candidates = parallel.map(earlier.levels, numbers => earlier_groups(roster, numbers))
   compared = parallel.filled_by(levels.size, depth => {
-    ComparedLevel.of(roster, levels[depth].families.group_of, depth, before.levels, candidates)
+    ComparedLevel.of(roster, levels[depth].families.group_of, depth, earlier.levels, candidates)
   })
 
   Comparison { roster, levels: compared }
@@ -50,31 +50,31 @@ fn ComparedLevel.of(
   roster: Roster,
   family_of: [u32],
   depth: Size,
-  before: [List<Number>],
+  earlier_levels: [List<Number>],
   candidates: [Grouping],
 ) -> ComparedLevel {
-  proved require candidates.size == before.size and every i, numbers in before {
+  proved require candidates.size == earlier_levels.size and every i, numbers in earlier_levels {
     roster.has_each_once(family_of.size, numbers.size)
       and have_same_groups(candidates[i].group_of, common_earlier(roster, numbers))
   }
 
-  claim result.is_right(roster, family_of, depth, before)
+  claim result.is_right(roster, family_of, depth, earlier_levels)
 
   today = changes.grouped(roster.common.map(title => family_of[title.node]))
   earlier_depth = changes.best_match(today, depth, candidates)
-  prove every i in 0..before.size {
+  prove every i in 0..earlier_levels.size {
     stayed_count(today.group_of, candidates[i].group_of)
-      == stayed_counts(roster, family_of, before)[i]
+      == stayed_counts(roster, family_of, earlier_levels)[i]
   } by {
     changes.renaming_changes_nothing(
       common_today(roster, family_of),
-      common_earlier(roster, before[i]),
+      common_earlier(roster, earlier_levels[i]),
       today.group_of,
       candidates[i].group_of,
     )
   }
 
-  numbers = before[earlier_depth][..]
+  numbers = earlier_levels[earlier_depth][..]
   proof changes.renaming_changes_nothing(
     common_today(roster, family_of),
     common_earlier(roster, numbers),

@@ -6,6 +6,7 @@
 // A span guesses that a row ends at the line feed that it starts from. The span before shows that
 // the guess was right, by ending there. At the first that doesn't, or that can't be read, the rest
 // is read in order, which also reports what's wrong.
+import cli
 import cores
 import io
 import system
@@ -49,12 +50,14 @@ pub fn load(
   (loader.finish(min_shared), notices)
 }
 
-pub fn load_earlier(path: Path) -> Earlier {
-  file = some(io.open(path))
+pub data InvalidEarlier { file: cli.File, reason: earlier.Invalid }
+
+pub fn load_earlier(named: cli.File) -> Earlier {
+  file = some(io.open(named.path()))
   opened_as = version_of(file)
   bytes = reader_of(file).read_all()
   refuse_if_changed(file, opened_as)
-  Earlier.parse(bytes)
+  Earlier.parse(bytes) catch reason { fail InvalidEarlier { file: named, reason } }
 }
 
 fn reader_of(file: io.File?) -> io.Reader {

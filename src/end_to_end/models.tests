@@ -69,11 +69,11 @@ fn expect_the_model_comparison(seed: u32, size: u8, min_shared: Int? = none) {
 
   earlier_market = program_model.load(exports[0])
   market = program_model.load(exports[1], min_shared else 1)
-  before =
+  earlier =
     edited(program_model.period(earlier_market, program_model.discover(earlier_market)), edit rng)
   levels = program_model.discover(market)
-  compared = comparison_model.compare(program_model.period(market, levels), before)
-  (table, links, option) = (table_of(before), exports[1], option_for(min_shared))
+  compared = comparison_model.compare(program_model.period(market, levels), earlier)
+  (table, links, option) = (table_of(earlier), exports[1], option_for(min_shared))
   with_tool(() => {
     expect run_since(table, links, "{option} --levels 2 --families 9 --titles 9").stdout
       == program_model.report(market, levels, 2, 9, compared)

@@ -10,8 +10,12 @@ spec fn common_earlier(roster: Roster, numbers: [Number]) -> List<u32> {
   roster.common.map(title => u32(numbers.get(title.row) else 1))
 }
 
-spec fn stayed_counts(roster: Roster, family_of: [u32], before: [List<Number>]) -> List<Int> {
-  before.map(
+spec fn stayed_counts(
+  roster: Roster,
+  family_of: [u32],
+  earlier_levels: [List<Number>],
+) -> List<Int> {
+  earlier_levels.map(
     numbers => stayed_count(common_today(roster, family_of), common_earlier(roster, numbers))
   )
 }
@@ -21,11 +25,11 @@ spec fn ComparedLevel.is_right(
   roster: Roster,
   family_of: [u32],
   depth: Int,
-  before: [List<Number>],
+  earlier_levels: [List<Number>],
 ) -> Bool {
-  changes.is_best(stayed_counts(roster, family_of, before), depth, @earlier_depth)
-    and are_fates_of(@fates, roster, family_of, before[@earlier_depth])
-    and add_up(@fates, family_of, before[@earlier_depth])
+  changes.is_best(stayed_counts(roster, family_of, earlier_levels), depth, @earlier_depth)
+    and are_fates_of(@fates, roster, family_of, earlier_levels[@earlier_depth])
+    and add_up(@fates, family_of, earlier_levels[@earlier_depth])
 }
 
 spec fn is_origin(origin: Origin, fates: [Fate], family: Int) -> Bool {
@@ -166,16 +170,17 @@ pub proof fn unchanged_families_stay(
   roster: Roster,
   family_of: [u32],
   depth: Int,
-  before: [List<Number>],
+  earlier_levels: [List<Number>],
   same: Int,
 ) {
   spec today = common_today(roster, family_of)
 
-  require level.is_right(roster, family_of, depth, before)
-  require 0 <= same < before.size, have_same_groups(today, common_earlier(roster, before[same]))
+  require level.is_right(roster, family_of, depth, earlier_levels)
+  require 0 <= same < earlier_levels.size,
+    have_same_groups(today, common_earlier(roster, earlier_levels[same]))
 
   claim every i in 0..roster.common.size { level.fates[i].change == :stayed }
 
-  best = common_earlier(roster, before[level.earlier_depth])
-  changes.the_same_families_stay(today, common_earlier(roster, before[same]), best)
+  best = common_earlier(roster, earlier_levels[level.earlier_depth])
+  changes.the_same_families_stay(today, common_earlier(roster, earlier_levels[same]), best)
 }
