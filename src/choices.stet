@@ -3,6 +3,7 @@
 // With T for the network's total strength, a group's *pull* on a node is T times their weight, less
 // the product of their strengths. The node goes to the neighboring group with the most pull. In a
 // tie it stays where it is, or else takes the lowest number.
+import ./batch { Batch }
 import ./due { Due }
 import ./leads { Leads, Slack }
 import ./network { Edges, Network, edges_give_the_weights, weight_into }
@@ -22,7 +23,7 @@ spec fn Contest.is_weighed(self, network: Network, group_of: [u32], rivals: [(u3
         and are_rivals(rivals[@start..@end], edges, group_of, own)))
 }
 
-// `first` is the first node of the batch.
+// Proposes moves for `nodes`, which are one thread's share of the batch.
 //
 // Most groups lose on weight alone. The others' strengths may be in another core's cache, so
 // they're prefetched as they're found, and only compared at the end.
@@ -31,10 +32,10 @@ pub simd fn propose(
   partition: Partition,
   leads: Leads?,
   due: Due,
-  first: Size,
+  batch: Batch,
   nodes: [u32],
 ) -> Proposal {
-  claim result.is_right(network, partition.group_of, first)
+  claim result.is_right(network, partition.group_of, batch)
 
   if network.total_strength <= 0 { return Proposal.new() }
   group_of = partition.group_of[..]
@@ -86,7 +87,7 @@ pub simd fn propose(
   for contest in contests {
     move = decide(network, partition, contest, rivals) else continue
     if due.confirms(network.edges(move.node), move.from) {
-      proposal.add(move, network, proof_only(group_of), first)
+      proposal.add(move, network, proof_only(group_of), batch)
     }
   }
 

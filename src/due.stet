@@ -2,6 +2,7 @@
 // in the sweep before, and ended it in another group.
 import bitset { BitSet }
 import parallel
+import ./batch { Batch }
 import ./network { Edges, Network }
 
 const unmoved = u32.max_value()
@@ -26,11 +27,11 @@ pub fn Due.listed_after(network: Network, group_of: [u32], moved: [u32], threads
   :listed(nodes)
 }
 
-// Visits the batch's nodes that may be due. It has every linked node from its first to its last.
-pub inline fn Due.each_candidate(self, batch: [u32], visit: fn(Int)) {
+// Visits the batch's nodes that may be due.
+pub inline fn Due.each_candidate(self, batch: Batch, visit: fn(Int)) {
   match self {
-    :listed(nodes) => nodes.each_in(batch[0], Int(batch[batch.size - 1]) + 1, visit)
-    :all | :implied(_) => for node in batch { visit(node) }
+    :listed(nodes) => nodes.each_in(batch.first, batch.end, visit)
+    :all | :implied(_) => for node in batch.nodes { visit(node) }
   }
 }
 

@@ -1,3 +1,4 @@
+import ./batch { Batch }
 import ./links { Link }
 import ./partition { Proposal }
 import ./matrix_model { network_of }
@@ -25,14 +26,16 @@ test "a lead shrinks as neighbors move, and as groups grow" {
   expect leads.marks[2] == 3
 
   // The limit goes from 126 of 402 to 250, so a strength of 101 has a slack of 62 in place of 31.
+  nodes: List<u32> = [0]
+  batch = Batch.of(nodes)
   var proposal = Proposal.new()
   proposal.add(
     Move { node: 0, from: 0, to: 1, added: 100 },
     network,
     proof_only(partition.group_of),
-    0,
+    batch,
   )
-  expect partition.commit(network, 0, 1, [proposal])
+  expect partition.commit(network, batch, [proposal])
   leads.record(2, 40)
   leads.allow_for_strengths(network, partition)
   expect leads.marks[2] == 9

@@ -4,6 +4,7 @@
 // Threads propose a batch's moves while nothing changes, and then it's kept or refused as a whole.
 // So it can't matter which thread proposed what, or when.
 import parallel
+import ./batch { Batch, batches_of }
 import ./choices { propose }
 import ./due { Due }
 import ./grouping { nodes_below }
@@ -34,8 +35,9 @@ const edges_per_node = 16  // A node takes about as long as this many edges.
 
 // Returns a group for each node. Some groups may not be connected.
 pub fn find_groups(network: Network, threads: Int) -> List<u32> {
-  batch_size = linked_nodes(network).size.ceil_div(min_batches_per_sweep).clamp(1, max_batch_size)
-  run_sweeps(network, batch_size, Tuning { threads })
+  linked = linked_nodes(network)
+  batch_size = linked.size.ceil_div(min_batches_per_sweep).clamp(1, max_batch_size)
+  run_sweeps(network, batches_of(linked, batch_size), Tuning { threads })
 }
 
 // Leaves out the titles that have no link. They can't move, and a place in a batch would let them
@@ -55,13 +57,10 @@ type Search {
 }
   claim identical(@partition.network, @network)
 
-fn run_sweeps(network: Network, batch_size: Int, tuning: Tuning) -> List<u32> {
-  require batch_size > 0
-
-  linked = linked_nodes(network)
+fn run_sweeps(network: Network, batches: [Batch], tuning: Tuning) -> List<u32> {
   var search = Search { network, tuning, partition: Partition.new(network), due: :all }
   for _ in 0..max_sweeps {
-    for batch in linked.chunks(batch_size) { search.run_batch(batch) }
+    for batch in batches { search.run_batch(batch) }
     if search.moved.is_empty() { break }
     search.prepare_next_sweep()
   }
@@ -92,7 +91,7 @@ fn Search.prepare_next_sweep(edit self) {
 
 // Moves the batch's nodes that are due. If their moves spoil each other, each half gets a turn of
 // its own. A batch of one move is always kept, so a conflict can't stop the search early.
-fn Search.run_batch(edit self, batch: [u32]) {
+fn Search.run_batch(edit self, batch: Batch) {
   proposals = @propose_all(batch)
   if edit @leads is some(leads) {
     for proposal in proposals {
@@ -101,7 +100,7 @@ fn Search.run_batch(edit self, batch: [u32]) {
   }
 
   if proposals.all(proposal => proposal.moves.is_empty()) { return }
-  if @partition.commit(@network, batch[0], Int(batch[batch.size - 1]) + 1, proposals) {
+  if @partition.commit(@network, batch, proposals) {
     for proposal in proposals {
       for move in proposal.moves { @moved.push(move.node) }
       @moved_edges += proposal.edge_count
@@ -112,19 +111,19 @@ fn Search.run_batch(edit self, batch: [u32]) {
     return
   }
 
-  if batch.size == 1 {
+  if batch.nodes.size == 1 {
     panic("a move is only proposed if it raises modularity by itself")
   }
 
-  @run_batch(batch[..batch.size / 2])
-  @run_batch(batch[batch.size / 2..])
+  (front, back) = batch.halves()
+  @run_batch(front)
+  @run_batch(back)
 }
 
-fn Search.propose_all(self, batch: [u32]) -> List<Proposal> {
-  require batch.size > 0
-  claim every proposal in result { proposal.is_right(@network, @partition.group_of, batch[0]) }
+fn Search.propose_all(self, batch: Batch) -> List<Proposal> {
+  claim every proposal in result { proposal.is_right(@network, @partition.group_of, batch) }
 
-  var nodes = List<u32>.filled(batch.size, 0), count = 0
+  var nodes = List<u32>.filled(batch.nodes.size, 0), count = 0
   @due.each_candidate(batch, node => {
     nodes[count] = u32(node)
     count += Int(not (@leads is some(leads) and leads.is_sure_to_stay(node)))
@@ -137,7 +136,7 @@ fn Search.propose_all(self, batch: [u32]) -> List<Proposal> {
   parallel.filled_by(shares, share => {
     from = share_start(@network, asked, share, shares)
     to = share_start(@network, asked, share + 1, shares)
-    propose(@network, @partition, @leads, @due, batch[0], asked[from..to])
+    propose(@network, @partition, @leads, @due, batch, asked[from..to])
   })
 }
 

@@ -12,18 +12,23 @@ fn ranks(labels: [u32]) -> List<Int> {
   labels.map(label => used.count(other => other < label))
 }
 
+fn groups_with(network: Network, batch_size: Size, tuning: Tuning) -> List<u32> {
+  linked = linked_nodes(network)
+  run_sweeps(network, batches_of(linked, batch_size), tuning)
+}
+
 test "the moves are the matrix model's, at any batch size" (
   drawn: List<SmallLink>,
   batch_size: BatchSize,
 ) {
   links = links_of(drawn)
-  expect ranks(run_sweeps(network_of(small_size, links), batch_size, Tuning { threads: 1 }))
+  expect ranks(groups_with(network_of(small_size, links), batch_size, Tuning { threads: 1 }))
     == ranks(matrix_model.find_groups(matrix_of(small_size, links), batch_size))
 }
 
 test "a refused batch is split, so two nodes that would trade places end up together" {
   network = network_of(2, [Link { a: 0, b: 1, weight: each(1, max_total_weight) }])
-  expect ranks(run_sweeps(network, 2, Tuning { threads: 1 })) == [0, 0]
+  expect ranks(groups_with(network, 2, Tuning { threads: 1 })) == [0, 0]
 }
 
 test "nodes without links stay apart" {
@@ -68,7 +73,7 @@ test "leads, hubs and the number of shares never change the moves" (
     Tuning { threads: 7, work_per_share: 1, most_moved_percent: 100, min_hub_edges: 1 },
     Tuning { threads: 3, work_per_share: 50, most_moved_percent: 30, min_hub_edges: 12 },
   ] {
-    expect ranks(run_sweeps(network_of(size, links), 5 * batch_size, tuning)) == expected
+    expect ranks(groups_with(network_of(size, links), 5 * batch_size, tuning)) == expected
   }
 }
 
@@ -87,10 +92,10 @@ test "before each batch, leads and hubs give every node the move that weighing i
     expect known.slack.of(network.total_strength) >= search.partition.strongest
 
     asked = nodes.filter(node => not known.is_sure_to_stay(node))
-    expect propose(network, search.partition, search.leads, :all, 0, asked).moves
-      == propose(network, search.partition, none, :all, 0, nodes).moves
+    expect propose(network, search.partition, search.leads, :all, Batch.of(nodes), asked).moves
+      == propose(network, search.partition, none, :all, Batch.of(nodes), nodes).moves
 
     first = 8 * batch % size
-    search.run_batch(nodes[first..first + 8])
+    search.run_batch(Batch.of(nodes[first..first + 8]))
   }
 }

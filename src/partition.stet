@@ -4,6 +4,7 @@
 // total fits in an Int, so a score fits in an i128.
 part proofs/partition
 
+import ./batch { Batch }
 import ./grouping { apart, have_same_groups, is_in }
 import ./links { Link }
 import ./modularity { missed_by, score_of, share_of, weight_inside }
@@ -28,10 +29,10 @@ pub type Proposal {
   nearby: List<Link> = [],  // The movers' links to earlier nodes of the batch, which may move too.
 }
 
-pub spec fn Proposal.is_right(self, network: Network, group_of: [u32], first: Int) -> Bool {
+pub spec fn Proposal.is_right(self, network: Network, group_of: [u32], batch: Batch) -> Bool {
   opaque
   (every move in @moves { move.is_right(network, group_of) })
-    and @nearby == nearby_links(network, @moves, first)
+    and @nearby == nearby_links(network, @moves, batch.first)
 }
 
 spec fn nearby_links(network: Network, moves: [Move], first: Int) -> List<Link> {
@@ -40,21 +41,20 @@ spec fn nearby_links(network: Network, moves: [Move], first: Int) -> List<Link> 
 
 pub fn Proposal.new() -> Proposal { Proposal {} }
 
-// `first` is the first node of the batch.
 pub inline fn Proposal.add(
   edit self,
   move: Move,
   network: Network,
   group_of: ProofOnly<List<u32>>,
-  first: Size,
+  batch: Batch,
 ) {
-  proved require @is_right(network, group_of, first), move.is_right(network, group_of)
-  claim @is_right(network, group_of, first)
+  proved require @is_right(network, group_of, batch), move.is_right(network, group_of)
+  claim @is_right(network, group_of, batch)
 
   edges = network.edges(move.node)
   @moves.push(move)
   @edge_count += edges.count()
-  edges.add_links_back(move.node, first, edit @nearby)
+  edges.add_links_back(move.node, batch.first, edit @nearby)
 }
 
 pub type Partition {
@@ -111,40 +111,33 @@ spec fn moved(group_of: [u32], moves: [Move]) -> List<u32> {
   if last.node < earlier.size { earlier.with_item_at(last.node, last.to) } else { earlier }
 }
 
-// Makes the moves of the batch first..end all at once, if that raises the score. Returns whether it
-// did.
-pub fn Partition.commit(
-  edit self,
-  network: Network,
-  first: Size,
-  end: Size,
-  proposals: [Proposal],
-) -> Bool {
+// Makes the batch's moves all at once, if that raises the score. Returns whether it did.
+pub fn Partition.commit(edit self, network: Network, batch: Batch, proposals: [Proposal]) -> Bool {
   spec before = old @group_of
   spec after = moved(before, moves_in(proposals))
   proved require identical(network, @network)
-  proved require every proposal in proposals { proposal.is_right(network, before, first) }
+  proved require every proposal in proposals { proposal.is_right(network, before, batch) }
 
   // A batch is kept just if it raises modularity, and a refused one changes nothing.
   claim result == (score_of(network, after) > score_of(network, before))
   claim if result { @group_of == after and @score > old @score } else { identical(self, old self) }
   claim identical(@network, network)
 
-  proof proposals_add_up(network, before, first, proposals)
-  var destinations = copy @group_of[first..end]
+  proof proposals_add_up(network, before, batch, proposals)
+  var destinations = copy @group_of[batch.first..batch.end]
   effect = shift_all(
     edit @group_strengths,
     edit destinations,
     network,
     proof_only(before),
-    first,
+    batch,
     proposals,
   )
 
   // The batch's effect isn't the sum of what each move would gain alone, since many nodes may crowd
   // into one group, or two neighbors may trade places.
   added_inside = effect.added_inside
-    + weight_missed(@group_of, destinations, proof_only(after), first, proposals)
+    + weight_missed(@group_of, destinations, proof_only(after), batch, proposals)
 
   // Both sums are halves, since a link counts at both of its ends.
   half_gain = added_inside * network.total_strength - effect.added_squares
@@ -152,8 +145,8 @@ pub fn Partition.commit(
     network,
     before,
     moves_in(proposals),
-    first,
-    end,
+    batch.first,
+    batch.end,
     old @group_strengths,
     @group_strengths,
     added_inside,
@@ -166,8 +159,8 @@ pub fn Partition.commit(
     return false
   }
 
-  @group_of[first..end].copy_from(destinations)
-  proof only_movers_move(before, moves_in(proposals), first, end)
+  @group_of[batch.first..batch.end].copy_from(destinations)
+  proof only_movers_move(before, moves_in(proposals), batch.first, batch.end)
   @score += 2 * half_gain
   @strongest = max(@strongest, effect.strongest)
   true
@@ -176,17 +169,18 @@ pub fn Partition.commit(
 // `added_inside` takes each move as if it were the only one.
 data Effect { added_inside: i128 = 0, added_squares: i128 = 0, strongest: Int = 0 }
 
-// Moves each mover's strength, and notes where it goes. `destinations` starts at the node `first`.
+// Moves each mover's strength, and notes where it goes. `destinations` covers the batch's range.
 inline fn shift_all(
   edit strengths: [Int],
   edit destinations: [u32],
   network: Network,
   before: ProofOnly<List<u32>>,
-  first: Size,
+  batch: Batch,
   proposals: [Proposal],
 ) -> Effect {
-  spec end = first + old destinations.size
-  proved require end <= before.size, destinations == before[first..end]
+  spec first = batch.first
+  spec end = batch.end
+  proved require first <= end <= before.size, destinations == before[first..end]
   proved require every proposal in proposals {
     every move in proposal.moves { move.is_right(network, before) }
   }
@@ -210,13 +204,13 @@ inline fn shift_all(
         strengths.prefetch(later.to)
       }
 
-      if destinations[move.node - first] != move.from {
+      if destinations[move.node - batch.first] != move.from {
         panic("a node moves at most once in a batch")
       }
 
       prove done + [move] == moves_in(proposals[..at]) + proposal.moves[..i + 1]
       proof one_more_destination(destinations, before, done, move, first, end)
-      destinations[move.node - first] = move.to
+      destinations[move.node - batch.first] = move.to
       effect.added_inside += move.added
       effect.added_squares += shift(
         edit strengths,
@@ -238,11 +232,11 @@ inline fn weight_missed(
   before: [u32],
   destinations: [u32],
   after: ProofOnly<List<u32>>,
-  first: Size,
+  batch: Batch,
   proposals: [Proposal],
 ) -> i128 {
-  proved require first + destinations.size <= after.size,
-    destinations == after[first..first + destinations.size]
+  proved require batch.first <= batch.end <= after.size,
+    destinations == after[batch.first..batch.end]
   claim result == missed_in(nearby_in(proposals), before, after)
 
   var sum: i128 = 0
@@ -254,8 +248,8 @@ inline fn weight_missed(
     for i, link in proposal.nearby {
       invariant sum == earlier + missed_in(proposal.nearby[..i], before, after)
 
-      (a_from, a_to) = (before[link.a], destinations[link.a - first])
-      (b_from, b_to) = (before[link.b], destinations[link.b - first])
+      (a_from, a_to) = (before[link.a], destinations[link.a - batch.first])
+      (b_from, b_to) = (before[link.b], destinations[link.b - batch.first])
       missed = Int(a_to == b_to) + Int(a_from == b_from) - Int(a_to == b_from) - Int(b_to == a_from)
       prove missed == missed_by(before, after, link.a, link.b)
       sum += link.weight * missed

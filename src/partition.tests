@@ -3,13 +3,15 @@ import ./links { Link }
 import ./network { max_total_weight }
 import ./matrix_model { SmallLink, SmallNode, links_of, matrix_of, network_of, small_size }
 
-data Batch { first: SmallNode, destinations: List<SmallNode> }
+data DrawnBatch { first: SmallNode, destinations: List<SmallNode> }
 
 // Proposes that each node `first + i` moves to the group `destinations[i]`, in two shares.
 fn Partition.try_moves(edit self, network: Network, first: Size, destinations: [u32]) -> Bool {
+  nodes = List.filled_by(destinations.size, i => u32(first + i))
+  batch = Batch.of(nodes)
   var proposals = List.filled(2, Proposal.new())
   for i, to in destinations {
-    node = u32(first + i)
+    node = nodes[i]
     if to == @group_of[node] { continue }
     var added = 0
     network.edges(node).each((target, weight) => {
@@ -20,14 +22,14 @@ fn Partition.try_moves(edit self, network: Network, first: Size, destinations: [
       Move { node, from: @group_of[node], to, added },
       network,
       proof_only(@group_of),
-      first,
+      batch,
     )
   }
 
-  @commit(network, first, first + destinations.size, proposals)
+  @commit(network, batch, proposals)
 }
 
-fn expect_exact(network: Network, matrix: [List<Int>], batches: [Batch]) {
+fn expect_exact(network: Network, matrix: [List<Int>], batches: [DrawnBatch]) {
   size = matrix.size
   var partition = Partition.new(network), labels = List.filled_by(size, node => u32(node))
   for batch in batches {
@@ -45,7 +47,7 @@ fn expect_exact(network: Network, matrix: [List<Int>], batches: [Batch]) {
 
 test "any batch is kept just if the textbook's modularity rises, even with the largest weights" (
   drawn: List<SmallLink>,
-  batches: List<Batch>,
+  batches: List<DrawnBatch>,
   is_heavy: Bool,
 ) {
   light = links_of(drawn)
@@ -56,7 +58,7 @@ test "any batch is kept just if the textbook's modularity rises, even with the l
 
 test "a batch of collapsed nodes is kept just if the textbook's modularity rises" (
   drawn: List<SmallLink>,
-  batches: List<Batch>,
+  batches: List<DrawnBatch>,
 ) {
   links = links_of(drawn)
   pairs = Grouping.of_labels(List.filled_by(small_size, node => u32(node / 2)))

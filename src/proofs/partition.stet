@@ -52,17 +52,17 @@ spec fn are_destinations(
     and destinations == moved(before, moves)[first..end]
 }
 
-proof fn proposals_add_up(network: Network, group_of: [u32], first: Int, proposals: [Proposal]) {
-  require every proposal in proposals { proposal.is_right(network, group_of, first) }
+proof fn proposals_add_up(network: Network, group_of: [u32], batch: Batch, proposals: [Proposal]) {
+  require every proposal in proposals { proposal.is_right(network, group_of, batch) }
   claim every proposal in proposals {
     every move in proposal.moves { move.is_right(network, group_of) }
   }
 
   claim every move in moves_in(proposals) { move.is_right(network, group_of) }
-  claim nearby_in(proposals) == nearby_links(network, moves_in(proposals), first)
+  claim nearby_in(proposals) == nearby_links(network, moves_in(proposals), batch.first)
 
   if proposals.size > 0 {
-    proposals_add_up(network, group_of, first, proposals[..proposals.size - 1])
+    proposals_add_up(network, group_of, batch, proposals[..proposals.size - 1])
   }
 }
 
