@@ -9,9 +9,9 @@
 import masks
 import ./lines { Lines, line_count }
 import ./links { Link, Links }
-import ./network { max_total_weight }
+import ./quick_cells { cell_count, cell_key }
 import ./rows { Rows }
-import ./titles { Key, Titles, hash_of, is_simple_key, key_at, no_key }
+import ./titles { Key, Titles, hash_of, is_simple_key, no_key }
 
 const window_bytes = 8192
 
@@ -19,10 +19,6 @@ const window_bytes = 8192
 pub const margin = 64
 
 const in_doubt = -1
-
-// A cell with any other white space to trim is in doubt.
-const blank = ascii_set(" \t")
-const no_break_space = "\u{a0}"
 
 pub data Piece {
   links: Links,
@@ -238,7 +234,8 @@ simd fn make_keys(
       (hashes[2 * row], hashes[2 * row + 1]) = (hash_of(a), hash_of(b))
       known.prefetch_slot(hashes[2 * row])
       known.prefetch_slot(hashes[2 * row + 1])
-      weights[row] = count_in(text, second + 1, third - Int(text[third - 1] == '\r'))
+      count_end = third - Int(text[third - 1] == '\r')
+      weights[row] = cell_count(text, second + 1, count_end) else in_doubt
       next += 3
     } else {
       next += 1 + (separators[next..].find_where(at => text[at] == '\n') else break)
@@ -251,35 +248,6 @@ simd fn make_keys(
   }
 
   row
-}
-
-inline fn cell_key(text: [u8], start: Size, end: Size) -> Key {
-  // Most cells' first and last bytes show that `inside_cell` would leave nothing out.
-  if start < end and min(text[start], text[end - 1]) > '"' and text[end - 1] != no_break_space[1] {
-    return key_at(text, start, end - start)
-  }
-
-  (from, to) = inside_cell(text, start, end)
-  key_at(text, from, to - from)
-}
-
-inline fn count_in(text: [u8], start: Size, end: Size) -> Int {
-  if end == start + 1 and text[start].is_digit() { return Int(text[start] - '0') }
-  (from, to) = inside_cell(text, start, end)
-  text[from..to].parse_digits_max(10, max_total_weight) else in_doubt
-}
-
-// Leaves out a cell's quotes, then the blanks around what's left, and a no-break space at its end.
-inline fn inside_cell(text: [u8], start: Size, end: Size) -> (Size, Size) {
-  var from = start, to = end
-  if to - from >= 2 and text[from] == '"' and text[to - 1] == '"' {
-    (from, to) = (from + 1, to - 1)
-  }
-
-  while from < to and blank.has(text[from]) { from += 1 }
-  while from < to and blank.has(text[to - 1]) { to -= 1 }
-  if text[from..to].ends_with(no_break_space) { to -= no_break_space.size }
-  (from, to)
 }
 
 simd fn guess_all(known: Titles, hashes: [u64], edit guesses: [Int]) {
