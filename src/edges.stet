@@ -32,6 +32,10 @@ inline fn pack_edge(target: u32, weight: Int, bits: WeightBits) -> u32 {
   (target << bits) | u32(weight)
 }
 
+inline fn packed_target(word: u32, bits: WeightBits) -> u32 { word >> bits }
+inline fn packed_weight(word: u32, bits: WeightBits) -> Int { Int(word & ((u32(1) << bits) - 1)) }
+
+// The claims check the two above against this, so it mustn't call them.
 spec fn unpack_edge(word: u32, bits: WeightBits) -> Edge {
   Edge { target: word >> bits, weight: Int(word & ((u32(1) << bits) - 1)) }
 }
@@ -61,27 +65,27 @@ pub inline fn Edges.prefetch(self) {
 // Visits each edge's target and weight.
 pub inline fn Edges.each(self, visit: fn(u32, Int)) {
   bits = @weight_bits
-  mask = (u32(1) << bits) - 1
-  for word in @packed { visit(word >> bits, Int(word & mask)) }
+  for word in @packed { visit(packed_target(word, bits), packed_weight(word, bits)) }
   for edge in @wide { visit(edge.target, edge.weight) }
 }
 
 // The same, with each edge's position first.
 pub inline fn Edges.each_numbered(self, visit: fn(Int, u32, Int)) {
   bits = @weight_bits
-  mask = (u32(1) << bits) - 1
-  for i, word in @packed { visit(i, word >> bits, Int(word & mask)) }
+  for i, word in @packed {
+    visit(i, packed_target(word, bits), packed_weight(word, bits))
+  }
+
   for i, edge in @wide { visit(@packed.size + i, edge.target, edge.weight) }
 }
 
 // The same, with the target's group in place of the target.
 pub inline fn Edges.each_group(self, group_of: [u32], visit: fn(Int, u32, Int)) {
   bits = @weight_bits
-  mask = (u32(1) << bits) - 1
   later = @later[..@packed.size]
   for i, word in @packed {
-    group_of.prefetch(later[i] >> bits)
-    visit(i, group_of[word >> bits], Int(word & mask))
+    group_of.prefetch(packed_target(later[i], bits))
+    visit(i, group_of[packed_target(word, bits)], packed_weight(word, bits))
   }
 
   for i, edge in @wide { visit(@packed.size + i, group_of[edge.target], edge.weight) }
@@ -94,7 +98,7 @@ pub inline fn Edges.find(self, is_wanted: fn(u32) -> Bool) -> u32? {
   }
 
   for word in @packed {
-    if is_wanted(word >> @weight_bits) { return word >> @weight_bits }
+    if is_wanted(packed_target(word, @weight_bits)) { return packed_target(word, @weight_bits) }
   }
 
   @wide.first_where(edge => is_wanted(edge.target))?.target
@@ -105,15 +109,16 @@ pub inline fn Edges.add_links_back(self, node: u32, first: Size, edit links: Lis
   require first <= node
   claim links == old links + links_back(@list(), node, first)
 
+  // A target is a word's top bits, so one comparison tests its range with no unpacking.
   bits = @weight_bits
   low = u32(first) << bits
   span = (node << bits) - low
   for at, word in @packed {
     invariant links == old links + links_back(@list()[..at], node, first)
 
-    prove (word -% low < span) == (first <= word >> bits < node)
+    prove (word -% low < span) == (first <= packed_target(word, bits) < node)
     if word -% low < span {
-      links.push(Link { a: node, b: word >> bits, weight: Int(word & ((u32(1) << bits) - 1)) })
+      links.push(Link { a: node, b: packed_target(word, bits), weight: packed_weight(word, bits) })
     }
   }
 

@@ -7,8 +7,8 @@ import ./links { Link, Links, have_no_loops, max_packed_weight, total_between, u
 // A block is 2^BlockBits nodes in a row.
 pub type BlockBits = Int where 0 <= it <= 31
 
-pub inline fn block_of(node: u32, bits: BlockBits) -> Int { Int(node) >> bits }
-pub inline fn place_of(node: u32, bits: BlockBits) -> Int { Int(node) & ((1 << bits) - 1) }
+pub inline fn block_of(node: Int, bits: BlockBits) -> Int { node >> bits }
+pub inline fn place_of(node: Int, bits: BlockBits) -> Int { node & ((1 << bits) - 1) }
 
 // A *word* is a link in four bytes: its weight less one, above the higher end's place and the lower
 // end's.

@@ -279,7 +279,7 @@ inline fn Network.add_members(self, groups: Grouping, group: Size, edit tally: T
 // For a loop that's at nodes[at], and will go on to the edges of the nodes after it.
 pub inline fn Network.prefetch_ahead(self, nodes: [u32], at: Int) {
   if nodes.get(at + 8) is some(node) {
-    @blocks[node >> @block_bits].starts.prefetch(Int(node) & ((1 << @block_bits) - 1))
+    @blocks[block_of(node, @block_bits)].starts.prefetch(place_of(node, @block_bits))
     @strengths.prefetch(node)
   }
 
@@ -295,14 +295,14 @@ pub fn Network.link_count(self) -> Int { @edge_count() / 2 }
 
 // How many edges the earlier nodes have. It may leave out some wide ones.
 pub inline fn Network.edges_before(self, node: Int) -> Int {
-  block = node >> @block_bits
-  @block_starts[block] + @blocks[block].starts[node & ((1 << @block_bits) - 1)]
+  block = block_of(node, @block_bits)
+  @block_starts[block] + @blocks[block].starts[place_of(node, @block_bits)]
 }
 
 pub inline fn Network.edges(self, node: Int) -> Edges {
   claim result.list() == @list(node)
 
-  @blocks[node >> @block_bits].edges(node & ((1 << @block_bits) - 1))
+  @blocks[block_of(node, @block_bits)].edges(place_of(node, @block_bits))
 }
 
 // The nodes that have at least `least` edges.
@@ -344,10 +344,7 @@ fn Network.of_blocks(take blocks: List<Block>, node_count: Size, inside_before: 
   proved require is_undirected(blocks, bits, node_count)
   claim result.node_count() == node_count
     and every node: Int { result.list(node) == list_in(blocks, bits, node) }
-  claim every node, strength in result.strengths {
-    blocks.get(node >> bits) is some(block)
-      and block.strengths.get(node & ((1 << bits) - 1)) == strength
-  }
+  claim every node, strength in result.strengths { strength_in(blocks, bits, node) == strength }
 
   claim result.strength_inside == inside_before + blocks.sum(block => block.strength_inside)
   claim result.block_bits == bits
@@ -356,7 +353,7 @@ fn Network.of_blocks(take blocks: List<Block>, node_count: Size, inside_before: 
   block_bits = block_bits_for(node_count)
   strengths = List.filled_by(
     node_count,
-    node => blocks[node >> block_bits].strengths[node & ((1 << block_bits) - 1)],
+    node => blocks[block_of(node, block_bits)].strengths[place_of(node, block_bits)],
   )
   strength_inside = inside_before + blocks.sum(block => block.strength_inside)
   var block_starts: List<Int> = [0]

@@ -61,7 +61,8 @@ fn Block.without_edges_below(self, least: Int) -> Block {
   block
 }
 
-// Adds a node that has those of the edges that weigh at least `least`.
+// Adds a node that has those of the edges that weigh at least `least`. It doesn't use `Edges.each`,
+// so that a kept word is copied as it is, and not packed again.
 inline fn Block.add_node_keeping(edit self, edges: Edges, least: Int) {
   spec node = old @strengths.size
   proved require @can_grow(), edges.weight_bits == @weight_bits, least > 0
@@ -71,7 +72,6 @@ inline fn Block.add_node_keeping(edit self, edges: Edges, least: Int) {
   claim every i in 0..node { @list(i) == (old self).list(i) }
 
   bits = @weight_bits
-  mask = (u32(1) << bits) - 1
   spec start = @packed.size
   var strength = 0
   for at, word in edges.packed {
@@ -81,7 +81,7 @@ inline fn Block.add_node_keeping(edit self, edges: Edges, least: Int) {
     invariant added == kept_edges(unpacked(edges.packed[..at], bits), least)
     invariant strength == weight_of(added)
 
-    weight = Int(word & mask)
+    weight = packed_weight(word, bits)
     if weight >= least {
       @packed.push(word)
       strength += weight

@@ -29,12 +29,25 @@ proof fn packed_weights_fit(node_count: Size) {
   }
 }
 
+// This and the next two find a node's block and place for themselves, since they check code that
+// calls `block_of` and `place_of`.
 spec fn list_in(blocks: [Block], bits: BlockBits, node: Int) -> List<Edge> {
   opaque
   if 0 <= node >> bits < blocks.size {
     blocks[node >> bits].list(node & ((1 << bits) - 1))
   } else {
     []
+  }
+}
+
+spec fn strength_in(blocks: [Block], bits: BlockBits, node: Int) -> Int? {
+  block = try blocks.get(node >> bits)
+  block.strengths.get(node & ((1 << bits) - 1))
+}
+
+spec fn have_nodes(blocks: [Block], bits: BlockBits, count: Int) -> Bool {
+  count < 1 << 32 and every a in 0..count {
+    blocks.get(a >> bits) is some(block) and (a & ((1 << bits) - 1)) < block.size()
   }
 }
 

@@ -104,8 +104,7 @@ proof fn collapsed_blocks_fit_together(
   }
 
   claim every a in 0..count {
-    blocks.get(a >> bits) is some(block)
-      and block.strengths.get(a & ((1 << bits) - 1)) == whole.group_strength(group_of, a)
+    strength_in(blocks, bits, a) == whole.group_strength(group_of, a)
   }
 
   claim is_undirected(blocks, bits, count)

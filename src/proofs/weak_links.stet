@@ -43,8 +43,7 @@ proof fn kept_blocks_fit_together(
   }
 
   claim every a in 0..count {
-    blocks.get(a >> bits) is some(block)
-      and block.strengths.get(a & ((1 << bits) - 1)) == weight_of(list_in(blocks, bits, a))
+    strength_in(blocks, bits, a) == weight_of(list_in(blocks, bits, a))
   }
 
   claim blocks.sum(block => block.strength_inside) == 0
@@ -61,11 +60,5 @@ proof fn kept_blocks_fit_together(
     }
   } by {
     one_edge_has_all_the_weight(list_in(whole, bits, a), b, least)
-  }
-}
-
-spec fn have_nodes(blocks: [Block], bits: BlockBits, count: Int) -> Bool {
-  count < 1 << 32 and every a in 0..count {
-    blocks.get(a >> bits) is some(block) and (a & ((1 << bits) - 1)) < block.size()
   }
 }
