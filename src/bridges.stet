@@ -44,7 +44,7 @@ simd fn find_page(
   narrowest = levels[levels.size - 1].families
   var page = Page {}, tally = Tally.new(narrowest.count), keys = List<u32>(), weights = List<Int>()
   for title in first..end {
-    tally.add_groups(network.edges(title), narrowest.group_of)
+    tally.add_groups_in_order(network.edges(title), narrowest.group_of)
     keys.grow_to(tally.count, 0)
     weights.grow_to(tally.count, 0)
     var family = narrowest.group_of[title]

@@ -256,7 +256,7 @@ inline fn Network.add_members(self, groups: Grouping, group: Size, edit tally: T
     @prefetch_ahead(groups.nodes, at)
     node = groups.nodes[at]
     proof edges_give_the_weights(self, node, groups.group_of)
-    tally.add_edges(@edges(node), groups.group_of)
+    tally.add_groups(@edges(node), groups.group_of)
     strength += @strengths[node]
   }
 

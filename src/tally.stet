@@ -25,22 +25,22 @@ pub fn Tally.new(key_count: Size) -> Tally {
   Tally { sums: List.filled(key_count, 0), keys: List.filled(key_count + 1, 0) }
 }
 
-// Adds each edge's weight to the key of its target.
+// Adds each edge's weight to the group of its target, for nodes that come in any order.
 //
-// The keys are all fetched first. In a single loop, each fetch would wait to learn where the last
+// The groups are all fetched first. In a single loop, each fetch would wait to learn where the last
 // sum was stored, which takes twice as long.
-pub inline fn Tally.add_edges(edit self, edges: Edges, key_of: [u32]) {
+pub inline fn Tally.add_groups(edit self, edges: Edges, group_of: [u32]) {
   claim every key: Int {
-    @sum_of(key) == (old self).sum_of(key) + weight_into(edges.list(), key_of, key)
+    @sum_of(key) == (old self).sum_of(key) + weight_into(edges.list(), group_of, key)
   }
 
   spec list = edges.list()
   @fetched.grow_to(edges.count(), 0)
   edit fetched = @fetched[..edges.count()]
   edges.each_numbered((i, target, _) => {
-    invariant every done in 0..i { key_of.get(list[done].target) == fetched[done] }
+    invariant every done in 0..i { group_of.get(list[done].target) == fetched[done] }
 
-    fetched[i] = key_of[target]
+    fetched[i] = group_of[target]
   })
 
   edit sums = @sums[..]
@@ -48,12 +48,25 @@ pub inline fn Tally.add_edges(edit self, edges: Edges, key_of: [u32]) {
   var count = @count
   edges.each_numbered((i, _, weight) => {
     invariant every key: Int {
-      (sums.get(key) else 0) == (old self).sum_of(key) + weight_into(list[..i], key_of, key)
+      (sums.get(key) else 0) == (old self).sum_of(key) + weight_into(list[..i], group_of, key)
     }
 
     add_to(edit sums, edit keys, edit count, fetched[i], weight)
   })
 
+  @count = count
+}
+
+// Makes the same sums, for a caller that takes the nodes in order. It prefetches the groups of the
+// next nodes' edges instead. Either of these two takes about a third longer in the other's place.
+pub inline fn Tally.add_groups_in_order(edit self, edges: Edges, group_of: [u32]) {
+  edit sums = @sums[..]
+  edit keys = @keys[..]
+  var count = @count
+  edges.each_group(
+    group_of,
+    (_, key, weight) => add_to(edit sums, edit keys, edit count, key, weight),
+  )
   @count = count
 }
 
@@ -74,18 +87,6 @@ pub inline fn Tally.add_targets(edit self, edges: Edges) {
     add_to(edit sums, edit keys, edit count, target, weight)
   })
 
-  @count = count
-}
-
-// The same, for one node's groups, if the next node's will follow.
-pub inline fn Tally.add_groups(edit self, edges: Edges, group_of: [u32]) {
-  edit sums = @sums[..]
-  edit keys = @keys[..]
-  var count = @count
-  edges.each_group(
-    group_of,
-    (_, key, weight) => add_to(edit sums, edit keys, edit count, key, weight),
-  )
   @count = count
 }
 

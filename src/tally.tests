@@ -6,13 +6,19 @@ test "a tally that's used again and again agrees with a Map" (
   uses: List<List<SmallNode>>,
 ) {
   network = network_of(small_size, links_of(drawn))
+  is_in_order = each(false, true)
   var tally = Tally.new(small_size)
   for nodes in uses {
     var model = Map<u32, Int>(), found = List<(u32, Int)>()
     for node in nodes + nodes {
-      tally.add_edges(network.edges(node), keys)
-      network.edges(node)
-        .each((target, weight) => { model.get_or_insert(keys[target], 0) += weight })
+      edges = network.edges(node)
+      if is_in_order {
+        tally.add_groups_in_order(edges, keys)
+      } else {
+        tally.add_groups(edges, keys)
+      }
+
+      edges.each((target, weight) => { model.get_or_insert(keys[target], 0) += weight })
     }
 
     expect tally.count == model.size
