@@ -2,7 +2,7 @@
 //
 // The nodes are divided into blocks, each of which packs its edges into one list. So threads build
 // the blocks side by side, and nothing has to be joined afterward.
-part blocks, edges, weak_links, proofs/blocks, proofs/network, proofs/weak_links
+part blocks, edges, weak_links, proofs/blocks, proofs/edges, proofs/network, proofs/weak_links
 
 import parallel
 import ./counting { Runs, are_starts, run_of }

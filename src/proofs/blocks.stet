@@ -120,43 +120,3 @@ proof fn grids_add_up(grids: [Grid], bundles: [List<Links>], node_of: [u32]) {
     prove grids[grids.size - 1].holds(bundles[grids.size - 1], node_of)
   }
 }
-
-// A sum over some edges can be taken a target at a time.
-proof fn sum_by_target(edges: [Edge], count: Int, is_counted: fn(Int) -> Bool) {
-  require count >= 0
-  decreases count
-  claim edges.sum(edge => if edge.target < count and is_counted(edge.target) {
-    edge.weight
-  } else {
-    0
-  }) == range_list(0, count).sum(b => if is_counted(b) { weight_to(edges, b) } else { 0 })
-
-  if count > 0 { sum_by_target(edges, count - 1, is_counted) }
-}
-
-proof fn same_weights_add_up_the_same(edges: [Edge], others: [Edge]) {
-  require every b: u32 { weight_to(edges, b) == weight_to(others, b) }
-  claim weight_of(edges) == weight_of(others)
-
-  sum_by_target(edges, 1 << 32, _ => true)
-  sum_by_target(others, 1 << 32, _ => true)
-}
-
-// This is `sum_by_target`, with a factor for each target.
-pub proof fn sum_with_factors(edges: [Edge], count: Int, factor: fn(Int) -> Int) {
-  require count >= 0
-  decreases count
-  claim edges.sum(edge => if edge.target < count { edge.weight * factor(edge.target) } else { 0 })
-    == range_list(0, count).sum(b => weight_to(edges, b) * factor(b))
-
-  if count > 0 {
-    last = count - 1
-    sum_with_factors(edges, last, factor)
-    sum_scaled(
-      edges,
-      factor(last),
-      edge => if edge.target == last { edge.weight } else { 0 },
-      edge => if edge.target == last { edge.weight * factor(edge.target) } else { 0 },
-    )
-  }
-}

@@ -28,7 +28,7 @@ pub proof fn edges_give_the_weights(network: Network, a: Int, group_of: [u32]) {
   claim every group: Int {
     weight_into(network.list(a), group_of, group) == network.weight_to_group(a, group_of, group)
   } by {
-    sum_by_target(network.list(a), group_of.size, b => is_in(group_of, b, group))
+    sum_with_factors(network.list(a), group_of.size, b => Int(is_in(group_of, b, group)))
   }
 }
 
