@@ -309,8 +309,6 @@ inline fn Block.measure(self, node_count: Size) -> (List<Int>, Bool) {
 
   var strengths = List<Int>(), seen = List<u64>.filled(node_count.ceil_div(64), 0), repeats: u64 = 0
   for i in 0..@size() {
-    invariant strengths.size == i
-      and every done in 0..i { strengths[done] == weight_of(@list(done)) }
     invariant repeats != 0 or every done in 0..i { have_no_repeats(@list(done)) }
 
     edges = @edges(i)

@@ -70,6 +70,7 @@ pub fn split_into_pieces(network: Network, groups: Grouping) -> Grouping {
   places = positions(groups.nodes, network.node_count())
   var roots = List<u32>.filled(groups.nodes.size, 0)
   parallel.parts(edit roots, groups.starts, (group, edit own) => {
+    // Each group so far has been split into its connected pieces.
     invariant every done in 0..group { is_split(network, groups, roots, done) }
 
     spec before = roots

@@ -81,7 +81,6 @@ fn cluster(network: Network, narrowest: Grouping, threads: Int) -> List<Round> {
   var collapsed = network.collapse(narrowest), rounds = List<Round>()
   var group_of = nodes_below(narrowest.count)
   proof collapsing_once(collapsed, network, narrowest)
-  prove merged(first, group_of) == first
   loop {
     invariant group_of.size == narrowest.count and is_numbering(group_of, collapsed.node_count())
     invariant stands_for(collapsed, network, merged(first, group_of)) and are_nested(rounds)
@@ -148,7 +147,6 @@ fn first_appearances(nodes: [u32], group_of: [u32], count: Size) -> List<u32> {
 
   var is_found = List.filled(count, false), found = List<u32>()
   for at, node in nodes {
-    invariant is_found.size == count and every group in found { group < count }
     invariant every group in 0..count { found.count(each => each == group) == Int(is_found[group]) }
     invariant every done in 0..at { is_found[group_of[nodes[done]]] }
 

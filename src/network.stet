@@ -226,9 +226,7 @@ simd fn Network.collapsed_block(self, groups: Grouping, first: Size, end: Size) 
     strength = @add_members(groups, group, edit tally)
     inside = tally.remove(u32(group))
     block.add_node(edit tally, strength)
-    spec grown = block
     block.strength_inside += inside
-    prove every i: Int { block.list(i) == grown.list(i) }
   }
 
   block.packed.shrink_to_fit()

@@ -95,10 +95,6 @@ proof fn built_from_what_is_kept(
     every b: u32 {
       if block_of(a, bits) < end { grids_between(grids, a, b) == grids_between(whole, a, b) }
     }
-  } by {
-    prove every n in 0..grids.size + 1 {
-      block_of(a, bits) >= end or grids_between(grids[..n], a, b) == grids_between(whole[..n], a, b)
-    }
   }
 }
 

@@ -110,9 +110,7 @@ proof fn all_are_finished(
   claim are_pieces(network, members, roots, start)
 
   // A link that leaves the largest piece was looked at from its other end.
-  prove every at in 0..roots.size { has_its_neighbors(network, members, roots, at) } by {
-    weights_go_both_ways(network, members[at])
-  }
+  prove every at in 0..roots.size { has_its_neighbors(network, members, roots, at) }
 }
 
 spec fn is_split(network: Network, groups: Grouping, roots: [u32], group: Int) -> Bool {
@@ -280,8 +278,6 @@ proof fn a_side_of_the_groups(
 
     prove network.weight_between(group_of, a, b) <= 0
   }
-
-  prove splits_no_group(sides, outer)
 }
 
 pub proof fn collapsing_carries_connections(

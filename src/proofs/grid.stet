@@ -149,7 +149,6 @@ proof fn an_entry_has_one_pair(layout: Layout, low: u32, high: u32, a: u32, b: u
   }
 
   (first, second) = (block_of(low, bits), block_of(high, bits))
-  cells_are_in_order(layout, first, second, block_of(a, bits), block_of(b, bits))
   cells_are_in_order(layout, block_of(a, bits), block_of(b, bits), first, second)
 }
 
