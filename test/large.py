@@ -3,21 +3,13 @@
 import csv
 import gc
 import hashlib
-import os
 import random
-import subprocess
 from fractions import Fraction
+
+from helpers import partner, run
 
 gc.disable()  # Searching millions of links for cycles is slow, and they have none.
 rng = random.Random(1)
-
-
-def run(*arguments, threads=4, text=None):
-    return subprocess.run(
-        [os.environ["PROGRAM"], "--threads", str(threads), *arguments],
-        env={**os.environ, "STET_CORES": "7"},  # Allow that many threads on any machine.
-        input=text, stdout=subprocess.PIPE, text=True, check=True, timeout=60,
-    ).stdout
 
 
 def modularity(links, family_of):
@@ -83,7 +75,7 @@ def check_planted_markets():
     size, links = 100_000, []
     for a in range(size):
         for span in [50] * 12 + [2500] * 5 + [size] * 3:
-            b = a - a % span + (a + rng.randrange(1, span)) % span
+            b = partner(rng, a, span)
             links.append((a, b, rng.randrange(5, 15)))
 
     family_of = check(size, links, "9cad0f9141c16e0d")
@@ -109,7 +101,7 @@ def check_generic_titles():
     size, links = 60_000, []
     for a in range(size):
         for span in [30] * 5 + [3000] * 2:
-            b = a - a % span + (a + rng.randrange(1, span)) % span
+            b = partner(rng, a, span)
             links.append((a, b, 1 if rng.random() < 0.9 else int(rng.paretovariate(0.9))))
         links += [(a, hub, 1) for hub in range(6) if hub != a and rng.random() < 0.3]
     check(size, links, "37e08697031c8ce2")
@@ -121,7 +113,7 @@ def check_many_titles():
     counts = [1, 2, 63, 64, 65, 255, 256, 4095, 4096]
     for a in range(size):
         for span in [10] + [size] * (a % 8 == 0):
-            b = a - a % span + (a + rng.randrange(1, span)) % span
+            b = partner(rng, a, span)
             links.append((a, b, rng.choice(counts)))
     check(size, links, "b9bf9362ed47cfb0")
 

@@ -1,20 +1,12 @@
 #!/usr/bin/env python3
 """Has $PROGRAM compare two large periods on real threads, and works the answers out for itself."""
-import os
 import random
-import subprocess
 from collections import Counter
+
+from helpers import group_start, run
 
 SIZE, SHIFT = 500_000, 20_000
 CHANGES = ["stayed", "split", "merged", "moved", "new", "gone"]
-
-
-def run(*arguments, threads=4):
-    return subprocess.run(
-        [os.environ["PROGRAM"], "--threads", str(threads), *arguments],
-        env={**os.environ, "STET_CORES": "4"},  # Allow that many threads on any machine.
-        stdout=subprocess.PIPE, text=True, check=True, timeout=60,
-    ).stdout.splitlines()
 
 
 def write_exports():
@@ -23,7 +15,7 @@ def write_exports():
     with open("earlier.csv", "w") as earlier, open("today.csv", "w") as today:
         for a in range(SIZE + SHIFT):
             for span in [10, 10] + [200] * (a % 5 == 0):
-                b = a - a % span + rng.randrange(span)
+                b = group_start(a, span) + rng.randrange(span)  # A title may be paired with itself.
                 for file, first in (earlier, 0), (today, SHIFT):
                     if first <= a < first + SIZE:
                         file.write(f"Job {a},Job {b},{int(rng.random() < 0.95)}\n")
@@ -72,19 +64,19 @@ def compare(today, earlier):
 
 
 write_exports()
-earlier_table = run("earlier.csv", "--csv", "families")
+earlier_table = run("earlier.csv", "--csv", "families").splitlines()
 with open("last.csv", "w") as file:
     file.write("\n".join([earlier_table[0], *reversed(earlier_table[1:])]))
 assert len(earlier_table) == 1 + SIZE
-assert run("earlier.csv", "--since", "last.csv", "--csv", "changes")[1:] == []
+assert run("earlier.csv", "--since", "last.csv", "--csv", "changes").splitlines()[1:] == []
 
-table = run("today.csv", "--csv", "families")
+table = run("today.csv", "--csv", "families").splitlines()
 summary, flows, changes = compare(levels_of(table), levels_of(earlier_table))
 assert any("0" not in row for row in summary), "a level should have every kind of change"
 since = ["today.csv", "--since", "last.csv"]
 for threads in 1, 4:
-    report = run(*since, threads=threads)[len(summary) + 5:]
+    report = run(*since, threads=threads).splitlines()[len(summary) + 5:]
     assert [row.split() for row in report[:len(summary)]] == summary
-    assert run(*since, "--csv", "flows", threads=threads)[1:] == flows
-    assert run(*since, "--csv", "changes", threads=threads)[1:] == changes
-assert run(*since, "--csv", "families") == table
+    assert run(*since, "--csv", "flows", threads=threads).splitlines()[1:] == flows
+    assert run(*since, "--csv", "changes", threads=threads).splitlines()[1:] == changes
+assert run(*since, "--csv", "families").splitlines() == table

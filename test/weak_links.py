@@ -4,22 +4,14 @@
 In one such export, their rows have a count of 0, so that their titles still exist. In another the
 rows are deleted, which may only take the lone titles out of the tables.
 """
-import os
 import random
-import subprocess
 from collections import Counter
+
+from helpers import partner, run
 
 SIZE = 530_000  # From 2^19 titles, a count above 64 is packed in another way, as is one above 4,095.
 COUNTS = [1, 2, 63, 64, 65, 4095, 4096, 4097]
 rng = random.Random(1)
-
-
-def run(*arguments, threads=4):
-    return subprocess.run(
-        [os.environ["PROGRAM"], "--threads", str(threads), *arguments],
-        env={**os.environ, "STET_CORES": "7"},  # Allow that many threads on any machine.
-        stdout=subprocess.PIPE, text=True, check=True, timeout=60,
-    ).stdout
 
 
 def write(name, rows):
@@ -31,7 +23,7 @@ def write(name, rows):
 rows, shared = [], Counter()
 for a in range(SIZE):
     for span in [10] + [SIZE] * (a % 2):
-        b = a - a % span + (a + rng.randrange(1, span)) % span
+        b = partner(rng, a, span)
         count = rng.choice(COUNTS)
         rows.append((a, b, count))
         shared[min(a, b), max(a, b)] += count
