@@ -18,29 +18,32 @@ None.
 12. Links that are compared with their own table, at the same `--min-shared`, show every title as stayed, whatever it contains.
 
 ## Other rules
-- Titles are compared byte for byte, once they're trimmed. Every cell of either file is trimmed of U+0009 to U+000D, U+0020, U+0085, U+00A0, U+1680, U+2000 to U+200A, U+2028, U+2029, U+202F, U+205F and U+3000. Every other rule sees the trimmed cell, even the guess at a header. A space outside a cell's quotes is refused.
-- A byte-order mark in front of any row or title is skipped, so exports without headers can be joined or sorted.
-- Empty lines are skipped. A line of only spaces or commas is a bad row, though `--header yes` skips a first row of `,,` as it does any three cells.
-- The rows of a repeated pair add up to one link, in either direction, which `--min-shared` judges and counts once. So a file that lists every pair both ways gets the same families with doubled counts, and needs twice the N.
-- A title shares nothing with itself. Such a row, like one whose count is 0, only says that its titles exist. It's no link, so it's never counted as an ignored one.
-- Like the other options' numbers, N may be at most 2^63 - 1, which is above any link.
-- A file whose size or time changes while it's read is refused, with exit code 2. Renaming another file over it is harmless. A pipe can't be checked, nor can standard input that's partly read already.
-- Input that was cut short isn't noticed if what's left is valid. With `--since`, empty links make every title gone.
+These are the ones that neither SPEC.md nor README.md gives.
+
+### Reading
+- Every cell of either file is trimmed of U+0009 to U+000D, U+0020, U+0085, U+00A0, U+1680, U+2000 to U+200A, U+2028, U+2029, U+202F, U+205F and U+3000. Every other rule sees the trimmed cell, even the guess at a header. A space outside a cell's quotes is refused.
+- A byte-order mark in front of any row or cell is skipped, so exports without headers can be joined or sorted.
+- Empty lines are skipped. A line of only spaces or commas is a bad row, though `--header yes` skips a first row of `,,`.
 - Any three columns that make valid rows are taken for links, even a table of families with two levels.
 - The first bad row stops the run, with its line number and no output. In the links, a quote in the middle of a cell is refused without reading the rest of the file. A cell that opens with a quote and never closes may be read into memory to the end.
-- The links, ignored ones included, may add up to at most 2^62 - 1, so that modularity stays exact, and there may be at most 2^32 - 1 titles.
-- Titles that are crafted to share a hash may be slow to read. README.md gives that limit.
-- The moves may stop while a title could still gain. After the first pass, a title is only looked at again if a neighbor has moved and is now in another group, and there are at most 32 passes. So `a,c,8` `e,d,5` `b,a,5` `d,b,4` leaves b with a, at a modularity of 0.2521, where b with d has 0.2717.
-- A title without links, or with only ignored ones, is a family by itself at every level, so `--since` doesn't call it gone. With no kept links at all there's one level, whose modularity is shown as "-".
-- No count is treated as an outlier. A huge one, such as a placeholder, can merge unrelated families without a warning.
+- The notice of rows that span lines follows any notice of a header. It counts a skipped header too, and a row that makes no kept link.
+- A change to either file while it's read is only noticed by its size or time. Renaming another file over it is harmless. A pipe can't be checked, nor can standard input that's partly read already.
+- An option's number may be at most 2^63 - 1, which is above any link.
+
+### Families and output
+- After the first pass, a title is only looked at again if a neighbor has moved and is now in another group, and there are at most 32 passes. So `a,c,8` `e,d,5` `b,a,5` `d,b,4` leaves b with a, at a modularity of 0.2521, where b with d has 0.2717.
+- Each level has higher modularity than the narrower one below it. With no kept links at all there's one level, whose modularity is shown as "-".
 - A modularity that rounds to zero is shown as 0.0000. Other negative ones keep their sign.
-- Each level has higher modularity than the narrower one below it.
 - A level's families are numbered from 1: by parent, then largest first, then by first title in byte order.
-- A bridge is a title that shares applicants with another family of the same level. It bridges to the one that it shares most with, and bridges are ranked by that count.
-- Titles that tie in a list go in byte order. A title that shares equally with several other families bridges to the lowest-numbered.
-- The report replaces a title's control characters with U+FFFD. The tables pass them on, and only guard against a formula at a title's start, so `Cook;=1+1` is written as it is.
-- The earlier table is read whole, and checked before the links are read. So if both are bad, only the table's fault is reported.
-- The earlier table may be a named pipe, but not `-`. One that changes while it's read is refused, as the links are.
-- An earlier table's header is in lower case, with its levels in order. A file that's empty, or has only empty lines, lacks its header at line 1.
-- An earlier title has to be UTF-8. It's judged empty or repeated once it has lost one apostrophe and been trimmed again, as the links' titles are. A repeated title is reported where its second row starts.
-- An earlier family's number is written in digits alone. Zeros in front don't count, so `007` is family 7.
+- Listing every pair both ways gives the same families, if any N is doubled too.
+- The report counts an ignored pair once. A row with a count of 0, or of a title with itself, is never counted as an ignored link.
+- Bridges are ranked by what they share with the other family. A title that shares equally with several families bridges to the lowest-numbered.
+- Titles that tie in a list go in byte order. A table's rows are ordered by the titles as they were read, without the apostrophes that it adds.
+- The report replaces a title's control characters with U+FFFD.
+
+### The earlier table
+- It's read whole, and checked before the links are read. So if both are bad, only the table's fault is reported.
+- It may be a named pipe, but not `-`.
+- Its header is in lower case, with its levels in order. A file that's empty, or has only empty lines, lacks its header at line 1.
+- A title has to be UTF-8, and is trimmed both before and after it loses one apostrophe, so `' Cook` is Cook. If that leaves it blank or repeated, the table is refused, even one that an older version of this program wrote. A repeated title is reported where its second row starts.
+- A family's number is written in digits alone. Zeros in front don't count, so `007` is family 7.

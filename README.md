@@ -1,35 +1,15 @@
 # job-families
 
-Finds which job titles form one labor market, from how many applicants they share. It clusters them by Louvain's method on all cores, and reports nested families and the titles that bridge them. The same links give the same output, whatever the number of threads or the order of the rows.
+This command helps a job board's analysts see which job titles form one labor market. It reads how many applicants each pair of titles shares, and reports nested families of titles and the titles that bridge them. The same links always give the same output, whatever the number of threads or the order of the rows.
 
-## Running it
+## A first report
 
-    stet build
-    tmp/main demo/applications.csv                  # the report
-    tmp/main demo/applications.csv --csv families   # every title's family at each level
-    tmp/main demo/applications.csv --csv bridges    # every bridge at each level
-    tmp/main --threads 2 --levels 1 < demo/applications.csv
-
-The input is CSV in UTF-8, with or without a header. Each row has two titles and the number of applicants that they share:
+The input is CSV in UTF-8. Each row is a link, with two titles and the number of applicants that they share:
 
     Registered Nurse,ICU Nurse,420
     "Cook, Line",Sous Chef,410
 
-Each cell is trimmed of all of Unicode's white space, such as a no-break space, so a title of only spaces is refused as blank. Other titles that look alike stay apart, since they're compared byte for byte. Those include "Cook" and "cook", and titles that differ in the spaces inside them, in how an accent is encoded, or by a zero-width space (U+200B).
-
-`--header yes` skips the first row, whatever its three cells say, and `--header no` treats it like every other. Without the option, the first row is taken for a header if its third cell starts with a letter, or with any character outside ASCII. Unless the input is refused, standard error then says so:
-
-    job-families: line 1 was skipped as a header (see --header)
-
-That guess goes wrong both ways. A bad first row such as `Cook,Chef,N/A` is skipped, though any later one is refused. A real header such as `0,1,2` becomes a link without a word, and one such as `a,b,# shared` is refused.
-
-A cell in quotes may have line feeds in it. So two stray quotes, as in `"Rockstar Cook` and a later `Welder 6"`, turn all the lines between them into one title. That's valid CSV, and is read as such. But unless the input is refused, standard error then says where the first such row of the links starts, and how many there are:
-
-    job-families: line 1 starts a row that spans lines (1 in all; check the quotes)
-
-That follows any notice of a header. It counts a skipped header too, and a row that makes no kept link.
-
-The report shows 3 levels, the 10 largest families in each list, and 3 titles and bridges for each. `--levels`, `--families` and `--titles` change that:
+Run `stet build`, which writes the program to tmp/main. Then try it on the demo, whose first row is a header:
 
     $ tmp/main demo/applications.csv --header yes --families 1 --titles 2
     18 titles, 31 links
@@ -51,19 +31,17 @@ The report shows 3 levels, the 10 largest families in each list, and 3 titles an
 
     and 2 more families
 
-Level 1 is the broadest, and L2-1 is family 1 of level 2. A family is named after its title with the most shared applicants. "90 of its 800" means that the title's links add up to 800, of which 90 lead to that other family. These are sums of links, so one person can count in several.
+Level 1 is the broadest, and L2-1 is family 1 of level 2. A level's *modularity* says how well its families fit the links. It's the fraction of all shared applicants that falls inside families, less the fraction that chance would put there. So 0 is no better than chance, and the nearer it is to 1, the more distinct the families are.
 
-In the tables, a title that starts with `=`, `+`, `-`, `@` or an apostrophe gets one apostrophe before it, inside any quotes, so that a spreadsheet doesn't run it: `=1+1` becomes `'=1+1`. To get a title back, drop the first apostrophe of a cell that starts with one. The order of the rows goes by the titles as they were read.
+A family is named after its title with the most shared applicants. A *bridge* is a title that shares applicants with another family of its level, and it points to the one that it shares most with. "90 of its 800" means that the title's links add up to 800, of which 90 lead to that family. These are sums of links, so one person can count in several.
 
-It exits with 1 for invalid data, 2 for a wrong option or a file that can't be read or that changes while it's read, and 3 if output was lost.
+By default the report shows 3 levels, the 10 largest families in each list, and 3 titles and bridges for each. `--levels`, `--families` and `--titles` change that. For the complete results, `--csv families` prints every title's family at each level, and `--csv bridges` prints every bridge. Without a file, the program reads standard input. It uses all cores, unless `--threads` limits it.
 
-An export of 1 GB, with 14 million rows and 500,000 titles, takes about 0.7 s on four cores or 2 s on one, and 220 MB of memory, once the system has the file cached. The table of bridges takes 0.1 s longer, and reading from a pipe 0.3 s. `python3 bench/make_export.py` prints such a file.
-
-Titles that are crafted to share a hash are slow to read. Letters, digits and spaces are enough to craft them, so filtering out other characters doesn't prevent it. The time grows with their number times the number of rows that name them. An 8 MB file with 80,000 of them in 400,000 rows takes 80 to 90 s, against 0.1 s with ordinary titles, and a larger one takes longer still.
+Read the [limits](#limits) before you rely on a result.
 
 ## Ignoring weak links
 
-Most links are chance: one person who applied for two unrelated jobs. `--min-shared N` ignores the links of fewer than N shared applicants, and keeps the others with their full counts. N is 1 by default, which keeps them all.
+Most links are chance, as when one person applies for two unrelated jobs. `--min-shared N` ignores the links of fewer than N shared applicants, and keeps the others with their full counts. N is 1 by default, which keeps them all.
 
     $ tmp/main demo/applications.csv --header yes --min-shared 50 --levels 1 --families 1
     18 titles, 29 links (2 weaker links ignored)
@@ -78,11 +56,7 @@ Most links are chance: one person who applied for two unrelated jobs. `--min-sha
 
     and 2 more families
 
-The families, their modularity, their names, the order of their titles and the bridges all come from the kept links alone. The rows of a repeated pair are added up before it's judged. A title that loses all of its links is still listed, as a family by itself, and has no effect on the others. The same goes for one whose rows all have a count of 0 or pair it with itself. A bad row is refused whatever its count.
-
-**Use the same N for periods that you'll compare.** A table of families doesn't record its N, and `--since` takes it as it stands. So with another N, titles can seem to have moved though the market hasn't changed.
-
-The 1 GB export above takes about a quarter less time with `--min-shared 2`, which ignores 88% of its links. But titles that are left alone cost time at every level: 500,000 of them over seven levels add about 0.5 s on four cores, or 1 s on one.
+The families, their modularity, their names, the order of their titles and the bridges all come from the kept links alone. A title with no kept link is still listed, as a family by itself at every level, and has no effect on the others.
 
 ## Comparing two periods
 
@@ -130,65 +104,82 @@ Each of today's levels is compared with the earlier level where the most titles 
     2,DevOps Engineer,1,2,,new
     2,Webmaster,,2,5,gone
 
-`--csv flows` counts the titles of each pair of families, and each family's new or gone ones. Here it begins:
+`--csv flows` counts the titles that each pair of families has in common, and each family's new or gone ones. With `--csv families` or `--csv bridges`, the earlier table is just checked.
 
-    level,family,earlier_level,earlier_family,change,titles
-    1,1,1,1,moved,1
-    1,1,1,3,stayed,4
-    1,1,1,,new,1
-    1,2,1,2,stayed,6
-    1,3,1,1,stayed,6
-    1,,1,3,gone,1
+## Finer points
 
-The earlier table may be sorted, filtered or edited, and its levels needn't nest. It has to keep its header, list no title twice, and have a number from 1 to 4,294,967,295 for each level. Otherwise it's refused, with its name and first bad line. A title is trimmed both before and after it loses its apostrophe, so `' Cook` is Cook. If that leaves a title blank or repeated, the table is refused, even one that an older version of this program wrote. `--header` and the notice of rows that span lines only concern the links. With `--csv families` or `--csv bridges`, the table is just checked.
+**Links.** The rows of a repeated pair add up to one link, in either direction, before `--min-shared` judges it. A row that has a count of 0, or pairs a title with itself, only says that its titles exist. Each cell is trimmed of Unicode's white space, such as a no-break space. A bad row, such as one with a blank title, is refused whatever its count.
 
-For the 1 GB export above, an earlier table of 500,000 titles adds about 0.3 s and 70 MB. The work grows with the product of the two periods' numbers of levels. With nine each, it adds up to 0.9 s on four cores, or 1.5 s on one.
+**Headers.** `--header yes` skips the first row of the links, whatever its three cells say, and `--header no` treats it like every other. Without the option, it's taken for a header if its third cell starts with a letter, or with any character outside ASCII. Unless the input is refused, standard error then says so:
+
+    job-families: line 1 was skipped as a header (see --header)
+
+**Stray quotes.** A cell in quotes may have line feeds in it. So two stray quotes, as in `"Rockstar Cook` and a later `Welder 6"`, turn all the lines between them into one title. That's valid CSV, and is read as such. Unless the input is refused, standard error says where the first such row of the links starts, and how many there are:
+
+    job-families: line 1 starts a row that spans lines (1 in all; check the quotes)
+
+**Formulas.** In the tables, a title that starts with `=`, `+`, `-`, `@` or an apostrophe gets one apostrophe before it, inside any quotes, so that a spreadsheet doesn't run it. To get a title back, drop the first apostrophe of a cell that starts with one.
+
+**The earlier table** may be sorted, filtered or edited, and its levels needn't nest. It has to keep its header, list no title twice, and have a number from 1 to 4,294,967,295 for each level. Otherwise it's refused, with its name and first bad line.
+
+**Exit codes.** The program exits with 1 for invalid data, 2 for a wrong option or a file that can't be read or that changes while it's read, and 3 if output was lost.
+
+## Limits
+
+- **The families may not be the best possible,** as with any Louvain clustering. This one also stops moving titles a little sooner than the textbook's, so a few may fit better in a neighboring family, even at the narrowest level.
+- **One huge count can merge unrelated families** without a warning. No count is treated as an outlier, so remove placeholders such as `Unknown,Other,9999999`.
+- **Input that was cut short goes unnoticed** if what's left is valid, as when a last count of 410 becomes 41. With `--since`, empty links make every title gone.
+- **A file that lists every pair both ways needs twice the N** for `--min-shared`, since its counts are doubled.
+- **Periods that you compare need the same N.** A table of families doesn't record its N, so with another, titles can seem to have moved though the market hasn't changed.
+- **The guess at a header goes wrong both ways.** A bad first row such as `Cook,Chef,N/A` is skipped. A real header such as `0,1,2` becomes a link without a word, and one such as `a,b,# shared` is refused.
+- **Titles that look alike may stay apart,** since they're compared byte for byte once they're trimmed. They may differ in case, in the spaces inside them, in how an accent is encoded, or by a zero-width space (U+200B).
+- **The tables pass on control characters, and guard only a title's start against formulas.** So a title can control a terminal that shows a table, and `Cook;=1+1` is written as it is.
+- **Titles that are crafted to share a hash are slow to read.** Letters, digits and spaces are enough to craft them. The time grows with their number times the number of rows that name them.
+- **The links may add up to at most 2^62 - 1,** ignored ones included, and there may be at most 2^32 - 1 titles.
+
+## Timings
+
+`python3 bench/make_export.py` prints an export of 1 GB, with 14 million rows and 500,000 titles. Once the system has the file cached, its report takes about 0.7 s on four cores or 2 s on one, and 220 MB of memory.
+- The table of bridges takes 0.1 s longer, and reading from a pipe 0.3 s.
+- `--min-shared 2` ignores 88% of its links, and saves about a quarter of the time. But titles that are left alone cost time at every level: 500,000 of them over seven levels add about 0.5 s on four cores, or 1 s on one.
+- An earlier table of 500,000 titles adds about 0.3 s and 70 MB. That work grows with the product of the two periods' numbers of levels. With nine each, it adds up to 0.9 s on four cores, or 1.5 s on one.
+
+An 8 MB file with 80,000 crafted titles in 400,000 rows takes 80 to 90 s, against 0.1 s with ordinary titles.
 
 ## How it works
 
-1. Threads read the rows (src/input.stet, src/pieces.stet) into a network whose edges mostly take four bytes (src/grid.stet, src/network.stet). Titles are numbered by their hashes, which fixes the batches (src/loading.stet). Any links below `--min-shared` are then dropped (src/weak_links.stet).
-2. Threads propose the best group for each title in a batch, while nothing changes (src/moves.stet, src/choices.stet). A title with no kept link is in no batch. After the first pass, threads only look at titles whose neighbors have moved (src/due.stet), and of those they skip the ones that can't want to move (src/leads.stet).
-3. The batch's effect on modularity is worked out in 128-bit integers, and it's kept only if that's a gain (src/partition.stet). Otherwise each half gets its own turn.
+The program uses Louvain's method, which moves each title to the group that raises modularity most, collapses the groups and repeats.
+
+1. Threads read the rows (src/input.stet, src/loading.stet, src/pieces.stet) into a network (src/network.stet), and any weak links are dropped (src/weak_links.stet).
+2. Threads propose the best group for each title in a fixed batch, while nothing changes (src/moves.stet, src/choices.stet).
+3. The batch is kept only if it raises modularity (src/partition.stet). Otherwise each half gets its own turn.
 4. Groups are split into their connected pieces and collapsed into single nodes. That makes a level, and it repeats until nothing merges (src/families.stet).
-5. With `--since`, the earlier table's titles (src/earlier.stet) are paired with today's (src/roster.stet). Each level is tried against every earlier one (src/changes.stet), and the best gives each title's change (src/comparison.stet).
+5. With `--since`, the levels are compared with the earlier table's (src/comparison.stet). Then the report or table is printed (src/output.stet).
 
 ## What's proved, and what's tested
 
-The proofs cover the middle of a run: from links that have been read, to the families and their comparison. Reading both files, telling titles apart, pairing the two periods' titles, keeping each title's name with its links, and printing are only tested, apart from the last rule here. Nothing proves that a run ends, or that it doesn't panic.
+`stet prove --thorough` checks the proofs. They cover the middle of a run, from links that have been read to the families and their comparison. Nothing proves that a run ends, or that it doesn't panic. Each rule here names the code that has its claims, and the lemmas are in src/proofs/.
 
-Each rule names the code that has its claims. The lemmas are in src/proofs/, and `stet doc FILE --code` prints a file without its proofs.
+- The network keeps every link that it's given, with its count, and adds up a pair's rows (`Network.of_links`).
+- A link that reaches N keeps its full count, any other is dropped, and no title is lost (`Network.without_links_below`).
+- A batch of moves is kept if it raises modularity, and otherwise changes nothing (`Partition.commit`).
+- Every title is in exactly one family at each level. Families nest, none is empty, and each is connected by links between its own titles (`discover`, `Grouping`).
+- Each level's modularity is worked out exactly, as a whole-number score (`discover`).
+- Each title's change is the one defined above, and so is the choice of the earlier level (`Comparison.of`).
+- At each level, every title of either period is counted in exactly one flow (`Comparison.of`, `ComparedLevel.flows`).
+- No earlier family lives on in two families of one level, and none of today's was two earlier ones (`ComparedLevel`).
+- If an earlier level groups the common titles as today's does, all of them have stayed (`unchanged_families_stay`).
+- The function that writes a title's cell never starts it with `=`, `+`, `-` or `@` (`add_title`).
 
-- **A batch of moves is kept if it raises modularity, and otherwise changes nothing** (`Partition.commit`, `propose`). src/modularity.stet defines modularity, in exact integers. That the best moves are proposed, or any at all, is only tested.
-- **Every title is in exactly one family at each level,** and there's at least one level (`discover`). No family is empty, and its list of members has each of its titles once, and no others (`Grouping`).
-- **Families nest, and each is connected** by links between its own titles (`discover`). A group is split only where no link joins the pieces (`split_into_pieces`).
-- **Each level's modularity is worked out exactly,** as a whole-number score (`discover`). Turning that into the report's four decimals is only tested.
-- **The network keeps every link that it's given, with its count.** A pair's rows add up to one link, in either direction, and a title's total is the sum of its links (`Links.add`, `Network.of_links`). That it's given all of the file's links is only tested.
-- **A link that reaches `--min-shared` keeps its full count, and any other is dropped** before the families are found. A title's total counts only its kept links, no title is dropped, and an N of 1 changes nothing (`Network.without_links_below`, `Loader.finish`). That the N used is the one you gave, the report's counts of kept and ignored links, and that the families depend on the kept links alone, are only tested.
-- **Each title's change is the one defined above, and so is the choice of the earlier level,** ties included (`Comparison.of`). src/proofs/changes.stet defines both by plain counting.
-- **At each level, every title of either period is counted in exactly one flow.** No flow is empty, and they add up to every family's size, earlier and today (`Comparison.of`, `ComparedLevel.flows`).
-- **No earlier family lives on in two families of one level, and none of today's was two earlier ones** (`ComparedLevel`). A family "was" or "split from" another just if some of their titles stayed or split (`ComparedLevel.origins`).
-- **If an earlier level groups the common titles as today's does, all of them have stayed** (`unchanged_families_stay`). That the links' own table reads back as such a level, with no title new or gone, is only tested.
-- **The cell that's written for a title never starts with `=`, `+`, `-` or `@`,** whether or not it's quoted (`add_title`). That the tables write every title this way, that no other cell starts so, and that every title can be got back are only tested.
+The rest is only tested, by `stet test --thorough --scripts`. That includes these rules:
 
-These rules are only tested:
-- Neither the number of threads nor the order of the rows changes the output. In the tests, 1, 2, 3 and 7 threads give the same families, and reversed rows the same report. test/large.py checks that on up to two million links or 530,000 titles, where it also works out modularity and connectedness for itself. test/huge.py checks every count of a file with over 2^23 titles.
-- Reading loses no link, however the file is cut into pieces or spans. A file that changes meanwhile is refused, if its size or time shows that.
-- A quote in the middle of a cell is refused without reading the rest of the links.
-- A first row is a link or is refused, unless `--header yes` skips it or the notice names its line.
-- If any row of the links spans lines, the notice gives the first one's line and their number, however the file is cut into pieces or spans.
-- Of all characters, only white space is trimmed from a cell, and byte-order marks from its front. Padding either file's cells with white space doesn't change standard output.
-- The choice of moves and the bridges match slow, plain versions, on generated networks.
-- The report and the tables of families and bridges match those of a plain version of the whole program (src/program_model.tests), on the demo and on generated exports.
-- With `--since`, the report, the flows and the changes match a plain version's (src/comparison_model.tests) on generated periods, and the table of families is as without it. test/periods.py works out the counts and both tables for 500,000 titles, and checks them on 1 and 4 threads.
-- With `--min-shared`, the report and every table match those plain versions too. On 530,000 titles, test/weak_links.py checks that the families, the bridges and the rest of the report are those of the same export with the weak links' counts set to 0.
-- Exports with the same kept links have the same levels, modularities and bridges, and the same families for the linked titles. That's tried on generated exports, and for the two tables by test/weak_links.py.
-- Skipping a title that can't want to move (src/leads.stet) never changes the moves.
-- Families are numbered in order, and each level has higher modularity than the one below it.
+- The options and both files are read as described, so the network gets every link, and the N that you gave.
+- Titles are told apart, keep their own links, and are paired rightly between the two periods.
+- The best moves are proposed, and each level has higher modularity than the one below it.
+- The report and the tables show the right families, numbers and bridges. No cell starts as a formula does, and every title can be got back.
+- Links that are compared with their own table show no change.
+- The families depend on the kept links alone, and neither the threads nor the order of the rows changes the output.
 
-These are checked at run time, and only a bug could fail them:
-- Indexes and overflow.
-- Each link that the reader hands over has a weight above 0, and joins two different titles.
-- No title moves twice in one batch, and a batch of one title's move is never refused.
-- No row of the earlier table is paired with two of today's titles.
+The tests in src/end_to_end/ run the whole command, and compare its output for generated exports with that of slow, simple models (src/program_model.tests, src/comparison_model.tests). The scripts in test/ try the built program on up to 8 million titles.
 
-Like any Louvain clustering, this finds good families, which may not be the best possible. It also stops moving titles a little sooner than the textbook's method does, so a few may fit better in a neighboring family, even at the narrowest level (NOTES.md).
+A few rules are checked as the program runs, and only a bug could break them. Among them are that no index is out of range, no sum overflows, no title moves twice in one batch, and no earlier title is paired with two of today's.
