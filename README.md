@@ -139,6 +139,8 @@ Each of today's levels is compared with the earlier level where the most titles 
 
 ## Timings
 
+These depend on the machine, and a slower one took about twice as long.
+
 `python3 bench/make_export.py` prints an export of 1 GB, with 14 million rows and 500,000 titles. Once the system has the file cached, its report takes about 0.7 s on four cores or 2 s on one, and 220 MB of memory.
 - The table of bridges takes 0.1 s longer, and reading from a pipe 0.3 s.
 - `--min-shared 2` ignores 88% of its links, and saves about a quarter of the time. But titles that are left alone cost time at every level: 500,000 of them over seven levels add about 0.5 s on four cores, or 1 s on one.
